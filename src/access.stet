@@ -1,0 +1,77 @@
+// Who is calling, and which rows they may reach. A statement takes each table from one of these
+// functions, so a handler can't write without the role, or show a passenger a draft.
+
+import error
+import json { Json }
+import keys
+import sql { Row }
+import server/auth
+import server/http { SignedIn, Staff }
+import server/tables
+import server/verbs
+
+// ## Callers
+// The library knows a role by its number, and calls the last one staff. Here no role includes
+// another, so it takes two accounts to enter an alteration and to publish it.
+pub type Role = planner | approver | admin
+pub Role is Json
+pub Role is Row
+
+// The first migration adds this account, which is the admin.
+const admin_id: Str = "1"
+
+data TokenOwner is Row { id: Int, role: Role }
+
+// The admin's token is a setting. Every other is stored, as its hash.
+pub fn sign_in(request: http.SignInRequest, admin_token: keys.Key) -> auth.SignIn<Text> {
+  proof = auth.verify_key("ADMIN_TOKEN", request.bearer(), admin_token) catch e {
+    return auth.key_unavailable(e)
+  }
+
+  if proof is not none {
+    return auth.by_proof_lookup(proof, _ => :found(copy admin_id, Int(Role.admin)))
+  }
+
+  auth.by_hash(request.bearer(), hash => {
+    owner = Accounts.whole().find_by_token<TokenOwner>("token_hash", hash) else return :unknown
+    :found("{owner.id}", Int(owner.role))
+  })
+}
+
+// Returns the caller's account, or fails with 403 if it has another role.
+fn account_with_role(caller: SignedIn<Text>, role: Role) -> Int {
+  if caller.role != Int(role) { fail error.forbidden() }
+  caller.id.to_int() else panic("sign_in names each caller by their account's id")
+}
+
+pub check Approver { pub account_id: Int }
+
+pub Approver is verbs.Caller<Text> {
+  checks = ["approver"]
+
+  fn admit(take by: SignedIn<Text>, _given: (), edit _tx: verbs.NoDatabase) -> Approver {
+    Approver { account_id: account_with_role(by, :approver) }
+  }
+}
+
+// ## Tables
+
+pub type Accounts {}
+
+Accounts is tables.OfMember {
+  name = "account"
+  member_column = "id"
+}
+
+pub fn accounts_for_admin(admin: Staff<Text>) -> sql.Writable<Accounts, sql.Everyone> {
+  Accounts.whole().for_staff(admin)
+}
+
+pub type Stations {}
+Stations is tables.Shared { name = "station" }
+
+pub fn stations() -> sql.Rows<Stations> { Stations.rows().read_only() }
+
+pub fn stations_for_approver(_: Approver) -> sql.Writable<Stations, sql.Everyone> {
+  Stations.rows()
+}

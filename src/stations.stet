@@ -1,0 +1,32 @@
+// The routes for stations. Passengers see a change at once, so only an approver makes one.
+import json { Json }
+import sql { Row }
+import server/db { Page, Tx }
+import server/http { Anyone }
+import server/owned
+import server/verbs { Verbs }
+import ./access { Approver }
+import ./rail/codes { Code }
+
+pub fn add_routes(edit router: http.Router<Text>) {
+  router.read("GET /stations", list_stations)
+  router.change("PUT /stations/:code", put_station)
+}
+
+type Name = Text where 1 <= it.char_count() <= 100
+type TransferMinutes = Int where 0 <= it <= 1440
+
+data Station is Json, Row { code: Code, name: Name, transfer_minutes: TransferMinutes }
+data NewStation is Json { name: Name, transfer_minutes: TransferMinutes }
+
+fn list_stations(_: Anyone, paging: owned.Wanted<500>) -> Page<Station> {
+  db.page<Station>(access.stations(), "code", paging.page())
+}
+
+fn put_station(approver: Approver, edit tx: Tx, code: Code, new: NewStation) {
+  tx.execute("""
+    insert into {access.stations_for_approver(approver)} (code, name, transfer_minutes)
+    values ({code}, {new.name}, {new.transfer_minutes})
+    on conflict (code) do update set name = excluded.name, transfer_minutes = excluded.transfer_minutes
+    """)
+}
