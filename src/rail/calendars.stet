@@ -1,0 +1,80 @@
+// Days, and the date ranges and weekdays that schedules and promises apply on.
+import json { Json }
+import sql { Row }
+import time { Date }
+
+// A count of days since 1970-01-01, for the years 1 to 9999. Postgres has no year 0.
+pub type DayNumber = Int where -719_162 <= it <= 2_932_896
+
+// A date, which is written as 2027-03-01. The rules do their arithmetic on its number.
+pub data Day { number: DayNumber }
+
+pub Day is Shown {
+  fn text(self) -> Text { Date.from_day_number(@number).text() }
+}
+
+pub Day is FromText {
+  misfit = "must be a date such as 2027-03-01"
+
+  fn read(text: Str) -> Day? {
+    date = try Date.parse(text)
+    Day { number: try DayNumber.of(date.day_number()) }
+  }
+}
+
+pub type Weekday = mon | tue | wed | thu | fri | sat | sun
+pub Weekday is Json
+pub Weekday is Row
+
+pub fn weekday_of(day: Int) -> Weekday {
+  match day.floor_mod(7) {
+    0 => :thu
+    1 => :fri
+    2 => :sat
+    3 => :sun
+    4 => :mon
+    5 => :tue
+    else => :wed
+  }
+}
+
+pub type Weekdays = List<Weekday> where it.size <= 7
+
+// The days from `first_day` to `last_day`, including both, that fall on one of `weekdays`.
+pub data Calendar is Json, Row {
+  first_day: Day,
+  last_day: Day,
+  weekdays: Weekdays = [:mon, :tue, :wed, :thu, :fri, :sat, :sun],
+}
+
+pub fn Calendar.covers(self, day: Int) -> Bool {
+  @first_day.number <= day <= @last_day.number and @weekdays.has(weekday_of(day))
+}
+
+// Returns the first day that both calendars cover. Two can share dates and a weekday and still have
+// none, if that weekday doesn't fall on the dates that they share.
+pub fn Calendar.first_shared_day(self, other: Calendar) -> Day? {
+  claim if result is some(shared) { @covers(shared.number) and other.covers(shared.number) }
+  claim every day: Int {
+    if @covers(day) and other.covers(day) { result is some(shared) and shared.number <= day }
+  }
+
+  first = max(@first_day.number, other.first_day.number)
+  last = min(@last_day.number, other.last_day.number)
+
+  // The weekdays repeat, so the first week decides.
+  prove every day: Int {
+    if @covers(day) and other.covers(day) {
+      @covers(first + (day - first) % 7) and other.covers(first + (day - first) % 7)
+    }
+  }
+
+  for day in first..min(first + 7, last + 1) {
+    invariant every earlier in first..day { not (@covers(earlier) and other.covers(earlier)) }
+    if @covers(day) and other.covers(day) { return Day { number: day } }
+  }
+
+  none
+}
+
+pub fn Calendar.is_empty(self) -> Bool { @first_shared_day(self) is none }
