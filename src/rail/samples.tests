@@ -1,0 +1,37 @@
+// Short ways for tests to write days, stops and schedules.
+import ./calendars { Calendar, Day, Weekday }
+import ./schedules { Schedule, Stop, Time }
+import ./trains { Train }
+
+// March 2027 begins on a Monday.
+pub fn march(day: Int) -> Int {
+  first = Day.read("2027-03-01") else panic("that's a date")
+  first.number + day - 1
+}
+
+pub fn in_march(first: Int, last: Int, weekdays: [Weekday] = Weekday.all) -> Calendar {
+  Calendar {
+    first_day: Day { number: march(first) },
+    last_day: Day { number: march(last) },
+    weekdays: copy weekdays,
+  }
+}
+
+// Reads stops such as "A - 23:50, B 24:05 24:06, C 24:30 -". An empty text has none.
+pub fn stops(text: Str) -> List<Stop> {
+  if text.is_empty() { return [] }
+  text.split(',').map(stop => {
+    words = stop.words().list()
+    Stop { station: words[0], arrival: Time.read(words[1]), departure: Time.read(words[2]) }
+  })
+}
+
+pub fn schedule(calendar: Calendar, priority: Int, journey: Str) -> Schedule {
+  Schedule { id: priority, train: "T1", calendar, priority, stops: stops(journey) }
+}
+
+pub fn train(schedules: [Schedule]) -> Train {
+  var built = Train()
+  for one in schedules { built.add(one) }
+  built
+}

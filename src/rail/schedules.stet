@@ -1,0 +1,65 @@
+// One version of a train: the days that it applies on, its priority and its stops.
+import json { Json }
+import sql { Row }
+import ./calendars { Calendar }
+import ./codes { Code }
+
+pub const minutes_per_day = 1440
+
+pub type Minutes = Int where 0 <= it < 2 * minutes_per_day
+
+// A time on an operating day, counted from the midnight that begins it. The hours go on past 24, so
+// 24:15 is a quarter past midnight for a train that set out the evening before.
+pub data Time { minutes: Minutes }
+
+pub Time is Shown {
+  fn text(self) -> Text {
+    "{(@minutes / 60).zero_pad(2)}:{(@minutes % 60).zero_pad(2)}"
+  }
+}
+
+pub Time is FromText {
+  misfit = "must be a time from 00:00 to 47:59"
+
+  fn read(text: Str) -> Time? {
+    if text.size != 5 or text[2] != ':' { return none }
+    (hour, minute) = (try text.bytes[..2].to_u64(), try text.bytes[3..].to_u64())
+    if hour >= 48 or minute >= 60 { return none }
+    Time { minutes: Int(hour * 60 + minute) }
+  }
+}
+
+pub data Stop is Json, Row { station: Code, arrival: Time? = none, departure: Time? = none }
+
+// A higher number wins.
+pub type Priority = Int where 0 <= it
+
+// A schedule with no stops is a cancellation: where it wins, the train doesn't run.
+pub data Schedule {
+  id: Int,
+  train: Code,
+  calendar: Calendar,
+  priority: Priority,
+  stops: List<Stop>,
+}
+
+pub fn Schedule.is_cancellation(self) -> Bool { @stops.is_empty() }
+
+pub type JourneyProblem = too_few_stops | misplaced_times | sets_out_next_day | goes_back_in_time
+
+// Returns why no train could make these stops, or none if one could.
+pub fn journey_problem(stops: [Stop]) -> JourneyProblem? {
+  if stops.size < 2 { return :too_few_stops }
+
+  var times = List<Int>()
+  for at, stop in stops {
+    (arrives, departs) = (stop.arrival is not none, stop.departure is not none)
+    if arrives != (at > 0) or departs != (at < stops.size - 1) { return :misplaced_times }
+    if stop.arrival is some(arrival) { times.push(arrival.minutes) }
+    if stop.departure is some(departure) { times.push(departure.minutes) }
+  }
+
+  if times[0] >= minutes_per_day { return :sets_out_next_day }
+  if not times.is_sorted() { return :goes_back_in_time }
+  none
+}
