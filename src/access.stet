@@ -44,6 +44,16 @@ fn account_with_role(caller: SignedIn<Text>, role: Role) -> Int {
   caller.id.to_int() else panic("sign_in names each caller by their account's id")
 }
 
+pub check Planner { pub account_id: Int }
+
+pub Planner is verbs.Caller<Text> {
+  checks = ["planner"]
+
+  fn admit(take by: SignedIn<Text>, _given: (), edit _tx: verbs.NoDatabase) -> Planner {
+    Planner { account_id: account_with_role(by, :planner) }
+  }
+}
+
 pub check Approver { pub account_id: Int }
 
 pub Approver is verbs.Caller<Text> {
@@ -75,3 +85,33 @@ pub fn stations() -> sql.Rows<Stations> { Stations.rows().read_only() }
 pub fn stations_for_approver(_: Approver) -> sql.Writable<Stations, sql.Everyone> {
   Stations.rows()
 }
+
+pub type Alterations {}
+Alterations is tables.Shared { name = "alteration" }
+
+// Every account may read drafts.
+pub fn alterations(_: SignedIn<Text>) -> sql.Rows<Alterations> { Alterations.rows().read_only() }
+
+pub fn drafts_for_planner(_: Planner) -> sql.Writable<Alterations, sql.Everyone> {
+  Alterations.rows().restrict_to("status = 'draft'")
+}
+
+pub type Schedules {}
+Schedules is tables.Shared { name = "schedule" }
+
+// The schedules that an alteration adds, whether or not it's published.
+pub fn schedules_in(_: SignedIn<Text>, alteration_id: Int) -> sql.Rows<Schedules> {
+  Schedules.rows().where("alteration_id = {alteration_id}").read_only()
+}
+
+pub fn schedules_for_planner(_: Planner) -> sql.Writable<Schedules, sql.Everyone> {
+  Schedules.rows()
+}
+
+pub type Stops {}
+Stops is tables.Shared { name = "stop" }
+
+// These include drafts' stops, so reach them only by way of a schedule that the caller may see.
+pub fn stops() -> sql.Rows<Stops> { Stops.rows().read_only() }
+
+pub fn stops_for_planner(_: Planner) -> sql.Writable<Stops, sql.Everyone> { Stops.rows() }

@@ -32,5 +32,35 @@ pub Migrations is db.Schema {
           transfer_minutes integer not null check (transfer_minutes >= 0))
         """,
     ),
+    // A stop's times are as the API writes them, such as 24:15, which no SQL time can hold.
+    db.step(
+      "create_alteration",
+      """
+        create table alteration (
+          id bigserial primary key,
+          title text not null,
+          status text not null default 'draft',
+          entered_by bigint not null references account);
+        create table schedule (
+          id bigserial primary key,
+          alteration_id bigint not null references alteration,
+          train text not null,
+          first_day date not null,
+          last_day date not null,
+          weekdays text[] not null,
+          priority bigint not null,
+          check (first_day <= last_day));
+        create index schedule_by_alteration on schedule (alteration_id);
+        create index schedule_by_train on schedule (train, last_day);
+        create table stop (
+          schedule_id bigint not null references schedule,
+          position integer not null,
+          station text not null references station,
+          arrival text,
+          departure text,
+          primary key (schedule_id, position));
+        create index stop_by_station on stop (station, schedule_id)
+        """,
+    ),
   ]
 }

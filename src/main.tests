@@ -4,6 +4,8 @@ import keys { FakeKeys }
 import server/db { Schema }
 import server/scenarios { Reply, TestClient, anonymous, as_user }
 import server/test_db
+import ./rail/calendars { Calendar }
+import ./rail/samples { in_march }
 
 with scenarios
 
@@ -52,5 +54,98 @@ test "an approver adds and changes a station, and anyone sees it" {
     expect put_station(pat, "A", 1).status() == 403 and put_station(admin(), "A", 1).status() == 403
     expect anonymous().get("/stations").json_at("items")
       == `[{"code":"A","name":"Station A","transfer_minutes":7}]`
+  })
+}
+
+// ## Entering alterations
+
+// A planner and an approver, on a railway whose stations A to D each need five minutes to change.
+type Railway { planner: TestClient, approver: TestClient }
+
+fn with_railway(scene: fn(Railway)) {
+  with_server(() => {
+    (planner, approver) = (add_account("pat", "planner"), add_account("ann", "approver"))
+    for code in ["A", "B", "C", "D"] { expect put_station(approver, code, 5).status() == 204 }
+    scene(Railway { planner, approver })
+  })
+}
+
+// Returns a schedule's JSON. `journey` is as samples.stops reads it, and an empty one cancels.
+fn schedule(train: Str, calendar: Calendar, priority: Int, journey: Str) -> Text {
+  json.object()
+    .put("train", train)
+    .put("calendar", calendar)
+    .put("priority", priority)
+    .put("stops", samples.stops(journey))
+    .put("is_cancellation", journey.is_empty())
+    .finish()
+}
+
+fn alteration(schedules: [Text]) -> Text {
+  `{"title":"Works","schedules":[` + schedules.join(",") + "]}"
+}
+
+fn Railway.enter(self, schedules: [Text]) -> Reply {
+  @planner.post("/alterations", alteration(schedules))
+}
+
+const morning: Str = "A - 08:00, B 08:30 -"
+
+test "a planner enters a draft, which every account can read and no passenger" {
+  with_railway(railway => {
+    entered = railway.enter([
+      schedule("T1", in_march(1, 31, [:mon]), 0, "A - 23:50, B 24:10 -"),
+      schedule("T1", in_march(8, 8), 1, ""),
+    ])
+    expect entered.status() == 201 and entered.body == `{"id":1,"schedule_ids":[1,2]}`
+
+    shown = railway.approver.get("/alterations/1")
+    expect shown.text_at("status") == "draft" and shown.int_at("entered_by") == 2
+    expect shown.json_at("schedules.0.calendar")
+      == `{"first_day":"2027-03-01","last_day":"2027-03-31","weekdays":["mon"]}`
+    expect shown.json_at("schedules.0.stops")
+      == `[{"station":"A","departure":"23:50"},{"station":"B","arrival":"24:10"}]`
+    expect shown.json_at("schedules.1.is_cancellation") == "true"
+
+    expect railway.approver.get("/alterations?status=draft").int_at("items.size") == 1
+    expect railway.approver.get("/alterations?status=published").int_at("items.size") == 0
+    expect anonymous().get("/alterations/1").status() == 401
+    body = alteration([schedule("T2", in_march(1, 31), 0, morning)])
+    expect railway.approver.post("/alterations", body).status() == 403
+  })
+}
+
+test "a schedule that no train could keep is refused, with the place of the mistake" {
+  with_railway(railway => {
+    good = schedule("T1", in_march(1, 31), 0, morning)
+    mistakes = [
+      (schedule("T2", in_march(2, 1), 0, morning), "calendar"),
+      (schedule("T2", in_march(2, 3, [:mon]), 0, morning), "calendar"),
+      (schedule("t2", in_march(1, 1), 0, morning), "train"),
+      (schedule("T2", in_march(1, 1), 0, "A - 23:50, B 00:10 -"), "stops"),
+      (schedule("T2", in_march(1, 1), 0, "A - 08:00, Z 08:10 -"), "stops[1].station"),
+      (schedule("T2", in_march(1, 1), 0, "").replace("true", "false"), "stops"),
+      (schedule("T2", in_march(1, 1), 0, morning).replace("false", "true"), "stops"),
+    ]
+
+    for (mistake, field) in mistakes {
+      refused = railway.enter([good, mistake])
+      expect refused.status() == 400 and refused.text_at("field") == "schedules[1].{field}"
+    }
+
+    expect railway.enter([]).status() == 400
+    expect railway.planner.get("/alterations").int_at("items.size") == 0
+  })
+}
+
+test "an alteration whose own schedules overlap is refused" {
+  with_railway(railway => {
+    refused = railway.enter([
+      schedule("T1", in_march(1, 10), 3, morning),
+      schedule("T1", in_march(9, 31, [:wed]), 3, ""),
+    ])
+    expect refused.status() == 409 and refused.text_at("code") == "overlap"
+    expect refused.text_at("error")
+      == "train T1 would have two schedules of priority 3 on 2027-03-10"
   })
 }

@@ -1,4 +1,5 @@
 // One version of a train: the days that it applies on, its priority and its stops.
+import error
 import json { Json }
 import sql { Row }
 import ./calendars { Calendar }
@@ -35,7 +36,7 @@ pub data Stop is Json, Row { station: Code, arrival: Time? = none, departure: Ti
 pub type Priority = Int where 0 <= it
 
 // A schedule with no stops is a cancellation: where it wins, the train doesn't run.
-pub data Schedule {
+pub data Schedule is Json {
   id: Int,
   train: Code,
   calendar: Calendar,
@@ -45,7 +46,12 @@ pub data Schedule {
 
 pub fn Schedule.is_cancellation(self) -> Bool { @stops.is_empty() }
 
-pub type JourneyProblem = too_few_stops | misplaced_times | sets_out_next_day | goes_back_in_time
+pub table JourneyProblem | message: error.Sentence {
+  too_few_stops          | "needs at least two stops"
+  misplaced_times        | "needs just a departure at the first stop, just an arrival at the last, and both at the others"
+  sets_out_next_day      | "must set out before 24:00"
+  goes_back_in_time      | "must not go back in time, so write 24:10 for ten past midnight"
+}
 
 // Returns why no train could make these stops, or none if one could.
 pub fn journey_problem(stops: [Stop]) -> JourneyProblem? {

@@ -1,0 +1,127 @@
+// The routes for alterations. An alteration is a set of schedules that's published all at once,
+// whether it's one cancellation or a whole season. It can't be edited, so what an approver has read
+// is what they publish.
+import error
+import format
+import json { Json }
+import sql { Row }
+import server/db { Page, Tx }
+import server/http { Created, SignedIn }
+import server/owned
+import server/row
+import server/verbs { Verbs }
+import ./access { Planner }
+import ./rail/calendars { Calendar }
+import ./rail/codes { Code }
+import ./rail/schedules { Priority, Schedule, Stop }
+import ./rail/timetables { Timetable }
+import ./rail/trains { Overlap }
+import ./refusals
+import ./stored
+
+pub fn add_routes(edit router: http.Router<Text>) {
+  router.read("GET /alterations", list_alterations)
+
+  // A season's timetable is one alteration.
+  router.with(http.Options { max_body: 8 << 20, cpu: 5s }, large => {
+    large.change("POST /alterations", enter)
+    large.query("GET /alterations/:id", show_alteration)
+  })
+}
+
+type Title = Text where 1 <= it.char_count() <= 200
+
+// ## Entering
+
+data NewSchedule is Json {
+  train: Code,
+  calendar: Calendar,
+  priority: Priority,
+  stops: List<Stop> = [],
+  is_cancellation: Bool = false,
+}
+
+data NewAlteration is Json { title: Title, schedules: List<NewSchedule> }
+data Entered is Json { id: Int, schedule_ids: List<Int> }
+
+fn enter(planner: Planner, edit tx: Tx, new: NewAlteration) -> Created<Entered> {
+  if new.schedules.is_empty() { fail refusals.invalid("schedules", "can't be empty") }
+
+  stations = Set.of(tx.all<Text>("select code from {access.stations()}"))
+  ids = stored.new_schedule_ids(edit tx, new.schedules.size)
+  var added = List<Schedule>()
+  for at, entry in new.schedules {
+    check_schedule("schedules[{at}]", entry, stations)
+    NewSchedule { train, calendar, priority, stops, .. } = entry
+    added.push(Schedule { id: ids[at], train, calendar, priority, stops })
+  }
+
+  _ = Timetable.of(added) catch overlap { fail overlap_error(overlap) }
+
+  id = row.required(tx.execute_one<Int>("""
+    insert into {access.drafts_for_planner(planner)} (title, entered_by)
+    values ({new.title}, {planner.account_id}) returning id
+    """))
+  stored.add_schedules(edit tx, planner, id, added)
+  Created(Entered { id, schedule_ids: ids })
+}
+
+// A cancellation has to say that it's one, so that stops left out by mistake don't cancel a train.
+fn check_schedule(field: Str, new: NewSchedule, stations: Set<Text>) {
+  refusals.check_calendar("{field}.calendar", new.calendar)
+  if new.is_cancellation {
+    if new.stops.is_empty() { return }
+    fail refusals.invalid("{field}.stops", "must be left out of a cancellation")
+  }
+
+  if schedules.journey_problem(new.stops) is some(problem) {
+    fail refusals.invalid("{field}.stops", problem.message)
+  }
+
+  if new.stops.find_where(stop => not stations.has(stop.station)) is some(at) {
+    fail refusals.invalid("{field}.stops[{at}].station", "isn't a station")
+  }
+}
+
+// The train is a Code, so its name is safe to log and to send back.
+fn overlap_error(overlap: Overlap) -> error.Error {
+  Overlap { train, priority, day } = overlap
+  error.conflict(
+    error.any_text("train {train} would have two schedules of priority {priority} on {day}"),
+    code: "overlap",
+  )
+}
+
+// ## Reading
+
+type Status = draft | published | discarded
+Status is Json
+Status is Row
+
+data Alteration is Json, Row { id: Int, title: Title, status: Status, entered_by: Int }
+data Filter is http.Query { status: Status? = none }
+
+fn list_alterations(
+  caller: SignedIn<Text>,
+  filter: Filter,
+  paging: owned.Wanted<100>,
+) -> Page<Alteration> {
+  var rows = access.alterations(caller)
+  if filter.status is some(status) { rows = rows.where("status = {status}") }
+  db.page<Alteration>(rows, "id", paging.page())
+}
+
+data ShownSchedule is Json { schedule: format.Flat<Schedule>, is_cancellation: Bool }
+data ShownAlteration is Json { alteration: format.Flat<Alteration>, schedules: List<ShownSchedule> }
+
+fn show_alteration(caller: SignedIn<Text>, edit tx: Tx, id: Int) -> ShownAlteration {
+  alteration = error.found(tx.find<Alteration>(access.alterations(caller), id))
+  added = stored.schedules(edit tx, access.schedules_in(caller, id))
+  ShownAlteration {
+    alteration: format.Flat(alteration),
+    schedules: added.map(schedule => ShownSchedule {
+      schedule: format.Flat(schedule),
+      is_cancellation: schedule.is_cancellation(),
+    }),
+  }
+}

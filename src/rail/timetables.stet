@@ -1,0 +1,12 @@
+// The schedules of several trains.
+import ./schedules { Schedule }
+import ./trains { Train }
+
+pub type Timetable { pub readonly trains: Map<Text, Train> }
+
+// Fails with a trains.Overlap if two schedules of a train tie.
+pub fn Timetable.of(schedules: [Schedule]) -> Timetable {
+  var trains = Map<Text, Train>()
+  for schedule in schedules { trains.get_or_insert(schedule.train, Train()).add(schedule) }
+  Timetable { trains }
+}

@@ -1,0 +1,53 @@
+// Moves schedules between their tables and the types that the rules use.
+import sql { Row }
+import server/db { Tx }
+import ./access { Planner, Schedules }
+import ./rail/calendars { Calendar }
+import ./rail/codes { Code }
+import ./rail/schedules { Priority, Schedule, Stop }
+
+data ScheduleRow is Row { id: Int, train: Code, calendar: Calendar, priority: Priority }
+data StopRow is Row { schedule_id: Int, position: Int, stop: Stop }
+
+// Returns these schedules with their stops, in the order in which they were entered.
+pub fn schedules(edit tx: Tx, rows: sql.Rows<Schedules>) -> List<Schedule> {
+  found = tx.all<ScheduleRow>("select * from {rows} order by id")
+  ids = found.map(schedule => schedule.id)
+  stop_rows = tx.all<StopRow>(
+    "select * from {access.stops()} where schedule_id = any({ids}) order by schedule_id, position"
+  )
+
+  var stops = Map.of(ids, id => (id, List<Stop>()))
+  for each_row in take stop_rows { stops[each_row.schedule_id].push(each_row.stop) }
+
+  found.map(schedule => Schedule {
+    id: schedule.id,
+    train: schedule.train,
+    calendar: schedule.calendar,
+    priority: schedule.priority,
+    stops: stops[schedule.id],
+  })
+}
+
+// Returns ids for `count` new schedules, in rising order.
+pub fn new_schedule_ids(edit tx: Tx, count: Int) -> List<Int> {
+  tx.execute_all<Int>("select nextval('schedule_id_seq') from generate_series(1, {count}::int)")
+}
+
+data NewScheduleRow is Row { alteration_id: Int, schedule: ScheduleRow }
+
+pub fn add_schedules(edit tx: Tx, planner: Planner, alteration_id: Int, added: [Schedule]) {
+  var schedule_rows = List<NewScheduleRow>(), stop_rows = List<StopRow>()
+  for new in added {
+    Schedule { id, train, calendar, priority, stops } = new
+    schedule_rows.push(NewScheduleRow {
+      alteration_id,
+      schedule: ScheduleRow { id, train, calendar, priority },
+    })
+
+    for position, stop in stops { stop_rows.push(StopRow { schedule_id: id, position, stop }) }
+  }
+
+  _ = tx.insert_all(access.schedules_for_planner(planner), schedule_rows)
+  _ = tx.insert_all(access.stops_for_planner(planner), stop_rows)
+}
