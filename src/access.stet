@@ -54,13 +54,13 @@ pub Planner is verbs.Caller<Text> {
   }
 }
 
-pub check Approver { pub account_id: Int }
+pub check Approver { pub account_id: Int, pub caller: SignedIn<Text> }
 
 pub Approver is verbs.Caller<Text> {
   checks = ["approver"]
 
   fn admit(take by: SignedIn<Text>, _given: (), edit _tx: verbs.NoDatabase) -> Approver {
-    Approver { account_id: account_with_role(by, :approver) }
+    Approver { account_id: account_with_role(by, :approver), caller: by }
   }
 }
 
@@ -96,8 +96,26 @@ pub fn drafts_for_planner(_: Planner) -> sql.Writable<Alterations, sql.Everyone>
   Alterations.rows().restrict_to("status = 'draft'")
 }
 
+pub fn drafts_to_discard(_: SignedIn<Text>) -> sql.Writable<Alterations, sql.Everyone> {
+  Alterations.rows().restrict_to("status <> 'published'")
+}
+
+pub fn alterations_for_approver(_: Approver) -> sql.Writable<Alterations, sql.Everyone> {
+  Alterations.rows()
+}
+
+pub fn publications() -> sql.Rows<Alterations> {
+  Alterations.rows().where("revision is not null").read_only()
+}
+
 pub type Schedules {}
 Schedules is tables.Shared { name = "schedule" }
+
+// The schedules of one revision. These are the only ones that a passenger's request can reach.
+pub fn published_schedules(revision: Int) -> sql.Rows<Schedules> {
+  published = publications().where("revision <= {revision}")
+  Schedules.rows().where("alteration_id in (select alteration.id from {published})").read_only()
+}
 
 // The schedules that an alteration adds, whether or not it's published.
 pub fn schedules_in(_: SignedIn<Text>, alteration_id: Int) -> sql.Rows<Schedules> {

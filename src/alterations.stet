@@ -11,12 +11,12 @@ import server/owned
 import server/row
 import server/verbs { Verbs }
 import ./access { Planner }
+import ./proposals { Proposal }
 import ./rail/calendars { Calendar }
 import ./rail/codes { Code }
 import ./rail/schedules { Priority, Schedule, Stop }
-import ./rail/timetables { Timetable }
-import ./rail/trains { Overlap }
 import ./refusals
+import ./revisions
 import ./stored
 
 pub fn add_routes(edit router: http.Router<Text>) {
@@ -56,13 +56,16 @@ fn enter(planner: Planner, edit tx: Tx, new: NewAlteration) -> Created<Entered> 
     added.push(Schedule { id: ids[at], train, calendar, priority, stops })
   }
 
-  _ = Timetable.of(added) catch overlap { fail overlap_error(overlap) }
+  // Publishing checks this again, since other drafts may be published first.
+  proposal = Proposal { added }
+  latest = revisions.latest(edit tx)
+  proposal.check_against(edit tx, latest)
 
   id = row.required(tx.execute_one<Int>("""
     insert into {access.drafts_for_planner(planner)} (title, entered_by)
     values ({new.title}, {planner.account_id}) returning id
     """))
-  stored.add_schedules(edit tx, planner, id, added)
+  stored.add_schedules(edit tx, planner, id, proposal.added)
   Created(Entered { id, schedule_ids: ids })
 }
 
@@ -83,22 +86,22 @@ fn check_schedule(field: Str, new: NewSchedule, stations: Set<Text>) {
   }
 }
 
-// The train is a Code, so its name is safe to log and to send back.
-fn overlap_error(overlap: Overlap) -> error.Error {
-  Overlap { train, priority, day } = overlap
-  error.conflict(
-    error.any_text("train {train} would have two schedules of priority {priority} on {day}"),
-    code: "overlap",
-  )
-}
-
 // ## Reading
 
 type Status = draft | published | discarded
 Status is Json
 Status is Row
 
-data Alteration is Json, Row { id: Int, title: Title, status: Status, entered_by: Int }
+data Alteration is Json, Row {
+  id: Int,
+  title: Title,
+  status: Status,
+  entered_by: Int,
+  revision: Int?,
+  published_by: Int?,
+  published_at: Moment?,
+}
+
 data Filter is http.Query { status: Status? = none }
 
 fn list_alterations(

@@ -62,5 +62,16 @@ pub Migrations is db.Schema {
         create index stop_by_station on stop (station, schedule_id)
         """,
     ),
+    db.step(
+      "add_publication",
+      """
+        alter table alteration
+          add revision bigint unique,
+          add published_by bigint references account,
+          add published_at timestamptz,
+          add check (num_nonnulls(revision, published_by, published_at)
+            = case when status = 'published' then 3 else 0 end)
+        """,
+    ),
   ]
 }

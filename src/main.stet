@@ -12,12 +12,16 @@ import ./access { Role }
 import ./accounts
 import ./alterations
 import ./database
+import ./publishing
+import ./runs
 import ./stations
 
 fn add_routes(edit router: http.Router<Text>) {
   accounts.add_routes(edit router)
   stations.add_routes(edit router)
   alterations.add_routes(edit router)
+  publishing.add_routes(edit router)
+  runs.add_routes(edit router)
   router.health("/healthz", () => true)
 }
 

@@ -1,8 +1,9 @@
 // These tests run the real server beside an empty database, on a simulated network and clock.
 import json
 import keys { FakeKeys }
+import tasks
 import server/db { Schema }
-import server/scenarios { Reply, TestClient, anonymous, as_user }
+import server/scenarios { Reply, TestClient, anonymous, as_user, wait }
 import server/test_db
 import ./rail/calendars { Calendar }
 import ./rail/samples { in_march }
@@ -147,5 +148,112 @@ test "an alteration whose own schedules overlap is refused" {
     expect refused.status() == 409 and refused.text_at("code") == "overlap"
     expect refused.text_at("error")
       == "train T1 would have two schedules of priority 3 on 2027-03-10"
+  })
+}
+
+// ## Publishing
+
+fn Railway.draft(self, schedules: [Text]) -> Int { @enter(schedules).int_at("id") }
+
+fn Railway.publish(self, id: Int) -> Reply { @approver.post("/alterations/{id}/publish", "") }
+
+// Enters and publishes an alteration, and returns its id.
+fn Railway.alter(self, schedules: [Text]) -> Int {
+  id = @draft(schedules)
+  expect @publish(id).status() == 200
+  id
+}
+
+fn run_on(train: Str, day: Int, query: Str = "") -> Reply {
+  anonymous().get("/trains/{train}/runs/2027-03-{day.zero_pad(2)}{query}")
+}
+
+test "a draft changes nothing until an approver publishes it" {
+  with_railway(railway => {
+    id = railway.draft([schedule("T1", in_march(1, 31), 0, morning)])
+    expect railway.planner.post("/alterations/{id}/publish", "").status() == 403
+    expect admin().post("/alterations/{id}/publish", "").status() == 403
+    expect run_on("T1", 2).body == `{"revision":0,"status":"not_scheduled","stops":[]}`
+
+    expect railway.publish(id).int_at("revision") == 1
+    expect run_on("T1", 2).text_at("stops.1.arrival") == "08:30"
+    expect railway.planner.get("/alterations/{id}").int_at("published_by") == 3
+    expect railway.publish(id).text_at("code") == "not_a_draft"
+    expect railway.planner.post("/alterations/{id}/discard", "").text_at("code") == "not_a_draft"
+    expect railway.publish(99).status() == 404
+  })
+}
+
+test "a discarded draft can't be published" {
+  with_railway(railway => {
+    id = railway.draft([schedule("T1", in_march(1, 31), 0, morning)])
+    expect railway.planner.post("/alterations/{id}/discard", "").status() == 204
+    expect railway.publish(id).text_at("code") == "not_a_draft"
+  })
+}
+
+test "alterations lie over the season, and earlier revisions stay as they stood" {
+  with_railway(railway => {
+    _ = railway.alter([schedule("T1", in_march(1, 30), 0, morning)])
+    wait(1m)
+    _ = railway.alter([
+      schedule("T1", in_march(6, 14, [:sat, :sun]), 1, "A - 09:00, B 09:45 -"),
+      schedule("T1", in_march(7, 7), 2, ""),
+    ])
+
+    expect [5, 6, 7, 31].map(day => run_on("T1", day).text_at("status"))
+      == ["runs", "runs", "cancelled", "not_scheduled"]
+    expect [5, 6, 7, 8, 14].map(day => run_on("T1", day).int_at("schedule_id")) == [1, 2, 3, 1, 2]
+
+    expect run_on("T1", 7, "?revision=1").text_at("status") == "runs"
+    expect run_on("T1", 7, "?at=2027-03-01T09:00:45Z").int_at("revision") == 1
+    expect run_on("T1", 7, "?at=0000-01-01T00:00:00Z").int_at("revision") == 0
+    expect run_on("T1", 7, "?at=9999-12-31T00:00:00Z").int_at("revision") == 2
+    expect run_on("T1", 7, "?revision=3").status() == 404
+    expect run_on("T1", 7, "?revision=1&at=2027-03-01T09:00:45Z").status() == 400
+  })
+}
+
+test "an overlap with what's published is refused on entry, and again on publishing" {
+  with_railway(railway => {
+    late = railway.draft([
+      schedule("T2", in_march(1, 31), 0, morning),
+      schedule("T1", in_march(10, 20), 0, morning),
+    ])
+    _ = railway.alter([schedule("T1", in_march(1, 10), 0, morning)])
+
+    expect railway.enter([schedule("T1", in_march(1, 1), 0, "")]).text_at("code") == "overlap"
+    expect railway.publish(late).text_at("code") == "overlap"
+    expect run_on("T2", 2).text_at("status") == "not_scheduled"
+  })
+}
+
+test "of drafts published at once, only one of those that overlap gets through" {
+  with_railway(railway => {
+    ids = ["T1", "T1", "T1", "T2", "T3"].map(train => railway.draft([
+      schedule(train, in_march(1, 31), 0, morning),
+    ]))
+    replies = tasks.map_index(ids.size, at => railway.publish(ids[at]))
+
+    expect replies[..3].map(reply => reply.status()).sorted() == [200, 409, 409]
+    published = replies.filter(reply => reply.status() == 200)
+    expect published.map(reply => reply.int_at("revision")).sorted() == [1, 2, 3]
+  })
+}
+
+test "a retry doesn't enter or publish twice, even if a reply is lost" {
+  with_railway(railway => {
+    keyed = Railway {
+      planner: railway.planner.with_header("idempotency-key", "k"),
+      approver: railway.approver.with_header("idempotency-key", "k"),
+    }
+
+    season = [schedule("T1", in_march(1, 31), 0, morning)]
+
+    _ = simulate(only: [:lost_reply], () => keyed.enter(season))
+    id = keyed.draft(season)
+    _ = simulate(only: [:lost_reply], () => keyed.publish(id))
+    expect keyed.publish(id).int_at("revision") == 1
+    expect railway.planner.get("/alterations").int_at("items.size") == 1
   })
 }

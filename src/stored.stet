@@ -5,6 +5,8 @@ import ./access { Planner, Schedules }
 import ./rail/calendars { Calendar }
 import ./rail/codes { Code }
 import ./rail/schedules { Priority, Schedule, Stop }
+import ./rail/timetables { Timetable }
+import ./rail/trains { Overlap }
 
 data ScheduleRow is Row { id: Int, train: Code, calendar: Calendar, priority: Priority }
 data StopRow is Row { schedule_id: Int, position: Int, stop: Stop }
@@ -27,6 +29,31 @@ pub fn schedules(edit tx: Tx, rows: sql.Rows<Schedules>) -> List<Schedule> {
     priority: schedule.priority,
     stops: stops[schedule.id],
   })
+}
+
+// Returns the schedules that these trains had in a revision. Those whose dates are wholly outside
+// the days `first` to `last` are left out.
+pub fn published(
+  edit tx: Tx,
+  revision: Int,
+  codes: [Text],
+  first: Int,
+  last: Int,
+) -> List<Schedule> {
+  schedules(edit tx, published_between(revision, first, last).where("train = any({codes})"))
+}
+
+// Returns a revision's timetable, which is right only for these trains on the days `first` to
+// `last`.
+pub fn timetable(edit tx: Tx, revision: Int, codes: [Text], first: Int, last: Int) -> Timetable {
+  Timetable.of(published(edit tx, revision, codes, first, last)) catch Overlap(_) {
+    panic("no overlap is ever published")
+  }
+}
+
+fn published_between(revision: Int, first: Int, last: Int) -> sql.Rows<Schedules> {
+  access.published_schedules(revision)
+    .where("first_day <= date 'epoch' + {last}::int and last_day >= date 'epoch' + {first}::int")
 }
 
 // Returns ids for `count` new schedules, in rising order.

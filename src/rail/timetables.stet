@@ -10,3 +10,8 @@ pub fn Timetable.of(schedules: [Schedule]) -> Timetable {
   for schedule in schedules { trains.get_or_insert(schedule.train, Train()).add(schedule) }
   Timetable { trains }
 }
+
+const unscheduled = Train()
+
+// A train that the timetable doesn't name has no schedules.
+pub fn Timetable.train(self, code: Str) -> read Train { @trains.get(code) else unscheduled }

@@ -1,0 +1,53 @@
+// The routes that publish a draft or discard it.
+import error
+import json { Json }
+import sql { Row }
+import server/db { Tx }
+import server/http { SignedIn }
+import server/row
+import server/verbs { Verbs }
+import ./access { Approver }
+import ./proposals
+import ./revisions
+
+pub fn add_routes(edit router: http.Router<Text>) {
+  router.change("POST /alterations/:id/discard", discard)
+  router.with(http.Options { cpu: 5s }, large => {
+    large.change("POST /alterations/:id/publish", publish)
+  })
+}
+
+fn check_is_draft(edit tx: Tx, caller: SignedIn<Text>, id: Int) {
+  is_draft =
+    tx.one<Bool>("select status = 'draft' from {access.alterations(caller)} where id = {id}")
+  if not error.found(is_draft) {
+    fail error.conflict("it has been published or discarded", code: "not_a_draft")
+  }
+}
+
+fn discard(caller: SignedIn<Text>, edit tx: Tx, id: Int) {
+  check_is_draft(edit tx, caller, id)
+  tx.must_change(
+    "update {access.drafts_to_discard(caller)} set status = 'discarded' where id = {id}"
+  )
+}
+
+data Published is Json, Row { revision: Int, published_at: Moment }
+
+// Two publications at once both take the next revision, so one of them is run again, and is then
+// checked against the other.
+fn publish(approver: Approver, edit tx: Tx, id: Int) -> Published {
+  check_is_draft(edit tx, approver.caller, id)
+  latest = revisions.latest(edit tx)
+  proposals.read(edit tx, approver.caller, id).check_against(edit tx, latest)
+
+  // A later revision never has an earlier time, even if the clock is put back.
+  previous =
+    tx.one<Moment>("select published_at from {access.publications()} where revision = {latest}")
+  row.required(tx.execute_one<Published>("""
+    update {access.alterations_for_approver(approver)}
+    set status = 'published', revision = {latest + 1}, published_by = {approver.account_id},
+      published_at = greatest(clock_timestamp(), {previous})
+    where id = {id} returning revision, published_at
+    """))
+}
