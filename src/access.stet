@@ -114,12 +114,22 @@ Schedules is tables.Shared { name = "schedule" }
 // The schedules of one revision. These are the only ones that a passenger's request can reach.
 pub fn published_schedules(revision: Int) -> sql.Rows<Schedules> {
   published = publications().where("revision <= {revision}")
-  Schedules.rows().where("alteration_id in (select alteration.id from {published})").read_only()
+  withdrawals =
+    Withdrawals.rows().read_only().where("alteration_id in (select alteration.id from {published})")
+  Schedules.rows()
+    .read_only()
+    .where("alteration_id in (select alteration.id from {published})")
+    .where("not exists (select 1 from {withdrawals} where withdrawal.schedule_id = schedule.id)")
 }
 
 // The schedules that an alteration adds, whether or not it's published.
 pub fn schedules_in(_: SignedIn<Text>, alteration_id: Int) -> sql.Rows<Schedules> {
   Schedules.rows().where("alteration_id = {alteration_id}").read_only()
+}
+
+pub fn schedules_withdrawn_by(_: SignedIn<Text>, alteration_id: Int) -> sql.Rows<Schedules> {
+  withdrawals = Withdrawals.rows().where("alteration_id = {alteration_id}").read_only()
+  Schedules.rows().where("id in (select withdrawal.schedule_id from {withdrawals})").read_only()
 }
 
 pub fn schedules_for_planner(_: Planner) -> sql.Writable<Schedules, sql.Everyone> {
@@ -133,3 +143,10 @@ Stops is tables.Shared { name = "stop" }
 pub fn stops() -> sql.Rows<Stops> { Stops.rows().read_only() }
 
 pub fn stops_for_planner(_: Planner) -> sql.Writable<Stops, sql.Everyone> { Stops.rows() }
+
+pub type Withdrawals {}
+Withdrawals is tables.Shared { name = "withdrawal" }
+
+pub fn withdrawals_for_planner(_: Planner) -> sql.Writable<Withdrawals, sql.Everyone> {
+  Withdrawals.rows()
+}

@@ -1,6 +1,6 @@
-// The routes for alterations. An alteration is a set of schedules that's published all at once,
-// whether it's one cancellation or a whole season. It can't be edited, so what an approver has read
-// is what they publish.
+// The routes for alterations. An alteration adds and withdraws schedules, and is published all at
+// once, whether it's one cancellation or a whole season. It can't be edited, so what an approver
+// has read is what they publish.
 import error
 import format
 import json { Json }
@@ -41,24 +41,27 @@ data NewSchedule is Json {
   is_cancellation: Bool = false,
 }
 
-data NewAlteration is Json { title: Title, schedules: List<NewSchedule> }
+data NewAlteration is Json {
+  title: Title,
+  schedules: List<NewSchedule> = [],
+  withdraws: Set<Int> = Set(),
+}
+
 data Entered is Json { id: Int, schedule_ids: List<Int> }
 
 fn enter(planner: Planner, edit tx: Tx, new: NewAlteration) -> Created<Entered> {
-  if new.schedules.is_empty() { fail refusals.invalid("schedules", "can't be empty") }
-
-  stations = Set.of(tx.all<Text>("select code from {access.stations()}"))
-  ids = stored.new_schedule_ids(edit tx, new.schedules.size)
-  var added = List<Schedule>()
-  for at, entry in new.schedules {
-    check_schedule("schedules[{at}]", entry, stations)
-    NewSchedule { train, calendar, priority, stops, .. } = entry
-    added.push(Schedule { id: ids[at], train, calendar, priority, stops })
+  if new.schedules.is_empty() and new.withdraws.is_empty() {
+    fail refusals.invalid("schedules", "can't be empty unless a schedule is withdrawn")
   }
 
-  // Publishing checks this again, since other drafts may be published first.
-  proposal = Proposal { added }
   latest = revisions.latest(edit tx)
+  added = new_schedules(edit tx, new.schedules)
+  to_withdraw = access.published_schedules(latest).where("id = any({new.withdraws.keys()})")
+  withdrawn = stored.schedules(edit tx, to_withdraw)
+  if withdrawn.size != new.withdraws.size { fail proposals.not_published() }
+
+  // Publishing checks this again, since other drafts may be published first.
+  proposal = Proposal { added, withdrawn }
   proposal.check_against(edit tx, latest)
 
   id = row.required(tx.execute_one<Int>("""
@@ -66,7 +69,22 @@ fn enter(planner: Planner, edit tx: Tx, new: NewAlteration) -> Created<Entered> 
     values ({new.title}, {planner.account_id}) returning id
     """))
   stored.add_schedules(edit tx, planner, id, proposal.added)
-  Created(Entered { id, schedule_ids: ids })
+  stored.add_withdrawals(edit tx, planner, id, proposal.withdrawn)
+  Created(Entered { id, schedule_ids: proposal.added.map(schedule => schedule.id) })
+}
+
+// Checks each entry, and gives it an id.
+fn new_schedules(edit tx: Tx, entries: [NewSchedule]) -> List<Schedule> {
+  stations = Set.of(tx.all<Text>("select code from {access.stations()}"))
+  ids = stored.new_schedule_ids(edit tx, entries.size)
+  var added = List<Schedule>()
+  for at, entry in entries {
+    check_schedule("schedules[{at}]", entry, stations)
+    NewSchedule { train, calendar, priority, stops, .. } = entry
+    added.push(Schedule { id: ids[at], train, calendar, priority, stops })
+  }
+
+  added
 }
 
 // A cancellation has to say that it's one, so that stops left out by mistake don't cancel a train.
@@ -115,16 +133,23 @@ fn list_alterations(
 }
 
 data ShownSchedule is Json { schedule: format.Flat<Schedule>, is_cancellation: Bool }
-data ShownAlteration is Json { alteration: format.Flat<Alteration>, schedules: List<ShownSchedule> }
+
+data ShownAlteration is Json {
+  alteration: format.Flat<Alteration>,
+  schedules: List<ShownSchedule>,
+  withdraws: List<ShownSchedule>,
+}
 
 fn show_alteration(caller: SignedIn<Text>, edit tx: Tx, id: Int) -> ShownAlteration {
   alteration = error.found(tx.find<Alteration>(access.alterations(caller), id))
-  added = stored.schedules(edit tx, access.schedules_in(caller, id))
+  proposal = proposals.read(edit tx, caller, id)
   ShownAlteration {
     alteration: format.Flat(alteration),
-    schedules: added.map(schedule => ShownSchedule {
-      schedule: format.Flat(schedule),
-      is_cancellation: schedule.is_cancellation(),
-    }),
+    schedules: proposal.added.map(shown),
+    withdraws: proposal.withdrawn.map(shown),
   }
+}
+
+fn shown(schedule: Schedule) -> ShownSchedule {
+  ShownSchedule { schedule: format.Flat(schedule), is_cancellation: schedule.is_cancellation() }
 }

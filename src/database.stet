@@ -73,5 +73,16 @@ pub Migrations is db.Schema {
             = case when status = 'published' then 3 else 0 end)
         """,
     ),
+    // A schedule that's withdrawn keeps its rows, since earlier revisions still have it.
+    db.step(
+      "create_withdrawal",
+      """
+        create table withdrawal (
+          alteration_id bigint not null references alteration,
+          schedule_id bigint not null references schedule,
+          primary key (alteration_id, schedule_id));
+        create index withdrawal_by_schedule on withdrawal (schedule_id)
+        """,
+    ),
   ]
 }

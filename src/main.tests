@@ -82,12 +82,16 @@ fn schedule(train: Str, calendar: Calendar, priority: Int, journey: Str) -> Text
     .finish()
 }
 
-fn alteration(schedules: [Text]) -> Text {
-  `{"title":"Works","schedules":[` + schedules.join(",") + "]}"
+fn alteration(schedules: [Text], withdraws: [Int] = []) -> Text {
+  `{"title":"Works","schedules":[`
+    + schedules.join(",")
+    + `],"withdraws":`
+    + json.encode(withdraws)
+    + "}"
 }
 
-fn Railway.enter(self, schedules: [Text]) -> Reply {
-  @planner.post("/alterations", alteration(schedules))
+fn Railway.enter(self, schedules: [Text], withdraws: [Int] = []) -> Reply {
+  @planner.post("/alterations", alteration(schedules, withdraws))
 }
 
 const morning: Str = "A - 08:00, B 08:30 -"
@@ -153,13 +157,15 @@ test "an alteration whose own schedules overlap is refused" {
 
 // ## Publishing
 
-fn Railway.draft(self, schedules: [Text]) -> Int { @enter(schedules).int_at("id") }
+fn Railway.draft(self, schedules: [Text], withdraws: [Int] = []) -> Int {
+  @enter(schedules, withdraws).int_at("id")
+}
 
 fn Railway.publish(self, id: Int) -> Reply { @approver.post("/alterations/{id}/publish", "") }
 
 // Enters and publishes an alteration, and returns its id.
-fn Railway.alter(self, schedules: [Text]) -> Int {
-  id = @draft(schedules)
+fn Railway.alter(self, schedules: [Text], withdraws: [Int] = []) -> Int {
+  id = @draft(schedules, withdraws)
   expect @publish(id).status() == 200
   id
 }
@@ -255,5 +261,37 @@ test "a retry doesn't enter or publish twice, even if a reply is lost" {
     _ = simulate(only: [:lost_reply], () => keyed.publish(id))
     expect keyed.publish(id).int_at("revision") == 1
     expect railway.planner.get("/alterations").int_at("items.size") == 1
+  })
+}
+
+// ## Withdrawing
+
+test "withdrawing a schedule uncovers the one below, and frees its priority" {
+  with_railway(railway => {
+    _ = railway.alter([
+      schedule("T1", in_march(1, 31), 0, morning),
+      schedule("T1", in_march(6, 7), 1, ""),
+    ])
+    id = railway.draft([schedule("T1", in_march(7, 8), 1, "")], withdraws: [2])
+    expect railway.approver.get("/alterations/{id}").int_at("withdraws.0.id") == 2
+    expect run_on("T1", 6).text_at("status") == "cancelled"
+
+    expect railway.publish(id).status() == 200
+    expect [6, 7, 8].map(day => run_on("T1", day).int_at("schedule_id")) == [1, 3, 3]
+    expect [6, 7, 8].map(day => run_on("T1", day, "?revision=1").int_at("schedule_id")) == [2, 2, 1]
+  })
+}
+
+test "only a schedule that's in the timetable can be withdrawn, and only once" {
+  with_railway(railway => {
+    _ = railway.alter([schedule("T1", in_march(1, 31), 0, morning)])
+    _ = railway.draft([schedule("T2", in_march(1, 31), 0, morning)])
+    for id in [2, 99] {
+      expect railway.enter([], withdraws: [id]).text_at("code") == "not_published"
+    }
+
+    ids = [railway.draft([], withdraws: [1]), railway.draft([], withdraws: [1])]
+    expect tasks.map_index(2, at => railway.publish(ids[at]).status()).sorted() == [200, 409]
+    expect run_on("T1", 6).text_at("status") == "not_scheduled"
   })
 }

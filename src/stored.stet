@@ -78,3 +78,10 @@ pub fn add_schedules(edit tx: Tx, planner: Planner, alteration_id: Int, added: [
   _ = tx.insert_all(access.schedules_for_planner(planner), schedule_rows)
   _ = tx.insert_all(access.stops_for_planner(planner), stop_rows)
 }
+
+data WithdrawalRow is Row { alteration_id: Int, schedule_id: Int }
+
+pub fn add_withdrawals(edit tx: Tx, planner: Planner, alteration_id: Int, withdrawn: [Schedule]) {
+  rows = withdrawn.map(schedule => WithdrawalRow { alteration_id, schedule_id: schedule.id })
+  _ = tx.insert_all(access.withdrawals_for_planner(planner), rows)
+}
