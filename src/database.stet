@@ -1,5 +1,6 @@
 // The tables, and the rules that the database itself keeps.
 import server/db
+import server/db_rules
 import server/idempotency_sql
 
 pub type Migrations {}
@@ -84,5 +85,14 @@ pub Migrations is db.Schema {
         create index withdrawal_by_schedule on withdrawal (schedule_id)
         """,
     ),
+    // Earlier revisions are read from these rows, so none may change once it's published.
+    db_rules.on_update("only_a_draft_changes", "alteration", "old.status = 'draft'"),
+    db_rules.on_update("schedule_is_final", "schedule", "false"),
+    db_rules.on_update("stop_is_final", "stop", "false"),
+    db_rules.on_update("withdrawal_is_final", "withdrawal", "false"),
+    db_rules.on_delete("alteration_is_kept", "alteration", "false"),
+    db_rules.on_delete("schedule_is_kept", "schedule", "false"),
+    db_rules.on_delete("stop_is_kept", "stop", "false"),
+    db_rules.on_delete("withdrawal_is_kept", "withdrawal", "false"),
   ]
 }

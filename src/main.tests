@@ -1,8 +1,10 @@
 // These tests run the real server beside an empty database, on a simulated network and clock.
+import error
 import json
 import keys { FakeKeys }
+import sql
 import tasks
-import server/db { Schema }
+import server/db { Db, Schema }
 import server/scenarios { Reply, TestClient, anonymous, as_user, wait }
 import server/test_db
 import ./rail/calendars { Calendar }
@@ -293,5 +295,31 @@ test "only a schedule that's in the timetable can be withdrawn, and only once" {
     ids = [railway.draft([], withdraws: [1]), railway.draft([], withdraws: [1])]
     expect tasks.map_index(2, at => railway.publish(ids[at]).status()).sorted() == [200, 409]
     expect run_on("T1", 6).text_at("status") == "not_scheduled"
+  })
+}
+
+test "the database itself refuses to rewrite history" {
+  with_railway(railway => {
+    _ = railway.alter([schedule("T1", in_march(1, 31), 0, morning)])
+    _ = railway.alter([], withdraws: [1])
+
+    with db.Pool = db.new_pool(), Db = test_db.of_scene() {
+      rewrites: List<Sql> = [
+        "update alteration set revision = 7 where id = 1",
+        "update schedule set priority = 1",
+        "update stop set departure = '07:00'",
+        "update withdrawal set alteration_id = 1",
+        "delete from stop",
+        "delete from withdrawal",
+      ]
+      for rewrite in rewrites {
+        expect db.execute(db.unchecked(rewrite)) fails error.Error { status: 500, .. }
+      }
+
+      expect db.execute(db.unchecked("update station set name = 'Elsewhere'")) == 4
+    }
+
+    expect run_on("T1", 6, "?revision=1").text_at("stops.0.departure") == "08:00"
+    expect run_on("T1", 6, "?revision=2").text_at("status") == "not_scheduled"
   })
 }
