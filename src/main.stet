@@ -11,6 +11,7 @@ import server/http
 import ./access { Role }
 import ./accounts
 import ./alterations
+import ./boards
 import ./database
 import ./publishing
 import ./runs
@@ -22,6 +23,7 @@ fn add_routes(edit router: http.Router<Text>) {
   alterations.add_routes(edit router)
   publishing.add_routes(edit router)
   runs.add_routes(edit router)
+  boards.add_routes(edit router)
   router.health("/healthz", () => true)
 }
 

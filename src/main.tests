@@ -323,3 +323,62 @@ test "the database itself refuses to rewrite history" {
     expect run_on("T1", 6, "?revision=2").text_at("status") == "not_scheduled"
   })
 }
+
+// ## Departure lists
+
+// Returns a line for each departure, such as "00:06 N1 to C".
+fn board(station: Str, date: Str, query: Str = "") -> List<Text> {
+  reply = anonymous().get("/stations/{station}/departures/{date}{query}")
+  List.filled_by(reply.int_at("departures.size"), at => {
+    field = "departures.{at}"
+    "{reply.text_at("{field}.time")} {reply.text_at("{field}.train")} to {reply.text_at("{field}.destination")}"
+  })
+}
+
+const night: Str = "A - 23:50, B 24:05 24:06, C 24:30 -"
+
+test "a departure list is in order of time, and has last night's trains" {
+  with_railway(railway => {
+    _ = railway.alter([
+      schedule("T2", in_march(1, 31), 0, "B - 08:00, C 08:30 -"),
+      schedule("T1", in_march(1, 31), 0, "B - 08:00, A 08:30 -"),
+      schedule("N1", in_march(1, 31), 0, night),
+    ])
+
+    expect board("B", "2027-03-01") == ["08:00 T1 to A", "08:00 T2 to C"]
+    expect board("B", "2027-03-02") == ["00:06 N1 to C", "08:00 T1 to A", "08:00 T2 to C"]
+    expect anonymous().get("/stations/B/departures/2027-04-01").json_at("departures")
+      == `[{"time":"00:06","train":"N1","operating_day":"2027-03-31","destination":"C","schedule_id":3}]`
+    expect board("C", "2027-03-02").is_empty()
+    expect anonymous().get("/stations/Z/departures/2027-03-02").status() == 404
+  })
+}
+
+test "a train that's diverted or cancelled leaves the list, once that's published" {
+  with_railway(railway => {
+    _ = railway.alter([schedule("N1", in_march(1, 31), 0, night)])
+    id = railway.draft([
+      schedule("N1", in_march(5, 5), 1, "A - 23:50, D 24:10 24:11, C 24:40 -"),
+      schedule("N1", in_march(6, 6), 1, ""),
+    ])
+    expect board("B", "2027-03-06").size == 1 and board("D", "2027-03-06").is_empty()
+
+    expect railway.publish(id).status() == 200
+    expect [5, 6, 7, 8].map(day => board("B", "2027-03-0{day}").size) == [1, 0, 0, 1]
+    expect board("D", "2027-03-06") == ["00:11 N1 to C"]
+    expect board("B", "2027-03-06", "?revision=1") == ["00:06 N1 to C"]
+  })
+}
+
+fn for_all_time() -> Calendar {
+  json.decode<Calendar>(`{"first_day":"0001-01-01","last_day":"9999-12-31"}`)
+}
+
+test "the first and the last date have departure lists" {
+  with_railway(railway => {
+    _ = railway.alter([schedule("N1", for_all_time(), 0, night)])
+    expect board("B", "0001-01-01").is_empty() and board("A", "0001-01-01").size == 1
+    expect board("B", "9999-12-31").size == 1
+    expect anonymous().get("/stations/B/departures/0000-12-31").status() == 404
+  })
+}

@@ -51,6 +51,21 @@ pub fn timetable(edit tx: Tx, revision: Int, codes: [Text], first: Int, last: In
   }
 }
 
+// Returns the trains that may call at a station on those operating days. Whether one does depends
+// on all of its schedules, since one that doesn't call there may win.
+pub fn trains_calling_at(
+  edit tx: Tx,
+  revision: Int,
+  station: Code,
+  first: Int,
+  last: Int,
+) -> List<Text> {
+  tx.all<Text>("""
+    select distinct train from {published_between(revision, first, last)}
+    where id in (select stop.schedule_id from {access.stops()} where stop.station = {station})
+    """)
+}
+
 fn published_between(revision: Int, first: Int, last: Int) -> sql.Rows<Schedules> {
   access.published_schedules(revision)
     .where("first_day <= date 'epoch' + {last}::int and last_day >= date 'epoch' + {first}::int")

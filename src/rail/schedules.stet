@@ -30,6 +30,8 @@ pub Time is FromText {
   }
 }
 
+pub fn Time.on_the_clock(self) -> Time { Time { minutes: @minutes % minutes_per_day } }
+
 pub data Stop is Json, Row { station: Code, arrival: Time? = none, departure: Time? = none }
 
 // A higher number wins.
