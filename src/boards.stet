@@ -1,4 +1,4 @@
-// The route for a station's departure list.
+// The routes for a station's departure list, and for what has changed in it.
 import error
 import json { Json }
 import server/db { Tx }
@@ -7,13 +7,16 @@ import server/verbs { Verbs }
 import ./access
 import ./rail/calendars { Day }
 import ./rail/codes { Code }
-import ./rail/departures
-import ./rail/schedules { Time }
+import ./rail/comparisons
+import ./rail/departures { Departure }
+import ./rail/schedules { Stop, Time }
+import ./refusals
 import ./revisions { AsOf }
 import ./stored
 
 pub fn add_routes(edit router: http.Router<Text>) {
   router.query("GET /stations/:station/departures/:date", list_departures)
+  router.query("GET /stations/:station/departures/:date/changes", list_changes)
 }
 
 // `time` is what the station's clock shows, so it's always before 24:00.
@@ -49,6 +52,71 @@ fn list_departures(_: Anyone, edit tx: Tx, station: Code, date: Day, as_of: AsOf
 
   listed.sort_by(entry => (entry.time.minutes, entry.train[..]))
   Board { revision, departures: listed }
+}
+
+// Its times are on the operating day, since it may be on either side of midnight.
+data Version is Json { departure: Time, onward: List<Stop>, schedule_id: Int }
+
+type ChangeKind = added | removed | altered
+
+data ListedChange is Json {
+  change: ChangeKind,
+  train: Text,
+  operating_day: Day,
+  was: Version?,
+  now: Version?,
+}
+
+data Comparison is Json { from_revision: Int, revision: Int, changes: List<ListedChange> }
+
+fn list_changes(_: Anyone, edit tx: Tx, station: Code, date: Day, looked_up: AsOf) -> Comparison {
+  check_station(edit tx, station)
+  if looked_up.revision is none and looked_up.at is none {
+    fail refusals.invalid("revision", "is needed, or else the time at which it was looked up")
+  }
+
+  (from_revision, revision) = (looked_up.find(edit tx), revisions.latest(edit tx))
+  (eve, day) = (date.number - 1, date.number)
+  var calling = Set.of(stored.trains_calling_at(edit tx, from_revision, station, eve, day))
+  calling.extend(stored.trains_calling_at(edit tx, revision, station, eve, day))
+  before = stored.timetable(edit tx, from_revision, calling.keys(), eve, day)
+  after = stored.timetable(edit tx, revision, calling.keys(), eve, day)
+
+  var changes = List<ListedChange>()
+  for code in calling {
+    for change in comparisons.on_date(before.train(code), after.train(code), station, day) {
+      changes.push(ListedChange {
+        change: if change.was is none {
+          :added
+        } else if change.now is none {
+          :removed
+        } else {
+          :altered
+        },
+        train: code,
+        operating_day: Day { number: change.operating_day },
+        was: change.was.map(version_of),
+        now: change.now.map(version_of),
+      })
+    }
+  }
+
+  changes.sort_by(entry => (entry.minute(), entry.train[..]))
+  Comparison { from_revision, revision, changes }
+}
+
+fn version_of(departure: Departure) -> Version {
+  Version {
+    departure: departure.time,
+    onward: departure.onward,
+    schedule_id: departure.schedule_id,
+  }
+}
+
+// Changes are listed by when the passenger expected the train, or by its new time if it's new.
+fn ListedChange.minute(self) -> Int {
+  departure = @was?.departure else @now?.departure else panic("a change has at least one side")
+  @operating_day.number * schedules.minutes_per_day + departure.minutes
 }
 
 fn check_station(edit tx: Tx, code: Code) {

@@ -382,3 +382,38 @@ test "the first and the last date have departure lists" {
     expect anonymous().get("/stations/B/departures/0000-12-31").status() == 404
   })
 }
+
+test "a passenger sees what has changed since they looked" {
+  with_railway(railway => {
+    _ = railway.alter([
+      schedule("N1", in_march(1, 31), 0, night),
+      schedule("T1", in_march(1, 31), 0, "B - 08:00, C 08:30 -"),
+      schedule("T2", in_march(1, 31), 0, "B - 09:00, C 09:30 -"),
+    ])
+    path = "/stations/B/departures/2027-03-06"
+    seen = anonymous().get(path).int_at("revision")
+    expect anonymous().get("{path}/changes?revision={seen}").int_at("changes.size") == 0
+
+    wait(1m)
+    _ = railway.alter([schedule("N1", in_march(5, 5), 1, "")])
+    _ = railway.alter([
+      schedule("T1", in_march(6, 6), 1, "B - 07:50, C 08:30 -"),
+      schedule("BUS", in_march(6, 6), 0, "B - 00:20, C 01:00 -"),
+    ])
+
+    for since in ["revision={seen}", "at=2027-03-01T09:00:45Z"] {
+      compared = anonymous().get("{path}/changes?{since}")
+      expect compared.int_at("from_revision") == 1 and compared.int_at("revision") == 3
+      expect compared.int_at("changes.size") == 3
+      expect compared.json_at("changes.0")
+        == `{"change":"removed","train":"N1","operating_day":"2027-03-05","was":`
+          + `{"departure":"24:06","onward":[{"station":"C","arrival":"24:30"}],"schedule_id":1}}`
+      expect compared.text_at("changes.1.change") == "added"
+      expect compared.text_at("changes.2.change") == "altered"
+      expect compared.text_at("changes.2.was.departure") == "08:00"
+      expect compared.text_at("changes.2.now.departure") == "07:50"
+    }
+
+    expect anonymous().get("{path}/changes").status() == 400
+  })
+}

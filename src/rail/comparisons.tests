@@ -1,0 +1,34 @@
+import ./samples { in_march, march, schedule, train }
+
+// Returns the changes at B on a date, if the run of March 5 is altered from one journey to another.
+fn changes(from: Str, to: Str, date: Int = 5) -> List<Text> {
+  before = train([schedule(in_march(1, 31), 0, from)])
+  after = train([schedule(in_march(1, 31), 0, from), schedule(in_march(5, 5), 1, to)])
+  on_date(before, after, "B", march(date))
+    .map(change => "{change.was?.time.text() else "none"} to {change.now?.time.text() else "none"}")
+}
+
+const usual: Str = "A - 23:40, B 23:54 23:55, C 24:10 24:11, D 24:30 -"
+
+expect changes(usual, usual).is_empty()
+expect changes(usual, "") == ["23:55 to none"]
+expect changes("", usual) == ["none to 23:55"]
+expect changes(usual, "A - 23:40, B 23:54 -") == ["23:55 to none"]
+
+test "a change further on counts, and one earlier doesn't" {
+  expect changes(usual, "A - 23:40, B 23:54 23:55, D 24:30 -") == ["23:55 to 23:55"]
+  expect changes(usual, usual.replace("24:30", "24:50")) == ["23:55 to 23:55"]
+  expect changes(usual, "B - 23:55, C 24:10 24:11, D 24:30 -").is_empty()
+}
+
+test "a departure that's moved past midnight is a change on both dates" {
+  later = usual.replace("23:55", "24:05")
+  expect [4, 5, 6, 7].map(date => changes(usual, later, date))
+    == [[], ["23:55 to 24:05"], ["23:55 to 24:05"], []]
+}
+
+test "on a loop, only the call that was dropped is a change" {
+  second_lap = "B - 09:00, C 09:30 -"
+  expect changes("B - 08:00, A 08:30 08:31, B 08:59 09:00, C 09:30 -", second_lap)
+    == ["08:00 to none"]
+}
