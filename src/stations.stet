@@ -7,6 +7,7 @@ import server/owned
 import server/verbs { Verbs }
 import ./access { Approver }
 import ./rail/codes { Code }
+import ./rail/connections { TransferMinutes }
 
 pub fn add_routes(edit router: http.Router<Text>) {
   router.read("GET /stations", list_stations)
@@ -14,7 +15,6 @@ pub fn add_routes(edit router: http.Router<Text>) {
 }
 
 type Name = Text where 1 <= it.char_count() <= 100
-type TransferMinutes = Int where 0 <= it <= 1440
 
 data Station is Json, Row { code: Code, name: Name, transfer_minutes: TransferMinutes }
 data NewStation is Json { name: Name, transfer_minutes: TransferMinutes }

@@ -1,5 +1,6 @@
 // Short ways for tests to write days, stops and schedules.
 import ./calendars { Calendar, Day, Weekday }
+import ./connections { Connection, DayOffset, Promise }
 import ./schedules { Schedule, Stop, Time }
 import ./trains { Train }
 
@@ -34,4 +35,10 @@ pub fn train(schedules: [Schedule]) -> Train {
   var built = Train()
   for one in schedules { built.add(one) }
   built
+}
+
+// From T1 to T2, with five minutes needed to change.
+pub fn connection_at_b(calendar: Calendar, onward_day_offset: DayOffset) -> Connection {
+  promise = Promise { station: "B", feeder: "T1", onward: "T2", calendar, onward_day_offset }
+  Connection { id: 1, promise, transfer_minutes: 5 }
 }

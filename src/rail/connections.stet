@@ -1,0 +1,92 @@
+// Whether a promised connection holds on a day.
+import json { Json }
+import sql { Row }
+import ./calendars { Calendar }
+import ./codes { Code }
+import ./schedules { Schedule, Time, minutes_per_day }
+import ./trains { Train }
+
+pub type TransferMinutes = Int where 0 <= it <= minutes_per_day
+pub type DayOffset = Int where -1 <= it <= 1
+
+// Which of a train's arrivals at a station is meant, or which of its departures, counting from 1.
+pub type Visit = Int where 1 <= it
+
+// Passengers who arrive at `station` on the feeder are promised that they can catch the onward
+// train.
+pub data Promise is Json, Row {
+  station: Code,
+  feeder: Code,
+  onward: Code,
+
+  // The feeder's operating days.
+  calendar: Calendar,
+
+  // How many days after the feeder the onward train sets out. It has no default, since around
+  // midnight a wrong guess would watch another day's train, and find plenty of time to catch it.
+  onward_day_offset: DayOffset,
+
+  // These matter only for a train that calls at the station more than once.
+  feeder_visit: Visit = 1,
+  onward_visit: Visit = 1,
+}
+
+// Why a connection is broken. The minutes to change are negative if the onward train leaves first.
+pub type Breach =
+  | feeder_does_not_run
+  | feeder_does_not_stop
+  | onward_does_not_run
+  | onward_does_not_stop
+  | too_little_time(minutes_to_change: Int)
+
+// A promise, with the time that it takes to change trains at its station.
+pub data Connection is Row { id: Int, promise: Promise, transfer_minutes: TransferMinutes }
+
+// Returns why the connection is broken on one of the feeder's operating days, or none if it's kept.
+pub fn Connection.breach_on(self, feeder: Train, onward: Train, day: Int) -> Breach? {
+  // It's kept exactly if both promised stops are made, at least the transfer time apart.
+  claim (result is none)
+    == (feeder.schedule_on(day) is some(inbound)
+      and onward.schedule_on(day + @promise.onward_day_offset) is some(outbound)
+      and arrivals(inbound, @promise.station).get(@promise.feeder_visit - 1) is some(arrival)
+      and departures(outbound, @promise.station).get(@promise.onward_visit - 1) is some(departure)
+      and day * 1440 + arrival.minutes + @transfer_minutes
+        <= (day + @promise.onward_day_offset) * 1440 + departure.minutes)
+
+  // If it's kept, nobody is stranded: there's a stop to get off at, and one to get on at in time.
+  claim if result is none {
+    feeder.schedule_on(day) is some(inbound)
+      and onward.schedule_on(day + @promise.onward_day_offset) is some(outbound)
+      and any off in inbound.stops {
+        any on in outbound.stops {
+          off.station == @promise.station
+            and on.station == @promise.station
+            and off.arrival is some(arrival)
+            and on.departure is some(departure)
+            and @promise.onward_day_offset * 1440 + departure.minutes - arrival.minutes
+              >= @transfer_minutes
+        }
+      }
+  }
+
+  inbound = feeder.schedule_on(day) else return :feeder_does_not_run
+  if inbound.is_cancellation() { return :feeder_does_not_run }
+  arrival = arrivals(inbound, @promise.station).get(@promise.feeder_visit - 1)
+    else return :feeder_does_not_stop
+
+  outbound = onward.schedule_on(day + @promise.onward_day_offset) else return :onward_does_not_run
+  if outbound.is_cancellation() { return :onward_does_not_run }
+  departure = departures(outbound, @promise.station).get(@promise.onward_visit - 1)
+    else return :onward_does_not_stop
+
+  to_change = @promise.onward_day_offset * minutes_per_day + departure.minutes - arrival.minutes
+  if to_change < @transfer_minutes { :too_little_time(to_change) } else { none }
+}
+
+fn arrivals(schedule: Schedule, station: Str) -> List<Time> {
+  schedule.stops.filter_map(stop => if stop.station == station { stop.arrival } else { none })
+}
+
+fn departures(schedule: Schedule, station: Str) -> List<Time> {
+  schedule.stops.filter_map(stop => if stop.station == station { stop.departure } else { none })
+}

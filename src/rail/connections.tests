@@ -1,0 +1,42 @@
+import ./samples { connection_at_b, in_march, march, schedule, train }
+
+fn daily(journey: Str) -> Train { train([schedule(in_march(1, 31), 0, journey)]) }
+
+fn breach(feeder: Str, onward: Str, offset: DayOffset = 0) -> Breach? {
+  connection_at_b(in_march(1, 31), offset).breach_on(daily(feeder), daily(onward), march(5))
+}
+
+const inbound: Str = "A - 08:00, B 08:30 08:32, C 09:00 -"
+
+test "the full transfer time is enough, and a minute less isn't" {
+  expect breach(inbound, "B - 08:35, D 09:00 -") is none
+  expect breach(inbound, "B - 08:34, D 09:00 -") == :too_little_time(4)
+  expect breach(inbound, "B - 08:20, D 09:00 -") == :too_little_time(-10)
+}
+
+test "both trains have to run, and the feeder to arrive and the other to depart" {
+  expect breach("", "B - 09:00, D 09:30 -") == :feeder_does_not_run
+  expect breach("B - 08:00, C 08:30 -", "B - 09:00, D 09:30 -") == :feeder_does_not_stop
+  expect breach(inbound, "") == :onward_does_not_run
+  expect breach(inbound, "D - 08:30, B 09:00 -") == :onward_does_not_stop
+}
+
+test "a connection may join two operating days, in either direction" {
+  expect breach("A - 23:40, B 24:10 -", "B - 00:15, C 00:40 -", offset: 1) is none
+  expect breach("A - 23:40, B 24:11 -", "B - 00:15, C 00:40 -", offset: 1) == :too_little_time(4)
+  expect breach("A - 00:01, B 00:10 -", "D - 23:50, B 24:13 24:14, C 24:30 -", offset: -1)
+    == :too_little_time(4)
+
+  (late, early) = (daily("A - 23:40, B 24:10 -"), daily("B - 00:15, C 00:40 -"))
+  expect connection_at_b(in_march(1, 31), 1).breach_on(late, early, march(31))
+    == :onward_does_not_run
+}
+
+test "on a loop, the promise says which visit it means" {
+  looping = daily("A - 08:00, B 08:10 08:11, C 08:20 08:21, B 08:30 08:31, A 08:40 -")
+  var connection = connection_at_b(in_march(1, 31), 0)
+  expect connection.breach_on(looping, daily("B - 08:20, D 09:00 -"), march(5)) is none
+  connection.promise.feeder_visit = 2
+  expect connection.breach_on(looping, daily("B - 08:20, D 09:00 -"), march(5))
+    == :too_little_time(-10)
+}
