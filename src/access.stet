@@ -150,3 +150,12 @@ Withdrawals is tables.Shared { name = "withdrawal" }
 pub fn withdrawals_for_planner(_: Planner) -> sql.Writable<Withdrawals, sql.Everyone> {
   Withdrawals.rows()
 }
+
+pub type Promises {}
+Promises is tables.Shared { name = "promise" }
+
+pub fn promises() -> sql.Rows<Promises> { Promises.rows().read_only() }
+
+pub fn promises_for_approver(_: Approver) -> sql.Writable<Promises, sql.Everyone> {
+  Promises.rows()
+}

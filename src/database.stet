@@ -94,5 +94,23 @@ pub Migrations is db.Schema {
     db_rules.on_delete("schedule_is_kept", "schedule", "false"),
     db_rules.on_delete("stop_is_kept", "stop", "false"),
     db_rules.on_delete("withdrawal_is_kept", "withdrawal", "false"),
+    db.step(
+      "create_promise",
+      """
+        create table promise (
+          id bigserial primary key,
+          station text not null references station,
+          feeder text not null,
+          onward text not null,
+          first_day date not null,
+          last_day date not null,
+          weekdays text[] not null,
+          onward_day_offset integer not null,
+          feeder_visit bigint not null,
+          onward_visit bigint not null,
+          check (first_day <= last_day));
+        create index promise_by_station on promise (station, last_day)
+        """,
+    ),
   ]
 }

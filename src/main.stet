@@ -12,7 +12,9 @@ import ./access { Role }
 import ./accounts
 import ./alterations
 import ./boards
+import ./broken
 import ./database
+import ./promises
 import ./publishing
 import ./runs
 import ./stations
@@ -24,6 +26,8 @@ fn add_routes(edit router: http.Router<Text>) {
   publishing.add_routes(edit router)
   runs.add_routes(edit router)
   boards.add_routes(edit router)
+  promises.add_routes(edit router)
+  broken.add_routes(edit router)
   router.health("/healthz", () => true)
 }
 

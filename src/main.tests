@@ -417,3 +417,66 @@ test "a passenger sees what has changed since they looked" {
     expect anonymous().get("{path}/changes").status() == 400
   })
 }
+
+// ## Connections
+
+fn promise_body(feeder: Str, onward: Str, calendar: Calendar, offset: Int = 0) -> Text {
+  json.object()
+    .put("station", "B")
+    .put("feeder", feeder)
+    .put("onward", onward)
+    .put("calendar", calendar)
+    .put("onward_day_offset", offset)
+    .finish()
+}
+
+// Promises a connection at B, and returns its id.
+fn Railway.promise(self, feeder: Str, onward: Str, calendar: Calendar, offset: Int = 0) -> Int {
+  @approver.post("/connections", promise_body(feeder, onward, calendar, offset)).int_at("id")
+}
+
+fn broken_on(day: Int, query: Str = "") -> Reply {
+  anonymous().get("/broken-connections/2027-03-{day.zero_pad(2)}{query}")
+}
+
+test "only an approver makes or ends a promise, and it has to make sense" {
+  with_railway(railway => {
+    good = promise_body("T1", "T2", in_march(1, 31))
+    expect railway.planner.post("/connections", good).status() == 403
+    mistakes = [
+      (promise_body("T1", "T1", in_march(1, 31)), "onward"),
+      (promise_body("T1", "T2", in_march(1, 31, [])), "calendar"),
+      (promise_body("T1", "T2", in_march(1, 31), offset: 2), "onward_day_offset"),
+      (good.replace(`"B"`, `"Z"`), "station"),
+    ]
+    for (body, field) in mistakes {
+      expect railway.approver.post("/connections", body).text_at("field") == field
+    }
+
+    id = railway.promise("T1", "T2", in_march(1, 31))
+    expect anonymous().get("/connections").text_at("items.0.onward") == "T2"
+    expect railway.planner.delete("/connections/{id}").status() == 403
+    expect railway.approver.delete("/connections/{id}").status() == 204
+    expect anonymous().get("/connections").int_at("items.size") == 0
+  })
+}
+
+test "a connection is broken on the promised days that lack a train or the transfer time" {
+  with_railway(railway => {
+    _ = railway.alter([
+      schedule("N1", in_march(1, 31), 0, night),
+      schedule("T2", in_march(1, 31), 0, "B - 00:10, D 00:40 -"),
+      schedule("T2", in_march(6, 7), 1, ""),
+    ])
+    _ = railway.promise("N1", "T2", in_march(1, 31, [:thu, :fri]), offset: 1)
+
+    expect [4, 5, 6].map(day => broken_on(day).int_at("broken.size")) == [0, 1, 0]
+    expect broken_on(5, "?station=B").text_at("broken.0.reason") == "onward_does_not_run"
+    expect broken_on(5, "?station=A").int_at("broken.size") == 0
+
+    expect put_station(railway.approver, "B", 6).status() == 204
+    expect broken_on(4).json_at("broken.0")
+      == `{"connection_id":1,"station":"B","feeder":"N1","onward":"T2",`
+        + `"reason":"too_little_time","minutes_to_change":5,"transfer_minutes":6}`
+  })
+}

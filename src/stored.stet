@@ -1,9 +1,10 @@
-// Moves schedules between their tables and the types that the rules use.
+// Moves schedules and promises between their tables and the types that the rules use.
 import sql { Row }
 import server/db { Tx }
-import ./access { Planner, Schedules }
+import ./access { Planner, Promises, Schedules }
 import ./rail/calendars { Calendar }
 import ./rail/codes { Code }
+import ./rail/connections { Connection }
 import ./rail/schedules { Priority, Schedule, Stop }
 import ./rail/timetables { Timetable }
 import ./rail/trains { Overlap }
@@ -69,6 +70,22 @@ pub fn trains_calling_at(
 fn published_between(revision: Int, first: Int, last: Int) -> sql.Rows<Schedules> {
   access.published_schedules(revision)
     .where("first_day <= date 'epoch' + {last}::int and last_day >= date 'epoch' + {first}::int")
+}
+
+// Returns these promises, apart from those whose dates are wholly outside the days `first` to
+// `last`.
+pub fn connections(
+  edit tx: Tx,
+  rows: sql.Rows<Promises>,
+  first: Int,
+  last: Int,
+) -> List<Connection> {
+  tx.all<Connection>("""
+    select promise.*, station.transfer_minutes
+    from {rows} join {access.stations()} on station.code = promise.station
+    where first_day <= date 'epoch' + {last}::int and last_day >= date 'epoch' + {first}::int
+    order by promise.id
+    """)
 }
 
 // Returns ids for `count` new schedules, in rising order.

@@ -83,6 +83,17 @@ pub fn Connection.breach_on(self, feeder: Train, onward: Train, day: Int) -> Bre
   if to_change < @transfer_minutes { :too_little_time(to_change) } else { none }
 }
 
+// Returns each train that's part of one of these connections, once.
+pub fn trains_in(connections: [Connection]) -> List<Text> {
+  var trains = Set<Text>()
+  for connection in connections {
+    trains.add(connection.promise.feeder)
+    trains.add(connection.promise.onward)
+  }
+
+  trains.keys()
+}
+
 fn arrivals(schedule: Schedule, station: Str) -> List<Time> {
   schedule.stops.filter_map(stop => if stop.station == station { stop.arrival } else { none })
 }
