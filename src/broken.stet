@@ -1,10 +1,14 @@
-// The route that reports broken connections.
+// The routes that report broken connections: those of one day, and those that an alteration breaks.
+import error
+import format
 import json { Json }
+import sql { Row }
 import server/db { Tx }
-import server/http { Anyone }
+import server/http { Anyone, SignedIn }
 import server/verbs { Verbs }
 import ./access
-import ./rail/calendars { Day }
+import ./proposals
+import ./rail/calendars { Calendar, Day }
 import ./rail/codes { Code }
 import ./rail/connections { Breach, Connection }
 import ./revisions
@@ -12,6 +16,9 @@ import ./stored
 
 pub fn add_routes(edit router: http.Router<Text>) {
   router.query("GET /broken-connections/:operating_day", list_broken)
+  router.with(http.Options { cpu: 5s }, large => {
+    large.query("GET /alterations/:id/broken-connections", list_broken_by)
+  })
 }
 
 data Broken is Json {
@@ -65,4 +72,27 @@ fn list_broken(_: Anyone, edit tx: Tx, operating_day: Day, filter: Filter) -> Br
   })
 
   BrokenOnDay { revision, broken }
+}
+
+data BrokenOnDays is Json { broken: format.Flat<Broken>, calendar: Calendar, was_kept: Bool }
+data BrokenByAlteration is Json { against_revision: Int, broken: List<BrokenOnDays> }
+data Publication is Row { id: Int, revision: Int? }
+
+// A published alteration is compared with the revision before it, and any other with the latest.
+fn list_broken_by(caller: SignedIn<Text>, edit tx: Tx, id: Int) -> BrokenByAlteration {
+  publication = error.found(tx.find<Publication>(access.alterations(caller), id))
+  against_revision = if publication.revision is some(own) {
+    own - 1
+  } else {
+    revisions.latest(edit tx)
+  }
+
+  impacts = proposals.read(edit tx, caller, id).impacts(edit tx, against_revision)
+  broken = impacts.map(((connection, impact)) => BrokenOnDays {
+    broken: format.Flat(describe(connection, impact.harm.breach)),
+    calendar: impact.calendar,
+    was_kept: impact.harm.was_kept,
+  })
+
+  BrokenByAlteration { against_revision, broken }
 }

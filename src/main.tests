@@ -480,3 +480,72 @@ test "a connection is broken on the promised days that lack a train or the trans
         + `"reason":"too_little_time","minutes_to_change":5,"transfer_minutes":6}`
   })
 }
+
+// ## What an alteration breaks
+
+fn Railway.broken_by(self, id: Int) -> Reply {
+  @planner.get("/alterations/{id}/broken-connections")
+}
+
+// T1 feeds T2 at B with ten minutes to change, on every day that there is.
+fn Railway.add_connecting_trains(self) {
+  _ = @alter([
+    schedule("T1", for_all_time(), 0, morning),
+    schedule("T2", for_all_time(), 0, "B - 08:40, C 09:00 -"),
+  ])
+  _ = @promise("T1", "T2", for_all_time())
+}
+
+test "an alteration's broken connections are the same before it's published and after" {
+  with_railway(railway => {
+    railway.add_connecting_trains()
+    id = railway.draft([schedule("T1", in_march(6, 28, [:sat, :sun]), 1, "A - 08:00, B 08:36 -")])
+    report = `{"against_revision":1,"broken":[{"connection_id":1,"station":"B","feeder":"T1",`
+      + `"onward":"T2","reason":"too_little_time","minutes_to_change":4,"transfer_minutes":5,`
+      + `"calendar":{"first_day":"2027-03-06","last_day":"2027-03-28","weekdays":["sat","sun"]},`
+      + `"was_kept":true}]}`
+
+    expect railway.broken_by(id).body == report and broken_on(6).int_at("broken.size") == 0
+    expect railway.publish(id).status() == 200
+    expect railway.broken_by(id).body == report and broken_on(6).int_at("broken.size") == 1
+    expect anonymous().get("/alterations/{id}/broken-connections").status() == 401
+  })
+}
+
+test "withdrawing a schedule can break a connection too" {
+  with_railway(railway => {
+    railway.add_connecting_trains()
+    report = railway.broken_by(railway.draft([], withdraws: [2]))
+    expect report.int_at("broken.size") == 1
+    expect report.text_at("broken.0.reason") == "onward_does_not_run"
+    expect report.json_at("broken.0.calendar.last_day") == `"9999-12-31"`
+  })
+}
+
+test "altering tomorrow's first train breaks tonight's connection" {
+  with_railway(railway => {
+    _ = railway.alter([
+      schedule("N1", in_march(5, 5), 0, night),
+      schedule("T2", in_march(1, 31), 0, "B - 00:10, D 00:40 -"),
+    ])
+    _ = railway.promise("N1", "T2", in_march(5, 5), offset: 1)
+    report = railway.broken_by(railway.draft([schedule("T2", in_march(6, 6), 1, "")]))
+    expect report.text_at("broken.0.calendar.first_day") == "2027-03-05"
+    expect report.json_at("broken.0.was_kept") == "true"
+  })
+}
+
+test "two harmless drafts may break a connection together, and the approver can rule that out" {
+  with_railway(railway => {
+    railway.add_connecting_trains()
+    later = railway.draft([schedule("T1", in_march(6, 6), 1, "A - 08:00, B 08:34 -")])
+    earlier = railway.draft([schedule("T2", in_march(6, 6), 1, "B - 08:36, C 09:00 -")])
+    for id in [later, earlier] { expect railway.broken_by(id).int_at("broken.size") == 0 }
+
+    publish = "publish?against_revision=1"
+    expect railway.approver.post("/alterations/{later}/{publish}", "").status() == 200
+    expect railway.approver.post("/alterations/{earlier}/{publish}", "").text_at("code")
+      == "timetable_changed"
+    expect railway.broken_by(earlier).int_at("broken.0.minutes_to_change") == 2
+  })
+}

@@ -3,6 +3,8 @@ import error
 import server/db { Tx }
 import server/http { SignedIn }
 import ./access
+import ./rail/connections { Connection }
+import ./rail/impacts { Case, Impact }
 import ./rail/schedules { Schedule }
 import ./rail/timetables { Timetable }
 import ./rail/trains { Overlap }
@@ -38,6 +40,34 @@ pub fn Proposal.check_against(self, edit tx: Tx, revision: Int) {
   _ = @applied_to(
     stored.published(edit tx, revision, reach.trains, reach.first_day, reach.last_day)
   )
+}
+
+// Returns the connections that it breaks if it's published on top of that revision, and when. Fails
+// as `check_against` does.
+pub fn Proposal.impacts(self, edit tx: Tx, revision: Int) -> List<(Connection, Impact)> {
+  reach = @reach()
+
+  // A promise goes by the feeder's days, and the onward train may be a day to either side. So the
+  // promises at risk reach one day further than the alteration, and their schedules two.
+  at_risk = access.promises().where("feeder = any({reach.trains}) or onward = any({reach.trains})")
+  promised = stored.connections(edit tx, at_risk, reach.first_day - 1, reach.last_day + 1)
+  trains = reach.trains + connections.trains_in(promised)
+  published = stored.published(edit tx, revision, trains, reach.first_day - 2, reach.last_day + 2)
+
+  // Further out these two lack schedules, but they lack the same ones, so no impact is found there.
+  (before, after) = (stored.as_timetable(published), @applied_to(published))
+  promised.flat_map(connection => {
+    (feeder, onward) = (connection.promise.feeder, connection.promise.onward)
+    case = Case {
+      connection,
+      old_feeder: before.train(feeder),
+      old_onward: before.train(onward),
+      new_feeder: after.train(feeder),
+      new_onward: after.train(onward),
+    }
+
+    case.impacts().map(impact => (copy connection, copy impact))
+  })
 }
 
 // `published` has to have every published schedule within the alteration's reach.

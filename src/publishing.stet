@@ -32,13 +32,22 @@ fn discard(caller: SignedIn<Text>, edit tx: Tx, id: Int) {
   )
 }
 
+// An approver who has read an alteration's broken connections passes the revision that they were
+// judged against, since on top of a later one it might break others.
+data Condition { against_revision: Size? = none }
+Condition is http.Query { null_is_none = false }
+
 data Published is Json, Row { revision: Int, published_at: Moment }
 
 // Two publications at once both take the next revision, so one of them is run again, and is then
 // checked against the other.
-fn publish(approver: Approver, edit tx: Tx, id: Int) -> Published {
+fn publish(approver: Approver, edit tx: Tx, id: Int, condition: Condition) -> Published {
   check_is_draft(edit tx, approver.caller, id)
   latest = revisions.latest(edit tx)
+  if condition.against_revision is some(reviewed) and reviewed != latest {
+    fail error.conflict("the timetable is at revision {latest}", code: "timetable_changed")
+  }
+
   proposals.read(edit tx, approver.caller, id).check_against(edit tx, latest)
 
   // A later revision never has an earlier time, even if the clock is put back.

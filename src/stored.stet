@@ -47,9 +47,12 @@ pub fn published(
 // Returns a revision's timetable, which is right only for these trains on the days `first` to
 // `last`.
 pub fn timetable(edit tx: Tx, revision: Int, codes: [Text], first: Int, last: Int) -> Timetable {
-  Timetable.of(published(edit tx, revision, codes, first, last)) catch Overlap(_) {
-    panic("no overlap is ever published")
-  }
+  as_timetable(published(edit tx, revision, codes, first, last))
+}
+
+// These have to be from one revision.
+pub fn as_timetable(of_revision: [Schedule]) -> Timetable {
+  Timetable.of(of_revision) catch Overlap(_) { panic("no overlap is ever published") }
 }
 
 // Returns the trains that may call at a station on those operating days. Whether one does depends
