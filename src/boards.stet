@@ -15,8 +15,11 @@ import ./revisions { AsOf }
 import ./stored
 
 pub fn add_routes(edit router: http.Router<Text>) {
-  router.query("GET /stations/:station/departures/:date", list_departures)
-  router.query("GET /stations/:station/departures/:date/changes", list_changes)
+  // The work grows with the number of trains at the station, and not with anything a caller sends.
+  router.with(http.Options { cpu: 2s }, busy => {
+    busy.query("GET /stations/:station/departures/:date", list_departures)
+    busy.query("GET /stations/:station/departures/:date/changes", list_changes)
+  })
 }
 
 // `time` is what the station's clock shows, so it's always before 24:00.
@@ -79,11 +82,13 @@ fn list_changes(_: Anyone, edit tx: Tx, station: Code, date: Day, looked_up: AsO
   (eve, day) = (date.number - 1, date.number)
   var calling = Set.of(stored.trains_calling_at(edit tx, from_revision, station, eve, day))
   calling.extend(stored.trains_calling_at(edit tx, revision, station, eve, day))
-  before = stored.timetable(edit tx, from_revision, calling.keys(), eve, day)
-  after = stored.timetable(edit tx, revision, calling.keys(), eve, day)
+  altered = stored.trains_altered(edit tx, from_revision, revision, eve, day)
+    .filter(code => calling.has(code))
+  before = stored.timetable(edit tx, from_revision, altered, eve, day)
+  after = stored.timetable(edit tx, revision, altered, eve, day)
 
   var changes = List<ListedChange>()
-  for code in calling {
+  for code in altered {
     for change in comparisons.on_date(before.train(code), after.train(code), station, day) {
       changes.push(ListedChange {
         change: if change.was is none {

@@ -15,7 +15,10 @@ import ./revisions
 import ./stored
 
 pub fn add_routes(edit router: http.Router<Text>) {
-  router.query("GET /broken-connections/:operating_day", list_broken)
+  router.with(http.Options { cpu: 2s }, busy => {
+    busy.query("GET /broken-connections/:operating_day", list_broken)
+  })
+
   router.with(http.Options { cpu: 5s }, large => {
     large.query("GET /alterations/:id/broken-connections", list_broken_by)
   })

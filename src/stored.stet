@@ -70,6 +70,17 @@ pub fn trains_calling_at(
     """)
 }
 
+// Returns the trains whose schedules around those days aren't the same in the two revisions.
+pub fn trains_altered(edit tx: Tx, from: Int, to: Int, first: Int, last: Int) -> List<Text> {
+  tx.all<Text>("""
+    select distinct train from (
+      select id, train from {published_between(from, first, last)}
+      union all select id, train from {published_between(to, first, last)}
+    ) both_revisions
+    group by id, train having count(*) = 1
+    """)
+}
+
 fn published_between(revision: Int, first: Int, last: Int) -> sql.Rows<Schedules> {
   access.published_schedules(revision)
     .where("first_day <= date 'epoch' + {last}::int and last_day >= date 'epoch' + {first}::int")
