@@ -33,17 +33,22 @@ type Title = Text where 1 <= it.char_count() <= 200
 
 // ## Entering
 
+// Some of the work grows with the square of these sizes, so they're limited, far above any real
+// need.
+type NewStops = List<Stop> where it.size <= 200
+type NewSchedules = List<NewSchedule> where it.size <= 10_000
+
 data NewSchedule is Json {
   train: Code,
   calendar: Calendar,
   priority: Priority,
-  stops: List<Stop> = [],
+  stops: NewStops = [],
   is_cancellation: Bool = false,
 }
 
 data NewAlteration is Json {
   title: Title,
-  schedules: List<NewSchedule> = [],
+  schedules: NewSchedules = [],
   withdraws: Set<Int> = Set(),
 }
 

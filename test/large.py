@@ -69,3 +69,29 @@ with running() as server:
     assert len({entry["connection_id"] for entry in broken}) == TRAINS // 2
     timed("POST", f"{path}/publish", token=approver)
     assert server.ok("GET", "/stations/HUB/departures/2027-03-04")["departures"] == []
+
+    # The most schedules that one alteration may have, all for one train that has a promise.
+    def cancellation(day):
+        date = str(datetime.date(2030, 1, 1) + datetime.timedelta(days=day))
+        return {"train": "T0", "calendar": {"first_day": date, "last_day": date}, "priority": 1, "is_cancellation": True}
+
+    def publish(schedules):
+        path = f"/alterations/{timed('POST', '/alterations', {'title': 'Most', 'schedules': schedules}, planner)['id']}"
+        broken = timed("GET", f"{path}/broken-connections", token=planner)["broken"]
+        timed("POST", f"{path}/publish", token=approver)
+        return broken
+
+    def refused_field(schedules):
+        return server.call("POST", "/alterations", {"title": "Too much", "schedules": schedules}, planner)[1]["field"]
+
+    publish([schedule(0, FOREVER, 0), schedule(1, FOREVER, 0)])
+    assert refused_field([cancellation(day) for day in range(10_001)]) == "schedules"
+    assert len(publish([cancellation(day) for day in range(10_000)])) == 10_000
+
+    # The most stops that a schedule may have, all at one station.
+    def shuttle(count):
+        return {"train": "LOOP", "calendar": FOREVER, "priority": 0, "stops": stops([("L9-0", 0, 0)] * count)}
+
+    assert refused_field([shuttle(201)]) == "schedules[0].stops"
+    publish([shuttle(200)])
+    assert len(timed("GET", "/stations/L9-0/departures/2027-03-04/changes?revision=0")["changes"]) == 199

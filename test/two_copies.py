@@ -1,0 +1,42 @@
+#!/usr/bin/env python3
+"""Two copies of the server share a database. Approvers race to publish drafts that overlap, while
+passengers read the departure list."""
+from concurrent.futures import ThreadPoolExecutor
+
+from server import running, stops
+
+PAIRS, RIVALS = 6, 4
+MARCH = {"first_day": "2027-03-01", "last_day": "2027-03-31"}
+
+with running() as first, running(port_offset=1) as second:
+    copies = [first, second]
+    planner, approver = first.add_account("planner"), second.add_account("approver")
+    for code in "AB":
+        first.ok("PUT", f"/stations/{code}", {"name": code, "transfer_minutes": 5}, approver)
+
+    def draft(pair, rival):
+        """Every rival schedules the same two trains, each at a time of its own."""
+        journey = stops([("A", rival, rival), ("B", 60, 60)])
+        schedules = [{"train": f"{name}{pair}", "calendar": MARCH, "priority": 0, "stops": journey} for name in "XY"]
+        return first.ok("POST", "/alterations", {"title": "Rival", "schedules": schedules}, planner)["id"]
+
+    def publish(draft_id):
+        return copies[draft_id % 2].call("POST", f"/alterations/{draft_id}/publish", token=approver)
+
+    def look(turn):
+        return copies[turn % 2].ok("GET", "/stations/A/departures/2027-03-02")
+
+    drafts = [draft(pair, rival) for pair in range(PAIRS) for rival in range(RIVALS)]
+    with ThreadPoolExecutor(12) as approvers, ThreadPoolExecutor(4) as passengers:
+        looking = passengers.map(look, range(200))
+        replies = list(approvers.map(publish, drafts))
+        boards = list(looking)
+
+    assert sorted(reply["revision"] for status, reply in replies if status == 200) == list(range(1, PAIRS + 1))
+    refusals = [(status, reply.get("code")) for status, reply in replies if status != 200]
+    assert refusals == [(409, "overlap")] * (PAIRS * (RIVALS - 1)), refusals
+
+    # Nobody saw half of an alteration, and what each saw can be shown again.
+    for board in boards:
+        assert len(board["departures"]) == 2 * board["revision"], board
+        assert board == second.ok("GET", f"/stations/A/departures/2027-03-02?revision={board['revision']}")
