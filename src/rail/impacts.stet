@@ -3,7 +3,7 @@
 // A promise may last for thousands of years, so this doesn't try each day. It cuts the promise into
 // stretches in which no schedule begins or ends, and judges each stretch by its first week.
 import ./calendars { Calendar, Day, DayNumber, Weekday, weekday_of }
-import ./connections { Breach, Connection }
+import ./connections { Breach, Connection, Promise }
 import ./trains { Train }
 
 // A connection's two trains, before an alteration and after it.
@@ -23,15 +23,58 @@ pub data Harm { breach: Breach, was_kept: Bool }
 pub data Impact { calendar: Calendar, harm: Harm }
 
 fn Case.harm_on(self, day: Int) -> Harm? {
+  // There's harm only on a promised day that's left broken, and that the alteration has changed.
+  claim if result is some(harm) {
+    @connection.promise.calendar.covers(day)
+      and @connection.breach_on(@new_feeder, @new_onward, day) == some(harm.breach)
+      and @connection.breach_on(@old_feeder, @old_onward, day) != some(harm.breach)
+  }
+
   if not @connection.promise.calendar.covers(day) { return none }
   breach = try @connection.breach_on(@new_feeder, @new_onward, day)
   was = @connection.breach_on(@old_feeder, @old_onward, day)
   if was == breach { none } else { Harm { breach, was_kept: was is none } }
 }
 
+spec fn reports(impacts: [Impact], day: Int, harm: Harm) -> Bool {
+  any impact in impacts { impact.calendar.covers(day) and impact.harm == harm }
+}
+
 pub fn Case.impacts(self) -> List<Impact> {
+  // Nobody loses a promised connection on a day that the approver wasn't told of.
+  claim every day: Int {
+    if @connection.promise.calendar.covers(day)
+        and @connection.breach_on(@old_feeder, @old_onward, day) is none
+        and @connection.breach_on(@new_feeder, @new_onward, day) is some(breach) {
+      reports(result, day, Harm { breach, was_kept: true })
+    }
+  }
+
+  // Every harm is reported, on every day that it's done.
+  claim every day: Int {
+    if @harm_on(day) is some(harm) { reports(result, day, harm) }
+  }
+
+  // And nothing else is.
+  claim every impact in result {
+    every day: Int {
+      if impact.calendar.covers(day) { @harm_on(day) == some(impact.harm) }
+    }
+  }
+
   var impacts = List<Impact>(), first: Int = @connection.promise.calendar.first_day.number
   while first <= @connection.promise.calendar.last_day.number {
+    invariant first >= @connection.promise.calendar.first_day.number
+    invariant every day: Int {
+      if day < first and @harm_on(day) is some(harm) { reports(impacts, day, harm) }
+    }
+
+    invariant every impact in impacts {
+      every day: Int {
+        if impact.calendar.covers(day) { @harm_on(day) == some(impact.harm) }
+      }
+    }
+
     last = @end_of_stretch(first)
     impacts.append(@impacts_in_stretch(first, last))
     first = last + 1
@@ -40,7 +83,26 @@ pub fn Case.impacts(self) -> List<Impact> {
   impacts
 }
 
+// None of the train's schedules begins or ends between these days.
+spec fn is_steady(train: Train, first: Int, last: Int) -> Bool {
+  every schedule in train.schedules {
+    not (first < schedule.calendar.first_day.number <= last)
+      and not (first <= schedule.calendar.last_day.number < last)
+  }
+}
+
+spec fn Case.is_stretch(self, first: Int, last: Int) -> Bool {
+  Promise { calendar, onward_day_offset: offset, .. } = @connection.promise
+  calendar.first_day.number <= first <= last <= calendar.last_day.number
+    and is_steady(@old_feeder, first, last)
+    and is_steady(@new_feeder, first, last)
+    and is_steady(@old_onward, first + offset, last + offset)
+    and is_steady(@new_onward, first + offset, last + offset)
+}
+
 fn Case.end_of_stretch(self, first: DayNumber) -> DayNumber {
+  claim if @is_stretch(first, first) { @is_stretch(first, result) }
+
   offset = @connection.promise.onward_day_offset
   var last: Int = @connection.promise.calendar.last_day.number
   last = steady_until(@old_feeder, first, last)
@@ -51,6 +113,8 @@ fn Case.end_of_stretch(self, first: DayNumber) -> DayNumber {
 
 // Returns the last day, up to `limit`, before one of the train's schedules begins or has ended.
 fn steady_until(train: Train, first: Int, limit: Int) -> Int {
+  claim min(first, limit) <= result <= limit and is_steady(train, first, result)
+
   var last = limit
   for schedule in train.schedules {
     (begins, ends) = (schedule.calendar.first_day.number, schedule.calendar.last_day.number)
@@ -61,9 +125,68 @@ fn steady_until(train: Train, first: Int, limit: Int) -> Int {
   last
 }
 
+proof fn schedules_repeat(train: Train, first: Int, last: Int, a: Int, b: Int) {
+  require is_steady(train, first, last), first <= a <= last, first <= b <= last, (a - b) % 7 == 0
+  require -1_000_000 <= first, last <= 3_000_000
+  claim train.schedule_on(a) == train.schedule_on(b)
+  prove weekday_of(a) == weekday_of(b)
+  prove every schedule in train.schedules {
+    schedule.calendar.covers(a) == schedule.calendar.covers(b)
+  }
+}
+
+proof fn harm_repeats(case: Case, first: Int, last: Int, a: Int, b: Int) {
+  require case.is_stretch(first, last), first <= a <= last, first <= b <= last, (a - b) % 7 == 0
+  claim case.harm_on(a) == case.harm_on(b)
+
+  offset = case.connection.promise.onward_day_offset
+  prove weekday_of(a) == weekday_of(b)
+  schedules_repeat(case.old_feeder, first, last, a, b)
+  schedules_repeat(case.new_feeder, first, last, a, b)
+  schedules_repeat(case.old_onward, first + offset, last + offset, a + offset, b + offset)
+  schedules_repeat(case.new_onward, first + offset, last + offset, a + offset, b + offset)
+}
+
 fn Case.impacts_in_stretch(self, first: DayNumber, last: DayNumber) -> List<Impact> {
+  proved require @is_stretch(first, last)
+  claim every day in first..last + 1 {
+    if @harm_on(day) is some(harm) { reports(result, day, harm) }
+  }
+
+  claim every impact in result {
+    every day: Int {
+      if impact.calendar.covers(day) { @harm_on(day) == some(impact.harm) }
+    }
+  }
+
   var impacts = List<Impact>()
   for day in first..min(first + 7, last + 1) {
+    invariant every other in first..last + 1 {
+      if (other - first) % 7 < day - first and @harm_on(other) is some(harm) {
+        reports(impacts, other, harm)
+      }
+    }
+
+    invariant every impact in impacts {
+      impact.calendar.first_day.number == first and impact.calendar.last_day.number == last
+    }
+
+    invariant every impact in impacts {
+      every other: Int {
+        if impact.calendar.covers(other) { @harm_on(other) == some(impact.harm) }
+      }
+    }
+
+    prove every other in first..last + 1 {
+      (weekday_of(other) == weekday_of(day)) == ((other - first) % 7 == day - first)
+    }
+
+    prove every other in first..last + 1 {
+      if (other - first) % 7 == day - first { @harm_on(other) == @harm_on(day) }
+    } by {
+      harm_repeats(self, first, last, other, day)
+    }
+
     harm = @harm_on(day) else continue
     if impacts.find_where(impact => impact.harm == harm) is some(at) {
       impacts[at].calendar.weekdays.push(weekday_of(day))
