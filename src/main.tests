@@ -4,6 +4,7 @@ import json
 import keys { FakeKeys }
 import sql
 import tasks
+import server/access_test { Customer }
 import server/db { Db, Schema }
 import server/scenarios { Reply, TestClient, anonymous, as_user, wait }
 import server/test_db
@@ -44,6 +45,7 @@ test "only an admin hands out tokens, and a new token ends the last one" {
     ann = add_account("ann", "approver")
     expect put_station(ann, "A", 5).status() == 204
     expect ann.post("/accounts/2/token", "").status() == 403
+    expect ann.post("/accounts", `{"name":"pat","role":"planner"}`).status() == 403
     expect admin().post("/accounts/2/token", "").status() == 201
     expect put_station(ann, "A", 5).status() == 401
   })
@@ -548,4 +550,67 @@ test "two harmless drafts may break a connection together, and the approver can 
       == "timetable_changed"
     expect railway.broken_by(earlier).int_at("broken.0.minutes_to_change") == 2
   })
+}
+
+// ## Every route
+
+fn set_up_colleagues(name: Str) -> Customer {
+  railway = Railway {
+    planner: add_account(name, "planner"),
+    approver: add_account(name, "approver"),
+  }
+
+  for code in ["A", "B"] { _ = put_station(railway.approver, code, 5) }
+  train = name.upper_ascii()
+  season =
+    railway.enter([train, "{train}-2"].map(code => schedule(code, in_march(1, 31), 0, morning)))
+  _ = railway.publish(season.int_at("id"))
+  _ = railway.draft([], withdraws: [
+    season.int_at("schedule_ids.0"),
+    season.int_at("schedule_ids.1"),
+  ])
+  _ = railway.promise(train, "T2", in_march(1, 31))
+  for priority in 1..=3 {
+    _ = railway.draft([schedule(train, in_march(1, 31), priority, "")])
+  }
+
+  for path in [
+    "stations/A/departures/2027-03-02",
+    "stations/A/departures/2027-03-02/changes?revision=0",
+    "trains/{train}/runs/2027-03-02",
+    "broken-connections/2027-03-02",
+  ] {
+    _ = railway.planner.get("/{path}")
+  }
+
+  Customer {
+    people: [railway.approver, railway.planner],
+    never_changes: [
+      ([railway.planner], "select * from alteration where status = 'published'"),
+      ([railway.planner], "select * from station"),
+      ([railway.planner], "select * from promise"),
+      ([railway.approver], "select * from schedule"),
+      ([railway.planner, railway.approver], "select id, role, token_hash::text from account"),
+    ],
+  }
+}
+
+// This finds each route by itself, including any that's added later.
+test "no route lets a planner publish, or an approver plan" {
+  set_time_limit(5m)
+  access_test.run(
+    with_server,
+    set_up_colleagues,
+    [
+      :shared("/*"),
+      :untested("/accounts/*"),  // Only an admin can call these.
+
+      // Passengers may see these.
+      :shared_reply("GET /connections"),
+      :shared_reply("GET /broken-connections/:operating_day"),
+      :shared_reply("GET /stations/:station/departures/:date"),
+      :shared_reply("GET /stations/:station/departures/:date/changes"),
+    ],
+    read_rows: test_db.rows,
+  )
 }
