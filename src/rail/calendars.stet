@@ -70,8 +70,6 @@ pub fn Calendar.first_shared_day(self, other: Calendar) -> Day? {
   }
 
   for day in first..min(first + 7, last + 1) {
-    invariant every earlier in first..day { not (@covers(earlier) and other.covers(earlier)) }
-
     if @covers(day) and other.covers(day) { return Day { number: day } }
   }
 

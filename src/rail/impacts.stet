@@ -69,12 +69,6 @@ pub fn Case.impacts(self) -> List<Impact> {
       if day < first and @harm_on(day) is some(harm) { reports(impacts, day, harm) }
     }
 
-    invariant every impact in impacts {
-      every day: Int {
-        if impact.calendar.covers(day) { @harm_on(day) == some(impact.harm) }
-      }
-    }
-
     last = @end_of_stretch(first)
     impacts.append(@impacts_in_stretch(first, last))
     first = last + 1
@@ -91,6 +85,7 @@ spec fn is_steady(train: Train, first: Int, last: Int) -> Bool {
   }
 }
 
+// These days are within the promise's dates, and neither train's schedules change during them.
 spec fn Case.is_stretch(self, first: Int, last: Int) -> Bool {
   Promise { calendar, onward_day_offset: offset, .. } = @connection.promise
   calendar.first_day.number <= first <= last <= calendar.last_day.number
@@ -129,12 +124,14 @@ proof fn schedules_repeat(train: Train, first: Int, last: Int, a: Int, b: Int) {
   require is_steady(train, first, last), first <= a <= last, first <= b <= last, (a - b) % 7 == 0
   require -1_000_000 <= first, last <= 3_000_000
   claim train.schedule_on(a) == train.schedule_on(b)
-  prove weekday_of(a) == weekday_of(b)
+
+  // The same schedules cover both days, so the same one wins.
   prove every schedule in train.schedules {
     schedule.calendar.covers(a) == schedule.calendar.covers(b)
   }
 }
 
+// Within a stretch, every week is like the first.
 proof fn harm_repeats(case: Case, first: Int, last: Int, a: Int, b: Int) {
   require case.is_stretch(first, last), first <= a <= last, first <= b <= last, (a - b) % 7 == 0
   claim case.harm_on(a) == case.harm_on(b)

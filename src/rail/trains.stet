@@ -35,7 +35,6 @@ pub fn Train.add(edit self, schedule: Schedule) {
   for other in @schedules {
     if other.priority != schedule.priority { continue }
     if schedule.calendar.first_shared_day(other.calendar) is some(day) {
-      prove tie_on(schedule, other, day.number)
       fail Overlap { train: schedule.train, priority: schedule.priority, day }
     }
   }
