@@ -16,3 +16,15 @@
 7. The timetable that a passenger looked up can always be shown again as it stood.
 
 ## Other rules
+- A schedule's or a promise's calendar has to cover at least one day. Dates in the past are allowed.
+- Schedules of equal priority overlap only if they have an actual day in common, and a cancellation counts as a schedule. Two drafts may overlap each other, and then only the first can be published.
+- Withdrawing a schedule removes it on all of its days, including past ones. Earlier revisions still have it.
+- A train's first stop has only a departure, its last only an arrival, and every other stop has both. Times may repeat, but never go back.
+- A departure list leaves out cancelled trains and those that end at the station. Trains at the same minute are in order of their codes.
+- A departure counts as altered if its time, a later stop or a later arrival time differs. One that's moved across midnight is listed on both dates.
+- Promises and transfer times have no drafts or revisions. Every report uses today's, even one for an alteration that was published earlier.
+- A promise is broken on a promised day when either train has no schedule, so it may be made before its trains exist. A train can't connect with itself.
+- An alteration isn't blamed for a day that it leaves broken in exactly the way that it was.
+- One breach may be reported in several entries, since an entry ends wherever a schedule of either train begins or ends.
+- A station can't be deleted, and an account's role can't be changed. To shut someone out, replace their token.
+- A publication's time is taken just before it commits, so a lookup by `at` in that instant may get it though the passenger didn't. A lookup by `revision` is exact.

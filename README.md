@@ -1,3 +1,82 @@
 # Timetables under engineering work
 
-A railway timetable service on Postgres. SPEC.md says what it's for.
+An HTTP service, on Postgres, that lays temporary alterations over a railway's seasonal schedules. Planners enter alterations, see which promised connections each would break, and an approver publishes them. Passengers get departure lists, and can ask what has changed since they looked.
+
+## Running it
+Build it with `stet build`, and start it on a Postgres database (14 or later). It creates its own tables, and listens on `HOST` and `PORT`, or else on 127.0.0.1:8080. Any number of copies can share the database.
+
+    export ADMIN_TOKEN=$(openssl rand -hex 16)
+    DATABASE_URL=postgres://user:password@localhost/timetables tmp/main
+
+To try it on a development database, run `kit/bin/with-database tmp/main` in place of the second line.
+
+## An example
+This needs an empty database, and the same `ADMIN_TOKEN`.
+
+```sh
+call() { token=$1 method=$2 path=$3; shift 3; curl -s -w '\n' -X "$method" "127.0.0.1:8080$path" -H "Authorization: Bearer $token" "$@"; }
+call $ADMIN_TOKEN POST /accounts --json '{"name": "Pat", "role": "planner"}'
+call $ADMIN_TOKEN POST /accounts --json '{"name": "Ann", "role": "approver"}'
+PAT=$(call $ADMIN_TOKEN POST /accounts/2/token | cut -d'"' -f4)
+ANN=$(call $ADMIN_TOKEN POST /accounts/3/token | cut -d'"' -f4)
+for code in CITY JCT BAY; do call $ANN PUT /stations/$code --json '{"name": "'$code'", "transfer_minutes": 5}'; done
+
+# The season: N1 reaches the junction after midnight, in time for the next day's first train.
+MARCH='{"first_day": "2027-03-01", "last_day": "2027-03-31"}'
+call $PAT POST /alterations --json '{"title": "Spring", "schedules": [
+  {"train": "N1", "priority": 0, "calendar": '"$MARCH"',
+   "stops": [{"station": "CITY", "departure": "23:40"}, {"station": "JCT", "arrival": "24:10"}]},
+  {"train": "B1", "priority": 0, "calendar": '"$MARCH"',
+   "stops": [{"station": "JCT", "departure": "00:15"}, {"station": "BAY", "arrival": "00:40"}]}]}'
+call $ANN POST /alterations/1/publish
+call $ANN POST /connections --json '{"station": "JCT", "feeder": "N1", "onward": "B1",
+  "onward_day_offset": 1, "calendar": {"first_day": "2027-03-01", "last_day": "2027-03-30"}}'
+curl -s -w '\n' 127.0.0.1:8080/stations/CITY/departures/2027-03-06
+
+# Track work slows N1 on Saturdays, which leaves only two minutes to change.
+call $PAT POST /alterations --json '{"title": "Track work", "schedules": [
+  {"train": "N1", "priority": 1, "calendar": {"first_day": "2027-03-06", "last_day": "2027-03-20", "weekdays": ["sat"]},
+   "stops": [{"station": "CITY", "departure": "23:40"}, {"station": "JCT", "arrival": "24:13"}]}]}'
+call $ANN GET /alterations/2/broken-connections
+call $ANN POST '/alterations/2/publish?against_revision=1'
+curl -s -w '\n' '127.0.0.1:8080/stations/CITY/departures/2027-03-06/changes?revision=1'
+```
+
+## The API
+| Route | Who | What it does |
+|-|-|-|
+| `POST /accounts`, `POST /accounts/:id/token` | admin | Adds a `planner`, an `approver` or an `admin`, and gives them a new token |
+| `PUT /stations/:code` | approver | Adds or changes a station, with its `transfer_minutes` |
+| `POST /connections`, `DELETE /connections/:id` | approver | Makes or ends a promise |
+| `POST /alterations` | planner | Enters a draft, which adds `schedules` and `withdraws` published ones by their ids |
+| `GET /alterations?status=`, `GET /alterations/:id` | any account | Lists or shows alterations, each a `draft`, `published` or `discarded` |
+| `GET /alterations/:id/broken-connections` | any account | Lists the connections that it would break, or did, and on which days |
+| `POST /alterations/:id/discard` | any account | Discards a draft |
+| `POST /alterations/:id/publish?against_revision=` | approver | Publishes a draft as the next revision. Given the revision from its report, it's refused if another was published since |
+| `GET /stations`, `GET /connections` | anyone | Lists them |
+| `GET /trains/:train/runs/:operating_day` | anyone | Shows the version of the train that runs on that day |
+| `GET /stations/:station/departures/:date` | anyone | Lists the departures from midnight to midnight |
+| `GET /stations/:station/departures/:date/changes` | anyone | Lists those `added`, `removed` or `altered` since an earlier revision |
+| `GET /broken-connections/:operating_day?station=` | anyone | Lists the promises that are broken on that day |
+
+- **Schedules.** A season and a night's track work are both alterations. The highest `priority` that covers a day wins. A calendar includes its first and last day, and every weekday unless it lists some, from `mon` to `sun`. To cancel a train, give `"is_cancellation": true` and no stops. A draft can't be edited, so discard it and enter another.
+- **Times** count from the start of the day on which the train set out, so `24:10` is ten past midnight, and the latest is `47:59`. A departure list shows the time on the clock, with the train's `operating_day`.
+- **Earlier timetables.** A run or a departure list says which `revision` it's from. Pass `?revision=3`, or a time as in `?at=2027-03-01T09:00:00Z`, to see it as it stood. `changes` needs one of those.
+- **Promises** go by the feeder's operating days. `onward_day_offset` is 0 if the onward train sets out on the same day, 1 on the next, and -1 on the day before. If a train calls at the station twice, `feeder_visit` or `onward_visit` says which arrival or departure is meant, counting from 1.
+- **A broken connection's** `reason` is `feeder_does_not_run`, `feeder_does_not_stop`, `onward_does_not_run`, `onward_does_not_stop` or `too_little_time`. In an alteration's report, `was_kept` is false if it was already broken in another way, as it is before a season's trains exist.
+- **Errors** have an `error`, and a 400 names its `field`. A 409's `code` is `overlap`, `not_published`, `not_a_draft` or `timetable_changed`. To retry a write safely, send an `Idempotency-Key` header.
+- **Sizes.** A code has up to 16 capital letters, digits and hyphens. An alteration has up to 8 MiB and 10,000 schedules, of up to 200 stops each. The lists of stations, connections and alterations come in pages: pass a reply's `next` as `?after=`.
+
+## What's proved, and what's tested
+These are proved of the rules in src/rail/, for the schedules that they're given:
+- The schedule that's chosen for a train covers the day, and outranks every other that does. None is chosen only if none covers it.
+- A train never holds two schedules of equal priority with a day in common, and that's the only overlap it refuses.
+- A train's departures from a station on a date are those of its chosen schedules that happen on that date, whichever day it set out. None is missed or invented.
+- A connection is kept exactly when both promised stops are made, at least the station's transfer time apart.
+- Given a connection's trains before and after an alteration, the report has every promised day that goes from kept to broken. It has no day that's left kept, or left as it was.
+
+The rest is only tested. That includes reading dates and times, which days a calendar covers, which visit a promise means, why a connection is broken, the comparison, and the order and form of replies. It also includes all of the SQL, so finding the right schedules and promises, roles, hiding drafts, publishing all at once and reading earlier revisions. test/model.py compares the server with a plain model that tries every day, test/two_copies.py races two servers, and test/large.py runs 5,000 trains and the largest requests.
+
+At run time, the database refuses to update or delete a schedule, a stop, a withdrawal or a published alteration.
+
+NOTES.md has the open questions, such as the nights when the clocks change.

@@ -564,7 +564,9 @@ fn set_up_colleagues(name: Str) -> Customer {
   train = name.upper_ascii()
   season =
     railway.enter([train, "{train}-2"].map(code => schedule(code, in_march(1, 31), 0, morning)))
-  _ = railway.publish(season.int_at("id"))
+  id = season.int_at("id")
+  reviewed = railway.broken_by(id).int_at("against_revision")
+  _ = railway.approver.post("/alterations/{id}/publish?against_revision={reviewed}", "")
   _ = railway.draft([], withdraws: [
     season.int_at("schedule_ids.0"),
     season.int_at("schedule_ids.1"),
