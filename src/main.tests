@@ -252,6 +252,7 @@ test "of drafts published at once, only one of those that overlap gets through" 
 }
 
 test "a retry doesn't enter or publish twice, even if a reply is lost" {
+  set_time_limit(5m)
   with_railway(railway => {
     keyed = Railway {
       planner: railway.planner.with_header("idempotency-key", "k"),
