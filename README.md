@@ -38,7 +38,7 @@ call $PAT POST /alterations --json '{"title": "Track work", "schedules": [
   {"train": "N1", "priority": 1, "calendar": {"first_day": "2027-03-06", "last_day": "2027-03-20", "weekdays": ["sat"]},
    "stops": [{"station": "CITY", "departure": "23:40"}, {"station": "JCT", "arrival": "24:13"}]}]}'
 call $ANN GET /alterations/2/broken-connections
-call $ANN POST '/alterations/2/publish?against_revision=1'
+call $ANN POST '/alterations/2/publish?against_revision=1&against_promises=2'
 curl -s -w '\n' '127.0.0.1:8080/stations/CITY/departures/2027-03-06/changes?revision=1'
 ```
 
@@ -52,7 +52,7 @@ curl -s -w '\n' '127.0.0.1:8080/stations/CITY/departures/2027-03-06/changes?revi
 | `GET /alterations?status=`, `GET /alterations/:id` | any account | Lists or shows alterations, each a `draft`, `published` or `discarded` |
 | `GET /alterations/:id/broken-connections` | any account | Lists the connections that it would break, or did, and on which days |
 | `POST /alterations/:id/discard` | any account | Discards a draft |
-| `POST /alterations/:id/publish?against_revision=` | approver | Publishes a draft as the next revision. Given the revision from its report, it's refused if another was published since |
+| `POST /alterations/:id/publish?against_revision=&against_promises=` | approver | Publishes a draft as the next revision. Given those two numbers from its report, it's refused if the report is out of date |
 | `GET /stations`, `GET /connections` | anyone | Lists them |
 | `GET /trains/:train/runs/:operating_day` | anyone | Shows the version of the train that runs on that day |
 | `GET /stations/:station/departures/:date` | anyone | Lists the departures from midnight to midnight |
@@ -64,7 +64,8 @@ curl -s -w '\n' '127.0.0.1:8080/stations/CITY/departures/2027-03-06/changes?revi
 - **Earlier timetables.** A run or a departure list says which `revision` it's from. Pass `?revision=3`, or a time as in `?at=2027-03-01T09:00:00Z`, to see it as it stood. `changes` needs one of those.
 - **Promises** go by the feeder's operating days. `onward_day_offset` is 0 if the onward train sets out on the same day, 1 on the next, and -1 on the day before. If a train calls at the station twice, `feeder_visit` or `onward_visit` says which arrival or departure is meant, counting from 1.
 - **A broken connection's** `reason` is `feeder_does_not_run`, `feeder_does_not_stop`, `onward_does_not_run`, `onward_does_not_stop` or `too_little_time`. In an alteration's report, `was_kept` is false if it was already broken in another way, as it is before a season's trains exist.
-- **Errors** have an `error`, and a 400 names its `field`. A 409's `code` is `overlap`, `not_published`, `not_a_draft` or `timetable_changed`. To retry a write safely, send an `Idempotency-Key` header.
+- **A report is out of date** if another alteration has been published, or if the draft breaks a connection whose promise or transfer time is newer than the report. Read it again, and pass its new numbers. With `against_revision` alone, the report is taken to be as old as the draft. With neither number, the draft is published whatever it breaks.
+- **Errors** have an `error`, and a 400 names its `field`. A 409's `code` is `overlap`, `not_published`, `not_a_draft`, `timetable_changed` or `promises_changed`. To retry a write safely, send an `Idempotency-Key` header.
 - **Sizes.** A code has up to 16 capital letters, digits and hyphens. An alteration has up to 8 MiB and 10,000 schedules, of up to 200 stops each. The lists of stations, connections and alterations come in pages: pass a reply's `next` as `?after=`.
 
 ## What's proved, and what's tested

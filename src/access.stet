@@ -159,3 +159,15 @@ pub fn promises() -> sql.Rows<Promises> { Promises.rows().read_only() }
 pub fn promises_for_approver(_: Approver) -> sql.Writable<Promises, sql.Everyone> {
   Promises.rows()
 }
+
+// The promises that were made after that version, or whose station's transfer time has changed
+// since.
+pub fn promises_newer_than(version: Int) -> sql.Rows<Promises> {
+  changed = stations().where("version > {version}")
+  promises().where("version > {version} or station in (select station.code from {changed})")
+}
+
+pub type PromiseVersion {}
+PromiseVersion is tables.Shared { name = "promise_version" }
+
+pub fn promise_version() -> sql.Rows<PromiseVersion> { PromiseVersion.rows().read_only() }

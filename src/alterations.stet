@@ -69,9 +69,10 @@ fn enter(planner: Planner, edit tx: Tx, new: NewAlteration) -> Created<Entered> 
   proposal = Proposal { added, withdrawn }
   proposal.check_against(edit tx, latest)
 
+  promise_version = revisions.promise_version(edit tx)
   id = row.required(tx.execute_one<Int>("""
-    insert into {access.drafts_for_planner(planner)} (title, entered_by)
-    values ({new.title}, {planner.account_id}) returning id
+    insert into {access.drafts_for_planner(planner)} (title, entered_by, promise_version_at_entry)
+    values ({new.title}, {planner.account_id}, {promise_version}) returning id
     """))
   stored.add_schedules(edit tx, planner, id, proposal.added)
   stored.add_withdrawals(edit tx, planner, id, proposal.withdrawn)

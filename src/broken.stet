@@ -78,7 +78,13 @@ fn list_broken(_: Anyone, edit tx: Tx, operating_day: Day, filter: Filter) -> Br
 }
 
 data BrokenOnDays is Json { broken: format.Flat<Broken>, calendar: Calendar, was_kept: Bool }
-data BrokenByAlteration is Json { against_revision: Int, broken: List<BrokenOnDays> }
+
+data BrokenByAlteration is Json {
+  against_revision: Int,
+  against_promises: Int,
+  broken: List<BrokenOnDays>,
+}
+
 data Publication is Row { id: Int, revision: Int? }
 
 // A published alteration is compared with the revision before it, and any other with the latest.
@@ -90,12 +96,17 @@ fn list_broken_by(caller: SignedIn<Text>, edit tx: Tx, id: Int) -> BrokenByAlter
     revisions.latest(edit tx)
   }
 
-  impacts = proposals.read(edit tx, caller, id).impacts(edit tx, against_revision)
+  impacts =
+    proposals.read(edit tx, caller, id).impacts(edit tx, against_revision, access.promises())
   broken = impacts.map(((connection, impact)) => BrokenOnDays {
     broken: format.Flat(describe(connection, impact.harm.breach)),
     calendar: impact.calendar,
     was_kept: impact.harm.was_kept,
   })
 
-  BrokenByAlteration { against_revision, broken }
+  BrokenByAlteration {
+    against_revision,
+    against_promises: revisions.promise_version(edit tx),
+    broken,
+  }
 }

@@ -112,5 +112,42 @@ pub Migrations is db.Schema {
         create index promise_by_station on promise (station, last_day)
         """,
     ),
+    // Each new promise or transfer time takes the next version, so that a publication can tell
+    // which came after its report. A sequence wouldn't do, since its numbers may be committed out
+    // of order.
+    db.step(
+      "create_promise_version",
+      """
+        create table promise_version (latest bigint not null);
+        insert into promise_version values (1);
+        create function take_promise_version() returns trigger language plpgsql as $$
+        begin
+          update promise_version set latest = latest + 1 returning latest into new.version;
+          return new;
+        end $$
+        """,
+    ),
+    db.step(
+      "add_version_to_promise",
+      """
+        alter table promise add version bigint not null default 1;
+        create trigger promise_takes_version before insert or update on promise
+          for each row execute function take_promise_version()
+        """,
+    ),
+    db.step(
+      "add_version_to_station",
+      """
+        alter table station add version bigint not null default 1;
+        create trigger transfer_time_takes_version before update on station
+          for each row when (new.transfer_minutes <> old.transfer_minutes)
+          execute function take_promise_version()
+        """,
+    ),
+    // A draft from before this step counts as older than every promise.
+    db.step(
+      "add_version_to_alteration",
+      "alter table alteration add promise_version_at_entry bigint not null default 0",
+    ),
   ]
 }

@@ -503,7 +503,8 @@ test "an alteration's broken connections are the same before it's published and 
   with_railway(railway => {
     railway.add_connecting_trains()
     id = railway.draft([schedule("T1", in_march(6, 28, [:sat, :sun]), 1, "A - 08:00, B 08:36 -")])
-    report = `{"against_revision":1,"broken":[{"connection_id":1,"station":"B","feeder":"T1",`
+    report = `{"against_revision":1,"against_promises":2,`
+      + `"broken":[{"connection_id":1,"station":"B","feeder":"T1",`
       + `"onward":"T2","reason":"too_little_time","minutes_to_change":4,"transfer_minutes":5,`
       + `"calendar":{"first_day":"2027-03-06","last_day":"2027-03-28","weekdays":["sat","sun"]},`
       + `"was_kept":true}]}`
@@ -553,6 +554,89 @@ test "two harmless drafts may break a connection together, and the approver can 
   })
 }
 
+// Publishes with both of the numbers from a report.
+fn Railway.publish_as_reviewed(self, id: Int, report: Reply) -> Reply {
+  (revision, promises) = (report.int_at("against_revision"), report.int_at("against_promises"))
+  @approver.post(
+    "/alterations/{id}/publish?against_revision={revision}&against_promises={promises}",
+    "",
+  )
+}
+
+// This leaves six minutes to change from T1 to T2, and two to T3, which has no promise yet.
+fn Railway.draft_of_late_feeder(self) -> Int {
+  @add_connecting_trains()
+  _ = @alter([schedule("T3", in_march(1, 31), 0, "B - 08:36, D 09:00 -")])
+  @draft([schedule("T1", in_march(6, 6), 1, "A - 08:00, B 08:34 -")])
+}
+
+test "a report is out of date once the draft would break a new promise or transfer time" {
+  is_promise = each(true, false)
+  with_railway(railway => {
+    id = railway.draft_of_late_feeder()
+    report = railway.broken_by(id)
+    expect report.int_at("broken.size") == 0
+
+    if is_promise {
+      _ = railway.promise("T1", "T3", in_march(1, 31))
+    } else {
+      expect put_station(railway.approver, "B", 7).status() == 204
+    }
+
+    expect railway.publish_as_reviewed(id, report).text_at("code") == "promises_changed"
+    expect railway.approver.post("/alterations/{id}/publish?against_revision=2", "").text_at("code")
+      == "promises_changed"
+    expect run_on("T1", 6).int_at("revision") == 2
+
+    again = railway.broken_by(id)
+    expect again.int_at("broken.size") == 1
+    expect railway.publish_as_reviewed(id, again).int_at("revision") == 3
+  })
+}
+
+test "a transfer time that was lowered only while the report was read doesn't hide a breach" {
+  with_railway(railway => {
+    railway.add_connecting_trains()
+    id = railway.draft([schedule("T1", in_march(6, 6), 1, "A - 08:00, B 08:36 -")])
+    _ = put_station(railway.approver, "B", 4)
+    report = railway.broken_by(id)
+    _ = put_station(railway.approver, "B", 5)
+    expect report.int_at("broken.size") == 0
+    expect railway.publish_as_reviewed(id, report).text_at("code") == "promises_changed"
+  })
+}
+
+test "a report stays good through changes that add nothing to it" {
+  sends_both_numbers = each(true, false)
+  with_railway(railway => {
+    railway.add_connecting_trains()
+    id = railway.draft([schedule("T1", in_march(6, 6), 1, "")])
+    report = railway.broken_by(id)
+    expect report.int_at("broken.size") == 1
+
+    _ = railway.promise("T1", "T2", in_march(7, 31))
+    _ = put_station(railway.approver, "C", 30)
+    _ = railway.approver.put("/stations/B", `{"name":"Renamed","transfer_minutes":5}`)
+    published = if sends_both_numbers {
+      railway.publish_as_reviewed(id, report)
+    } else {
+      railway.approver.post("/alterations/{id}/publish?against_revision=1", "")
+    }
+
+    expect published.int_at("revision") == 2
+  })
+}
+
+test "numbers that no report gave are refused" {
+  with_railway(railway => {
+    id = railway.draft_of_late_feeder()
+    for query in ["against_promises=1", "against_revision=2&against_promises=99"] {
+      expect railway.approver.post("/alterations/{id}/publish?{query}", "").text_at("field")
+        == "against_promises"
+    }
+  })
+}
+
 // ## Every route
 
 fn set_up_colleagues(name: Str) -> Customer {
@@ -566,8 +650,7 @@ fn set_up_colleagues(name: Str) -> Customer {
   season =
     railway.enter([train, "{train}-2"].map(code => schedule(code, in_march(1, 31), 0, morning)))
   id = season.int_at("id")
-  reviewed = railway.broken_by(id).int_at("against_revision")
-  _ = railway.approver.post("/alterations/{id}/publish?against_revision={reviewed}", "")
+  _ = railway.publish_as_reviewed(id, railway.broken_by(id))
   _ = railway.draft([], withdraws: [
     season.int_at("schedule_ids.0"),
     season.int_at("schedule_ids.1"),

@@ -1,8 +1,9 @@
 // What an alteration would do to the published timetable.
 import error
+import sql
 import server/db { Tx }
 import server/http { SignedIn }
-import ./access
+import ./access { Promises }
 import ./rail/connections { Connection }
 import ./rail/impacts { Case, Impact }
 import ./rail/schedules { Schedule }
@@ -42,14 +43,19 @@ pub fn Proposal.check_against(self, edit tx: Tx, revision: Int) {
   )
 }
 
-// Returns the connections that it breaks if it's published on top of that revision, and when. Fails
-// as `check_against` does.
-pub fn Proposal.impacts(self, edit tx: Tx, revision: Int) -> List<(Connection, Impact)> {
+// Returns which of these promises it breaks if it's published on top of that revision, and when.
+// Fails as `check_against` does.
+pub fn Proposal.impacts(
+  self,
+  edit tx: Tx,
+  revision: Int,
+  promises: sql.Rows<Promises>,
+) -> List<(Connection, Impact)> {
   reach = @reach()
 
   // A promise goes by the feeder's days, and the onward train may be a day to either side. So the
   // promises at risk reach one day further than the alteration, and their schedules two.
-  at_risk = access.promises().where("feeder = any({reach.trains}) or onward = any({reach.trains})")
+  at_risk = promises.where("feeder = any({reach.trains}) or onward = any({reach.trains})")
   promised = stored.connections(edit tx, at_risk, reach.first_day - 1, reach.last_day + 1)
   trains = reach.trains + connections.trains_in(promised)
   published = stored.published(edit tx, revision, trains, reach.first_day - 2, reach.last_day + 2)

@@ -8,6 +8,7 @@ import server/row
 import server/verbs { Verbs }
 import ./access { Approver }
 import ./proposals
+import ./refusals
 import ./revisions
 
 pub fn add_routes(edit router: http.Router<Text>) {
@@ -32,10 +33,23 @@ fn discard(caller: SignedIn<Text>, edit tx: Tx, id: Int) {
   )
 }
 
-// An approver who has read an alteration's broken connections passes the revision that they were
-// judged against, since on top of a later one it might break others.
-data Condition { against_revision: Size? = none }
+// An approver who has read an alteration's broken connections passes the revision and the version
+// of the promises that they were judged against, since with later ones it might break others.
+data Condition { against_revision: Size? = none, against_promises: Size? = none }
 Condition is http.Query { null_is_none = false }
+
+// Returns the version of the promises that the approver is known to have seen. If they don't say,
+// their report may be as old as the draft.
+fn Condition.promises_seen(self, edit tx: Tx, caller: SignedIn<Text>, id: Int) -> Int {
+  seen = @against_promises else return row.required(
+    tx.one<Int>("select promise_version_at_entry from {access.alterations(caller)} where id = {id}")
+  )
+  if seen > revisions.promise_version(edit tx) {
+    fail refusals.invalid("against_promises", "isn't from a report")
+  }
+
+  seen
+}
 
 data Published is Json, Row { revision: Int, published_at: Moment }
 
@@ -44,11 +58,24 @@ data Published is Json, Row { revision: Int, published_at: Moment }
 fn publish(approver: Approver, edit tx: Tx, id: Int, condition: Condition) -> Published {
   check_is_draft(edit tx, approver.caller, id)
   latest = revisions.latest(edit tx)
-  if condition.against_revision is some(reviewed) and reviewed != latest {
-    fail error.conflict("the timetable is at revision {latest}", code: "timetable_changed")
-  }
+  proposal = proposals.read(edit tx, approver.caller, id)
+  if condition.against_revision is some(reviewed) {
+    if reviewed != latest {
+      fail error.conflict("the timetable is at revision {latest}", code: "timetable_changed")
+    }
 
-  proposals.read(edit tx, approver.caller, id).check_against(edit tx, latest)
+    unseen = access.promises_newer_than(condition.promises_seen(edit tx, approver.caller, id))
+    if not proposal.impacts(edit tx, latest, unseen).is_empty() {
+      fail error.conflict(
+        "it breaks a newer promise or transfer time, so read its report and pass against_promises",
+        code: "promises_changed",
+      )
+    }
+  } else if condition.against_promises is not none {
+    fail refusals.invalid("against_promises", "needs against_revision too")
+  } else {
+    proposal.check_against(edit tx, latest)
+  }
 
   // A later revision never has an earlier time, even if the clock is put back.
   previous =

@@ -11,6 +11,11 @@ pub fn latest(edit tx: Tx) -> Int {
   row.required(tx.one<Int>("select coalesce(max(revision), 0) from {access.publications()}"))
 }
 
+// Promises and transfer times aren't part of a revision. This number rises with each new one.
+pub fn promise_version(edit tx: Tx) -> Int {
+  row.required(tx.one<Int>("select latest from {access.promise_version()}"))
+}
+
 // The timetable that a caller asks about: the one with this revision, or as it stood at this time.
 pub data AsOf is http.Query { revision: Size? = none, at: Moment? = none }
 

@@ -1,11 +1,11 @@
 #!/usr/bin/env python3
 """Two copies of the server share a database. Approvers race to publish drafts that overlap, while
-passengers read the departure list."""
+passengers read the departure list. Then promises race with the reading of a report."""
 from concurrent.futures import ThreadPoolExecutor
 
 from server import running, stops
 
-PAIRS, RIVALS = 6, 4
+PAIRS, RIVALS, PROMISES = 6, 4, 60
 MARCH = {"first_day": "2027-03-01", "last_day": "2027-03-31"}
 
 with running() as first, running(port_offset=1) as second:
@@ -40,3 +40,29 @@ with running() as first, running(port_offset=1) as second:
     for board in boards:
         assert len(board["departures"]) == 2 * board["revision"], board
         assert board == second.ok("GET", f"/stations/A/departures/2027-03-02?revision={board['revision']}")
+
+    # Each promise is one that the draft would break. Whenever its report was read, the draft can't
+    # be published on the strength of one that lacks any.
+    def daily(train, calls):
+        return {"train": train, "calendar": MARCH, "priority": 0, "stops": stops(calls)}
+
+    trains = [daily("IN", [("A", 0, 0), ("B", 10, 10)]), daily("OUT", [("B", 20, 20), ("A", 30, 30)])]
+    season = first.ok("POST", "/alterations", {"title": "Season", "schedules": trains}, planner)
+    assert publish(season["id"])[0] == 200
+    closure = first.ok("POST", "/alterations", {"title": "Closure", "withdraws": season["schedule_ids"]}, planner)
+    path = f"/alterations/{closure['id']}"
+
+    def promise_and_read(turn):
+        promise = {"station": "B", "feeder": "IN", "onward": "OUT", "calendar": MARCH, "onward_day_offset": 0}
+        copies[turn % 2].ok("POST", "/connections", promise, approver)
+        return copies[turn % 2].ok("GET", f"{path}/broken-connections", token=approver)
+
+    def publish_as_reviewed(report):
+        query = f"against_revision={report['against_revision']}&against_promises={report['against_promises']}"
+        return second.call("POST", f"{path}/publish?{query}", token=approver)
+
+    with ThreadPoolExecutor(12) as approvers:
+        reports = list(approvers.map(promise_and_read, range(PROMISES)))
+    stale = [report for report in reports if len(report["broken"]) < PROMISES]
+    assert [publish_as_reviewed(report)[1].get("code") for report in stale] == ["promises_changed"] * len(stale)
+    assert stale and publish_as_reviewed(next(report for report in reports if report not in stale))[0] == 200
