@@ -149,5 +149,52 @@ pub Migrations is db.Schema {
       "add_version_to_alteration",
       "alter table alteration add promise_version_at_entry bigint not null default 0",
     ),
+    // Nor may a published alteration gain rows. Each begins as a draft, and is filled while it's
+    // one.
+    db_rules.on_insert("alteration_begins_as_draft", "alteration", "new.status = 'draft'"),
+    db_rules.on_insert(
+      "schedule_joins_a_draft",
+      "schedule",
+      "exists (select 1 from alteration where id = new.alteration_id and status = 'draft')",
+    ),
+    db_rules.on_insert(
+      "withdrawal_joins_a_draft",
+      "withdrawal",
+      "exists (select 1 from alteration where id = new.alteration_id and status = 'draft')",
+    ),
+    // This is the same rule for stops, checked once for each statement. A season has over 100,000,
+    // and checking each made it a third slower to enter. The lock makes a publication wait.
+    db.step(
+      "stop_joins_a_draft",
+      """
+        create function check_stops_join_a_draft() returns trigger language plpgsql as $$
+        declare
+          owner_status text;
+        begin
+          for owner_status in
+            select status from alteration
+            where id in (select alteration_id from schedule where id in (select schedule_id from added))
+            for share
+          loop
+            if owner_status <> 'draft' then
+              raise check_violation using constraint = 'stop_joins_a_draft';
+            end if;
+          end loop;
+          return null;
+        end $$;
+        create trigger stop_joins_a_draft after insert on stop referencing new table as added
+          for each statement execute function check_stops_join_a_draft()
+        """,
+    ),
+    // A publication that took an earlier number or time would change what a lookup of those finds.
+    db_rules.on_update(
+      "publication_follows_the_last",
+      "alteration",
+      """
+        new.revision is null or new.revision = 1 or exists (
+          select 1 from alteration previous
+          where previous.revision = new.revision - 1 and previous.published_at <= new.published_at)
+        """,
+    ),
   ]
 }

@@ -327,6 +327,68 @@ test "the database itself refuses to rewrite history" {
   })
 }
 
+// Sends statements in one transaction, as another program or a faulty route might. Returns the
+// rule that refused them, or none if they were saved.
+fn rule_against(statements: [Sql]) -> Text? {
+  with db.Pool = db.new_pool(), Db = test_db.of_scene() {
+    db.transaction(tx => {
+      for statement in statements { tx.execute(db.unchecked(statement)) }
+    }) catch refusal {
+      if refusal.cause is :constraint(name) { return "{name}" }
+      return "{refusal}".trim_prefix("it broke the rule ")
+    }
+  }
+
+  none
+}
+
+test "the database itself refuses to add to an alteration that's published or discarded" {
+  (ending, is_open) = each(("publish", false), ("discard", false), ("", true))
+  with_railway(railway => {
+    _ = railway.alter([schedule("T1", in_march(1, 31), 0, morning)])
+    id = railway.draft([schedule("T2", in_march(1, 31), 0, morning)])
+    if not is_open { _ = railway.approver.post("/alterations/{id}/{ending}", "") }
+
+    additions: List<(Sql, Text)> = [
+      (
+        "insert into schedule values (9, 2, 'T3', '2027-03-01', '2027-03-31', array['mon'], 0)",
+        "schedule_joins_a_draft",
+      ),
+      ("insert into stop values (2, 2, 'C', '09:00', null)", "stop_joins_a_draft"),
+      ("insert into withdrawal values (2, 1)", "withdrawal_joins_a_draft"),
+    ]
+    for (addition, rule) in additions {
+      expect rule_against([addition]) == if is_open { none } else { rule }
+    }
+  })
+}
+
+fn publish_directly(id: Int, revision: Int, hours_from_now: Int = 0) -> Sql {
+  """
+    update alteration set status = 'published', revision = {revision}, published_by = 3,
+      published_at = now() + {hours_from_now}::int * interval '1 hour'
+    where id = {id}
+    """
+}
+
+test "the database itself keeps publications in order" {
+  with_railway(railway => {
+    _ = railway.alter([schedule("T1", in_march(1, 31), 0, morning)])
+    id = railway.draft([schedule("T2", in_march(1, 31), 0, morning)])
+
+    for (revision, hours_from_now) in [(0, 0), (3, 0), (2, -1)] {
+      expect rule_against([publish_directly(id, revision, hours_from_now)])
+        == "publication_follows_the_last"
+    }
+
+    expect rule_against([
+      "insert into alteration values (9, 'Forged', 'published', 2, 0, 3, now())",
+    ]) == "alteration_begins_as_draft"
+    expect rule_against([publish_directly(id, 2)]) is none
+    expect run_on("T2", 6).text_at("status") == "runs"
+  })
+}
+
 // ## Departure lists
 
 // Returns a line for each departure, such as "00:06 N1 to C".
