@@ -78,6 +78,6 @@ These are proved of the rules in src/rail/, for the schedules that they're given
 
 The rest is only tested. That includes reading dates and times, which days a calendar covers, which visit a promise means, why a connection is broken, the comparison, and the order and form of replies. It also includes all of the SQL, so finding the right schedules and promises, roles, hiding drafts, publishing all at once and reading earlier revisions. test/model.py compares the server with a plain model that tries every day, test/two_copies.py races two servers, and test/large.py runs 5,000 trains and the largest requests.
 
-At run time, the database refuses to update or delete a schedule, a stop, a withdrawal or a published alteration, and to add to an alteration that isn't a draft. It also refuses a publication that doesn't take the next revision, or that has an earlier time than the last.
+At run time, the database refuses to update or delete a schedule, a stop, a withdrawal or a published alteration, and to add to an alteration that isn't a draft. It also refuses a publication that doesn't take the next revision, has an earlier time than the last, or would leave two schedules tied.
 
 NOTES.md has the open questions, such as the nights when the clocks change.

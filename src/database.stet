@@ -196,5 +196,32 @@ pub Migrations is db.Schema {
           where previous.revision = new.revision - 1 and previous.published_at <= new.published_at)
         """,
     ),
+    // Only publishing can make a tie, so it's checked then, for the alteration's trains. Comparing
+    // every pair would be too slow for a train with 10,000 schedules. So each schedule is split by
+    // weekday, and a part ties if it begins before the one ahead of it has ended.
+    db_rules.on_update(
+      "publication_makes_no_tie",
+      "alteration",
+      """
+        new.revision is null or not exists (
+          select 1 from (
+            select schedule.first_day + step.days as begins, lag(schedule.last_day) over (
+              partition by schedule.train, schedule.priority,
+                extract(isodow from schedule.first_day + step.days)::int
+              order by schedule.first_day + step.days) as previous_ends
+            from schedule cross join generate_series(0, 6) step (days)
+            where schedule.train in (
+                select added.train from schedule added where added.alteration_id = new.id)
+              and schedule.alteration_id in (
+                select alteration.id from alteration where alteration.revision <= new.revision)
+              and not exists (
+                select 1 from withdrawal join alteration on alteration.id = withdrawal.alteration_id
+                where withdrawal.schedule_id = schedule.id and alteration.revision <= new.revision)
+              and schedule.first_day + step.days <= schedule.last_day
+              and (array['mon', 'tue', 'wed', 'thu', 'fri', 'sat', 'sun'])
+                [extract(isodow from schedule.first_day + step.days)::int] = any(schedule.weekdays)
+          ) part where part.begins <= part.previous_ends)
+        """,
+    ),
   ]
 }

@@ -331,8 +331,8 @@ test "the database itself refuses to rewrite history" {
 // rule that refused them, or none if they were saved.
 fn rule_against(statements: [Sql]) -> Text? {
   with db.Pool = db.new_pool(), Db = test_db.of_scene() {
-    db.transaction(tx => {
-      for statement in statements { tx.execute(db.unchecked(statement)) }
+    db.read_committed(tx => {
+      for statement in statements { _ = tx.execute_and_count(db.unchecked(statement)) }
     }) catch refusal {
       if refusal.cause is :constraint(name) { return "{name}" }
       return "{refusal}".trim_prefix("it broke the rule ")
@@ -386,6 +386,84 @@ test "the database itself keeps publications in order" {
     ]) == "alteration_begins_as_draft"
     expect rule_against([publish_directly(id, 2)]) is none
     expect run_on("T2", 6).text_at("status") == "runs"
+  })
+}
+
+// Saves a draft that cancels T1 on these calendars, without the route's check for overlaps.
+fn draft_directly(id: Int, calendars: [Calendar]) -> List<Sql> {
+  var statements: List<Sql> = ["insert into alteration values ({id}, 'Unchecked', 'draft', 2)"]
+  for calendar in calendars {
+    statements.push("""
+      insert into schedule (alteration_id, train, first_day, last_day, weekdays, priority)
+      values ({id}, 'T1', {calendar.first_day}, {calendar.last_day}, {calendar.weekdays}::text[], 0)
+      """)
+  }
+
+  statements
+}
+
+test "the database itself refuses to publish a tie, and nothing else" {
+  cases: List<(List<Calendar>, Bool)> = [
+    ([in_march(15, 31)], true),
+    ([in_march(1, 8)], true),
+    ([in_march(13, 13, [:sat])], true),
+    ([for_all_time()], true),
+    ([in_march(20, 31), in_march(31, 31)], true),
+    ([in_march(16, 31)], false),
+    ([in_march(1, 7)], false),
+    ([in_march(1, 31, [:sun, :sun])], false),
+    ([in_march(14, 31, [:sat])], false),
+  ]
+
+  (added, ties) = cases[each(0..cases.size)]
+  with_railway(railway => {
+    _ = railway.alter([schedule("T1", in_march(8, 15, [:mon, :sat]), 0, morning)])
+    expect rule_against(draft_directly(2, added)) is none
+    expect rule_against([publish_directly(2, 2)])
+      == if ties { "publication_makes_no_tie" } else { none }
+    expect anonymous().get("/stations/A/departures/2027-03-15").status() == 200
+  })
+}
+
+test "a withdrawal averts a tie in the database only once it's published" {
+  with_railway(railway => {
+    _ = railway.alter([schedule("T1", in_march(1, 31), 0, morning)])
+    withdrawal = railway.draft([], withdraws: [1])
+    expect rule_against(draft_directly(3, [in_march(6, 6)])) is none
+
+    // Revision 2 would have the tie for ever, even if revision 3 mended it at the same moment.
+    expect rule_against([publish_directly(3, 2)]) == "publication_makes_no_tie"
+    expect rule_against([publish_directly(3, 2), publish_directly(withdrawal, 3)])
+      == "publication_makes_no_tie"
+    expect rule_against([publish_directly(withdrawal, 2), publish_directly(3, 3)]) is none
+  })
+}
+
+const idle_statement: Sql = "select 1"
+
+test "a row that's added while its draft is being published can't slip into history" {
+  additions: List<Sql> = [
+    "insert into schedule values (9, 1, 'T1', '2027-03-01', '2027-03-31', array['sat'], 1)",
+    "insert into stop values (1, 2, 'C', '09:00', null)",
+  ]
+
+  at = each(0..additions.size)
+  with_railway(railway => {
+    id = railway.draft([schedule("T1", in_march(1, 31), 0, morning)])
+    seen = tasks.map_index(2, task => {
+      if task == 0 {
+        // The other statements keep its transaction open for longer than publishing takes.
+        dawdling = List.filled_by(200, _ => idle_statement)
+        return rule_against([copy additions[at]] + dawdling) else "saved"
+      }
+
+      expect railway.publish(id).status() == 200
+      run_on("T1", 6).body
+    })
+
+    // The publication waits for the row, so the revision has it from the first.
+    expect seen[0] == "saved"
+    expect run_on("T1", 6).int_at("revision") == 1 and run_on("T1", 6).body == seen[1]
   })
 }
 
