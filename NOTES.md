@@ -5,6 +5,7 @@
 - **May a train set out after midnight and still belong to the day before?** The spec says that stops belong to the day the train set out, so a first departure of 24:00 or later is refused. To move a 23:55 train to 00:10, cancel it and run another train on the next day.
 - **May an alteration that breaks a promised connection be published?** It may, since track work often has to. The service identifies the connections, and the approver decides.
 - **Must an approver read the report before publishing?** Not today: a publication that names no report isn't checked against one. To make rule 5 binding on the approver too, require `against_revision`.
+- **May passengers be able to count unpublished schedules?** They can today. Schedules are numbered as they're entered, so a gap in the `schedule_id`s tells how many were drafted or refused, though nothing about them. Random ids would hide that, and would be harder for planners to quote.
 - **Can a wait be too long to count as a connection?** The spec gives only a minimum, so there's no maximum.
 
 ## Rules that must always hold

@@ -8,3 +8,6 @@ limits src/main.stet
   // One file says which rows a statement can reach. Plain SQL can reach any (stet doc POSTGRES).
   only src/access may use server/tables
   nobody may use db.unchecked
+
+  // This reaches drafts' stops too, so it's kept to the file that reads them by way of schedules.
+  only src/stored may use src/access.stops

@@ -8,6 +8,7 @@ import server/access_test { Customer }
 import server/db { Db, Schema }
 import server/scenarios { Reply, TestClient, anonymous, as_user, wait }
 import server/test_db
+import server/two_worlds
 import ./rail/calendars { Calendar }
 import ./rail/samples { in_march }
 
@@ -839,4 +840,69 @@ test "no route lets a planner publish, or an approver plan" {
     ],
     read_rows: test_db.rows,
   )
+}
+
+// ## What passengers can't see
+
+// T1 feeds T2 at B, and a draft that's yet to be published withdraws T3. These are saved directly,
+// since two_worlds tries every pair of the words that a scene's requests and replies have.
+fn with_seeded_server(scene: fn()) {
+  inserts: List<Sql> = [
+    "insert into station values ('A', 'A', 5), ('B', 'B', 5)",
+    """
+      insert into alteration (title, entered_by) values ('Season', 1), ('Later', 1);
+      insert into schedule (alteration_id, train, first_day, last_day, weekdays, priority)
+        select 1, 'T' || n, '2027-03-01', '2027-03-31', array['sat'], 0 from generate_series(1, 3) n;
+      insert into stop values
+        (1, 0, 'A', null, '08:00'), (1, 1, 'B', '08:30', null),
+        (2, 0, 'B', null, '08:40'), (2, 1, 'A', '09:00', null);
+      insert into withdrawal values (2, 3);
+      insert into promise values (1, 'B', 'T1', 'T2', '2027-03-01', '2027-03-31', array['sat'], 0, 1, 1)
+      """,
+    """
+      update alteration set status = 'published', revision = 1, published_by = 1, published_at = now()
+      where id = 1
+      """,
+  ]
+
+  test_db.run(main, database.Migrations.steps, inserts: inserts, scene)
+}
+
+// Asks about March 6 at each station, of each train, and in each revision.
+fn passenger_questions() -> List<Text> {
+  var paths: List<Text> = ["/broken-connections/2027-03-06"]
+  for as_of in ["", "?at=2027-04-01T00:00:00Z", "?revision=0", "?revision=1", "?revision=2"] {
+    for train in ["T1", "T2"] { paths.push("/trains/{train}/runs/2027-03-06{as_of}") }
+    for station in ["A", "B"] {
+      paths.push("/stations/{station}/departures/2027-03-06{as_of}")
+      paths.push("/stations/{station}/departures/2027-03-06/changes{as_of}")
+    }
+  }
+
+  paths
+}
+
+// Besides those questions, this tries every route, including any that's added later.
+test "no reply to a passenger depends on a draft or a discarded alteration" {
+  set_time_limit(10m)
+  two_worlds.run(with_seeded_server, worlds => {
+    railway = Railway {
+      planner: add_account("pat", "planner"),
+      approver: add_account("ann", "approver"),
+    }
+
+    // Either of these would change the runs, the departures and the connection on March 6.
+    late = schedule("T1", in_march(6, 6, [:sat]), 1, "A - 08:10, B 08:50 -")
+    _ = worlds.secretly(owner: railway.planner, outsiders: [anonymous()], () => {
+      discarded = railway.draft([late], withdraws: [2])
+      expect railway.planner.post("/alterations/{discarded}/discard", "").status() == 204
+      entered = railway.enter([late], withdraws: [2])
+      expect entered.status() == 201
+      entered
+    })
+
+    // Another publication mustn't bring them out with it.
+    expect railway.publish(2).int_at("revision") == 2
+    worlds.also_get(passenger_questions())
+  })
 }
