@@ -14,7 +14,7 @@ import ./access { Planner }
 import ./proposals { Proposal }
 import ./rail/calendars { Calendar }
 import ./rail/codes { Code }
-import ./rail/schedules { Priority, Schedule, Stop }
+import ./rail/schedules { Priority, Schedule, Stop, is_journey }
 import ./refusals
 import ./revisions
 import ./stored
@@ -81,6 +81,10 @@ fn enter(planner: Planner, edit tx: Tx, new: NewAlteration) -> Created<Entered> 
 
 // Checks each entry, and gives it an id.
 fn new_schedules(edit tx: Tx, entries: [NewSchedule]) -> List<Schedule> {
+  claim if succeeds {
+    every new in result { new.is_cancellation() or is_journey(new.stops) }
+  }
+
   stations = Set.of(tx.all<Text>("select code from {access.stations()}"))
   ids = stored.new_schedule_ids(edit tx, entries.size)
   var added = List<Schedule>()

@@ -5,7 +5,7 @@ import ./access { Planner, Promises, Schedules }
 import ./rail/calendars { Calendar }
 import ./rail/codes { Code }
 import ./rail/connections { Connection }
-import ./rail/schedules { Priority, Schedule, Stop }
+import ./rail/schedules { Priority, Schedule, Stop, is_journey }
 import ./rail/timetables { Timetable }
 import ./rail/trains { Overlap }
 
@@ -110,6 +110,9 @@ pub fn new_schedule_ids(edit tx: Tx, count: Int) -> List<Int> {
 data NewScheduleRow is Row { alteration_id: Int, schedule: ScheduleRow }
 
 pub fn add_schedules(edit tx: Tx, planner: Planner, alteration_id: Int, added: [Schedule]) {
+  // Departure lists and connections take this for granted of what they read back.
+  proved require every new in added { new.is_cancellation() or is_journey(new.stops) }
+
   var schedule_rows = List<NewScheduleRow>(), stop_rows = List<StopRow>()
   for new in added {
     Schedule { id, train, calendar, priority, stops } = new

@@ -26,7 +26,15 @@ pub type Weekday = mon | tue | wed | thu | fri | sat | sun
 pub Weekday is Json
 pub Weekday is Row
 
+// 2027-03-01.
+const a_monday = 20_878
+
+// It's a whole number of weeks from that weekday in the week of `a_monday`.
+spec fn falls_on(day: Int, weekday: Weekday) -> Bool { (day - a_monday - Int(weekday)) % 7 == 0 }
+
 pub fn weekday_of(day: Int) -> Weekday {
+  claim every weekday: Weekday { (result == weekday) == falls_on(day, weekday) }
+
   match day.floor_mod(7) {
     0 => :thu
     1 => :fri
@@ -48,6 +56,10 @@ pub data Calendar is Json, Row {
 }
 
 pub fn Calendar.covers(self, day: Int) -> Bool {
+  claim result
+    == (not (day < @first_day.number or day > @last_day.number)
+      and any weekday in @weekdays { falls_on(day, weekday) })
+
   @first_day.number <= day <= @last_day.number and @weekdays.has(weekday_of(day))
 }
 
@@ -76,4 +88,8 @@ pub fn Calendar.first_shared_day(self, other: Calendar) -> Day? {
   none
 }
 
-pub fn Calendar.is_empty(self) -> Bool { @first_shared_day(self) is none }
+pub fn Calendar.is_empty(self) -> Bool {
+  claim result == every day: Int { not @covers(day) }
+
+  @first_shared_day(self) is none
+}

@@ -8,7 +8,7 @@ fn calendar(first: Str, last: Str, take weekdays: Weekdays) -> Calendar {
 
 expect Day.read("0000-12-31") is none and Day.read("2027-02-29") is none
 expect day("0001-01-01").text() == "0001-01-01" and day("9999-12-31").text() == "9999-12-31"
-expect weekday_of(day("2027-03-01").number) == :mon
+expect weekday_of(day("2027-03-01").number) == :mon and day("2027-03-01").number == a_monday
 
 test "a day reads back, and has the weekday that its date has" (number: DayNumber) {
   expect Day.read(Day { number }.text()) == Day { number }

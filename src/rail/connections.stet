@@ -3,7 +3,7 @@ import json { Json }
 import sql { Row }
 import ./calendars { Calendar }
 import ./codes { Code }
-import ./schedules { Schedule, Time, minutes_per_day }
+import ./schedules { Schedule, Stop, Time, minutes_per_day }
 import ./trains { Train }
 
 pub type TransferMinutes = Int where 0 <= it <= minutes_per_day
@@ -94,10 +94,34 @@ pub fn trains_in(connections: [Connection]) -> List<Text> {
   trains.keys()
 }
 
+// How many times the train arrives at the station in these stops, and how many times it leaves.
+spec fn arrival_count(stops: [Stop], station: Str) -> Int {
+  stops.count(stop => stop.station == station and stop.arrival is not none)
+}
+
+spec fn departure_count(stops: [Stop], station: Str) -> Int {
+  stops.count(stop => stop.station == station and stop.departure is not none)
+}
+
 fn arrivals(schedule: Schedule, station: Str) -> List<Time> {
+  // It has each arrival at the station, in the order of the journey, and nothing else.
+  claim result.size == arrival_count(schedule.stops, station)
+  claim every at, stop in schedule.stops {
+    if stop.station == station and stop.arrival is not none {
+      result.get(arrival_count(schedule.stops[..at], station)) == stop.arrival
+    }
+  }
+
   schedule.stops.filter_map(stop => if stop.station == station { stop.arrival } else { none })
 }
 
 fn departures(schedule: Schedule, station: Str) -> List<Time> {
+  claim result.size == departure_count(schedule.stops, station)
+  claim every at, stop in schedule.stops {
+    if stop.station == station and stop.departure is not none {
+      result.get(departure_count(schedule.stops[..at], station)) == stop.departure
+    }
+  }
+
   schedule.stops.filter_map(stop => if stop.station == station { stop.departure } else { none })
 }

@@ -1,6 +1,6 @@
 // When a train leaves a station.
 import ./calendars { DayNumber }
-import ./schedules { Stop, Time, minutes_per_day }
+import ./schedules { Stop, Time, is_journey, minutes_per_day }
 import ./trains { Train }
 
 // `position` is the stop's place in the schedule, and `onward` has the stops after it.
@@ -33,6 +33,14 @@ pub fn of_run(train: Train, station: Str, operating_day: Int) -> List<Departure>
   claim every found in result {
     found.operating_day == operating_day
       and departs(train, station, operating_day, found.position, found.time)
+  }
+
+  // Each has the rest of its schedule, which on a journey that can be made includes a destination.
+  claim every found in result {
+    train.schedule_on(operating_day) is some(schedule)
+      and found.schedule_id == schedule.id
+      and found.onward == schedule.stops[found.position + 1..]
+      and (not found.onward.is_empty() or not is_journey(schedule.stops))
   }
 
   claim every position: Int, time: Time {

@@ -55,12 +55,39 @@ pub table JourneyProblem | message: error.Sentence {
   goes_back_in_time      | "must not go back in time, so write 24:10 for ten past midnight"
 }
 
+// If both times are given, the first isn't after the second.
+spec fn in_order(earlier: Time?, later: Time?) -> Bool {
+  if earlier is some(a) and later is some(b) { a.minutes <= b.minutes } else { true }
+}
+
+// A train could make these stops, and would set out on its operating day.
+pub spec fn is_journey(stops: [Stop]) -> Bool {
+  stops.size >= 2
+    and stops[0].departure is some(start)
+    and start.minutes < 24 * 60
+    and every at, stop in stops {
+      (stop.arrival is none) == (at == 0)
+        and (stop.departure is none) == (at == stops.size - 1)
+        and in_order(stop.arrival, stop.departure)
+        and (at == 0 or in_order(stops[at - 1].departure, stop.arrival))
+    }
+}
+
 // Returns why no train could make these stops, or none if one could.
 pub fn journey_problem(stops: [Stop]) -> JourneyProblem? {
+  claim (result is none) == is_journey(stops)
+
   if stops.size < 2 { return :too_few_stops }
 
   var times = List<Int>()
   for at, stop in stops {
+    // Each stop so far has put its arrival at 2 * i - 1, and its departure at 2 * i.
+    invariant times.size == if at == stops.size { 2 * at - 2 } else { max(2 * at - 1, 0) }
+    invariant every i in 0..at {
+      stops[i].arrival?.minutes == times.get(2 * i - 1)
+        and stops[i].departure?.minutes == times.get(2 * i)
+    }
+
     (arrives, departs) = (stop.arrival is not none, stop.departure is not none)
     if arrives != (at > 0) or departs != (at < stops.size - 1) { return :misplaced_times }
     if stop.arrival is some(arrival) { times.push(arrival.minutes) }
