@@ -23,12 +23,10 @@ pub type Train { pub readonly schedules: List<Schedule> = [] }
 pub fn Train.new() -> Train { Train {} }
 
 pub fn Train.add(edit self, schedule: Schedule) {
-  // It's refused only if it really ties with another.
-  claim if fails {
-    any other in @schedules {
-      any day: Int { tie_on(schedule, other, day) }
-    }
-  }
+  // It's refused exactly if it really ties with another.
+  claim fails == (any other in old @schedules {
+    any day: Int { tie_on(schedule, other, day) }
+  })
 
   claim @schedules == if fails { old @schedules } else { old @schedules + [schedule] }
 
