@@ -11,11 +11,12 @@ import server/owned
 import server/row
 import server/verbs { Verbs }
 import ./access { Planner }
-import ./proposals { Proposal }
 import ./rail/calendars { Calendar }
 import ./rail/codes { Code }
+import ./rail/proposals { Proposal }
 import ./rail/schedules { Priority, Schedule, Stop, is_journey }
 import ./refusals
+import ./reviews
 import ./revisions
 import ./stored
 
@@ -63,11 +64,11 @@ fn enter(planner: Planner, edit tx: Tx, new: NewAlteration) -> Created<Entered> 
   added = new_schedules(edit tx, new.schedules)
   to_withdraw = access.published_schedules(latest).where("id = any({new.withdraws.keys()})")
   withdrawn = stored.schedules(edit tx, to_withdraw)
-  if withdrawn.size != new.withdraws.size { fail proposals.not_published() }
+  if withdrawn.size != new.withdraws.size { fail reviews.not_published() }
 
   // Publishing checks this again, since other drafts may be published first.
   proposal = Proposal { added, withdrawn }
-  proposal.check_against(edit tx, latest)
+  reviews.check_against(edit tx, proposal, latest)
 
   promise_version = revisions.promise_version(edit tx)
   id = row.required(tx.execute_one<Int>("""
@@ -152,7 +153,7 @@ data ShownAlteration is Json {
 
 fn show_alteration(caller: SignedIn<Text>, edit tx: Tx, id: Int) -> ShownAlteration {
   alteration = error.found(tx.find<Alteration>(access.alterations(caller), id))
-  proposal = proposals.read(edit tx, caller, id)
+  proposal = reviews.read(edit tx, caller, id)
   ShownAlteration {
     alteration: format.Flat(alteration),
     schedules: proposal.added.map(shown),

@@ -7,10 +7,10 @@ import server/db { Tx }
 import server/http { Anyone, SignedIn }
 import server/verbs { Verbs }
 import ./access
-import ./proposals
 import ./rail/calendars { Calendar, Day }
 import ./rail/codes { Code }
 import ./rail/connections { Breach, Connection }
+import ./reviews
 import ./revisions
 import ./stored
 
@@ -97,7 +97,7 @@ fn list_broken_by(caller: SignedIn<Text>, edit tx: Tx, id: Int) -> BrokenByAlter
   }
 
   impacts =
-    proposals.read(edit tx, caller, id).impacts(edit tx, against_revision, access.promises())
+    reviews.impacts(edit tx, reviews.read(edit tx, caller, id), against_revision, access.promises())
   broken = impacts.map(((connection, impact)) => BrokenOnDays {
     broken: format.Flat(describe(connection, impact.harm.breach)),
     calendar: impact.calendar,

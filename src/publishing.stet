@@ -7,8 +7,8 @@ import server/http { SignedIn }
 import server/row
 import server/verbs { Verbs }
 import ./access { Approver }
-import ./proposals
 import ./refusals
+import ./reviews
 import ./revisions
 
 pub fn add_routes(edit router: http.Router<Text>) {
@@ -58,14 +58,14 @@ data Published is Json, Row { revision: Int, published_at: Moment }
 fn publish(approver: Approver, edit tx: Tx, id: Int, condition: Condition) -> Published {
   check_is_draft(edit tx, approver.caller, id)
   latest = revisions.latest(edit tx)
-  proposal = proposals.read(edit tx, approver.caller, id)
+  proposal = reviews.read(edit tx, approver.caller, id)
   if condition.against_revision is some(reviewed) {
     if reviewed != latest {
       fail error.conflict("the timetable is at revision {latest}", code: "timetable_changed")
     }
 
     unseen = access.promises_newer_than(condition.promises_seen(edit tx, approver.caller, id))
-    if not proposal.impacts(edit tx, latest, unseen).is_empty() {
+    if not reviews.impacts(edit tx, proposal, latest, unseen).is_empty() {
       fail error.conflict(
         "it breaks a newer promise or transfer time, so read its report and pass against_promises",
         code: "promises_changed",
@@ -74,7 +74,7 @@ fn publish(approver: Approver, edit tx: Tx, id: Int, condition: Condition) -> Pu
   } else if condition.against_promises is not none {
     fail refusals.invalid("against_promises", "needs against_revision too")
   } else {
-    proposal.check_against(edit tx, latest)
+    reviews.check_against(edit tx, proposal, latest)
   }
 
   // A later revision never has an earlier time, even if the clock is put back.

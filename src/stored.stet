@@ -6,6 +6,7 @@ import ./rail/calendars { Calendar }
 import ./rail/codes { Code }
 import ./rail/connections { Connection }
 import ./rail/schedules { Priority, Schedule, Stop, is_journey }
+import ./rail/scopes { Scope }
 import ./rail/timetables { Timetable }
 import ./rail/trains { Overlap }
 
@@ -32,22 +33,21 @@ pub fn schedules(edit tx: Tx, rows: sql.Rows<Schedules>) -> List<Schedule> {
   })
 }
 
-// Returns the schedules that these trains had in a revision. Those whose dates are wholly outside
-// the days `first` to `last` are left out.
-pub fn published(
-  edit tx: Tx,
-  revision: Int,
-  codes: [Text],
-  first: Int,
-  last: Int,
-) -> List<Schedule> {
-  schedules(edit tx, published_between(revision, first, last).where("train = any({codes})"))
+// Returns the schedules that the scope's trains had in a revision. Those whose dates are wholly
+// outside its days are left out.
+pub fn published(edit tx: Tx, revision: Int, scope: Scope) -> List<Schedule> {
+  rows = published_between(revision, scope.first_day, scope.last_day)
+  schedules(edit tx, rows.where("train = any({scope.trains})"))
 }
 
 // Returns a revision's timetable, which is right only for these trains on the days `first` to
 // `last`.
 pub fn timetable(edit tx: Tx, revision: Int, codes: [Text], first: Int, last: Int) -> Timetable {
-  as_timetable(published(edit tx, revision, codes, first, last))
+  as_timetable(published(edit tx, revision, Scope {
+    trains: codes,
+    first_day: first,
+    last_day: last,
+  }))
 }
 
 // These have to be from one revision.

@@ -1,4 +1,4 @@
-// What an alteration would do to the published timetable.
+// Loads what's needed to judge an alteration against the published timetable.
 import error
 import sql
 import server/db { Tx }
@@ -6,12 +6,12 @@ import server/http { SignedIn }
 import ./access { Promises }
 import ./rail/connections { Connection }
 import ./rail/impacts { Case, Impact }
+import ./rail/proposals { NotPublished, Proposal }
 import ./rail/schedules { Schedule }
+import ./rail/scopes { Scope }
 import ./rail/timetables { Timetable }
 import ./rail/trains { Overlap }
 import ./stored
-
-pub data Proposal { added: List<Schedule>, withdrawn: List<Schedule> }
 
 pub fn read(edit tx: Tx, caller: SignedIn<Text>, alteration_id: Int) -> Proposal {
   Proposal {
@@ -20,48 +20,31 @@ pub fn read(edit tx: Tx, caller: SignedIn<Text>, alteration_id: Int) -> Proposal
   }
 }
 
-// An alteration changes nothing outside these trains and these days.
-data Reach { trains: List<Text>, first_day: Int, last_day: Int }
-
-fn Proposal.reach(self) -> Reach {
-  var trains = Set<Text>(), first_day = Int.max_value(), last_day = Int.min_value()
-  for schedule in @added + @withdrawn {
-    trains.add(schedule.train)
-    first_day = min(first_day, schedule.calendar.first_day.number)
-    last_day = max(last_day, schedule.calendar.last_day.number)
-  }
-
-  if trains.is_empty() { panic("an empty alteration is refused on entry") }
-  Reach { trains: trains.keys(), first_day, last_day }
-}
-
 // Fails with 409 unless it could be published on top of that revision.
-pub fn Proposal.check_against(self, edit tx: Tx, revision: Int) {
-  reach = @reach()
-  _ = @applied_to(
-    stored.published(edit tx, revision, reach.trains, reach.first_day, reach.last_day)
-  )
+pub fn check_against(edit tx: Tx, proposal: Proposal, revision: Int) {
+  _ = applied(proposal, stored.published(edit tx, revision, proposal.reach()))
 }
 
 // Returns which of these promises it breaks if it's published on top of that revision, and when.
 // Fails as `check_against` does.
-pub fn Proposal.impacts(
-  self,
+pub fn impacts(
   edit tx: Tx,
+  proposal: Proposal,
   revision: Int,
   promises: sql.Rows<Promises>,
 ) -> List<(Connection, Impact)> {
-  reach = @reach()
+  reach = proposal.reach()
 
   // A promise goes by the feeder's days, and the onward train may be a day to either side. So the
   // promises at risk reach one day further than the alteration, and their schedules two.
   at_risk = promises.where("feeder = any({reach.trains}) or onward = any({reach.trains})")
   promised = stored.connections(edit tx, at_risk, reach.first_day - 1, reach.last_day + 1)
   trains = reach.trains + connections.trains_in(promised)
-  published = stored.published(edit tx, revision, trains, reach.first_day - 2, reach.last_day + 2)
+  needed = Scope { trains, first_day: reach.first_day - 2, last_day: reach.last_day + 2 }
+  published = stored.published(edit tx, revision, needed)
 
   // Further out these two lack schedules, but they lack the same ones, so no impact is found there.
-  (before, after) = (stored.as_timetable(published), @applied_to(published))
+  (before, after) = (stored.as_timetable(published), applied(proposal, published))
   promised.flat_map(connection => {
     (feeder, onward) = (connection.promise.feeder, connection.promise.onward)
     case = Case {
@@ -76,12 +59,13 @@ pub fn Proposal.impacts(
   })
 }
 
-// `published` has to have every published schedule within the alteration's reach.
-fn Proposal.applied_to(self, published: [Schedule]) -> Timetable {
-  withdrawn = Set.of(@withdrawn.map(schedule => schedule.id))
-  kept = published.filter(schedule => not withdrawn.has(schedule.id))
-  if published.size - kept.size != withdrawn.size { fail not_published() }
-  Timetable.of(kept + @added) catch overlap { fail overlap_error(overlap) }
+fn applied(proposal: Proposal, published: [Schedule]) -> Timetable {
+  proposal.applied_to(published) catch refusal {
+    match refusal {
+      NotPublished(_) => fail not_published()
+      Overlap(overlap) => fail overlap_error(overlap)
+    }
+  }
 }
 
 pub fn not_published() -> error.Error {

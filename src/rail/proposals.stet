@@ -1,0 +1,68 @@
+// The timetable that an alteration would leave.
+import ./schedules { Schedule }
+import ./scopes { Scope }
+import ./timetables { Timetable, has_tie }
+import ./trains { tie_on }
+
+pub data Proposal { added: List<Schedule>, withdrawn: List<Schedule> }
+
+// It withdraws a schedule that isn't in the timetable.
+pub data NotPublished {}
+
+// Every schedule that it adds or withdraws is for one of these trains, and within these days.
+pub spec fn Proposal.is_within(self, trains: [Text], first_day: Int, last_day: Int) -> Bool {
+  every schedule in @added + @withdrawn {
+    trains.has(schedule.train)
+      and first_day <= schedule.calendar.first_day.number
+      and schedule.calendar.last_day.number <= last_day
+  }
+}
+
+// An alteration changes nothing outside these trains and these days.
+pub fn Proposal.reach(self) -> Scope {
+  claim @is_within(result.trains, result.first_day, result.last_day)
+
+  // So it takes in any schedule that could tie with a new one.
+  claim every new in @added {
+    every other: Schedule, day: Int {
+      if other.train == new.train and tie_on(new, other, day) { result.takes_schedule(other) }
+    }
+  }
+
+  var trains = Set<Text>(), first_day = Int.max_value(), last_day = Int.min_value()
+  for schedule in @added + @withdrawn {
+    trains.add(schedule.train)
+    first_day = min(first_day, schedule.calendar.first_day.number)
+    last_day = max(last_day, schedule.calendar.last_day.number)
+  }
+
+  if trains.is_empty() { panic("an empty alteration is refused on entry") }
+  Scope { trains: trains.keys(), first_day, last_day }
+}
+
+pub spec fn Proposal.withdraws(self, schedule: Schedule) -> Bool {
+  any gone in @withdrawn { gone.id == schedule.id }
+}
+
+// `published` has to have every published schedule within the alteration's reach. Fails with
+// NotPublished or a trains.Overlap.
+pub fn Proposal.applied_to(self, published: [Schedule]) -> Timetable {
+  // It leaves what's added and what isn't withdrawn, and nothing else.
+  claim if succeeds {
+    every code: Text, schedule: Schedule {
+      result.train(code).schedules.has(schedule)
+        == (schedule.train == code
+          and (@added.has(schedule) or (published.has(schedule) and not @withdraws(schedule))))
+    }
+  }
+
+  // It's refused only for a schedule that isn't there to withdraw, or a tie in what it would leave.
+  claim fails
+    == ((any gone in @withdrawn { not published.any(schedule => schedule.id == gone.id) })
+      or has_tie(published.filter(schedule => not @withdraws(schedule)) + @added))
+
+  withdrawn = Set.of(@withdrawn.map(schedule => schedule.id))
+  if not Set.of(published.map(schedule => schedule.id)).has_all(withdrawn) { fail NotPublished {} }
+  kept = published.filter(schedule => not withdrawn.has(schedule.id))
+  Timetable.of(kept + @added)
+}
