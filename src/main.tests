@@ -10,7 +10,9 @@ import server/scenarios { Reply, TestClient, anonymous, as_user, wait }
 import server/test_db
 import server/two_worlds
 import ./rail/calendars { Calendar }
-import ./rail/samples { in_march }
+import ./rail/samples { in_march, march }
+import ./rail/scopes { Scope }
+import ./stored
 
 with scenarios
 
@@ -692,6 +694,31 @@ test "two harmless drafts may break a connection together, and the approver can 
     expect railway.approver.post("/alterations/{earlier}/{publish}", "").text_at("code")
       == "timetable_changed"
     expect railway.broken_by(earlier).int_at("broken.0.minutes_to_change") == 2
+  })
+}
+
+// The proof of the report takes this on trust.
+test "a scope loads its trains' schedules and promises, if their dates touch its own" {
+  with_railway(railway => {
+    calendars = [(1, 9), (1, 10), (11, 11), (1, 31), (12, 31), (13, 31)].map(
+      ((first, last)) => in_march(first, last)
+    )
+    for priority, calendar in calendars {
+      _ = railway.alter([schedule("T1", calendar, priority, morning)])
+      _ = railway.promise("T1", "T2", calendar)
+    }
+
+    _ = railway.alter([schedule("T2", in_march(1, 31), 0, morning)])
+    _ = railway.promise("T2", "T1", in_march(1, 31))
+    _ = railway.promise("T2", "T3", in_march(1, 31))
+
+    scope = Scope { trains: ["T1"], first_day: march(10), last_day: march(12) }
+    with db.Pool = db.new_pool(), Db = test_db.of_scene() {
+      published = db.snapshot(tx => stored.published(edit tx, 7, scope))
+      expect published.map(found => found.id) == [2, 3, 4, 5]
+      promised = db.snapshot(tx => stored.connections_in(edit tx, access.promises(), scope))
+      expect promised.map(found => found.id) == [2, 3, 4, 5, 7]
+    }
   })
 }
 

@@ -5,11 +5,9 @@ import server/db { Tx }
 import server/http { SignedIn }
 import ./access { Promises }
 import ./rail/connections { Connection }
-import ./rail/impacts { Case, Impact }
+import ./rail/impacts { Impact }
 import ./rail/proposals { NotPublished, Proposal }
-import ./rail/schedules { Schedule }
-import ./rail/scopes { Scope }
-import ./rail/timetables { Timetable }
+import ./rail/reports
 import ./rail/trains { Overlap }
 import ./stored
 
@@ -22,7 +20,8 @@ pub fn read(edit tx: Tx, caller: SignedIn<Text>, alteration_id: Int) -> Proposal
 
 // Fails with 409 unless it could be published on top of that revision.
 pub fn check_against(edit tx: Tx, proposal: Proposal, revision: Int) {
-  _ = applied(proposal, stored.published(edit tx, revision, proposal.reach()))
+  published = stored.published(edit tx, revision, proposal.reach())
+  _ = or_conflict(() => proposal.applied_to(published))
 }
 
 // Returns which of these promises it breaks if it's published on top of that revision, and when.
@@ -33,34 +32,26 @@ pub fn impacts(
   revision: Int,
   promises: sql.Rows<Promises>,
 ) -> List<(Connection, Impact)> {
-  reach = proposal.reach()
-
-  // A promise goes by the feeder's days, and the onward train may be a day to either side. So the
-  // promises at risk reach one day further than the alteration, and their schedules two.
-  at_risk = promises.where("feeder = any({reach.trains}) or onward = any({reach.trains})")
-  promised = stored.connections(edit tx, at_risk, reach.first_day - 1, reach.last_day + 1)
-  trains = reach.trains + connections.trains_in(promised)
-  needed = Scope { trains, first_day: reach.first_day - 2, last_day: reach.last_day + 2 }
-  published = stored.published(edit tx, revision, needed)
-
-  // Further out these two lack schedules, but they lack the same ones, so no impact is found there.
-  (before, after) = (stored.as_timetable(published), applied(proposal, published))
-  promised.flat_map(connection => {
-    (feeder, onward) = (connection.promise.feeder, connection.promise.onward)
-    case = Case {
-      connection,
-      old_feeder: before.train(feeder),
-      old_onward: before.train(onward),
-      new_feeder: after.train(feeder),
-      new_onward: after.train(onward),
+  // The answer is the report on what was loaded, and that's all that `reports.misses_nothing`
+  // needs.
+  claim if succeeds {
+    any stored.connections_in(_, _, at_risk) returned promised {
+      any stored.published(_, loaded_revision, needed) returned published {
+        loaded_revision == revision
+          and reports.has_promises_at_risk(at_risk, proposal)
+          and reports.has_schedules_needed(needed, proposal, promised)
+          and result == reports.of(proposal, promised, published)
+      }
     }
+  }
 
-    case.impacts().map(impact => (copy connection, copy impact))
-  })
+  promised = stored.connections_in(edit tx, promises, reports.promises_at_risk(proposal))
+  published = stored.published(edit tx, revision, reports.schedules_needed(proposal, promised))
+  or_conflict(() => reports.of(proposal, promised, published))
 }
 
-fn applied(proposal: Proposal, published: [Schedule]) -> Timetable {
-  proposal.applied_to(published) catch refusal {
+fn or_conflict<T>(judge: fn() -> T fails NotPublished | Overlap) -> T {
+  judge() catch refusal {
     match refusal {
       NotPublished(_) => fail not_published()
       Overlap(overlap) => fail overlap_error(overlap)

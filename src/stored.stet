@@ -8,7 +8,6 @@ import ./rail/connections { Connection }
 import ./rail/schedules { Priority, Schedule, Stop, is_journey }
 import ./rail/scopes { Scope }
 import ./rail/timetables { Timetable }
-import ./rail/trains { Overlap }
 
 data ScheduleRow is Row { id: Int, train: Code, calendar: Calendar, priority: Priority }
 data StopRow is Row { schedule_id: Int, position: Int, stop: Stop }
@@ -43,16 +42,11 @@ pub fn published(edit tx: Tx, revision: Int, scope: Scope) -> List<Schedule> {
 // Returns a revision's timetable, which is right only for these trains on the days `first` to
 // `last`.
 pub fn timetable(edit tx: Tx, revision: Int, codes: [Text], first: Int, last: Int) -> Timetable {
-  as_timetable(published(edit tx, revision, Scope {
+  Timetable.of_revision(published(edit tx, revision, Scope {
     trains: codes,
     first_day: first,
     last_day: last,
   }))
-}
-
-// These have to be from one revision.
-pub fn as_timetable(of_revision: [Schedule]) -> Timetable {
-  Timetable.of(of_revision) catch Overlap(_) { panic("no overlap is ever published") }
 }
 
 // Returns the trains that may call at a station on those operating days. Whether one does depends
@@ -100,6 +94,13 @@ pub fn connections(
     where first_day <= date 'epoch' + {last}::int and last_day >= date 'epoch' + {first}::int
     order by promise.id
     """)
+}
+
+// Returns those of these promises that name one of the scope's trains, as `connections` does for
+// its days.
+pub fn connections_in(edit tx: Tx, rows: sql.Rows<Promises>, scope: Scope) -> List<Connection> {
+  of_trains = rows.where("feeder = any({scope.trains}) or onward = any({scope.trains})")
+  connections(edit tx, of_trains, scope.first_day, scope.last_day)
 }
 
 // Returns ids for `count` new schedules, in rising order.

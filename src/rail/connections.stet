@@ -85,6 +85,10 @@ pub fn Connection.breach_on(self, feeder: Train, onward: Train, day: Int) -> Bre
 
 // Returns each train that's part of one of these connections, once.
 pub fn trains_in(connections: [Connection]) -> List<Text> {
+  claim every connection in connections {
+    result.has(connection.promise.feeder) and result.has(connection.promise.onward)
+  }
+
   var trains = Set<Text>()
   for connection in connections {
     trains.add(connection.promise.feeder)

@@ -1,6 +1,6 @@
 // The schedules of several trains.
 import ./schedules { Schedule }
-import ./trains { Train, tie_on }
+import ./trains { Overlap, Train, tie_on }
 
 pub type Timetable { pub readonly trains: Map<Text, Train> }
 
@@ -47,6 +47,11 @@ pub fn Timetable.of(schedules: [Schedule]) -> Timetable {
   }
 
   Timetable { trains }
+}
+
+// These have to be from one revision.
+pub fn Timetable.of_revision(published: [Schedule]) -> Timetable {
+  Timetable.of(published) catch Overlap(_) { panic("no overlap is ever published") }
 }
 
 const unscheduled = Train()
