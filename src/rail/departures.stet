@@ -13,7 +13,11 @@ pub data Departure {
 }
 
 // Returns the date on which it happens, which after midnight isn't its operating day.
-pub fn Departure.date(self) -> Int { @operating_day + @time.minutes / minutes_per_day }
+pub fn Departure.date(self) -> Int {
+  claim result * 1440 <= @operating_day * 1440 + @time.minutes < (result + 1) * 1440
+
+  @operating_day + @time.minutes / minutes_per_day
+}
 
 pub fn Departure.destination(self) -> Str {
   last = @onward.last() else panic("a journey's last stop has no departure")
