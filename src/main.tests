@@ -722,6 +722,30 @@ test "a scope loads its trains' schedules and promises, if their dates touch its
   })
 }
 
+test "a draft from before promises had versions needs a fresh report, and can then be published" {
+  inserts: List<Sql> = [
+    """
+      insert into station values ('B', 'B', 5);
+      insert into promise values (1, 'B', 'T1', 'T2', '2027-03-01', '2027-03-31', array['sat'], 0, 1, 1);
+      insert into alteration (title, entered_by) values ('Old', 1);
+      insert into schedule values (1, 1, 'T1', '2027-03-01', '2027-03-31', array['sat'], 0);
+      insert into stop values (1, 0, 'B', null, '08:00'), (1, 1, 'B', '08:30', null)
+      """,
+  ]
+
+  // These are the steps up to create_promise. The server runs the rest.
+  test_db.run(main, database.Migrations.steps[..16], inserts: inserts, () => {
+    railway = Railway {
+      planner: add_account("pat", "planner"),
+      approver: add_account("ann", "approver"),
+    }
+
+    expect railway.approver.post("/alterations/1/publish?against_revision=0", "").text_at("code")
+      == "promises_changed"
+    expect railway.publish_as_reviewed(1, railway.broken_by(1)).int_at("revision") == 1
+  })
+}
+
 // Publishes with both of the numbers from a report.
 fn Railway.publish_as_reviewed(self, id: Int, report: Reply) -> Reply {
   (revision, promises) = (report.int_at("against_revision"), report.int_at("against_promises"))
