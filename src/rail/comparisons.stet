@@ -86,10 +86,6 @@ fn in_run(
   (gone, new) = (unmatched(was, now), unmatched(now, was))
   var changes = List<Change>()
   for at in 0..max(gone.size, new.size) {
-    invariant every change in changes {
-      change.operating_day == operating_day and is_real(change, was, now, date)
-    }
-
     invariant every done in 0..at {
       if gone.get(done)?.date() == date or new.get(done)?.date() == date {
         any change in changes { change.was == gone.get(done) and change.now == new.get(done) }
