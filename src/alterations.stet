@@ -83,7 +83,7 @@ fn enter(planner: Planner, edit tx: Tx, new: NewAlteration) -> Created<Entered> 
 // Checks each entry, and gives it an id.
 fn new_schedules(edit tx: Tx, entries: [NewSchedule]) -> List<Schedule> {
   claim if succeeds {
-    every new in result { new.is_cancellation() or is_journey(new.stops) }
+    every new in result { new.stops.is_empty() or is_journey(new.stops) }
   }
 
   stations = Set.of(tx.all<Text>("select code from {access.stations()}"))

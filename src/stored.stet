@@ -112,7 +112,7 @@ data NewScheduleRow is Row { alteration_id: Int, schedule: ScheduleRow }
 
 pub fn add_schedules(edit tx: Tx, planner: Planner, alteration_id: Int, added: [Schedule]) {
   // Departure lists and connections take this for granted of what they read back.
-  proved require every new in added { new.is_cancellation() or is_journey(new.stops) }
+  proved require every new in added { new.stops.is_empty() or is_journey(new.stops) }
 
   var schedule_rows = List<NewScheduleRow>(), stop_rows = List<StopRow>()
   for new in added {
