@@ -69,15 +69,34 @@ curl -s -w '\n' '127.0.0.1:8080/stations/CITY/departures/2027-03-06/changes?revi
 - **Sizes.** A code has up to 16 capital letters, digits and hyphens. An alteration has up to 8 MiB and 10,000 schedules, of up to 200 stops each. The lists of stations, connections and alterations come in pages: pass a reply's `next` as `?after=`.
 
 ## What's proved, and what's tested
-These are proved of the rules in src/rail/, for the schedules that they're given:
-- The schedule that's chosen for a train covers the day, and outranks every other that does. None is chosen only if none covers it.
-- A train never holds two schedules of equal priority with a day in common, and that's the only overlap it refuses.
-- A train's departures from a station on a date are those of its chosen schedules that happen on that date, whichever day it set out. None is missed or invented.
-- A connection is kept exactly when both promised stops are made, at least the station's transfer time apart.
-- Given a connection's trains before and after an alteration, the report has every promised day that goes from kept to broken. It has no day that's left kept, or left as it was.
+The numbers are those of the rules in NOTES.md, which also has the open questions.
 
-The rest is only tested. That includes reading dates and times, which days a calendar covers, which visit a promise means, why a connection is broken, the comparison, and the order and form of replies. It also includes all of the SQL, so finding the right schedules and promises, roles, hiding drafts, publishing all at once and reading earlier revisions. test/model.py compares the server with a plain model that tries every day, test/two_copies.py races two servers, and test/large.py runs 5,000 trains and the largest requests.
+### Proved
+These hold of the code in src/rail/, for the schedules and promises that it's given.
+- **Calendars.** A calendar covers just the days between its dates that fall on its weekdays.
+- **Journeys.** A list of stops is accepted exactly if it has at least two, sets out before 24:00, has the right times at each stop and never goes back in time. Only those and cancellations are passed on to be saved, and every departure in such a journey has a destination.
+- **Trains (1, 2).** Each train gets all of its own schedules and no others, and they're refused exactly if two of one train have equal priority and a day in common. The schedule that's chosen for a day covers it, and outranks every other that does. None is chosen only if none covers it.
+- **Departures (3).** A train's departures from a station on a date are those of its chosen schedules that happen on that date, whichever day it set out. None is missed or invented.
+- **Connections (4).** A connection is kept exactly when both promised visits are made, at least the station's transfer time apart. Visits are counted in the order of the journey.
+- **Alterations.** One leaves the schedules that it adds and those that it doesn't withdraw, and no others. It's refused exactly if that has a tie, or if a schedule to withdraw isn't there.
+- **Reports (5).** An alteration's report has each promised connection and day that it leaves broken, unless that was already broken in the same way, and nothing else. That's true of the whole railway, though only some trains and days are loaded: the server is proved to ask for enough. The proof trusts the SQL to return what's asked for.
+- **Comparisons.** Given a train in two timetables, the changes at a station have each departure on the date that went or came, or whose time or later arrivals differ. Each change is a real one.
 
-At run time, the database refuses to update or delete a schedule, a stop, a withdrawal or a published alteration, and to add to an alteration that isn't a draft. It also refuses a publication that doesn't take the next revision, has an earlier time than the last, or would leave two schedules tied.
+No proof sees what a SQL statement does, or how an answer is turned into a reply.
 
-NOTES.md has the open questions, such as the nights when the clocks change.
+### Checked by the database, at run time
+It refuses these from any route or program, short of one that truncates a table or alters the schema:
+- A publication that would leave two schedules tied (2).
+- An update or a deletion of a schedule, a stop, a withdrawal or a published alteration, and an addition to an alteration that isn't a draft (6, 7).
+- A publication that doesn't take the next revision, or has an earlier time than the last (7).
+
+It doesn't check that saved stops make a journey, or stop another program from adding to a draft.
+
+### Only tested
+- **All of the SQL,** so roles, publishing all at once, reading earlier revisions (6, 7), and returning the rows that a report asks for.
+- **Refusing a publication whose report is out of date (5).**
+- **That passengers' replies don't depend on drafts or discarded alterations (6).** One scene is played with them and without, and every route has to give a passenger the same replies. The known exception is that they use up schedule ids, which shows in those of later schedules.
+- **Which trains and days are loaded** for a run, a departure list, a comparison and a day's broken connections.
+- Reading dates and times, the reason that's given for a broken connection, pairing an old departure with a new one as `altered`, that nothing is listed twice, and the order and form of replies.
+
+test/model.py compares the server with a plain model that tries every day, test/two_copies.py races two servers, and test/large.py runs 5,000 trains and the largest requests.
