@@ -32,3 +32,9 @@ test "on a loop, only the call that was dropped is a change" {
   expect changes("B - 08:00, A 08:30 08:31, B 08:59 09:00, C 09:30 -", second_lap)
     == ["08:00 to none"]
 }
+
+test "on a loop, a call that's still made isn't mistaken for the one that was dropped" {
+  second_lap = "B - 09:00, C 09:35 -"
+  expect changes("B - 08:00, A 08:30 08:31, B 08:59 09:00, C 09:30 -", second_lap).sorted()
+    == ["08:00 to none", "09:00 to 09:00"]
+}
