@@ -24,6 +24,7 @@
 - A train's first stop has only a departure, its last only an arrival, and every other stop has both. Times may repeat, but never go back.
 - A departure list leaves out cancelled trains and those that end at the station. Trains at the same minute are in order of their codes.
 - A departure counts as altered if its time, a later stop or a later arrival time differs. One that's moved across midnight is listed on both dates.
+- If a train leaves a station several times, its changed departures are paired in order. Where it has lost or gained some, those that are furthest in time from any in the other timetable count as removed or added.
 - Promises and transfer times have no drafts or revisions. Every report uses today's, even one for an alteration that was published earlier.
 - A promise is broken on a promised day when either train has no schedule, so it may be made before its trains exist. A train can't connect with itself.
 - An alteration isn't blamed for a day that it leaves broken in exactly the way that it was.

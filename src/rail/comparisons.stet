@@ -83,7 +83,8 @@ fn in_run(
 
   was = departures.of_run(before, station, operating_day)
   now = departures.of_run(after, station, operating_day)
-  (gone, new) = (unmatched(was, now), unmatched(now, was))
+  (went, came) = (unmatched(was, now), unmatched(now, was))
+  (gone, new) = (with_spares_last(went, came), with_spares_last(came, went))
   var changes = List<Change>()
   for at in 0..max(gone.size, new.size) {
     invariant every done in 0..at {
@@ -103,6 +104,21 @@ fn unmatched(these: [Departure], those: [Departure]) -> List<Departure> {
   claim every departure: Departure { result.has(departure) == is_only_in(departure, these, those) }
 
   these.filter(one => not those.any(other => is_same_for_passenger(one, other)))
+}
+
+// A train on a loop may lose or gain calls. If there are more of these than of those, the ones that
+// are left without a partner should be the furthest in time from any of those.
+fn with_spares_last(these: [Departure], those: [Departure]) -> List<Departure> {
+  claim every departure: Departure { result.has(departure) == these.has(departure) }
+
+  nearest_first = these.sorted_by(one => minutes_to_nearest(one, those))
+  paired = nearest_first.first_items(those.size)
+  these.filter(one => paired.has(one)) + these.filter(one => not paired.has(one))
+}
+
+fn minutes_to_nearest(departure: Departure, others: [Departure]) -> Int {
+  others.map(other => (other.time.minutes - departure.time.minutes).abs()).min()
+    else Int.max_value()
 }
 
 fn is_same_for_passenger(a: Departure, b: Departure) -> Bool {
