@@ -54,6 +54,13 @@ test "only an admin hands out tokens, and a new token ends the last one" {
   })
 }
 
+test "the first admin's token is a setting, so a route can't replace it" {
+  with_server(() => {
+    refused = admin().post("/accounts/1/token", "")
+    expect refused.status() == 409 and refused.text_at("code") == "token_is_a_setting"
+  })
+}
+
 test "an approver adds and changes a station, and anyone sees it" {
   with_server(() => {
     (ann, pat) = (add_account("ann", "approver"), add_account("pat", "planner"))
