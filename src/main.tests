@@ -61,6 +61,28 @@ test "the first admin's token is a setting, so a route can't replace it" {
   })
 }
 
+test "whichever account is given a new token, its old one stops working" {
+  at = each(0..4)
+  with_server(() => {
+    holders = [admin()] + ["planner", "approver", "admin"].map(role => add_account(role, role))
+    is_replaced = admin().post("/accounts/{at + 1}/token", "").status() == 201
+    for other, holder in holders {
+      expect holder.get("/alterations").status()
+        == if other == at and is_replaced { 401 } else { 200 }
+    }
+  })
+}
+
+test "the first admin has no stored token to outlive a change of the setting" {
+  inserts: List<Sql> = ["update account set token_hash = sha256('from an older release')"]
+
+  // These are the steps up to create_promise. The server runs the rest.
+  test_db.run(main, database.Migrations.steps[..16], inserts: inserts, () => {
+    expect test_db.rows("select id from account where token_hash is not null").is_empty()
+    expect rule_against(inserts) == "first_admin_has_no_stored_token"
+  })
+}
+
 test "an approver adds and changes a station, and anyone sees it" {
   with_server(() => {
     (ann, pat) = (add_account("ann", "approver"), add_account("pat", "planner"))
