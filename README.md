@@ -65,7 +65,7 @@ curl -s -w '\n' '127.0.0.1:8080/stations/CITY/departures/2027-03-06/changes?revi
 - **Promises** go by the feeder's operating days. `onward_day_offset` is 0 if the onward train sets out on the same day, 1 on the next, and -1 on the day before. If a train calls at the station twice, `feeder_visit` or `onward_visit` says which arrival or departure is meant, counting from 1.
 - **A broken connection's** `reason` is `feeder_does_not_run`, `feeder_does_not_stop`, `onward_does_not_run`, `onward_does_not_stop` or `too_little_time`. In an alteration's report, `was_kept` is false if it was already broken in another way, as it is before a season's trains exist.
 - **A report is out of date** if another alteration has been published, or if the draft breaks a connection whose promise or transfer time is newer than the report. Read it again, and pass its new numbers. With `against_revision` alone, the report is taken to be as old as the draft. With neither number, the draft is published whatever it breaks.
-- **Errors** have an `error`, and a 400 names its `field`. A 409's `code` is `overlap`, `not_published`, `not_a_draft`, `timetable_changed` or `promises_changed`. To retry a write safely, send an `Idempotency-Key` header.
+- **Errors** have an `error`, and a 400 names its `field`. A 409's `code` is `overlap`, `not_published`, `not_a_draft`, `timetable_changed`, `promises_changed` or `token_is_a_setting`. To retry a write safely, send an `Idempotency-Key` header.
 - **Sizes.** A code has up to 16 capital letters, digits and hyphens. An alteration has up to 8 MiB and 10,000 schedules, of up to 200 stops each. The lists of stations, connections and alterations come in pages: pass a reply's `next` as `?after=`.
 
 ## What's proved, and what's tested

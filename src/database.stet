@@ -223,5 +223,14 @@ pub Migrations is db.Schema {
           ) part where part.begins <= part.previous_ends)
         """,
     ),
+    // A stored token would go on working after ADMIN_TOKEN was changed.
+    db.step(
+      "first_admin_has_no_stored_token",
+      """
+        update account set token_hash = null where id = 1;
+        alter table account add constraint first_admin_has_no_stored_token
+          check (id <> 1 or token_hash is null)
+        """,
+    ),
   ]
 }
