@@ -29,6 +29,16 @@ with running() as server:
     def publish_one():
         server.ok("POST", f"{small_draft()}/publish", token=approver)
 
+    def discard_one():
+        server.ok("POST", f"{small_draft()}/discard", token=planner)
+
+    def change_promises():
+        promise = {"station": "S1", "feeder": "T0", "onward": "T1", "calendar": YEAR, "onward_day_offset": 0}
+        server.ok("DELETE", f"/connections/{server.ok('POST', '/connections', promise, approver)['id']}", token=approver)
+
+    def change_station():
+        server.ok("PUT", "/stations/S1", {"name": "Station", "transfer_minutes": next(numbers) % 60}, approver)
+
     def beside(chores, job):
         """Does the job while each chore is repeated. All of them have to succeed."""
         is_done = threading.Event()
@@ -46,4 +56,14 @@ with running() as server:
                 list(repeating)
 
     season = [schedule(f"T{train}", STOPS) for train in range(TRAINS)]
-    beside([publish_one], lambda: enter(season))
+
+    def publish_and_replace_season():
+        withdraws = []
+        for _ in range(2):
+            entered = enter(season, withdraws)
+            server.ok("POST", f"/alterations/{entered['id']}/publish", token=approver)
+            withdraws = entered["schedule_ids"]
+        return withdraws
+
+    in_force = beside([publish_one, discard_one, change_promises, change_station], publish_and_replace_season)
+    assert server.ok("GET", "/trains/T0/runs/2027-03-01")["schedule_id"] == in_force[0]
