@@ -6,7 +6,9 @@ import json { Json }
 import keys
 import sql { Row }
 import server/auth
+import server/db { Tx }
 import server/http { SignedIn, Staff }
+import server/row
 import server/tables
 import server/verbs
 
@@ -171,3 +173,9 @@ pub type PromiseVersion {}
 PromiseVersion is tables.Shared { name = "promise_version" }
 
 pub fn promise_version() -> sql.Rows<PromiseVersion> { PromiseVersion.rows().read_only() }
+
+// Until this transaction ends, no other on any copy of the server can publish or discard a draft.
+// Nor can one add a promise or change a transfer time, since those update the row that this locks.
+pub fn wait_for_turn(edit tx: Tx) {
+  _ = row.required(tx.one<Int>("select latest from {PromiseVersion.rows()} for update"))
+}

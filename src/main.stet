@@ -46,9 +46,10 @@ fn main() {
   // Check the settings first, since a migration can't be undone.
   http_config.validate(host)
 
-  // Transactions behave as if they ran one at a time, across all copies of the server. So what a
-  // handler has checked is still true when it commits.
-  var opened = db.open_from_settings(db.all_serializable())
+  // A serializable transaction that's as long as a season's would lose to every short one. So
+  // writes that depend on each other take turns instead, by `access.wait_for_turn`. The rest of
+  // what a write reads is never changed or deleted.
+  var opened = db.open_from_settings(db.all_read_committed())
   opened.migrate<database.Migrations>()
 
   // Up to four cores serve requests. They share what's created above, and the database's

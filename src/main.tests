@@ -283,6 +283,23 @@ test "of drafts published at once, only one of those that overlap gets through" 
   })
 }
 
+test "a draft that's published and discarded at once is only one of those" {
+  endings = each(
+    ["publish", "discard"],
+    ["discard", "publish"],
+    ["publish", "publish"],
+    ["discard", "discard"],
+  )
+  with_railway(railway => {
+    id = railway.draft([schedule("T1", in_march(1, 31), 0, morning)])
+    replies = tasks.map_index(2, at => railway.approver.post("/alterations/{id}/{endings[at]}", ""))
+
+    winner = replies.find_where(reply => reply.status() < 300) else panic("one of them is first")
+    expect replies[1 - winner].text_at("code") == "not_a_draft"
+    expect railway.planner.get("/alterations/{id}").text_at("status") == "{endings[winner]}ed"
+  })
+}
+
 test "a retry doesn't enter or publish twice, even if a reply is lost" {
   set_time_limit(5m)
   with_railway(railway => {
@@ -812,6 +829,28 @@ test "a report is out of date once the draft would break a new promise or transf
     again = railway.broken_by(id)
     expect again.int_at("broken.size") == 1
     expect railway.publish_as_reviewed(id, again).int_at("revision") == 3
+  })
+}
+
+test "a publication waits for a promise or a transfer time that's being saved" {
+  changes: List<Sql> = [
+    "insert into promise values (9, 'B', 'T1', 'T3', '2027-03-01', '2027-03-31', array['sat'], 0, 1, 1)",
+    "update station set transfer_minutes = 7 where code = 'B'",
+  ]
+
+  at = each(0..changes.size)
+  with_railway(railway => {
+    id = railway.draft_of_late_feeder()
+    report = railway.broken_by(id)
+    outcomes = tasks.map_index(2, task => {
+      if task == 1 {
+        return railway.publish_as_reviewed(id, report).text_at("code")
+      }
+
+      rule_against([copy changes[at]] + List.filled_by(200, _ => idle_statement)) else "saved"
+    })
+
+    expect outcomes == ["saved", "promises_changed"]
   })
 }
 

@@ -18,7 +18,10 @@ pub fn add_routes(edit router: http.Router<Text>) {
   })
 }
 
-fn check_is_draft(edit tx: Tx, caller: SignedIn<Text>, id: Int) {
+// Fails unless it's a draft. If it is, it stays one until the commit, and the timetable stays as it
+// is.
+fn hold_draft(edit tx: Tx, caller: SignedIn<Text>, id: Int) {
+  access.wait_for_turn(edit tx)
   is_draft =
     tx.one<Bool>("select status = 'draft' from {access.alterations(caller)} where id = {id}")
   if not error.found(is_draft) {
@@ -27,7 +30,7 @@ fn check_is_draft(edit tx: Tx, caller: SignedIn<Text>, id: Int) {
 }
 
 fn discard(caller: SignedIn<Text>, edit tx: Tx, id: Int) {
-  check_is_draft(edit tx, caller, id)
+  hold_draft(edit tx, caller, id)
   tx.must_change(
     "update {access.drafts_to_discard(caller)} set status = 'discarded' where id = {id}"
   )
@@ -53,10 +56,9 @@ fn Condition.promises_seen(self, edit tx: Tx, caller: SignedIn<Text>, id: Int) -
 
 data Published is Json, Row { revision: Int, published_at: Moment }
 
-// Two publications at once both take the next revision, so one of them is run again, and is then
-// checked against the other.
+// Of two publications at once, one waits for the other, and is then checked against it.
 fn publish(approver: Approver, edit tx: Tx, id: Int, condition: Condition) -> Published {
-  check_is_draft(edit tx, approver.caller, id)
+  hold_draft(edit tx, approver.caller, id)
   latest = revisions.latest(edit tx)
   proposal = reviews.read(edit tx, approver.caller, id)
   if condition.against_revision is some(reviewed) {
