@@ -1,0 +1,52 @@
+#!/usr/bin/env python3
+"""The railway of test/large.py, after a year in which a line was altered twice a week. This takes
+too long for the gate. README.md says how to run it."""
+import datetime
+import pathlib
+import sys
+import time
+
+sys.path.insert(0, str(pathlib.Path(__file__).resolve().parent.parent / "test"))
+from server import running, stops
+
+TRAINS, LINES, STOPS, WORKS = 5000, 10, 25, 104
+YEAR = {"first_day": "2027-01-01", "last_day": "2027-12-31"}
+
+
+def one_day(date):
+    return {"first_day": str(date), "last_day": str(date)}
+
+
+def schedule(train, calendar, priority, delay=0):
+    """Each even train reaches the hub 8 minutes before the next odd one leaves."""
+    start = train // 2 * 1300 // (TRAINS // 2) + train % 2 * 7 + delay
+    stations = [f"L{train % LINES}-{n}" for n in range(STOPS)]
+    stations[STOPS // 2] = "HUB"
+    calls = [(station, start + 3 * n, start + 3 * n + 1) for n, station in enumerate(stations)]
+    return {"train": f"T{train}", "calendar": calendar, "priority": priority, "stops": stops(calls)}
+
+
+with running() as server:
+
+    def timed(method, path, body=None, token=None):
+        began = time.monotonic()
+        reply = server.ok(method, path, body, token)
+        print(f"{time.monotonic() - began:6.2f}s {method} {path}", flush=True)
+        return reply
+
+    planner, approver = server.add_account("planner"), server.add_account("approver")
+    for code in ["HUB"] + [f"L{line}-{n}" for line in range(LINES) for n in range(STOPS)]:
+        server.ok("PUT", f"/stations/{code}", {"name": code, "transfer_minutes": 5}, approver)
+
+    def alter(schedules):
+        entered = server.ok("POST", "/alterations", {"title": "Any", "schedules": schedules}, planner)
+        server.ok("POST", f"/alterations/{entered['id']}/publish", token=approver)
+        return entered["schedule_ids"]
+
+    season_ids = alter([schedule(train, YEAR, 0) for train in range(TRAINS)])
+    for works in range(WORKS):
+        day = one_day(datetime.date(2027, 1, 2) + datetime.timedelta(days=works * 360 // WORKS))
+        alter([schedule(train, day, 1, delay=2) for train in range(works % LINES, TRAINS, LINES)])
+
+    new_season = [schedule(train, YEAR, 0, delay=1) for train in range(TRAINS)]
+    timed("POST", "/alterations", {"title": "Season", "schedules": new_season, "withdraws": season_ids}, planner)
