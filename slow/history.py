@@ -48,5 +48,28 @@ with running() as server:
         day = one_day(datetime.date(2027, 1, 2) + datetime.timedelta(days=works * 360 // WORKS))
         alter([schedule(train, day, 1, delay=2) for train in range(works % LINES, TRAINS, LINES)])
 
-    new_season = [schedule(train, YEAR, 0, delay=1) for train in range(TRAINS)]
-    timed("POST", "/alterations", {"title": "Season", "schedules": new_season, "withdraws": season_ids}, planner)
+    for feeder in range(0, TRAINS, 2):
+        promise = {"station": "HUB", "feeder": f"T{feeder}", "onward": f"T{feeder + 1}"}
+        server.ok("POST", "/connections", {**promise, "calendar": YEAR, "onward_day_offset": 0}, approver)
+
+    def review_and_publish(schedules, withdraws):
+        """Takes an alteration through every route. Returns its schedules' ids and what it breaks."""
+        entered = timed("POST", "/alterations", {"title": "Any", "schedules": schedules, "withdraws": withdraws}, planner)
+        path = f"/alterations/{entered['id']}"
+        assert len(timed("GET", path, token=approver)["withdraws"]) == len(withdraws)
+        report = timed("GET", f"{path}/broken-connections", token=approver)
+        query = f"against_revision={report['against_revision']}&against_promises={report['against_promises']}"
+        timed("POST", f"{path}/publish?{query}", token=approver)
+        return entered["schedule_ids"], report["broken"]
+
+    # Each of these reaches every train, and so all of the year's works.
+    season_ids, broken = review_and_publish([schedule(train, YEAR, 0, delay=1) for train in range(TRAINS)], season_ids)
+    assert broken == []
+    assert len(timed("GET", "/stations/HUB/departures/2027-07-01")["departures"]) == TRAINS
+    assert len(timed("GET", "/stations/HUB/departures/2027-07-01/changes?revision=1")["changes"]) == TRAINS
+    assert timed("GET", "/broken-connections/2027-07-01")["broken"] == []
+
+    holidays = [{"train": f"T{train}", "calendar": one_day(day), "priority": 2, "is_cancellation": True}
+                for train in range(TRAINS) for day in YEAR.values()]
+    assert len(review_and_publish(holidays, [])[1]) == TRAINS
+    assert len({entry["connection_id"] for entry in review_and_publish([], season_ids)[1]}) == TRAINS // 2
