@@ -19,7 +19,7 @@ pub fn add_routes(edit router: http.Router<Text>) {
     busy.query("GET /broken-connections/:operating_day", list_broken)
   })
 
-  router.with(http.Options { cpu: 5s }, large => {
+  router.with(reviews.report_limits, large => {
     large.query("GET /alterations/:id/broken-connections", list_broken_by)
   })
 }

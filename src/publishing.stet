@@ -13,7 +13,7 @@ import ./revisions
 
 pub fn add_routes(edit router: http.Router<Text>) {
   router.change("POST /alterations/:id/discard", discard)
-  router.with(http.Options { cpu: 5s }, large => {
+  router.with(reviews.report_limits, large => {
     large.change("POST /alterations/:id/publish", publish)
   })
 }

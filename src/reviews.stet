@@ -11,6 +11,9 @@ import ./rail/reports
 import ./rail/trains { Overlap }
 import ./stored
 
+// For a route that calls `impacts`. A season's report loads all of the track work within its dates.
+pub const report_limits = http.Options { cpu: 5s, memory: 1 << 30 }
+
 pub fn read(edit tx: Tx, caller: SignedIn<Text>, alteration_id: Int) -> Proposal {
   Proposal {
     added: stored.schedules(edit tx, access.schedules_in(caller, alteration_id)),
@@ -20,7 +23,7 @@ pub fn read(edit tx: Tx, caller: SignedIn<Text>, alteration_id: Int) -> Proposal
 
 // Fails with 409 unless it could be published on top of that revision.
 pub fn check_against(edit tx: Tx, proposal: Proposal, revision: Int) {
-  published = stored.published(edit tx, revision, proposal.reach())
+  published = stored.published_without_stops(edit tx, revision, proposal.reach())
   _ = or_conflict(() => proposal.applied_to(published))
 }
 

@@ -14,29 +14,44 @@ data StopRow is Row { schedule_id: Int, position: Int, stop: Stop }
 
 // Returns these schedules with their stops, in the order in which they were entered.
 pub fn schedules(edit tx: Tx, rows: sql.Rows<Schedules>) -> List<Schedule> {
-  found = tx.all<ScheduleRow>("select * from {rows} order by id")
-  ids = found.map(schedule => schedule.id)
-  stop_rows = tx.all<StopRow>(
-    "select * from {access.stops()} where schedule_id = any({ids}) order by schedule_id, position"
-  )
+  var loaded = List<Schedule>()
 
-  var stops = Map.of(ids, id => (id, List<Stop>()))
-  for each_row in take stop_rows { stops[each_row.schedule_id].push(each_row.stop) }
+  // A statement's rows take several times the memory of the stops that are made from them.
+  for batch in schedule_rows(edit tx, rows).chunks(2000) {
+    ids = batch.map(schedule => schedule.id)
+    stop_rows = tx.all<StopRow>(
+      "select * from {access.stops()} where schedule_id = any({ids}) order by schedule_id, position"
+    )
 
-  found.map(schedule => Schedule {
-    id: schedule.id,
-    train: schedule.train,
-    calendar: schedule.calendar,
-    priority: schedule.priority,
-    stops: stops[schedule.id],
-  })
+    var stops = Map.of(ids, id => (id, List<Stop>()))
+    for each_row in take stop_rows { stops[each_row.schedule_id].push(each_row.stop) }
+    for schedule in batch { loaded.push(schedule.with_stops(stops[schedule.id])) }
+  }
+
+  loaded
+}
+
+fn schedule_rows(edit tx: Tx, rows: sql.Rows<Schedules>) -> List<ScheduleRow> {
+  tx.all<ScheduleRow>("select * from {rows} order by id")
+}
+
+fn ScheduleRow.with_stops(self, stops: [Stop]) -> Schedule {
+  Schedule { id: @id, train: @train, calendar: @calendar, priority: @priority, stops: copy stops }
 }
 
 // Returns the schedules that the scope's trains had in a revision. Those whose dates are wholly
 // outside its days are left out.
 pub fn published(edit tx: Tx, revision: Int, scope: Scope) -> List<Schedule> {
-  rows = published_between(revision, scope.first_day, scope.last_day)
-  schedules(edit tx, rows.where("train = any({scope.trains})"))
+  schedules(edit tx, published_in(revision, scope))
+}
+
+// Returns the same schedules as if each were a cancellation, which is enough to find a tie.
+pub fn published_without_stops(edit tx: Tx, revision: Int, scope: Scope) -> List<Schedule> {
+  schedule_rows(edit tx, published_in(revision, scope)).map(schedule => schedule.with_stops([]))
+}
+
+fn published_in(revision: Int, scope: Scope) -> sql.Rows<Schedules> {
+  published_between(revision, scope.first_day, scope.last_day).where("train = any({scope.trains})")
 }
 
 // Returns a revision's timetable, which is right only for these trains on the days `first` to
@@ -114,10 +129,10 @@ pub fn add_schedules(edit tx: Tx, planner: Planner, alteration_id: Int, added: [
   // Departure lists and connections take this for granted of what they read back.
   proved require every new in added { new.stops.is_empty() or is_journey(new.stops) }
 
-  var schedule_rows = List<NewScheduleRow>(), stop_rows = List<StopRow>()
+  var new_rows = List<NewScheduleRow>(), stop_rows = List<StopRow>()
   for new in added {
     Schedule { id, train, calendar, priority, stops } = new
-    schedule_rows.push(NewScheduleRow {
+    new_rows.push(NewScheduleRow {
       alteration_id,
       schedule: ScheduleRow { id, train, calendar, priority },
     })
@@ -125,7 +140,7 @@ pub fn add_schedules(edit tx: Tx, planner: Planner, alteration_id: Int, added: [
     for position, stop in stops { stop_rows.push(StopRow { schedule_id: id, position, stop }) }
   }
 
-  _ = tx.insert_all(access.schedules_for_planner(planner), schedule_rows)
+  _ = tx.insert_all(access.schedules_for_planner(planner), new_rows)
   _ = tx.insert_all(access.stops_for_planner(planner), stop_rows)
 }
 
