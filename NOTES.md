@@ -4,9 +4,11 @@
 - **What happens on the nights when the clocks change?** The spec names no time zone. Times are the railway's own clock, and every day counts as 24 hours. So a transfer that spans the change is judged by the clock's face, and is an hour shorter or longer than reported.
 - **May a train set out after midnight and still belong to the day before?** The spec says that stops belong to the day the train set out, so a first departure of 24:00 or later is refused. To move a 23:55 train to 00:10, cancel it and run another train on the next day.
 - **May an alteration that breaks a promised connection be published?** It may, since track work often has to. The service identifies the connections, and the approver decides.
-- **Must an approver read the report before publishing?** Not today: a publication that names no report isn't checked against one. To make rule 5 binding on the approver too, require `against_revision`.
+- **Must an approver read the report before publishing?** Not today: a publication that names no report isn't checked against one, and nor is one that misspells `against_revision` or sends it in the body. To make rule 5 binding on the approver too, require `against_revision`.
 - **May passengers be able to count unpublished schedules?** They can today. Schedules are numbered as they're entered, so a gap in the `schedule_id`s tells how many were drafted or refused, though nothing about them. Random ids would hide that, and would be harder for planners to quote.
-- **Can a wait be too long to count as a connection?** The spec gives only a minimum, so there's no maximum.
+- **Can a wait be too long to count as a connection?** The spec gives only a minimum, so there's no maximum. If a promised 00:15 is moved to 23:58, the connection counts as kept, with a wait of nearly a day.
+- **Should a new season's report name a feeder that it leaves out?** It doesn't, since that train didn't run on those days before either. The day's own list of broken connections has it.
+- **Should a promise follow its visit when a loop gains or loses a lap?** It keeps the visit's number, so it then watches another call at the station.
 
 ## Rules that must always hold
 1. A train has at most one schedule on an operating day, and it's the one of highest priority that covers the day.
@@ -29,5 +31,6 @@
 - A promise is broken on a promised day when either train has no schedule, so it may be made before its trains exist. A train can't connect with itself.
 - An alteration isn't blamed for a day that it leaves broken in exactly the way that it was.
 - One breach may be reported in several entries, since an entry ends wherever a schedule of either train begins or ends.
-- A station can't be deleted, and an account's role can't be changed. To shut someone out, replace their token. Account 1's only token is `ADMIN_TOKEN`, which is replaced by changing that setting.
+- A day's broken connections at a station that doesn't exist are an empty list.
+- A station can't be deleted, and an account's role can't be changed. To shut someone out, replace their token, though a request that they've begun has up to 30 s to finish. Account 1's only token is `ADMIN_TOKEN`, which is replaced by changing that setting.
 - A publication's time is taken just before it commits, so a lookup by `at` in that instant may get it though the passenger didn't. A lookup by `revision` is exact.

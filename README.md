@@ -65,8 +65,8 @@ curl -s -w '\n' '127.0.0.1:8080/stations/CITY/departures/2027-03-06/changes?revi
 - **Promises** go by the feeder's operating days. `onward_day_offset` is 0 if the onward train sets out on the same day, 1 on the next, and -1 on the day before. If a train calls at the station twice, `feeder_visit` or `onward_visit` says which arrival or departure is meant, counting from 1.
 - **A broken connection's** `reason` is `feeder_does_not_run`, `feeder_does_not_stop`, `onward_does_not_run`, `onward_does_not_stop` or `too_little_time`. In an alteration's report, `was_kept` is false if it was already broken in another way, as it is before a season's trains exist.
 - **A report is out of date** if another alteration has been published, or if the draft breaks a connection whose promise or transfer time is newer than the report. Read it again, and pass its new numbers. With `against_revision` alone, the report is taken to be as old as the draft. With neither number, the draft is published whatever it breaks.
-- **Errors** have an `error`, and a 400 names its `field`. A 409's `code` is `overlap`, `not_published`, `not_a_draft`, `timetable_changed`, `promises_changed` or `token_is_a_setting`. To retry a write safely, send an `Idempotency-Key` header.
-- **Sizes.** A code has up to 16 capital letters, digits and hyphens. An alteration has up to 8 MiB and 10,000 schedules, of up to 200 stops each. The lists of stations, connections and alterations come in pages: pass a reply's `next` as `?after=`.
+- **Errors** have an `error`, and most 400s name a `field`. A 409's `code` is `overlap`, `not_published`, `not_a_draft`, `timetable_changed`, `promises_changed` or `token_is_a_setting`. To retry a write safely, send an `Idempotency-Key` header.
+- **Sizes.** A code has up to 16 capital letters, digits and hyphens. An alteration has up to 8 MiB and 10,000 schedules, of up to 200 stops each. A report may use 1 GiB, since it loads every schedule within the alteration's dates for its trains and their connections. It's been run on 110,000 schedules of 25 stops, and will fail at some larger size. The lists of stations, connections and alterations come in pages: pass a reply's `next` as `?after=`.
 
 ## What's proved, and what's tested
 The numbers are those of the rules in NOTES.md, which also has the open questions.
@@ -74,13 +74,13 @@ The numbers are those of the rules in NOTES.md, which also has the open question
 ### Proved
 These hold of the code in src/rail/, for the schedules and promises that it's given.
 - **Calendars.** A calendar covers just the days between its dates that fall on its weekdays.
-- **Journeys.** A list of stops is accepted exactly if it has at least two, sets out before 24:00, has the right times at each stop and never goes back in time. Only those and cancellations are passed on to be saved, and every departure in such a journey has a destination.
+- **Journeys.** A list of stops counts as a journey exactly if it has at least two, sets out before 24:00, has the right times at each stop and never goes back in time. Only those and cancellations are passed on to be saved, and every departure in such a journey has a destination.
 - **Trains (1, 2).** Each train gets all of its own schedules and no others, and they're refused exactly if two of one train have equal priority and a day in common. The schedule that's chosen for a day covers it, and outranks every other that does. None is chosen only if none covers it.
 - **Departures (3).** A train's departures from a station on a date are those of its chosen schedules that happen on that date, whichever day it set out. None is missed or invented.
-- **Connections (4).** A connection is kept exactly when both promised visits are made, at least the station's transfer time apart. Visits are counted in the order of the journey.
+- **Connections (4).** A connection is kept exactly when both promised visits are made, at least the station's transfer time apart, however long the wait. Visits are counted in the order of the journey.
 - **Alterations.** One leaves the schedules that it adds and those that it doesn't withdraw, and no others. It's refused exactly if that has a tie, or if a schedule to withdraw isn't there.
-- **Reports (5).** An alteration's report has each promised connection and day that it leaves broken, unless that was already broken in the same way, and nothing else. That's true of the whole railway, though only some trains and days are loaded: the server is proved to ask for enough. The proof trusts the SQL to return what's asked for.
-- **Comparisons.** Given a train in two timetables, the changes at a station have each departure on the date that went or came, or whose time or later arrivals differ. Each change is a real one.
+- **Reports (5).** An alteration's report has each promised connection and day that it leaves broken, unless that was already broken in the same way, and nothing else. The trains and days that it asks the database for are enough to make that true of the whole railway.
+- **Comparisons.** Given a train in two timetables, the changes at a station have each departure on the date that went or came, or whose time or later arrivals differ. They have no departure that stayed the same. Whether a change is called `added`, `removed` or `altered` is only tested.
 
 No proof sees what a SQL statement does, or how an answer is turned into a reply.
 
@@ -89,14 +89,16 @@ It refuses these from any route or program, short of one that truncates a table 
 - A publication that would leave two schedules tied (2).
 - An update or a deletion of a schedule, a stop, a withdrawal or a published alteration, and an addition to an alteration that isn't a draft (6, 7).
 - A publication that doesn't take the next revision, or has an earlier time than the last (7).
+- A second token for the first admin.
 
 It doesn't check that saved stops make a journey, or stop another program from adding to a draft.
 
 ### Only tested
 - **All of the SQL,** so roles, publishing all at once, reading earlier revisions (6, 7), and returning the rows that a report asks for.
-- **Refusing a publication whose report is out of date (5).**
+- **That a report is given the right revision and every promise,** and that a publication is refused if its report is out of date (5).
+- **That publications, discards and new promises take turns** when they're sent at once.
 - **That passengers' replies don't depend on drafts or discarded alterations (6).** One scene is played with them and without, and every route has to give a passenger the same replies. The known exception is that they use up schedule ids, which shows in those of later schedules.
 - **Which trains and days are loaded** for a run, a departure list, a comparison and a day's broken connections.
-- Reading dates and times, the reason that's given for a broken connection, pairing an old departure with a new one as `altered`, that nothing is listed twice, and the order and form of replies.
+- Reading dates and times, a departure's destination, the reason that's given for a broken connection, that nothing is listed twice, and the order and form of replies.
 
-test/model.py compares the server with a plain model that tries every day, test/two_copies.py races two servers, and test/large.py runs 5,000 trains and the largest requests.
+test/model.py compares the server with a plain model that tries every day, test/two_copies.py races two servers, test/large.py runs 5,000 trains and the largest requests, and test/busy.py saves a season among other writes. slow/history.py tries that railway after a year of track work. The gate leaves it out, so run it with `PROGRAM`, a free `PORT` and the `DATABASE_URL` of an empty database.
