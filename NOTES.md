@@ -32,5 +32,5 @@
 - An alteration isn't blamed for a day that it leaves broken in exactly the way that it was.
 - One breach may be reported in several entries, since an entry ends wherever a schedule of either train begins or ends.
 - A day's broken connections at a station that doesn't exist are an empty list.
-- A station can't be deleted, and an account's role can't be changed. To shut someone out, replace their token, though a request that they've begun has up to 30 s to finish. Account 1's only token is `ADMIN_TOKEN`, which is replaced by changing that setting.
+- A station can't be deleted, and an account's role can't be changed. To shut someone out, replace their token. Account 1's only token is `ADMIN_TOKEN`, which is replaced by changing that setting.
 - A publication's time is taken just before it commits, so a lookup by `at` in that instant may get it though the passenger didn't. A lookup by `revision` is exact.

@@ -19,6 +19,5 @@ I tried each of these, and the program does what its notes or claims allow.
 - **A publication is unchecked if it misnames its report,** as with `?against_revison=1`, or with the numbers in the body. It gets 200.
 - **`/broken-connections/…?station=` says that nothing is broken at a station that doesn't exist.** A departure list gets 404.
 - **A report's work grows with the square of one train's schedules.** With 10,000 one-day schedules for a train, it takes 2 s for 4 promises, and fails for 8. That's 27 years of daily changes, so I left it.
-- **A request that began before its token was replaced still goes through,** if its body arrives within 30 s.
-- **A lookup by `at` can get a revision that the passenger didn't,** in the moment between a publication's time and its commit.
+- **A lookup by `at` can get a revision that the passenger didn't,** in the moment between a publication's time and its commit. That lasted 0.3 s for 10,000 schedules.
 - A NUL in a name or a title gets a 400 with no `field`.
