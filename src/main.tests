@@ -897,6 +897,46 @@ test "numbers that no report gave are refused" {
   })
 }
 
+// ## The last trains at a junction
+
+fn promise_at_jct(feeder: Str, onward: Str, calendar: Calendar, offset: Int = 0) -> Text {
+  promise_body(feeder, onward, calendar, offset).replace(`"B"`, `"JCT"`)
+}
+
+// In revision 1, N1 feeds the next day's B1 with five minutes to change, and F feeds L with seven.
+fn with_junction(scene: fn(Railway)) {
+  with_railway(railway => {
+    for code in ["CITY", "JCT", "BAY"] { _ = put_station(railway.approver, code, 5) }
+    _ = railway.alter([
+      schedule("N1", in_march(1, 31), 0, "CITY - 23:40, JCT 24:10 -"),
+      schedule("B1", in_march(1, 31), 0, "JCT - 00:15, BAY 00:40 -"),
+      schedule("F", in_march(1, 31), 0, "CITY - 23:20, JCT 23:48 -"),
+      schedule("L", in_march(1, 31), 0, "JCT - 23:55, BAY 24:20 -"),
+    ])
+    for promise in [
+      promise_at_jct("N1", "B1", in_march(1, 30), offset: 1),
+      promise_at_jct("F", "L", in_march(1, 31)),
+    ] {
+      expect railway.approver.post("/connections", promise).status() == 201
+    }
+
+    scene(railway)
+  })
+}
+
+test "a publication that misnames its report is refused" {
+  with_junction(railway => {
+    path = "/alterations/{railway.draft([schedule("L", in_march(9, 9), 1, "")])}"
+    misspelled = railway.approver.post("{path}/publish?against_revison=1", "")
+    expect misspelled.status() == 400 and misspelled.text_at("field") == "against_revison"
+    expect railway.approver.post("{path}/publish", `{"against_revision": 1}`).status() == 400
+    expect railway.approver.get(path).text_at("status") == "draft"
+    expect run_on("L", 9).int_at("revision") == 1
+
+    expect railway.approver.post("{path}/publish?against_revision=1", `{}`).int_at("revision") == 2
+  })
+}
+
 // ## Every route
 
 fn set_up_colleagues(name: Str) -> Customer {
