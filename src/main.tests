@@ -897,6 +897,55 @@ test "numbers that no report gave are refused" {
   })
 }
 
+// Returns the name with each of its characters left out, doubled or replaced in turn.
+fn slips_in(name: Str) -> List<Text> {
+  var slips = List<Text>()
+  for at in 0..name.size {
+    (start, rest) = (name[..at], name[at + 1..])
+    slips.append([start + rest, name[..at + 1] + name[at..], "{start}X{rest}"])
+  }
+
+  slips
+}
+
+test "however an out-of-date report is named, nothing is published" {
+  with_railway(railway => {
+    path = "/alterations/{railway.draft_of_late_feeder()}"
+    others: List<Text> = ["revision", "AGAINST_REVISION", "against-revision", "againstRevision"]
+    for name in slips_in("against_revision") + slips_in("against_promises") + others {
+      for query in ["{name}=1", "against_revision=2&{name}", "{name}=&against_promises=x"] {
+        refused = railway.approver.post("{path}/publish?{query}", "")
+        expect refused.status() == 400 and refused.text_at("field") == name
+      }
+    }
+
+    for query in ["=1", "1", "?against_revision=1", "against_revision%3D1", "%00", "%FF=1"] {
+      expect railway.approver.post("{path}/publish?{query}", "").status() == 400
+    }
+
+    // Any spelling that's let through has to be read as well.
+    for query in ["against%5Frevision=1", "&against_revision=1&"] {
+      expect railway.approver.post("{path}/publish?{query}", "").text_at("code")
+        == "timetable_changed"
+    }
+
+    for value in ["", "=", "=1&against_revision=2", "=2;against_promises=1"] {
+      expect railway.approver.post("{path}/publish?against_revision{value}", "").status() == 400
+    }
+
+    for body in [`{"against_revision":1}`, `{"x":null}`, `{}1`, "[]", "null", "1", " ", "a=1"] {
+      for query in ["", "?against_revision=2"] {
+        for body_type in scenarios.BodyType.all {
+          expect railway.approver.post("{path}/publish{query}", body, body_type).status() == 400
+        }
+      }
+    }
+
+    expect railway.approver.get(path).text_at("status") == "draft"
+    expect railway.approver.post("{path}/publish?", " \{ }\n").int_at("revision") == 3
+  })
+}
+
 // ## The last trains at a junction
 
 fn promise_at_jct(feeder: Str, onward: Str, calendar: Calendar, offset: Int = 0) -> Text {
