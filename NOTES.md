@@ -4,7 +4,7 @@
 - **What happens on the nights when the clocks change?** The spec names no time zone. Times are the railway's own clock, and every day counts as 24 hours. So a transfer that spans the change is judged by the clock's face, and is an hour shorter or longer than reported.
 - **May a train set out after midnight and still belong to the day before?** The spec says that stops belong to the day the train set out, so a first departure of 24:00 or later is refused. To move a 23:55 train to 00:10, cancel it and run another train on the next day.
 - **May an alteration that breaks a promised connection be published?** It may, since track work often has to. The service identifies the connections, and the approver decides.
-- **Must an approver read the report before publishing?** Not today: a publication that names no report isn't checked against one, and nor is one that misspells `against_revision` or sends it in the body. To make rule 5 binding on the approver too, require `against_revision`.
+- **Must an approver read the report before publishing?** Not today: a publication that names no report isn't checked against one. To make rule 5 binding on the approver too, require `against_revision`.
 - **May passengers be able to count unpublished schedules?** They can today. Schedules are numbered as they're entered, so a gap in the `schedule_id`s tells how many were drafted or refused, though nothing about them. Random ids would hide that, and would be harder for planners to quote.
 - **Can a wait be too long to count as a connection?** The spec gives only a minimum, so there's no maximum. If a promised 00:15 is moved to 23:58, the connection counts as kept, with a wait of nearly a day.
 - **Should a new season's report name a feeder that it leaves out?** It doesn't, since that train didn't run on those days before either. The day's own list of broken connections has it.
@@ -15,7 +15,7 @@
 2. Two published schedules of a train never have the same priority and a day in common.
 3. A stop after midnight belongs to the day the train set out, and a passenger finds it in the departure list of the date on which it happens.
 4. A connection is never called kept unless both trains stop there and leave the station's full transfer time between them.
-5. The approver is told of every promised connection that an alteration would break, on every day that it would. A publication that names its report breaks nothing that the report left out.
+5. The approver is told of every promised connection that an alteration would break, on every day that it would. A publication that names its report breaks nothing that the report left out, and one that misnames it publishes nothing.
 6. Passengers see nothing that an approver hasn't published, and never half of an alteration.
 7. The timetable that a passenger looked up can always be shown again as it stood.
 

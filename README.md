@@ -64,7 +64,7 @@ curl -s -w '\n' '127.0.0.1:8080/stations/CITY/departures/2027-03-06/changes?revi
 - **Earlier timetables.** A run or a departure list says which `revision` it's from. Pass `?revision=3`, or a time as in `?at=2027-03-01T09:00:00Z`, to see it as it stood. `changes` needs one of those.
 - **Promises** go by the feeder's operating days. `onward_day_offset` is 0 if the onward train sets out on the same day, 1 on the next, and -1 on the day before. If a train calls at the station twice, `feeder_visit` or `onward_visit` says which arrival or departure is meant, counting from 1.
 - **A broken connection's** `reason` is `feeder_does_not_run`, `feeder_does_not_stop`, `onward_does_not_run`, `onward_does_not_stop` or `too_little_time`. In an alteration's report, `was_kept` is false if it was already broken in another way, as it is before a season's trains exist.
-- **A report is out of date** if another alteration has been published, or if the draft breaks a connection whose promise or transfer time is newer than the report. Read it again, and pass its new numbers. With `against_revision` alone, the report is taken to be as old as the draft. With neither number, the draft is published whatever it breaks.
+- **A report is out of date** if another alteration has been published, or if the draft breaks a connection whose promise or transfer time is newer than the report. Read it again, and pass its new numbers. With `against_revision` alone, the report is taken to be as old as the draft. With neither number, the draft is published whatever it breaks. Any other name in the query gets 400, and so does any body but `{}`.
 - **Errors** have an `error`, and most 400s name a `field`. A 409's `code` is `overlap`, `not_published`, `not_a_draft`, `timetable_changed`, `promises_changed` or `token_is_a_setting`. To retry a write safely, send an `Idempotency-Key` header.
 - **Sizes.** A code has up to 16 capital letters, digits and hyphens. An alteration has up to 8 MiB and 10,000 schedules, of up to 200 stops each. A report may use 1 GiB, since it loads every schedule within the alteration's dates for its trains and their connections. It's been run on 110,000 schedules of 25 stops, and will fail at some larger size. The lists of stations, connections and alterations come in pages: pass a reply's `next` as `?after=`.
 
@@ -95,7 +95,7 @@ It doesn't check that saved stops make a journey, or stop another program from a
 
 ### Only tested
 - **All of the SQL,** so roles, publishing all at once, reading earlier revisions (6, 7), and returning the rows that a report asks for.
-- **That a report is given the right revision and every promise,** and that a publication is refused if its report is out of date (5).
+- **That a report is given the right revision and every promise,** and that a publication is refused if its report is out of date or misnamed (5).
 - **That publications, discards and new promises take turns** when they're sent at once.
 - **That passengers' replies don't depend on drafts or discarded alterations (6).** One scene is played with them and without, and every route has to give a passenger the same replies. The known exception is that they use up schedule ids, which shows in those of later schedules.
 - **Which trains and days are loaded** for a run, a departure list, a comparison and a day's broken connections.

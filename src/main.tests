@@ -936,7 +936,8 @@ test "however an out-of-date report is named, nothing is published" {
     for body in [`{"against_revision":1}`, `{"x":null}`, `{}1`, "[]", "null", "1", " ", "a=1"] {
       for query in ["", "?against_revision=2"] {
         for body_type in scenarios.BodyType.all {
-          expect railway.approver.post("{path}/publish{query}", body, body_type).status() == 400
+          sender = railway.approver.with_header("content-type", body_type.content_type)
+          expect sender.call_with_bytes("POST", "{path}/publish{query}", body).status() == 400
         }
       }
     }

@@ -2,6 +2,7 @@
 import error
 import json { Json }
 import sql { Row }
+import url
 import server/db { Tx }
 import server/http { SignedIn }
 import server/row
@@ -41,6 +42,27 @@ fn discard(caller: SignedIn<Text>, edit tx: Tx, id: Int) {
 data Condition { against_revision: Size? = none, against_promises: Size? = none }
 Condition is http.Query { null_is_none = false }
 
+data EmptyObject is Json {}
+
+// A draft may be published with no condition, so one that's misspelled or sent in the body has to
+// be refused. The library would ignore it.
+fn refuse_other_inputs(request: http.Request, body: http.Body) {
+  (_, query) = request.target().cut('?')
+  for param in url.parse_query(query else "") {
+    if param.name is not "against_revision" | "against_promises" {
+      fail refusals.invalid(param.name, "isn't against_revision or against_promises")
+    }
+  }
+
+  if body.bytes.is_empty() { return }
+  _ = json.decode_strict<EmptyObject>(body.bytes) catch _ {
+    fail error.bad_request(
+      "the body must be empty, so name the report in the query",
+      code: "invalid",
+    )
+  }
+}
+
 // Returns the version of the promises that the approver is known to have seen. If they don't say,
 // their report may be as old as the draft.
 fn Condition.promises_seen(self, edit tx: Tx, caller: SignedIn<Text>, id: Int) -> Int {
@@ -57,7 +79,16 @@ fn Condition.promises_seen(self, edit tx: Tx, caller: SignedIn<Text>, id: Int) -
 data Published is Json, Row { revision: Int, published_at: Moment }
 
 // Of two publications at once, one waits for the other, and is then checked against it.
-fn publish(approver: Approver, edit tx: Tx, id: Int, condition: Condition) -> Published {
+fn publish(
+  approver: Approver,
+  edit tx: Tx,
+  id: Int,
+  request: http.Request,
+  body: http.Body,
+  query: http.Later<Condition>,
+) -> Published {
+  refuse_other_inputs(request, body)
+  condition = query.read()
   hold_draft(edit tx, approver.caller, id)
   latest = revisions.latest(edit tx)
   proposal = reviews.read(edit tx, approver.caller, id)
