@@ -987,6 +987,13 @@ test "a publication that misnames its report is refused" {
   })
 }
 
+test "a mistyped station isn't said to have nothing broken" {
+  with_junction(_ => {
+    expect broken_on(9, "?station=JTC").status() == 404
+    expect broken_on(9, "?station=BAY").body == `{"revision":1,"broken":[]}`
+  })
+}
+
 // ## Every route
 
 fn set_up_colleagues(name: Str) -> Customer {
