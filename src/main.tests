@@ -994,6 +994,33 @@ test "a mistyped station isn't said to have nothing broken" {
   })
 }
 
+test "wherever a request names a station, it's accepted only if there is one" {
+  with_junction(railway => {
+    for at, code in ["JCT", "BAY", "A", "JTC", "JC", "JCTT", "N1", "-"] {
+      exists = code is "JCT" | "BAY" | "A"
+
+      // March has trains and promises, and April has neither.
+      for date in ["2027-03-09", "2027-04-09"] {
+        for path in [
+          "/stations/{code}/departures/{date}",
+          "/stations/{code}/departures/{date}/changes?revision=0",
+          "/broken-connections/{date}?station={code}",
+        ] {
+          expect anonymous().get(path).status() == if exists { 200 } else { 404 }
+        }
+      }
+
+      promise = promise_at_jct("F", "L", in_march(1, 31)).replace("JCT", code)
+      for written in [
+        railway.approver.post("/connections", promise),
+        railway.enter([schedule("T{at}", in_march(1, 31), 0, "CITY - 08:00, {code} 08:30 -")]),
+      ] {
+        expect written.status() == if exists { 201 } else { 400 }
+      }
+    }
+  })
+}
+
 // ## Every route
 
 fn set_up_colleagues(name: Str) -> Customer {
