@@ -31,6 +31,6 @@
 - A promise is broken on a promised day when either train has no schedule, so it may be made before its trains exist. A train can't connect with itself.
 - An alteration isn't blamed for a day that it leaves broken in exactly the way that it was.
 - One breach may be reported in several entries, since an entry ends wherever a schedule of either train begins or ends.
-- A day's broken connections at a station that doesn't exist are an empty list.
+- A day's broken connections at a station that doesn't exist get 404. A `station` that isn't a code at all, such as `jct`, gets 400.
 - A station can't be deleted, and an account's role can't be changed. To shut someone out, replace their token. Account 1's only token is `ADMIN_TOKEN`, which is replaced by changing that setting.
 - A publication's time is taken just before it commits, so a lookup by `at` in that instant may get it though the passenger didn't. A lookup by `revision` is exact.

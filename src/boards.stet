@@ -1,10 +1,8 @@
 // The routes for a station's departure list, and for what has changed in it.
-import error
 import json { Json }
 import server/db { Tx }
 import server/http { Anyone }
 import server/verbs { Verbs }
-import ./access
 import ./rail/calendars { Day }
 import ./rail/codes { Code }
 import ./rail/comparisons
@@ -12,6 +10,7 @@ import ./rail/departures { Departure }
 import ./rail/schedules { Stop, Time }
 import ./refusals
 import ./revisions { AsOf }
+import ./stations
 import ./stored
 
 pub fn add_routes(edit router: http.Router<Text>) {
@@ -35,7 +34,7 @@ data Listed is Json {
 data Board is Json { revision: Int, departures: List<Listed> }
 
 fn list_departures(_: Anyone, edit tx: Tx, station: Code, date: Day, as_of: AsOf) -> Board {
-  check_station(edit tx, station)
+  stations.check_exists(edit tx, station)
   revision = as_of.find(edit tx)
   (eve, day) = (date.number - 1, date.number)
   calling = stored.trains_calling_at(edit tx, revision, station, eve, day)
@@ -73,7 +72,7 @@ data ListedChange is Json {
 data Comparison is Json { from_revision: Int, revision: Int, changes: List<ListedChange> }
 
 fn list_changes(_: Anyone, edit tx: Tx, station: Code, date: Day, looked_up: AsOf) -> Comparison {
-  check_station(edit tx, station)
+  stations.check_exists(edit tx, station)
   if looked_up.revision is none and looked_up.at is none {
     fail refusals.invalid("revision", "is needed, or else the time at which it was looked up")
   }
@@ -122,8 +121,4 @@ fn version_of(departure: Departure) -> Version {
 fn ListedChange.minute(self) -> Int {
   departure = @was?.departure else @now?.departure else panic("a change has at least one side")
   @operating_day.number * schedules.minutes_per_day + departure.minutes
-}
-
-fn check_station(edit tx: Tx, code: Code) {
-  _ = error.found(tx.one<Text>("select code from {access.stations()} where code = {code}"))
 }

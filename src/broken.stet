@@ -12,6 +12,7 @@ import ./rail/codes { Code }
 import ./rail/connections { Breach, Connection }
 import ./reviews
 import ./revisions
+import ./stations
 import ./stored
 
 pub fn add_routes(edit router: http.Router<Text>) {
@@ -60,7 +61,11 @@ data BrokenOnDay is Json { revision: Int, broken: List<Broken> }
 fn list_broken(_: Anyone, edit tx: Tx, operating_day: Day, filter: Filter) -> BrokenOnDay {
   day = operating_day.number
   var rows = access.promises()
-  if filter.station is some(station) { rows = rows.where("station = {station}") }
+  if filter.station is some(station) {
+    stations.check_exists(edit tx, station)
+    rows = rows.where("station = {station}")
+  }
+
   promised = stored.connections(edit tx, rows, day, day)
     .filter(connection => connection.promise.calendar.covers(day))
 

@@ -1,4 +1,5 @@
 // The routes for stations. Passengers see a change at once, so only an approver makes one.
+import error
 import json { Json }
 import sql { Row }
 import server/db { Page, Tx }
@@ -29,4 +30,9 @@ fn put_station(approver: Approver, edit tx: Tx, code: Code, new: NewStation) {
     values ({code}, {new.name}, {new.transfer_minutes})
     on conflict (code) do update set name = excluded.name, transfer_minutes = excluded.transfer_minutes
     """)
+}
+
+// Fails with 404, since an empty list for a mistyped station would be taken for an answer.
+pub fn check_exists(edit tx: Tx, code: Code) {
+  _ = error.found(tx.one<Text>("select code from {access.stations()} where code = {code}"))
 }
