@@ -68,8 +68,16 @@ curl -s -w '\n' '127.0.0.1:8080/stations/CITY/departures/2027-03-06/changes?revi
 - **Errors** have an `error`, and most 400s name a `field`. A 409's `code` is `overlap`, `not_published`, `not_a_draft`, `timetable_changed`, `promises_changed` or `token_is_a_setting`. To retry a write safely, send an `Idempotency-Key` header.
 - **Sizes.** A code has up to 16 capital letters, digits and hyphens. An alteration has up to 8 MiB and 10,000 schedules, of up to 200 stops each. A report may use 1 GiB, since it loads every schedule within the alteration's dates for its trains and their connections. It's been run on 110,000 schedules of 25 stops, and will fail at some larger size. The lists of stations, connections and alterations come in pages: pass a reply's `next` as `?after=`.
 
+## Limits
+- **Times go by the clock's face,** and every day counts as 24 hours. On a night when the clocks change, a wait that spans the change is an hour shorter or longer than reported.
+- **The approver decides.** They may publish an alteration that breaks connections, and may publish without naming a report.
+- **Schedule ids may have gaps,** since drafts and refused alterations use them up.
+- **A promise keeps its visit's number.** When a loop gains or loses a lap, check its promises by hand, since they may now watch another call at the station.
+- **Only a lookup by `revision` is exact in the instant of a publication.** Its time is taken just before it commits, so a lookup by `at` may get it though the passenger didn't.
+- **A report may fail for one train with many thousands of schedules,** since the work grows with the square of their number.
+
 ## What's proved, and what's tested
-The numbers are those of the rules in NOTES.md, which also has the open questions.
+The numbers are those of the rules in NOTES.md.
 
 ### Proved
 These hold of the code in src/rail/, for the schedules and promises that it's given.
