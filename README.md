@@ -60,7 +60,7 @@ curl -s -w '\n' '127.0.0.1:8080/stations/CITY/departures/2027-03-06/changes?revi
 | `GET /broken-connections/:operating_day?station=` | anyone | Lists the promises that are broken on that day |
 
 - **Schedules.** A season and a night's track work are both alterations. The highest `priority` that covers a day wins. A calendar includes its first and last day, and every weekday unless it lists some, from `mon` to `sun`. To cancel a train, give `"is_cancellation": true` and no stops. A draft can't be edited, so discard it and enter another.
-- **Times** count from the start of the day on which the train set out, so `24:10` is ten past midnight, and the latest is `47:59`. A departure list shows the time on the clock, with the train's `operating_day`.
+- **Times** count from the start of the operating day that the train is planned for, so `24:10` is ten past midnight, and the latest is `47:59`. That goes for a first departure too, so a `23:55` can be held until `24:05`. A departure list shows the time on the clock, with the train's `operating_day`.
 - **Earlier timetables.** A run or a departure list says which `revision` it's from. Pass `?revision=3`, or a time as in `?at=2027-03-01T09:00:00Z`, to see it as it stood. `changes` needs one of those.
 - **Promises** go by the feeder's operating days. `onward_day_offset` is 0 if the onward train sets out on the same day, 1 on the next, and -1 on the day before. If a train calls at the station twice, `feeder_visit` or `onward_visit` says which arrival or departure is meant, counting from 1.
 - **A broken connection's** `reason` is `feeder_does_not_run`, `feeder_does_not_stop`, `onward_does_not_run`, `onward_does_not_stop` or `too_little_time`. In an alteration's report, `was_kept` is false if it was already broken in another way, as it is before a season's trains exist.
@@ -82,7 +82,7 @@ The numbers are those of the rules in NOTES.md.
 ### Proved
 These hold of the code in src/rail/, for the schedules and promises that it's given.
 - **Calendars.** A calendar covers just the days between its dates that fall on its weekdays.
-- **Journeys.** A list of stops counts as a journey exactly if it has at least two, sets out before 24:00, has the right times at each stop and never goes back in time. Only those and cancellations are passed on to be saved, and every departure in such a journey has a destination.
+- **Journeys.** A list of stops counts as a journey exactly if it has at least two, has the right times at each stop and never goes back in time. Only those and cancellations are passed on to be saved, and every departure in such a journey has a destination.
 - **Trains (1, 2).** Each train gets all of its own schedules and no others, and they're refused exactly if two of one train have equal priority and a day in common. The schedule that's chosen for a day covers it, and outranks every other that does. None is chosen only if none covers it.
 - **Departures (3).** A train's departures from a station on a date are those of its chosen schedules that happen on that date, whichever day it set out. None is missed or invented.
 - **Connections (4).** A connection is kept exactly when both promised visits are made, at least the station's transfer time apart, however long the wait. Visits are counted in the order of the journey.

@@ -1021,6 +1021,43 @@ test "wherever a request names a station, it's accepted only if there is one" {
   })
 }
 
+test "the last train can be held past midnight" {
+  with_junction(railway => {
+    held = railway.enter([schedule("L", in_march(3, 3), 1, "JCT - 24:05, BAY 24:30 -")])
+    expect held.status() == 201
+    expect railway.broken_by(held.int_at("id")).int_at("broken.size") == 0
+    expect railway.publish(held.int_at("id")).status() == 200
+
+    expect board("JCT", "2027-03-03") == ["00:15 B1 to BAY"]
+    expect board("JCT", "2027-03-04") == ["00:05 L to BAY", "00:15 B1 to BAY", "23:55 L to BAY"]
+    listed = anonymous().get("/stations/JCT/departures/2027-03-04")
+    expect [0, 1, 2].map(at => listed.text_at("departures.{at}.operating_day"))
+      == ["2027-03-03", "2027-03-04", "2027-03-04"]
+
+    for date in ["2027-03-03", "2027-03-04"] {
+      compared = anonymous().get("/stations/JCT/departures/{date}/changes?revision=1")
+      expect compared.int_at("changes.size") == 1
+      fields = ["change", "train", "operating_day", "was.departure", "now.departure"]
+      expect fields.map(field => compared.text_at("changes.0.{field}"))
+        == ["altered", "L", "2027-03-03", "23:55", "24:05"]
+    }
+
+    latest = schedule("L", in_march(4, 4), 1, "JCT - 47:59, BAY 47:59 -")
+    expect railway.enter([latest]).status() == 201
+    expect railway.enter([latest.replace("47:59", "48:00")]).status() == 400
+  })
+}
+
+test "a night train can start short after midnight" {
+  with_railway(railway => {
+    _ = railway.alter([schedule("N1", in_march(1, 31), 0, night)])
+    _ = railway.alter([schedule("N1", in_march(5, 5), 1, "B - 24:06, C 24:30 -")])
+    expect board("A", "2027-03-05").is_empty() and board("B", "2027-03-06") == ["00:06 N1 to C"]
+    compared = anonymous().get("/stations/B/departures/2027-03-06/changes?revision=1")
+    expect compared.int_at("changes.size") == 0
+  })
+}
+
 // ## Every route
 
 fn set_up_colleagues(name: Str) -> Customer {

@@ -78,7 +78,7 @@ def any_calendar(longest):
 
 
 def any_schedule():
-    time, calls = rng.choice([0, 5, 1415, 1425, 1435]), []
+    time, calls = rng.choice([0, 5, 1415, 1425, 1435, 1440, 1450]), []
     for _ in range(rng.randint(2, 5)):
         calls.append((rng.choice(list(STATIONS)), time, time + rng.choice([0, 1])))
         time += rng.choice([5, 10])
@@ -90,7 +90,7 @@ def any_schedule():
 def any_retiming(timetable):
     """Returns a schedule with another's stations at new times, as track work gives."""
     usual, new = rng.choice(timetable), any_schedule()
-    start = rng.choice([0, 10, 1400, 1420, 1439])
+    start = rng.choice([0, 10, 1400, 1420, 1439, 1445, 2850])
     calls = [(stop["station"], start + 7 * at, start + 7 * at) for at, stop in enumerate(usual["stops"])]
     return {**new, "train": usual["train"], "is_cancellation": not calls, "stops": stops(calls) if calls else []}
 

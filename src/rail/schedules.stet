@@ -10,7 +10,7 @@ pub const minutes_per_day = 1440
 pub type Minutes = Int where 0 <= it < 2 * minutes_per_day
 
 // A time on an operating day, counted from the midnight that begins it. The hours go on past 24, so
-// 24:15 is a quarter past midnight for a train that set out the evening before.
+// 24:15 is a quarter past the midnight that ends it, even at a train's first stop.
 pub data Time { minutes: Minutes }
 
 pub Time is Shown {
@@ -51,7 +51,6 @@ pub fn Schedule.is_cancellation(self) -> Bool { @stops.is_empty() }
 pub table JourneyProblem | message: error.Sentence {
   too_few_stops          | "needs at least two stops"
   misplaced_times        | "needs just a departure at the first stop, just an arrival at the last, and both at the others"
-  sets_out_next_day      | "must set out before 24:00"
   goes_back_in_time      | "must not go back in time, so write 24:10 for ten past midnight"
 }
 
@@ -60,17 +59,14 @@ spec fn in_order(earlier: Time?, later: Time?) -> Bool {
   if earlier is some(a) and later is some(b) { a.minutes <= b.minutes } else { true }
 }
 
-// A train could make these stops, and would set out on its operating day.
+// A train could make these stops.
 pub spec fn is_journey(stops: [Stop]) -> Bool {
-  stops.size >= 2
-    and stops[0].departure is some(start)
-    and start.minutes < 24 * 60
-    and every at, stop in stops {
-      (stop.arrival is none) == (at == 0)
-        and (stop.departure is none) == (at == stops.size - 1)
-        and in_order(stop.arrival, stop.departure)
-        and (at == 0 or in_order(stops[at - 1].departure, stop.arrival))
-    }
+  stops.size >= 2 and every at, stop in stops {
+    (stop.arrival is none) == (at == 0)
+      and (stop.departure is none) == (at == stops.size - 1)
+      and in_order(stop.arrival, stop.departure)
+      and (at == 0 or in_order(stops[at - 1].departure, stop.arrival))
+  }
 }
 
 // Returns why no train could make these stops, or none if one could.
@@ -94,7 +90,6 @@ pub fn journey_problem(stops: [Stop]) -> JourneyProblem? {
     if stop.departure is some(departure) { times.push(departure.minutes) }
   }
 
-  if times[0] >= minutes_per_day { return :sets_out_next_day }
   if not times.is_sorted() { return :goes_back_in_time }
   none
 }

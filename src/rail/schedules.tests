@@ -19,6 +19,7 @@ expect journey_problem(stops("A - 08:00")) == :too_few_stops
 expect journey_problem(stops("A 07:59 08:00, B 08:10 -")) == :misplaced_times
 expect journey_problem(stops("A - 08:00, B 08:10 08:11")) == :misplaced_times
 expect journey_problem(stops("A - 08:00, B - 08:11, C 08:20 -")) == :misplaced_times
-expect journey_problem(stops("A - 24:00, B 24:10 -")) == :sets_out_next_day
+expect journey_problem(stops("A - 24:00, B 24:10 -")) is none
+expect journey_problem(stops("A - 47:59, B 47:59 -")) is none
 expect journey_problem(stops("A - 23:50, B 00:10 -")) == :goes_back_in_time
 expect journey_problem(stops("A - 08:00, B 08:11 08:10, C 08:20 -")) == :goes_back_in_time
