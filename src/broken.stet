@@ -33,6 +33,7 @@ data Broken is Json {
   reason: Literal,
   minutes_to_change: Int?,
   transfer_minutes: Int,
+  longest_wait_minutes: Int?,
 }
 
 fn describe(connection: Connection, breach: Breach) -> Broken {
@@ -42,8 +43,16 @@ fn describe(connection: Connection, breach: Breach) -> Broken {
     feeder: connection.promise.feeder,
     onward: connection.promise.onward,
     reason: reason_for(breach),
-    minutes_to_change: if breach is :too_little_time(minutes) { minutes } else { none },
+    minutes_to_change: match breach {
+      :too_little_time(minutes) | :too_long_a_wait(minutes) => minutes
+      else => none
+    },
     transfer_minutes: connection.transfer_minutes,
+    longest_wait_minutes: if breach is :too_long_a_wait(_) {
+      connection.promise.longest_wait_minutes
+    } else {
+      none
+    },
   }
 }
 
@@ -53,6 +62,7 @@ table reason_for(breach: Breach) -> Literal {
   :onward_does_not_run  => "onward_does_not_run"
   :onward_does_not_stop => "onward_does_not_stop"
   :too_little_time(_)   => "too_little_time"
+  :too_long_a_wait(_)   => "too_long_a_wait"
 }
 
 data Filter is http.Query { station: Code? = none }

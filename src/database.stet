@@ -232,5 +232,9 @@ pub Migrations is db.Schema {
           check (id <> 1 or token_hash is null)
         """,
     ),
+    db.step(
+      "add_longest_wait_to_promise",
+      "alter table promise add longest_wait_minutes integer not null default 120",
+    ),
   ]
 }

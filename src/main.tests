@@ -1058,6 +1058,101 @@ test "a night train can start short after midnight" {
   })
 }
 
+fn Railway.promise_with_longest_wait(self, promise: Str, minutes: Int) -> Reply {
+  @approver.post(
+    "/connections",
+    promise.trim_suffix("}") + `,"longest_wait_minutes":` + "{minutes}}",
+  )
+}
+
+// Returns the report on a draft of one schedule.
+fn Railway.broken_by_draft(self, one: Text) -> Reply { @broken_by(@draft([copy one])) }
+
+test "a wait of nearly a day is broken, in a report and in the day's list" {
+  with_junction(railway => {
+    id = railway.draft([schedule("B1", in_march(7, 7), 1, "JCT - 23:58, BAY 24:23 -")])
+    entry = `[{"connection_id":1,"station":"JCT","feeder":"N1","onward":"B1",`
+      + `"reason":"too_long_a_wait","minutes_to_change":1428,"transfer_minutes":5,`
+      + `"longest_wait_minutes":120`
+    expect railway.broken_by(id).json_at("broken")
+      == entry
+        + `,"calendar":{"first_day":"2027-03-06","last_day":"2027-03-06","weekdays":["sat"]},`
+        + `"was_kept":true}]`
+
+    expect railway.publish(id).status() == 200
+    expect broken_on(6).json_at("broken") == entry + "}]"
+  })
+}
+
+test "each promise has its own longest wait, which is 120 minutes unless it says" {
+  with_junction(railway => {
+    again = promise_at_jct("N1", "B1", in_march(1, 30), offset: 1)
+    expect railway.promise_with_longest_wait(again, 121).status() == 201
+
+    longest = railway.broken_by_draft(schedule("B1", in_march(7, 7), 1, "JCT - 02:10, BAY 02:35 -"))
+    expect longest.int_at("broken.size") == 0
+    longer = railway.broken_by_draft(schedule("B1", in_march(7, 7), 1, "JCT - 02:11, BAY 02:36 -"))
+    expect longer.int_at("broken.size") == 1 and longer.int_at("broken.0.connection_id") == 1
+    expect longer.int_at("broken.0.minutes_to_change") == 121
+
+    for minutes in [-1, 1441] {
+      refused = railway.promise_with_longest_wait(again, minutes)
+      expect refused.status() == 400 and refused.text_at("field") == "longest_wait_minutes"
+    }
+
+    for minutes in [0, 1440] { _ = railway.promise_with_longest_wait(again, minutes) }
+    listed = anonymous().get("/connections")
+    expect List.filled_by(
+      listed.int_at("items.size"),
+      at => listed.int_at("items.{at}.longest_wait_minutes"),
+    ) == [120, 120, 121, 0, 1440]
+  })
+}
+
+test "too little time comes before too long a wait" {
+  with_junction(railway => {
+    id = railway.promise_with_longest_wait(promise_at_jct("F", "L", in_march(9, 9)), 3).int_at("id")
+    listed = broken_on(9)
+    expect listed.int_at("broken.size") == 1 and listed.int_at("broken.0.connection_id") == id
+    expect listed.text_at("broken.0.reason") == "too_long_a_wait"
+    expect listed.int_at("broken.0.minutes_to_change") == 7
+
+    report = railway.broken_by_draft(schedule("L", in_march(9, 9), 1, "JCT - 23:52, BAY 24:17 -"))
+    expect report.int_at("broken.size") == 2
+    for at, was_kept in ["true", "false"] {
+      expect ["connection_id", "reason", "minutes_to_change", "was_kept"].map(
+        field => report.json_at("broken.{at}.{field}")
+      ) == ["{at + 2}", `"too_little_time"`, "4", was_kept]
+    }
+  })
+}
+
+test "a report is out of date once the draft would keep a new promise waiting too long" {
+  with_junction(railway => {
+    id = railway.draft([schedule("L", in_march(9, 9), 1, "JCT - 24:18, BAY 24:43 -")])
+    report = railway.broken_by(id)
+    expect report.int_at("broken.size") == 0
+
+    _ = railway.promise_with_longest_wait(promise_at_jct("F", "L", in_march(1, 31)), 29)
+    expect railway.publish_as_reviewed(id, report).text_at("code") == "promises_changed"
+    expect railway.publish_as_reviewed(id, railway.broken_by(id)).int_at("revision") == 2
+  })
+}
+
+test "a promise that was saved before there were longest waits has one of 120 minutes" {
+  inserts: List<Sql> = [
+    """
+      insert into station values ('B', 'B', 5);
+      insert into promise values (1, 'B', 'T1', 'T2', '2027-03-01', '2027-03-31', array['sat'], 0, 1, 1)
+      """,
+  ]
+
+  // These are the steps up to first_admin_has_no_stored_token. The server runs the rest.
+  test_db.run(main, database.Migrations.steps[..27], inserts: inserts, () => {
+    expect anonymous().get("/connections").int_at("items.0.longest_wait_minutes") == 120
+  })
+}
+
 // ## Every route
 
 fn set_up_colleagues(name: Str) -> Customer {

@@ -37,10 +37,10 @@ fn add_promise(approver: Approver, edit tx: Tx, new: Promise) -> Created<Added> 
   Created(row.required(tx.execute_one<Added>("""
     insert into {access.promises_for_approver(approver)}
       (station, feeder, onward, first_day, last_day, weekdays,
-        onward_day_offset, feeder_visit, onward_visit)
+        onward_day_offset, feeder_visit, onward_visit, longest_wait_minutes)
     values ({new.station}, {new.feeder}, {new.onward},
       {new.calendar.first_day}, {new.calendar.last_day}, {new.calendar.weekdays}::text[],
-      {new.onward_day_offset}, {new.feeder_visit}, {new.onward_visit})
+      {new.onward_day_offset}, {new.feeder_visit}, {new.onward_visit}, {new.longest_wait_minutes})
     returning id
     """)))
 }

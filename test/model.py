@@ -54,7 +54,7 @@ def onward_of(calls):
 
 
 def breach(timetable, promise, day):
-    """Returns (reason, minutes to change), or None if the connection is kept or isn't promised."""
+    """Returns (reason, minutes to change, longest wait), or None if the connection is kept or isn't promised."""
     if not covers(promise["calendar"], day):
         return None
     moments = []
@@ -62,10 +62,13 @@ def breach(timetable, promise, day):
         calls = run(timetable, promise[leg], leg_day)
         times = [stop[kind] for stop in calls if stop["station"] == promise["station"] and kind in stop]
         if len(times) < promise[f"{leg}_visit"]:
-            return (f"{leg}_does_not_stop" if calls else f"{leg}_does_not_run", None)
+            return (f"{leg}_does_not_stop" if calls else f"{leg}_does_not_run", None, None)
         moments.append(moment(leg_day, times[promise[f"{leg}_visit"] - 1]))
     minutes = (moments[1] - moments[0]) // datetime.timedelta(minutes=1)
-    return ("too_little_time", minutes) if minutes < STATIONS[promise["station"]] else None
+    longest = promise.get("longest_wait_minutes", 120)
+    if STATIONS[promise["station"]] <= minutes <= longest:
+        return None
+    return ("too_little_time", minutes, None) if minutes < STATIONS[promise["station"]] else ("too_long_a_wait", minutes, longest)
 
 
 # Random inputs
@@ -97,11 +100,23 @@ def any_retiming(timetable):
 
 def any_promise():
     feeder, onward = rng.sample(TRAINS, 2)
+    wait = rng.choice([{}] + [{"longest_wait_minutes": minutes} for minutes in [0, 5, 10, 15, 20, 30, 1440]])
     return {"station": rng.choice(list(STATIONS)), "feeder": feeder, "onward": onward, "calendar": any_calendar(40),
-            "onward_day_offset": rng.randint(-1, 1), "feeder_visit": rng.choice([1, 1, 2]), "onward_visit": rng.choice([1, 1, 2])}
+            "onward_day_offset": rng.randint(-1, 1), "feeder_visit": rng.choice([1, 1, 2]), "onward_visit": rng.choice([1, 1, 2]),
+            **wait}
+
+
+def some_kept_promises(timetable):
+    """Few random promises are ever kept, so this looks for some that an alteration could break."""
+    return [promise for promise in [any_promise() for _ in range(200)]
+            if any(covers(promise["calendar"], day) and not breach(timetable, promise, day) for day in DATES)][:5]
 
 
 # Comparisons with the server
+
+def breach_in(entry):
+    return (entry["reason"], entry.get("minutes_to_change"), entry.get("longest_wait_minutes"))
+
 
 def check_report(alteration, before, after):
     expected = []
@@ -112,7 +127,7 @@ def check_report(alteration, before, after):
                 expected.append((number, day, now, was is None))
                 seen[now[0], was is None] += 1
     report = server.ok("GET", f"/alterations/{alteration}/broken-connections", token=planner)["broken"]
-    got = [(b["connection_id"], day, (b["reason"], b.get("minutes_to_change")), b["was_kept"])
+    got = [(b["connection_id"], day, breach_in(b), b["was_kept"])
            for b in report for day in DATES if covers(b["calendar"], day)]
     assert collections.Counter(got) == collections.Counter(expected), (alteration, got, expected)
 
@@ -134,7 +149,7 @@ def check_passenger_views(station, date, revision):
 
     broken = server.ok("GET", f"/broken-connections/{date}")["broken"]
     expected = {number: breach(revisions[-1], promise, date) for number, promise in promises.items()}
-    assert {b["connection_id"]: (b["reason"], b.get("minutes_to_change")) for b in broken} == {n: b for n, b in expected.items() if b}
+    assert {b["connection_id"]: breach_in(b) for b in broken} == {n: b for n, b in expected.items() if b}
 
 
 with running() as server:
@@ -162,6 +177,7 @@ with running() as server:
             server.ok("POST", f"/alterations/{entered['id']}/publish", token=approver)
             revisions.append(after)
             published.append(entered["id"])
+            promises.update({server.ok("POST", "/connections", p, approver)["id"]: p for p in some_kept_promises(after)})
         for _ in range(4):
             check_passenger_views(rng.choice(list(STATIONS)), rng.choice(DATES), rng.randrange(len(revisions)))
 
@@ -169,5 +185,5 @@ with running() as server:
         check_report(alteration, revisions[at], revisions[at + 1])
 
     # Both answers to an entry, all three kinds of change, and each reason on kept and broken days.
-    assert len(seen) == 2 + 3 + 5 * 2, seen
+    assert len(seen) == 2 + 3 + 6 * 2, seen
     print(dict(seen))

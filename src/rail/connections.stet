@@ -7,6 +7,7 @@ import ./schedules { Schedule, Stop, Time, minutes_per_day }
 import ./trains { Train }
 
 pub type TransferMinutes = Int where 0 <= it <= minutes_per_day
+pub type WaitMinutes = Int where 0 <= it <= minutes_per_day
 pub type DayOffset = Int where -1 <= it <= 1
 
 // Which of a train's arrivals at a station is meant, or which of its departures, counting from 1.
@@ -23,12 +24,15 @@ pub data Promise is Json, Row {
   calendar: Calendar,
 
   // How many days after the feeder the onward train sets out. It has no default, since around
-  // midnight a wrong guess would watch another day's train, and find plenty of time to catch it.
+  // midnight a wrong guess would watch another day's train.
   onward_day_offset: DayOffset,
 
   // These matter only for a train that calls at the station more than once.
   feeder_visit: Visit = 1,
   onward_visit: Visit = 1,
+
+  // From the feeder's arrival to the onward train's departure, so it includes the transfer time.
+  longest_wait_minutes: WaitMinutes = 120,
 }
 
 // Why a connection is broken. The minutes to change are negative if the onward train leaves first.
@@ -38,22 +42,26 @@ pub type Breach =
   | onward_does_not_run
   | onward_does_not_stop
   | too_little_time(minutes_to_change: Int)
+  | too_long_a_wait(minutes_to_change: Int)
 
 // A promise, with the time that it takes to change trains at its station.
 pub data Connection is Row { id: Int, promise: Promise, transfer_minutes: TransferMinutes }
 
 // Returns why the connection is broken on one of the feeder's operating days, or none if it's kept.
 pub fn Connection.breach_on(self, feeder: Train, onward: Train, day: Int) -> Breach? {
-  // It's kept exactly if both promised stops are made, at least the transfer time apart.
+  // It's kept exactly if both promised stops are made, at least the transfer time apart and at most
+  // the longest wait.
   claim (result is none)
     == (feeder.schedule_on(day) is some(inbound)
       and onward.schedule_on(day + @promise.onward_day_offset) is some(outbound)
       and arrivals(inbound, @promise.station).get(@promise.feeder_visit - 1) is some(arrival)
       and departures(outbound, @promise.station).get(@promise.onward_visit - 1) is some(departure)
       and day * 1440 + arrival.minutes + @transfer_minutes
-        <= (day + @promise.onward_day_offset) * 1440 + departure.minutes)
+        <= (day + @promise.onward_day_offset) * 1440 + departure.minutes
+        <= day * 1440 + arrival.minutes + @promise.longest_wait_minutes)
 
-  // If it's kept, nobody is stranded: there's a stop to get off at, and one to get on at in time.
+  // If it's kept, nobody is stranded: there's a stop to get off at, and one to get on at, neither
+  // too soon nor too late.
   claim if result is none {
     feeder.schedule_on(day) is some(inbound)
       and onward.schedule_on(day + @promise.onward_day_offset) is some(outbound)
@@ -63,10 +71,16 @@ pub fn Connection.breach_on(self, feeder: Train, onward: Train, day: Int) -> Bre
             and on.station == @promise.station
             and off.arrival is some(arrival)
             and on.departure is some(departure)
-            and @promise.onward_day_offset * 1440 + departure.minutes - arrival.minutes
-              >= @transfer_minutes
+            and @transfer_minutes
+              <= @promise.onward_day_offset * 1440 + departure.minutes - arrival.minutes
+              <= @promise.longest_wait_minutes
         }
       }
+  }
+
+  // A wait is called too long only if it's over the promise's limit, and there's time to change.
+  claim if result is some(:too_long_a_wait(minutes)) {
+    minutes > @promise.longest_wait_minutes and minutes >= @transfer_minutes
   }
 
   inbound = feeder.schedule_on(day) else return :feeder_does_not_run
@@ -80,7 +94,9 @@ pub fn Connection.breach_on(self, feeder: Train, onward: Train, day: Int) -> Bre
     else return :onward_does_not_stop
 
   to_change = @promise.onward_day_offset * minutes_per_day + departure.minutes - arrival.minutes
-  if to_change < @transfer_minutes { :too_little_time(to_change) } else { none }
+  if to_change < @transfer_minutes { return :too_little_time(to_change) }
+  if to_change > @promise.longest_wait_minutes { return :too_long_a_wait(to_change) }
+  none
 }
 
 // Returns each train that's part of one of these connections, once.

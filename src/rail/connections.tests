@@ -14,6 +14,22 @@ test "the full transfer time is enough, and a minute less isn't" {
   expect breach(inbound, "B - 08:20, D 09:00 -") == :too_little_time(-10)
 }
 
+test "the longest wait is kept, and a minute more isn't" {
+  expect breach(inbound, "B - 10:30, D 11:00 -") is none
+  expect breach(inbound, "B - 10:31, D 11:00 -") == :too_long_a_wait(121)
+  expect breach(inbound, "B - 08:35, D 09:00 -", offset: 1) == :too_long_a_wait(1445)
+  expect breach("A - 00:00, B 00:00 -", "B - 47:59, D 47:59 -", offset: 1) == :too_long_a_wait(4319)
+}
+
+test "a wait that's both too short and too long is called too short" {
+  var connection = connection_at_b(in_march(1, 31), 0)
+  connection.promise.longest_wait_minutes = 3
+  expect connection.breach_on(daily(inbound), daily("B - 08:34, D 09:00 -"), march(5))
+    == :too_little_time(4)
+  expect connection.breach_on(daily(inbound), daily("B - 08:35, D 09:00 -"), march(5))
+    == :too_long_a_wait(5)
+}
+
 test "both trains have to run, and the feeder to arrive and the other to depart" {
   expect breach("", "B - 09:00, D 09:30 -") == :feeder_does_not_run
   expect breach("B - 08:00, C 08:30 -", "B - 09:00, D 09:30 -") == :feeder_does_not_stop
