@@ -63,7 +63,8 @@ curl -s -w '\n' '127.0.0.1:8080/stations/CITY/departures/2027-03-06/changes?revi
 - **Times** count from the start of the operating day that the train is planned for, so `24:10` is ten past midnight, and the latest is `47:59`. That goes for a first departure too, so a `23:55` can be held until `24:05`. A departure list shows the time on the clock, with the train's `operating_day`.
 - **Earlier timetables.** A run or a departure list says which `revision` it's from. Pass `?revision=3`, or a time as in `?at=2027-03-01T09:00:00Z`, to see it as it stood. `changes` needs one of those.
 - **Promises** go by the feeder's operating days. `onward_day_offset` is 0 if the onward train sets out on the same day, 1 on the next, and -1 on the day before. If a train calls at the station twice, `feeder_visit` or `onward_visit` says which arrival or departure is meant, counting from 1. `longest_wait_minutes` is the longest that a passenger may have to wait, from 0 to 1440, and is 120 if it's left out.
-- **A broken connection's** `reason` is `feeder_does_not_run`, `feeder_does_not_stop`, `onward_does_not_run`, `onward_does_not_stop`, `too_little_time` or `too_long_a_wait`, whichever of those applies first. The last two have `minutes_to_change`, and the last also has `longest_wait_minutes`. In an alteration's report, `was_kept` is false if it was already broken in another way, as it is before a season's trains exist.
+- **A broken connection's** `reason` is `feeder_does_not_run`, `feeder_does_not_stop`, `onward_does_not_run`, `onward_does_not_stop`, `too_little_time` or `too_long_a_wait`, whichever of those applies first. The last two have `minutes_to_change`, and the last also has `longest_wait_minutes`.
+- **An alteration's report** has the days that it breaks, or leaves broken in another way. It also has those on which it begins to run the onward train while the feeder still doesn't run, as when a season forgets a feeder. `was_kept` is false if the day was already broken, as it is before a season's trains exist.
 - **A report is out of date** if another alteration has been published, or if the draft breaks a connection whose promise or transfer time is newer than the report. Read it again, and pass its new numbers. With `against_revision` alone, the report is taken to be as old as the draft. With neither number, the draft is published whatever it breaks. Any other name in the query gets 400, and so does any body but `{}`.
 - **Errors** have an `error`, and most 400s name a `field`. A 409's `code` is `overlap`, `not_published`, `not_a_draft`, `timetable_changed`, `promises_changed` or `token_is_a_setting`. To retry a write safely, send an `Idempotency-Key` header.
 - **Sizes.** A code has up to 16 capital letters, digits and hyphens. An alteration has up to 8 MiB and 10,000 schedules, of up to 200 stops each. A report may use 1 GiB, since it loads every schedule within the alteration's dates for its trains and their connections. It's been run on 110,000 schedules of 25 stops, and will fail at some larger size. The lists of stations, connections and alterations come in pages: pass a reply's `next` as `?after=`.
@@ -87,7 +88,7 @@ These hold of the code in src/rail/, for the schedules and promises that it's gi
 - **Departures (3).** A train's departures from a station on a date are those of its chosen schedules that happen on that date, whichever day it set out. None is missed or invented.
 - **Connections (4).** A connection is kept exactly when both promised visits are made, and the wait between them is at least the station's transfer time and at most the promise's longest wait. A wait is called too long only if it's over that limit and leaves time to change. Visits are counted in the order of the journey.
 - **Alterations.** One leaves the schedules that it adds and those that it doesn't withdraw, and no others. It's refused exactly if that has a tie, or if a schedule to withdraw isn't there.
-- **Reports (5).** An alteration's report has each promised connection and day that it leaves broken, unless that was already broken in the same way, and nothing else. The trains and days that it asks the database for are enough to make that true of the whole railway.
+- **Reports (5).** An alteration's report has each promised connection and day that it leaves broken, unless that was already broken in the same way. It also has each on which the feeder runs neither before nor after it, and the onward train only after. It has nothing else. The trains and days that it asks the database for are enough to make that true of the whole railway.
 - **Comparisons.** Given a train in two timetables, the changes at a station have each departure on the date that went or came, or whose time or later arrivals differ. They have no departure that stayed the same. Whether a change is called `added`, `removed` or `altered` is only tested.
 
 No proof sees what a SQL statement does, or how an answer is turned into a reply.

@@ -1153,6 +1153,41 @@ test "a promise that was saved before there were longest waits has one of 120 mi
   })
 }
 
+const usual_last_train: Str = "JCT - 23:55, BAY 24:20 -"
+
+fn in_april(first: Int, last: Int) -> Calendar { in_march(31 + first, 31 + last) }
+
+test "a season that forgets a feeder is reported, and later alterations aren't blamed" {
+  with_junction(railway => {
+    _ = railway.approver.post("/connections", promise_at_jct("F", "L", in_april(1, 30)))
+    expect railway.broken_by_draft(schedule("L", in_april(1, 30), 1, "")).int_at("broken.size") == 0
+
+    id = railway.draft([schedule("L", in_april(1, 30), 1, usual_last_train)])
+    report = railway.broken_by(id)
+    expect report.json_at("broken")
+      == `[{"connection_id":3,"station":"JCT","feeder":"F","onward":"L",`
+        + `"reason":"feeder_does_not_run","transfer_minutes":5,`
+        + `"calendar":{"first_day":"2027-04-01","last_day":"2027-04-30",`
+        + `"weekdays":["thu","fri","sat","sun","mon","tue","wed"]},"was_kept":false}]`
+
+    expect railway.publish(id).status() == 200 and railway.broken_by(id).body == report.body
+    retimed = schedule("L", in_april(10, 10), 2, "JCT - 23:57, BAY 24:22 -")
+    expect railway.broken_by_draft(retimed).int_at("broken.size") == 0
+  })
+}
+
+test "a report is out of date once the draft would forget a new promise's feeder" {
+  with_junction(railway => {
+    id = railway.draft([schedule("L", in_april(1, 30), 1, usual_last_train)])
+    report = railway.broken_by(id)
+    expect report.int_at("broken.size") == 0
+
+    _ = railway.approver.post("/connections", promise_at_jct("F", "L", in_april(1, 30)))
+    expect railway.publish_as_reviewed(id, report).text_at("code") == "promises_changed"
+    expect railway.publish_as_reviewed(id, railway.broken_by(id)).int_at("revision") == 2
+  })
+}
+
 // ## Every route
 
 fn set_up_colleagues(name: Str) -> Customer {

@@ -71,6 +71,12 @@ def breach(timetable, promise, day):
     return ("too_little_time", minutes, None) if minutes < STATIONS[promise["station"]] else ("too_long_a_wait", minutes, longest)
 
 
+def forgets_feeder(before, after, promise, day):
+    onward_day = day + DAY * promise["onward_day_offset"]
+    return (not run(before, promise["feeder"], day) and not run(after, promise["feeder"], day)
+            and run(after, promise["onward"], onward_day) and not run(before, promise["onward"], onward_day))
+
+
 # Random inputs
 
 def any_calendar(longest):
@@ -123,9 +129,9 @@ def check_report(alteration, before, after):
     for number, promise in promises.items():
         for day in DATES:
             was, now = breach(before, promise, day), breach(after, promise, day)
-            if now is not None and now != was:
+            if now is not None and (now != was or forgets_feeder(before, after, promise, day)):
                 expected.append((number, day, now, was is None))
-                seen[now[0], was is None] += 1
+                seen["forgotten" if now == was else (now[0], was is None)] += 1
     report = server.ok("GET", f"/alterations/{alteration}/broken-connections", token=planner)["broken"]
     got = [(b["connection_id"], day, breach_in(b), b["was_kept"])
            for b in report for day in DATES if covers(b["calendar"], day)]
@@ -184,6 +190,7 @@ with running() as server:
     for at, alteration in enumerate(published):
         check_report(alteration, revisions[at], revisions[at + 1])
 
-    # Both answers to an entry, all three kinds of change, and each reason on kept and broken days.
-    assert len(seen) == 2 + 3 + 6 * 2, seen
+    # Both answers to an entry, all three kinds of change, each reason on kept and broken days, and
+    # a forgotten feeder.
+    assert len(seen) == 2 + 3 + 6 * 2 + 1, seen
     print(dict(seen))

@@ -15,8 +15,8 @@ pub data Case {
   new_onward: read Train,
 }
 
-// `was_kept` is false if the connection was broken already, but in another way. That's worth
-// reporting, since before a new season is published its trains don't run at all.
+// `was_kept` is false if the connection was broken already. That can be worth reporting, since
+// before a new season is published its trains don't run at all.
 pub data Harm { breach: Breach, was_kept: Bool }
 
 // `calendar` has operating days of the feeder.
@@ -27,13 +27,25 @@ fn Case.harm_on(self, day: Int) -> Harm? {
   claim if result is some(harm) {
     @connection.promise.calendar.covers(day)
       and @connection.breach_on(@new_feeder, @new_onward, day) == some(harm.breach)
-      and @connection.breach_on(@old_feeder, @old_onward, day) != some(harm.breach)
+      and (@connection.breach_on(@old_feeder, @old_onward, day) != some(harm.breach)
+        or (not @new_feeder.runs_on(day) and @starts_onward(day)))
   }
 
   if not @connection.promise.calendar.covers(day) { return none }
   breach = try @connection.breach_on(@new_feeder, @new_onward, day)
   was = @connection.breach_on(@old_feeder, @old_onward, day)
-  if was == breach { none } else { Harm { breach, was_kept: was is none } }
+
+  // A missing feeder hides whatever the onward train does, so the breach alone wouldn't show that
+  // a new season has forgotten it.
+  forgets_feeder = breach is :feeder_does_not_run and @starts_onward(day)
+  if was == breach and not forgets_feeder { none } else { Harm { breach, was_kept: was is none } }
+}
+
+// The train that's promised on this day of the feeder's runs after the alteration, and didn't
+// before.
+fn Case.starts_onward(self, day: Int) -> Bool {
+  onward_day = day + @connection.promise.onward_day_offset
+  @new_onward.runs_on(onward_day) and not @old_onward.runs_on(onward_day)
 }
 
 spec fn reports(impacts: [Impact], day: Int, harm: Harm) -> Bool {
@@ -47,6 +59,16 @@ pub fn Case.impacts(self) -> List<Impact> {
         and @connection.breach_on(@old_feeder, @old_onward, day) is none
         and @connection.breach_on(@new_feeder, @new_onward, day) is some(breach) {
       reports(result, day, Harm { breach, was_kept: true })
+    }
+  }
+
+  // Nor does an onward train begin to run without its feeder, and the approver not hear of it.
+  claim every day: Int {
+    if @connection.promise.calendar.covers(day)
+        and not @new_feeder.runs_on(day)
+        and not @old_onward.runs_on(day + @connection.promise.onward_day_offset)
+        and @new_onward.runs_on(day + @connection.promise.onward_day_offset) {
+      reports(result, day, Harm { breach: :feeder_does_not_run, was_kept: false })
     }
   }
 

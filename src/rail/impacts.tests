@@ -39,3 +39,26 @@ test "a new season that misses a connection is reported, though it was never kep
     },
   ]
 }
+
+test "a missing feeder is reported only where its onward train begins to run" {
+  // A train has no schedule, is cancelled, runs through B, or runs elsewhere.
+  journeys: List<Text?> = [none, "", outbound, "C - 08:35, D 09:00 -"]
+  (missing, was, now, offset) = (each(0..2), each(0..4), each(0..4), each(-1, 0, 1))
+  onward_day = in_march(10 + offset, 10 + offset)
+  (old_onward, new_onward) =
+    (on_days(onward_day, journeys[was]), on_days(onward_day, journeys[now]))
+  (old_feeder, new_feeder) = (train([]), on_days(in_march(10, 10), journeys[missing]))
+  connection = connection_at_b(in_march(1, 31), offset)
+
+  impacts = Case { connection, old_feeder, old_onward, new_feeder, new_onward }.impacts()
+  forgotten = Impact {
+    calendar: in_march(10, 10, [:wed]),
+    harm: Harm { breach: :feeder_does_not_run, was_kept: false },
+  }
+
+  expect impacts == if was < 2 and now >= 2 { [forgotten] } else { [] }
+}
+
+fn on_days(calendar: Calendar, journey: Text?) -> Train {
+  train([schedule(calendar, 0, journey else return train([]))])
+}

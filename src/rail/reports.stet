@@ -44,7 +44,16 @@ pub fn schedules_needed(proposal: Proposal, promised: [Connection]) -> Scope {
 
 // ## The report
 
-// The connection is promised on that day and left broken, and it wasn't broken in that way before.
+// The feeder runs in neither timetable, and the onward train only in the second.
+spec fn forgets_feeder(before: Timetable, after: Timetable, promise: Promise, day: Int) -> Bool {
+  not before.train(promise.feeder).runs_on(day)
+    and not after.train(promise.feeder).runs_on(day)
+    and not before.train(promise.onward).runs_on(day + promise.onward_day_offset)
+    and after.train(promise.onward).runs_on(day + promise.onward_day_offset)
+}
+
+// The connection is promised on that day and left broken. It wasn't broken in that way before, or
+// else its feeder has been forgotten.
 spec fn is_harmed(
   before: Timetable,
   after: Timetable,
@@ -56,7 +65,7 @@ spec fn is_harmed(
   was = connection.breach_on(before.train(feeder), before.train(onward), day)
   connection.promise.calendar.covers(day)
     and connection.breach_on(after.train(feeder), after.train(onward), day) == some(harm.breach)
-    and was != some(harm.breach)
+    and (was != some(harm.breach) or forgets_feeder(before, after, connection.promise, day))
     and harm.was_kept == (was is none)
 }
 
@@ -118,6 +127,7 @@ spec fn bears_on(schedule: Schedule, promise: Promise, day: Int) -> Bool {
 proof fn same_verdict(a: Timetable, b: Timetable, connection: Connection, day: DayNumber) {
   spec feeder = connection.promise.feeder
   spec onward = connection.promise.onward
+  spec onward_day = day + connection.promise.onward_day_offset
 
   require every code: Text, schedule: Schedule {
     if schedule.train != code or bears_on(schedule, connection.promise, day) {
@@ -127,9 +137,11 @@ proof fn same_verdict(a: Timetable, b: Timetable, connection: Connection, day: D
 
   claim connection.breach_on(a.train(feeder), a.train(onward), day)
     == connection.breach_on(b.train(feeder), b.train(onward), day)
+  claim a.train(feeder).runs_on(day) == b.train(feeder).runs_on(day)
+  claim a.train(onward).runs_on(onward_day) == b.train(onward).runs_on(onward_day)
 
   same_choice(a.train(feeder), b.train(feeder), day)
-  same_choice(a.train(onward), b.train(onward), day + connection.promise.onward_day_offset)
+  same_choice(a.train(onward), b.train(onward), onward_day)
 }
 
 proof fn same_choice(a: Train, b: Train, day: Int) {

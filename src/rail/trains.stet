@@ -61,3 +61,10 @@ pub fn Train.schedule_on(self, day: Int) -> read Schedule? {
 
   @schedules[try best]
 }
+
+// A train doesn't run on a day when it's cancelled or has no schedule.
+pub fn Train.runs_on(self, day: Int) -> Bool {
+  claim result == (@schedule_on(day) is some(chosen) and chosen.stops.size > 0)
+
+  @schedule_on(day) is some(schedule) and not schedule.is_cancellation()
+}
