@@ -24,6 +24,7 @@ None.
 - A promise is broken on a promised day when either train has no schedule, so it may be made before its trains exist. A train can't connect with itself.
 - A promise's longest wait may be less than its station's transfer time, and then it's never kept.
 - An alteration isn't blamed for a day that it leaves broken in exactly the way that it was, with the same reason and minutes. The exception is a day on which the feeder runs neither before nor after it, and the onward train runs only after it. A train doesn't run if it's cancelled or has no schedule.
+- A report that was read before the release that brought longest waits counts as older than every promise, since it left out long waits and forgotten feeders. So its draft gets `promises_changed` if it breaks anything, until the report is read again.
 - One breach may be reported in several entries, since an entry ends wherever a schedule of either train begins or ends.
 - A day's broken connections at a station that doesn't exist get 404. A `station` that isn't a code at all, such as `jct`, gets 400.
 - A station can't be deleted, and an account's role can't be changed. To shut someone out, replace their token. Account 1's only token is `ADMIN_TOKEN`, which is replaced by changing that setting.

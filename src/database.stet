@@ -236,5 +236,16 @@ pub Migrations is db.Schema {
       "add_longest_wait_to_promise",
       "alter table promise add longest_wait_minutes integer not null default 120",
     ),
+    // A report from before this step left out long waits and forgotten feeders, so every promise
+    // has to count as newer. They share one version, since taking one each would be slow.
+    db.step(
+      "outdate_earlier_reports",
+      """
+        alter table promise disable trigger promise_takes_version;
+        update promise_version set latest = latest + 1 where exists (select 1 from promise);
+        update promise set version = (select latest from promise_version);
+        alter table promise enable trigger promise_takes_version
+        """,
+    ),
   ]
 }

@@ -1188,6 +1188,56 @@ test "a report is out of date once the draft would forget a new promise's feeder
   })
 }
 
+test "a report from before long waits and forgotten feeders were listed is out of date" {
+  // T1 feeds T2 on Saturdays in March and April, but both run only in March. Draft 2 moves T2 to
+  // the evening, draft 3 runs it in April, and draft 4 holds it for five minutes.
+  inserts: List<Sql> = [
+    """
+      insert into station values ('A', 'A', 5), ('B', 'B', 5);
+      insert into promise values (1, 'B', 'T1', 'T2', '2027-03-01', '2027-04-30', array['sat'], 0, 1, 1);
+      insert into alteration (title, entered_by, promise_version_at_entry)
+        select 'Old', 1, latest from promise_version, generate_series(1, 4);
+      insert into schedule values
+        (1, 1, 'T1', '2027-03-01', '2027-03-31', array['sat'], 0),
+        (2, 1, 'T2', '2027-03-01', '2027-03-31', array['sat'], 0),
+        (3, 2, 'T2', '2027-03-01', '2027-03-31', array['sat'], 1),
+        (4, 3, 'T2', '2027-04-01', '2027-04-30', array['sat'], 1),
+        (5, 4, 'T2', '2027-03-01', '2027-03-31', array['sat'], 1);
+      insert into stop values
+        (1, 0, 'A', null, '08:00'), (1, 1, 'B', '08:30', null),
+        (2, 0, 'B', null, '08:40'), (2, 1, 'A', '09:00', null),
+        (3, 0, 'B', null, '20:40'), (3, 1, 'A', '21:00', null),
+        (4, 0, 'B', null, '08:40'), (4, 1, 'A', '09:00', null),
+        (5, 0, 'B', null, '08:45'), (5, 1, 'A', '09:05', null)
+      """,
+    """
+      update alteration set status = 'published', revision = 1, published_by = 1, published_at = now()
+      where id = 1
+      """,
+  ]
+
+  (id, is_harmless) = each((2, false), (3, false), (4, true))
+
+  // These are the steps up to first_admin_has_no_stored_token. The server runs the rest.
+  test_db.run(main, database.Migrations.steps[..27], inserts: inserts, () => {
+    railway = Railway {
+      planner: add_account("pat", "planner"),
+      approver: add_account("ann", "approver"),
+    }
+
+    // The older release gave each draft an empty report, with these numbers.
+    path = "/alterations/{id}/publish?against_revision=1"
+    published = railway.approver.post("{path}&against_promises=2", "")
+    if is_harmless {
+      expect published.int_at("revision") == 2
+    } else {
+      expect published.status() == 409 and published.text_at("code") == "promises_changed"
+      expect railway.approver.post(path, "").text_at("code") == "promises_changed"
+      expect railway.publish_as_reviewed(id, railway.broken_by(id)).int_at("revision") == 2
+    }
+  })
+}
+
 // ## Every route
 
 fn set_up_colleagues(name: Str) -> Customer {
