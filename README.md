@@ -86,7 +86,7 @@ These hold of the code in src/rail/, for the schedules and promises that it's gi
 - **Journeys.** A list of stops counts as a journey exactly if it has at least two, has the right times at each stop and never goes back in time. Only those and cancellations are passed on to be saved, and every departure in such a journey has a destination.
 - **Trains (1, 2).** Each train gets all of its own schedules and no others, and they're refused exactly if two of one train have equal priority and a day in common. The schedule that's chosen for a day covers it, and outranks every other that does. None is chosen only if none covers it.
 - **Departures (3).** A train's departures from a station on a date are those of its chosen schedules that happen on that date, whichever day it set out. None is missed or invented.
-- **Connections (4).** A connection is kept exactly when both promised visits are made, and the wait between them is at least the station's transfer time and at most the promise's longest wait. A wait is called too long only if it's over that limit and leaves time to change. Visits are counted in the order of the journey.
+- **Connections (4).** A connection is kept exactly when both promised visits are made, and the wait between them is at least the station's transfer time and at most the promise's longest wait. A wait is called too long only if it really is, and no other reason applies. Visits are counted in the order of the journey.
 - **Alterations.** One leaves the schedules that it adds and those that it doesn't withdraw, and no others. It's refused exactly if that has a tie, or if a schedule to withdraw isn't there.
 - **Reports (5).** An alteration's report has each promised connection and day that it leaves broken, unless that was already broken in the same way. It also has each on which the feeder runs neither before nor after it, and the onward train only after. It has nothing else. The trains and days that it asks the database for are enough to make that true of the whole railway.
 - **Comparisons.** Given a train in two timetables, the changes at a station have each departure on the date that went or came, or whose time or later arrivals differ. They have no departure that stayed the same. Whether a change is called `added`, `removed` or `altered` is only tested.
@@ -108,6 +108,7 @@ It doesn't check that saved stops make a journey, or stop another program from a
 - **That publications, discards and new promises take turns** when they're sent at once.
 - **That passengers' replies don't depend on drafts or discarded alterations (6).** One scene is played with them and without, and every route has to give a passenger the same replies. The known exception is that they use up schedule ids, which shows in those of later schedules.
 - **Which trains and days are loaded** for a run, a departure list, a comparison and a day's broken connections.
-- Reading dates and times, a departure's destination, the reason that's given for a broken connection, that nothing is listed twice, and the order and form of replies.
+- **That a station which doesn't exist is refused,** wherever a request names it.
+- Reading dates and times, a promise's default longest wait, a departure's destination, which of the other reasons is given for a broken connection, that nothing is listed twice, and the order and form of replies.
 
 test/model.py compares the server with a plain model that tries every day, test/two_copies.py races two servers, test/large.py runs 5,000 trains and the largest requests, and test/busy.py saves a season among other writes. slow/history.py tries that railway after a year of track work. The gate leaves it out, so run it with `PROGRAM`, a free `PORT` and the `DATABASE_URL` of an empty database.

@@ -78,9 +78,15 @@ pub fn Connection.breach_on(self, feeder: Train, onward: Train, day: Int) -> Bre
       }
   }
 
-  // A wait is called too long only if it's over the promise's limit, and there's time to change.
+  // A wait that's called too long is the real one, and nothing else is wrong with the connection.
   claim if result is some(:too_long_a_wait(minutes)) {
-    minutes > @promise.longest_wait_minutes and minutes >= @transfer_minutes
+    feeder.schedule_on(day) is some(inbound)
+      and onward.schedule_on(day + @promise.onward_day_offset) is some(outbound)
+      and arrivals(inbound, @promise.station).get(@promise.feeder_visit - 1) is some(arrival)
+      and departures(outbound, @promise.station).get(@promise.onward_visit - 1) is some(departure)
+      and minutes == @promise.onward_day_offset * 1440 + departure.minutes - arrival.minutes
+      and minutes > @promise.longest_wait_minutes
+      and minutes >= @transfer_minutes
   }
 
   inbound = feeder.schedule_on(day) else return :feeder_does_not_run
