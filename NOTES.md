@@ -10,10 +10,12 @@ None.
 4. A connection is kept exactly when both promised stops are made, and the wait is at least the station's transfer time and at most the promise's longest wait.
 5. The approver is told of every promised connection that an alteration would break, on every day that it would. A publication that names its report breaks nothing that the report left out, and one that misnames it publishes nothing.
 6. Passengers see nothing that an approver hasn't published, and never half of an alteration.
-7. The timetable that a passenger looked up can always be shown again as it stood.
+7. The timetable that a passenger looked up can always be shown again as it stood, with its closures.
+8. No published timetable has a train running a closed leg, in whatever order drafts are published.
+9. Cutting back loses no open leg, changes no time, and touches no run that has no closed leg.
 
 ## Other rules
-- A schedule's or a promise's calendar has to cover at least one day. Dates in the past are allowed.
+- A schedule's, a closure's or a promise's calendar has to cover at least one day. Dates in the past are allowed.
 - Schedules of equal priority overlap only if they have an actual day in common, and a cancellation counts as a schedule. Two drafts may overlap each other, and then only the first can be published.
 - Withdrawing a schedule removes it on all of its days, including past ones. Earlier revisions still have it.
 - A train's first stop has only a departure, its last only an arrival, and every other stop has both. Times may repeat, but never go back.
@@ -26,5 +28,12 @@ None.
 - An alteration isn't blamed for a day that it leaves broken in exactly the way that it was, with the same reason and minutes. The exception is a day on which the feeder runs neither before nor after it, and the onward train runs only after it. A train doesn't run if it's cancelled or has no schedule.
 - A report that was read before the release that brought longest waits counts as older than every promise, since it left out long waits and forgotten feeders. So its draft gets `promises_changed` if it breaks anything, until the report is read again.
 - One breach may be reported in several entries, since an entry ends wherever a schedule of either train begins or ends.
+- A closure that ends at 24:00 isn't in force on the next date.
+- A leg from a station back to itself is closed by any closure that names the station, at those times.
+- Reopening a closure removes it on all of its days, including past ones. Earlier revisions still have it.
+- A draft whose closure to reopen has since been reopened gets `not_published` when it's published, but its report can still be read.
+- An alteration's own reopenings count when it's checked or cut back, so one alteration can replace a closure.
+- An alteration with nothing but `cut_back` is empty, and gets 400. If no train has a closed leg, `cut_back` adds nothing.
+- A priority is too high for `cut_back` only if it's already the largest, 9223372036854775807.
 - A day's broken connections at a station that doesn't exist get 404. A `station` that isn't a code at all, such as `jct`, gets 400.
 - A station can't be deleted, and an account's role can't be changed. To shut someone out, replace their token. Account 1's only token is `ADMIN_TOKEN`, which is replaced by changing that setting.
