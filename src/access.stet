@@ -153,6 +153,22 @@ pub fn withdrawals_for_planner(_: Planner) -> sql.Writable<Withdrawals, sql.Ever
   Withdrawals.rows()
 }
 
+pub type Closures {}
+Closures is tables.Shared { name = "closure" }
+
+// The closures of one revision. These are the only ones that a passenger's request can reach.
+pub fn published_closures(revision: Int) -> sql.Rows<Closures> {
+  published = publications().where("revision <= {revision}")
+  Closures.rows().read_only().where("alteration_id in (select alteration.id from {published})")
+}
+
+// The closures that an alteration adds, whether or not it's published.
+pub fn closures_in(_: SignedIn<Text>, alteration_id: Int) -> sql.Rows<Closures> {
+  Closures.rows().where("alteration_id = {alteration_id}").read_only()
+}
+
+pub fn closures_for_planner(_: Planner) -> sql.Writable<Closures, sql.Everyone> { Closures.rows() }
+
 pub type Promises {}
 Promises is tables.Shared { name = "promise" }
 

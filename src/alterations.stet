@@ -1,6 +1,6 @@
-// The routes for alterations. An alteration adds and withdraws schedules, and is published all at
-// once, whether it's one cancellation or a whole season. It can't be edited, so what an approver
-// has read is what they publish.
+// The routes for alterations. An alteration adds and removes schedules and closures, and is
+// published all at once, whether it's one cancellation or a whole season. It can't be edited, so
+// what an approver has read is what they publish.
 import error
 import format
 import json { Json }
@@ -12,9 +12,10 @@ import server/row
 import server/verbs { Verbs }
 import ./access { Planner }
 import ./rail/calendars { Calendar }
+import ./rail/closures { Closure }
 import ./rail/codes { Code }
 import ./rail/proposals { Proposal }
-import ./rail/schedules { Priority, Schedule, Stop, is_journey }
+import ./rail/schedules { Priority, Schedule, Stop, Time, is_journey }
 import ./refusals
 import ./reviews
 import ./revisions
@@ -38,6 +39,10 @@ type Title = Text where 1 <= it.char_count() <= 200
 // need.
 type NewStops = List<Stop> where it.size <= 200
 type NewSchedules = List<NewSchedule> where it.size <= 10_000
+type NewClosures = List<NewClosure> where it.size <= 100
+type ClosedStations = List<Code> where 2 <= it.size <= 200
+
+const max_closure_days = 366
 
 data NewSchedule is Json {
   train: Code,
@@ -47,27 +52,32 @@ data NewSchedule is Json {
   is_cancellation: Bool = false,
 }
 
+data NewClosure is Json { stations: ClosedStations, from: Time, until: Time, calendar: Calendar }
+
 data NewAlteration is Json {
   title: Title,
   schedules: NewSchedules = [],
   withdraws: Set<Int> = Set(),
+  closures: NewClosures = [],
 }
 
-data Entered is Json { id: Int, schedule_ids: List<Int> }
+data Entered is Json { id: Int, schedule_ids: List<Int>, closure_ids: List<Int> }
 
 fn enter(planner: Planner, edit tx: Tx, new: NewAlteration) -> Created<Entered> {
-  if new.schedules.is_empty() and new.withdraws.is_empty() {
-    fail refusals.invalid("schedules", "can't be empty unless a schedule is withdrawn")
+  if new.schedules.is_empty() and new.withdraws.is_empty() and new.closures.is_empty() {
+    fail refusals.invalid("schedules", "can't be empty unless it has withdraws or closures")
   }
 
   latest = revisions.latest(edit tx)
-  added = new_schedules(edit tx, new.schedules)
+  stations = Set.of(tx.all<Text>("select code from {access.stations()}"))
+  added = new_schedules(edit tx, new.schedules, stations)
+  closures = new_closures(edit tx, new.closures, stations)
   to_withdraw = access.published_schedules(latest).where("id = any({new.withdraws.keys()})")
   withdrawn = stored.schedules(edit tx, to_withdraw)
   if withdrawn.size != new.withdraws.size { fail reviews.not_published() }
 
   // Publishing checks this again, since other drafts may be published first.
-  proposal = Proposal { added, withdrawn }
+  proposal = Proposal { added, withdrawn, closures }
   reviews.check_against(edit tx, proposal, latest)
 
   promise_version = revisions.promise_version(edit tx)
@@ -77,16 +87,20 @@ fn enter(planner: Planner, edit tx: Tx, new: NewAlteration) -> Created<Entered> 
     """))
   stored.add_schedules(edit tx, planner, id, proposal.added)
   stored.add_withdrawals(edit tx, planner, id, proposal.withdrawn)
-  Created(Entered { id, schedule_ids: proposal.added.map(schedule => schedule.id) })
+  stored.add_closures(edit tx, planner, id, proposal.closures)
+  Created(Entered {
+    id,
+    schedule_ids: proposal.added.map(schedule => schedule.id),
+    closure_ids: proposal.closures.map(closure => closure.id),
+  })
 }
 
 // Checks each entry, and gives it an id.
-fn new_schedules(edit tx: Tx, entries: [NewSchedule]) -> List<Schedule> {
+fn new_schedules(edit tx: Tx, entries: [NewSchedule], stations: Set<Text>) -> List<Schedule> {
   claim if succeeds {
     every new in result { new.stops.is_empty() or is_journey(new.stops) }
   }
 
-  stations = Set.of(tx.all<Text>("select code from {access.stations()}"))
   ids = stored.new_schedule_ids(edit tx, entries.size)
   var added = List<Schedule>()
   for at, entry in entries {
@@ -112,6 +126,40 @@ fn check_schedule(field: Str, new: NewSchedule, stations: Set<Text>) {
 
   if new.stops.find_where(stop => not stations.has(stop.station)) is some(at) {
     fail refusals.invalid("{field}.stops[{at}].station", "isn't a station")
+  }
+}
+
+// Checks each entry, and gives it an id.
+fn new_closures(edit tx: Tx, entries: [NewClosure], stations: Set<Text>) -> List<Closure> {
+  ids = stored.new_closure_ids(edit tx, entries.size)
+  var added = List<Closure>()
+  for at, entry in entries {
+    check_closure("closures[{at}]", entry, stations)
+    NewClosure { from, until, calendar, .. } = entry
+    added.push(Closure { id: ids[at], stations: Set.of(entry.stations), from, until, calendar })
+  }
+
+  added
+}
+
+fn check_closure(field: Str, new: NewClosure, stations: Set<Text>) {
+  for at, code in new.stations {
+    if not stations.has(code) {
+      fail refusals.invalid("{field}.stations[{at}]", "isn't a station")
+    }
+
+    if new.stations[..at].has(code) {
+      fail refusals.invalid("{field}.stations[{at}]", "is named twice")
+    }
+  }
+
+  if new.until.minutes <= new.from.minutes {
+    fail refusals.invalid("{field}.until", "must be after from, so write 29:00 for 05:00 next day")
+  }
+
+  refusals.check_calendar("{field}.calendar", new.calendar)
+  if new.calendar.last_day.number - new.calendar.first_day.number + 1 > max_closure_days {
+    fail refusals.invalid("{field}.calendar", "must span at most {max_closure_days} days")
   }
 }
 
@@ -149,6 +197,7 @@ data ShownAlteration is Json {
   alteration: format.Flat<Alteration>,
   schedules: List<ShownSchedule>,
   withdraws: List<ShownSchedule>,
+  closures: List<Closure>,
 }
 
 fn show_alteration(caller: SignedIn<Text>, edit tx: Tx, id: Int) -> ShownAlteration {
@@ -158,6 +207,7 @@ fn show_alteration(caller: SignedIn<Text>, edit tx: Tx, id: Int) -> ShownAlterat
     alteration: format.Flat(alteration),
     schedules: proposal.added.map(shown),
     withdraws: proposal.withdrawn.map(shown),
+    closures: proposal.closures,
   }
 }
 

@@ -247,5 +247,30 @@ pub Migrations is db.Schema {
         alter table promise enable trigger promise_takes_version
         """,
     ),
+    // Its times are written as a stop's are. It's part of a revision, so it has a schedule's rules.
+    db.step(
+      "create_closure",
+      """
+        create table closure (
+          id bigserial primary key,
+          alteration_id bigint not null references alteration,
+          stations text[] not null,
+          from_time text not null,
+          until_time text not null,
+          first_day date not null,
+          last_day date not null,
+          weekdays text[] not null,
+          check (last_day - first_day between 0 and 365));
+        create index closure_by_alteration on closure (alteration_id);
+        create index closure_by_day on closure (last_day)
+        """,
+    ),
+    db_rules.on_update("closure_is_final", "closure", "false"),
+    db_rules.on_delete("closure_is_kept", "closure", "false"),
+    db_rules.on_insert(
+      "closure_joins_a_draft",
+      "closure",
+      "exists (select 1 from alteration where id = new.alteration_id and status = 'draft')",
+    ),
   ]
 }

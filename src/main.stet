@@ -14,6 +14,7 @@ import ./alterations
 import ./boards
 import ./broken
 import ./database
+import ./notices
 import ./promises
 import ./publishing
 import ./runs
@@ -26,6 +27,7 @@ fn add_routes(edit router: http.Router<Text>) {
   publishing.add_routes(edit router)
   runs.add_routes(edit router)
   boards.add_routes(edit router)
+  notices.add_routes(edit router)
   promises.add_routes(edit router)
   broken.add_routes(edit router)
   router.health("/healthz", () => true)

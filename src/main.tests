@@ -138,7 +138,8 @@ test "a planner enters a draft, which every account can read and no passenger" {
       schedule("T1", in_march(1, 31, [:mon]), 0, "A - 23:50, B 24:10 -"),
       schedule("T1", in_march(8, 8), 1, ""),
     ])
-    expect entered.status() == 201 and entered.body == `{"id":1,"schedule_ids":[1,2]}`
+    expect entered.status() == 201
+      and entered.body == `{"id":1,"schedule_ids":[1,2],"closure_ids":[]}`
 
     shown = railway.approver.get("/alterations/1")
     expect shown.text_at("status") == "draft" and shown.int_at("entered_by") == 2
@@ -354,6 +355,7 @@ test "the database itself refuses to rewrite history" {
   with_railway(railway => {
     _ = railway.alter([schedule("T1", in_march(1, 31), 0, morning)])
     _ = railway.alter([], withdraws: [1])
+    _ = railway.publish_works(Works { closures: [closure("A B", in_march(6, 6), "01:00 02:00")] })
 
     with db.Pool = db.new_pool(), Db = test_db.of_scene() {
       rewrites: List<Sql> = [
@@ -361,6 +363,8 @@ test "the database itself refuses to rewrite history" {
         "update schedule set priority = 1",
         "update stop set departure = '07:00'",
         "update withdrawal set alteration_id = 1",
+        "update closure set until_time = '03:00'",
+        "delete from closure",
         "delete from stop",
         "delete from withdrawal",
       ]
@@ -405,6 +409,13 @@ test "the database itself refuses to add to an alteration that's published or di
       ),
       ("insert into stop values (2, 2, 'C', '09:00', null)", "stop_joins_a_draft"),
       ("insert into withdrawal values (2, 1)", "withdrawal_joins_a_draft"),
+      (
+        """
+          insert into closure
+          values (9, 2, array['A', 'B'], '01:00', '02:00', '2027-03-01', '2027-03-31', array['mon'])
+          """,
+        "closure_joins_a_draft",
+      ),
     ]
     for (addition, rule) in additions {
       expect rule_against([addition]) == if is_open { none } else { rule }
@@ -832,6 +843,16 @@ test "a report is out of date once the draft would break a new promise or transf
   })
 }
 
+// Returns whether a transaction has taken a version of the promises, and hasn't committed it.
+fn is_saving_a_version() -> Bool {
+  not test_db.rows("""
+    select 1 from pg_locks
+    where relation = 'promise_version'::regclass and mode = 'RowExclusiveLock'
+      and database = (select oid from pg_database where datname = current_database())
+    """)
+    .is_empty()
+}
+
 test "a publication waits for a promise or a transfer time that's being saved" {
   changes: List<Sql> = [
     "insert into promise values (9, 'B', 'T1', 'T3', '2027-03-01', '2027-03-31', array['sat'], 0, 1, 1)",
@@ -844,6 +865,8 @@ test "a publication waits for a promise or a transfer time that's being saved" {
     report = railway.broken_by(id)
     outcomes = tasks.map_index(2, task => {
       if task == 1 {
+        // Publishing first would be a fair order too, but isn't the one that's tested here.
+        while not is_saving_a_version() { wait(1ms) }
         return railway.publish_as_reviewed(id, report).text_at("code")
       }
 
@@ -1235,6 +1258,123 @@ test "a report from before long waits and forgotten feeders were listed is out o
       expect railway.approver.post(path, "").text_at("code") == "promises_changed"
       expect railway.publish_as_reviewed(id, railway.broken_by(id)).int_at("revision") == 2
     }
+  })
+}
+
+// ## Closures
+
+// Returns a closure's JSON, from stations such as "A B" and times such as "23:30 29:00".
+fn closure(stations: Str, calendar: Calendar, times: Str) -> Text {
+  json.object()
+    .put("stations", stations.words().map(code => copy code))
+    .put("from", times[..5])
+    .put("until", times[6..])
+    .put("calendar", calendar)
+    .finish()
+}
+
+// An alteration with all of its parts.
+data Works { schedules: List<Text> = [], withdraws: List<Int> = [], closures: List<Text> = [] }
+
+fn Railway.enter_works(self, works: Works) -> Reply {
+  start = alteration(works.schedules, works.withdraws).trim_suffix("}") + ""
+  @planner.post("/alterations", start + `,"closures":[` + works.closures.join(",") + "]}")
+}
+
+// Enters and publishes it, and returns the reply to entering it.
+fn Railway.publish_works(self, works: Works) -> Reply {
+  entered = @enter_works(works)
+  expect @publish(entered.int_at("id")).status() == 200
+  entered
+}
+
+// Returns the ids of the closures in force on a date in March.
+fn closures_on(day: Int, query: Str = "") -> List<Int> {
+  reply = anonymous().get("/closures/2027-03-{day.zero_pad(2)}{query}")
+  List.filled_by(reply.int_at("closures.size"), at => reply.int_at("closures.{at}.id"))
+}
+
+const down: Str = "CITY - 08:00, MID 08:10 08:11, JCT 08:20 08:21, BAY 08:30 -"
+
+// Revision 1 runs six trains on every day of March, whose schedules have the ids 1 to 6. At JCT, D
+// is promised to P.
+fn with_line(scene: fn(Railway)) {
+  with_railway(railway => {
+    for code in ["CITY", "MID", "JCT", "BAY", "PORT"] { _ = put_station(railway.approver, code, 5) }
+    month = in_march(1, 31)
+    _ = railway.alter([
+      schedule("D", month, 0, down),
+      schedule("U", month, 0, "BAY - 09:00, JCT 09:09 09:10, MID 09:19 09:20, CITY 09:30 -"),
+      schedule("N", month, 0, "CITY - 23:45, MID 23:55 23:56, JCT 24:05 24:06, BAY 24:15 -"),
+      schedule("S", month, 0, "MID - 10:00, JCT 10:09 -"),
+      schedule("X", month, 0, "CITY - 08:05, BAY 08:25 -"),
+      schedule("P", month, 0, "JCT - 08:30, PORT 08:50 -"),
+    ])
+    expect railway.approver.post("/connections", promise_at_jct("D", "P", month)).status() == 201
+    scene(railway)
+  })
+}
+
+test "passengers see a closure once it's published, on each date that has some of it" {
+  with_line(railway => {
+    night_work = closure("MID JCT", in_march(1, 31, [:sat]), "24:30 29:00")
+    entered = railway.enter_works(Works {
+      closures: [closure("PORT JCT BAY", in_march(6, 7), "20:00 24:00"), night_work],
+    })
+
+    expect entered.body == `{"id":2,"schedule_ids":[],"closure_ids":[1,2]}`
+    in_full = `{"id":2,` + night_work[1..]
+    expect railway.approver.get("/alterations/2").json_at("closures.1") == in_full
+    expect closures_on(7).is_empty()
+
+    wait(1m)
+    report = railway.broken_by(2)
+    expect report.int_at("broken.size") == 0
+    expect railway.publish_as_reviewed(2, report).int_at("revision") == 2
+    expect [5, 6, 7, 8, 13].map(day => closures_on(day)) == [[], [1], [1, 2], [], []]
+    expect anonymous().get("/closures/2027-03-14").body
+      == `{"revision":2,"closures":[` + in_full + "]}"
+
+    for earlier in ["?revision=1", "?at=2027-03-01T09:00:45Z"] {
+      expect closures_on(7, earlier).is_empty()
+    }
+
+    expect anonymous().get("/closures/2027-03-07?revision=3").status() == 404
+    for date in ["0001-01-01", "9999-12-31"] {
+      expect anonymous().get("/closures/{date}").int_at("closures.size") == 0
+    }
+  })
+}
+
+test "a closure that makes no sense is refused, with the place of the mistake" {
+  with_line(railway => {
+    // These are 1 January 2027 to 1 January 2028, and to the day after.
+    (longest, too_long) = (in_march(-58, 307), in_march(-58, 308))
+    (day, hour) = (in_march(6, 6), "02:00 03:00")
+    mistakes = [
+      (closure("MID", day, hour), "stations"),
+      (closure("MID ".repeat(201), day, hour), "stations"),
+      (closure("MID MID", day, hour), "stations[1]"),
+      (closure("MID JCT NOPE", day, hour), "stations[2]"),
+      (closure("mid JCT", day, hour), "stations[0]"),
+      (closure("MID JCT", day, "08:00 08:00"), "until"),
+      (closure("MID JCT", day, "23:00 05:00"), "until"),
+      (closure("MID JCT", day, "23:00 48:00"), "until"),
+      (closure("MID JCT", in_march(6, 6, [:sun]), hour), "calendar"),
+      (closure("MID JCT", in_march(7, 6), hour), "calendar"),
+      (closure("MID JCT", too_long, hour), "calendar"),
+    ]
+
+    for (mistake, field) in mistakes {
+      refused = railway.enter_works(Works { closures: [mistake] })
+      expect refused.status() == 400 and refused.text_at("field") == "closures[0].{field}"
+    }
+
+    good = closure("MID JCT", longest, hour)
+    expect good.contains(`"first_day":"2027-01-01","last_day":"2028-01-01"`)
+    expect railway.enter_works(Works { closures: List.filled(101, good) }).text_at("field")
+      == "closures"
+    expect railway.enter_works(Works { closures: List.filled(100, good) }).status() == 201
   })
 }
 

@@ -18,6 +18,7 @@ pub fn read(edit tx: Tx, caller: SignedIn<Text>, alteration_id: Int) -> Proposal
   Proposal {
     added: stored.schedules(edit tx, access.schedules_in(caller, alteration_id)),
     withdrawn: stored.schedules(edit tx, access.schedules_withdrawn_by(caller, alteration_id)),
+    closures: stored.closures(edit tx, access.closures_in(caller, alteration_id)),
   }
 }
 

@@ -1,11 +1,12 @@
-// Moves schedules and promises between their tables and the types that the rules use.
+// Moves schedules, closures and promises between their tables and the types that the rules use.
 import sql { Row }
 import server/db { Tx }
-import ./access { Planner, Promises, Schedules }
+import ./access { Closures, Planner, Promises, Schedules }
 import ./rail/calendars { Calendar }
+import ./rail/closures { Closure }
 import ./rail/codes { Code }
 import ./rail/connections { Connection }
-import ./rail/schedules { Priority, Schedule, Stop, is_journey }
+import ./rail/schedules { Priority, Schedule, Stop, Time, is_journey }
 import ./rail/scopes { Scope }
 import ./rail/timetables { Timetable }
 
@@ -149,4 +150,53 @@ data WithdrawalRow is Row { alteration_id: Int, schedule_id: Int }
 pub fn add_withdrawals(edit tx: Tx, planner: Planner, alteration_id: Int, withdrawn: [Schedule]) {
   rows = withdrawn.map(schedule => WithdrawalRow { alteration_id, schedule_id: schedule.id })
   _ = tx.insert_all(access.withdrawals_for_planner(planner), rows)
+}
+
+data ClosureRow is Row {
+  id: Int,
+  stations: List<Text>,
+  from_time: Time,
+  until_time: Time,
+  calendar: Calendar,
+}
+
+// Returns these closures, in the order in which they were entered.
+pub fn closures(edit tx: Tx, rows: sql.Rows<Closures>) -> List<Closure> {
+  tx.all<ClosureRow>("select * from {rows} order by id").map(found => Closure {
+    id: found.id,
+    stations: Set.of(found.stations),
+    from: found.from_time,
+    until: found.until_time,
+    calendar: found.calendar,
+  })
+}
+
+// Returns a revision's closures, apart from those whose dates are wholly outside the days `first`
+// to `last`.
+pub fn published_closures(edit tx: Tx, revision: Int, first: Int, last: Int) -> List<Closure> {
+  rows = access.published_closures(revision)
+    .where("first_day <= date 'epoch' + {last}::int and last_day >= date 'epoch' + {first}::int")
+  closures(edit tx, rows)
+}
+
+// Returns ids for `count` new closures, in rising order.
+pub fn new_closure_ids(edit tx: Tx, count: Int) -> List<Int> {
+  tx.execute_all<Int>("select nextval('closure_id_seq') from generate_series(1, {count}::int)")
+}
+
+data NewClosureRow is Row { alteration_id: Int, closure: ClosureRow }
+
+pub fn add_closures(edit tx: Tx, planner: Planner, alteration_id: Int, added: [Closure]) {
+  rows = added.map(new => NewClosureRow {
+    alteration_id,
+    closure: ClosureRow {
+      id: new.id,
+      stations: new.stations.keys(),
+      from_time: new.from,
+      until_time: new.until,
+      calendar: new.calendar,
+    },
+  })
+
+  _ = tx.insert_all(access.closures_for_planner(planner), rows)
 }

@@ -1,10 +1,11 @@
 // The timetable that an alteration would leave.
+import ./closures { Closure }
 import ./schedules { Schedule }
 import ./scopes { Scope }
 import ./timetables { Timetable, has_tie }
 import ./trains { tie_on }
 
-pub data Proposal { added: List<Schedule>, withdrawn: List<Schedule> }
+pub data Proposal { added: List<Schedule>, withdrawn: List<Schedule>, closures: List<Closure> }
 
 // It withdraws a schedule that isn't in the timetable.
 pub data NotPublished {}
@@ -18,7 +19,7 @@ pub spec fn Proposal.is_within(self, trains: [Text], first_day: Int, last_day: I
   }
 }
 
-// An alteration changes nothing outside these trains and these days.
+// An alteration changes no schedule outside these trains and these days.
 pub fn Proposal.reach(self) -> Scope {
   claim @is_within(result.trains, result.first_day, result.last_day)
 
@@ -36,7 +37,8 @@ pub fn Proposal.reach(self) -> Scope {
     last_day = max(last_day, schedule.calendar.last_day.number)
   }
 
-  if trains.is_empty() { panic("an empty alteration is refused on entry") }
+  // With no trains, any day will do.
+  if trains.is_empty() { return Scope { trains: [], first_day: 0, last_day: 0 } }
   Scope { trains: trains.keys(), first_day, last_day }
 }
 

@@ -1,5 +1,6 @@
 // Short ways for tests to write days, stops and schedules.
 import ./calendars { Calendar, Day, Weekday }
+import ./closures { Closure }
 import ./connections { Connection, DayOffset, Promise }
 import ./schedules { Schedule, Stop, Time }
 import ./trains { Train }
@@ -35,6 +36,18 @@ pub fn train(schedules: [Schedule]) -> Train {
   var built = Train()
   for one in schedules { built.add(one) }
   built
+}
+
+// Reads stations such as "A B", and times such as "23:30 29:00".
+pub fn closure(stations: Str, calendar: Calendar, times: Str) -> Closure {
+  [from, until] = times.words().filter_map(Time.read) else panic("a closure has two times")
+  Closure {
+    id: 1,
+    stations: Set.of(stations.words().map(code => copy code)),
+    from,
+    until,
+    calendar,
+  }
 }
 
 // From T1 to T2, with five minutes needed to change.
