@@ -159,7 +159,12 @@ Closures is tables.Shared { name = "closure" }
 // The closures of one revision. These are the only ones that a passenger's request can reach.
 pub fn published_closures(revision: Int) -> sql.Rows<Closures> {
   published = publications().where("revision <= {revision}")
-  Closures.rows().read_only().where("alteration_id in (select alteration.id from {published})")
+  reopenings =
+    Reopenings.rows().read_only().where("alteration_id in (select alteration.id from {published})")
+  Closures.rows()
+    .read_only()
+    .where("alteration_id in (select alteration.id from {published})")
+    .where("not exists (select 1 from {reopenings} where reopening.closure_id = closure.id)")
 }
 
 // The closures that an alteration adds, whether or not it's published.
@@ -167,7 +172,19 @@ pub fn closures_in(_: SignedIn<Text>, alteration_id: Int) -> sql.Rows<Closures> 
   Closures.rows().where("alteration_id = {alteration_id}").read_only()
 }
 
+pub fn closures_reopened_by(_: SignedIn<Text>, alteration_id: Int) -> sql.Rows<Closures> {
+  reopenings = Reopenings.rows().where("alteration_id = {alteration_id}").read_only()
+  Closures.rows().where("id in (select reopening.closure_id from {reopenings})").read_only()
+}
+
 pub fn closures_for_planner(_: Planner) -> sql.Writable<Closures, sql.Everyone> { Closures.rows() }
+
+pub type Reopenings {}
+Reopenings is tables.Shared { name = "reopening" }
+
+pub fn reopenings_for_planner(_: Planner) -> sql.Writable<Reopenings, sql.Everyone> {
+  Reopenings.rows()
+}
 
 pub type Promises {}
 Promises is tables.Shared { name = "promise" }

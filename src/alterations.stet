@@ -59,13 +59,21 @@ data NewAlteration is Json {
   schedules: NewSchedules = [],
   withdraws: Set<Int> = Set(),
   closures: NewClosures = [],
+  reopens: Set<Int> = Set(),
+}
+
+fn NewAlteration.is_empty(self) -> Bool {
+  @schedules.is_empty() and @withdraws.is_empty() and @closures.is_empty() and @reopens.is_empty()
 }
 
 data Entered is Json { id: Int, schedule_ids: List<Int>, closure_ids: List<Int> }
 
 fn enter(planner: Planner, edit tx: Tx, new: NewAlteration) -> Created<Entered> {
-  if new.schedules.is_empty() and new.withdraws.is_empty() and new.closures.is_empty() {
-    fail refusals.invalid("schedules", "can't be empty unless it has withdraws or closures")
+  if new.is_empty() {
+    fail refusals.invalid(
+      "schedules",
+      "can't be empty unless it has withdraws, closures or reopens",
+    )
   }
 
   latest = revisions.latest(edit tx)
@@ -75,9 +83,10 @@ fn enter(planner: Planner, edit tx: Tx, new: NewAlteration) -> Created<Entered> 
   to_withdraw = access.published_schedules(latest).where("id = any({new.withdraws.keys()})")
   withdrawn = stored.schedules(edit tx, to_withdraw)
   if withdrawn.size != new.withdraws.size { fail reviews.not_published() }
+  reopened = reviews.closures_to_reopen(edit tx, new.reopens.keys(), latest)
 
   // Publishing checks this again, since other drafts may be published first.
-  proposal = Proposal { added, withdrawn, closures }
+  proposal = Proposal { added, withdrawn, closures, reopened }
   reviews.check_against(edit tx, proposal, latest)
 
   promise_version = revisions.promise_version(edit tx)
@@ -88,6 +97,7 @@ fn enter(planner: Planner, edit tx: Tx, new: NewAlteration) -> Created<Entered> 
   stored.add_schedules(edit tx, planner, id, proposal.added)
   stored.add_withdrawals(edit tx, planner, id, proposal.withdrawn)
   stored.add_closures(edit tx, planner, id, proposal.closures)
+  stored.add_reopenings(edit tx, planner, id, proposal.reopened)
   Created(Entered {
     id,
     schedule_ids: proposal.added.map(schedule => schedule.id),
@@ -198,6 +208,7 @@ data ShownAlteration is Json {
   schedules: List<ShownSchedule>,
   withdraws: List<ShownSchedule>,
   closures: List<Closure>,
+  reopens: List<Closure>,
 }
 
 fn show_alteration(caller: SignedIn<Text>, edit tx: Tx, id: Int) -> ShownAlteration {
@@ -208,6 +219,7 @@ fn show_alteration(caller: SignedIn<Text>, edit tx: Tx, id: Int) -> ShownAlterat
     schedules: proposal.added.map(shown),
     withdraws: proposal.withdrawn.map(shown),
     closures: proposal.closures,
+    reopens: proposal.reopened,
   }
 }
 

@@ -272,5 +272,23 @@ pub Migrations is db.Schema {
       "closure",
       "exists (select 1 from alteration where id = new.alteration_id and status = 'draft')",
     ),
+    // A closure that's reopened keeps its row, since earlier revisions still have it.
+    db.step(
+      "create_reopening",
+      """
+        create table reopening (
+          alteration_id bigint not null references alteration,
+          closure_id bigint not null references closure,
+          primary key (alteration_id, closure_id));
+        create index reopening_by_closure on reopening (closure_id)
+        """,
+    ),
+    db_rules.on_update("reopening_is_final", "reopening", "false"),
+    db_rules.on_delete("reopening_is_kept", "reopening", "false"),
+    db_rules.on_insert(
+      "reopening_joins_a_draft",
+      "reopening",
+      "exists (select 1 from alteration where id = new.alteration_id and status = 'draft')",
+    ),
   ]
 }

@@ -355,7 +355,9 @@ test "the database itself refuses to rewrite history" {
   with_railway(railway => {
     _ = railway.alter([schedule("T1", in_march(1, 31), 0, morning)])
     _ = railway.alter([], withdraws: [1])
-    _ = railway.publish_works(Works { closures: [closure("A B", in_march(6, 6), "01:00 02:00")] })
+    night_work = closure("A B", in_march(6, 6), "01:00 02:00")
+    _ = railway.publish_works(Works { closures: [night_work, night_work] })
+    _ = railway.publish_works(Works { reopens: [1] })
 
     with db.Pool = db.new_pool(), Db = test_db.of_scene() {
       rewrites: List<Sql> = [
@@ -364,7 +366,9 @@ test "the database itself refuses to rewrite history" {
         "update stop set departure = '07:00'",
         "update withdrawal set alteration_id = 1",
         "update closure set until_time = '03:00'",
-        "delete from closure",
+        "update reopening set alteration_id = 1",
+        "delete from reopening",
+        "delete from closure where id = 2",
         "delete from stop",
         "delete from withdrawal",
       ]
@@ -398,7 +402,11 @@ fn rule_against(statements: [Sql]) -> Text? {
 test "the database itself refuses to add to an alteration that's published or discarded" {
   (ending, is_open) = each(("publish", false), ("discard", false), ("", true))
   with_railway(railway => {
-    _ = railway.alter([schedule("T1", in_march(1, 31), 0, morning)])
+    _ = railway.publish_works(Works {
+      schedules: [schedule("T1", in_march(1, 31), 0, morning)],
+      closures: [closure("A B", in_march(6, 6), "01:00 02:00")],
+    })
+
     id = railway.draft([schedule("T2", in_march(1, 31), 0, morning)])
     if not is_open { _ = railway.approver.post("/alterations/{id}/{ending}", "") }
 
@@ -416,6 +424,7 @@ test "the database itself refuses to add to an alteration that's published or di
           """,
         "closure_joins_a_draft",
       ),
+      ("insert into reopening values (2, 1)", "reopening_joins_a_draft"),
     ]
     for (addition, rule) in additions {
       expect rule_against([addition]) == if is_open { none } else { rule }
@@ -1274,11 +1283,21 @@ fn closure(stations: Str, calendar: Calendar, times: Str) -> Text {
 }
 
 // An alteration with all of its parts.
-data Works { schedules: List<Text> = [], withdraws: List<Int> = [], closures: List<Text> = [] }
+data Works {
+  schedules: List<Text> = [],
+  withdraws: List<Int> = [],
+  closures: List<Text> = [],
+  reopens: List<Int> = [],
+}
 
 fn Railway.enter_works(self, works: Works) -> Reply {
-  start = alteration(works.schedules, works.withdraws).trim_suffix("}") + ""
-  @planner.post("/alterations", start + `,"closures":[` + works.closures.join(",") + "]}")
+  body = alteration(works.schedules, works.withdraws).trim_suffix("}")
+    + `,"closures":[`
+    + works.closures.join(",")
+    + `],"reopens":`
+    + json.encode(works.reopens)
+    + "}"
+  @planner.post("/alterations", body)
 }
 
 // Enters and publishes it, and returns the reply to entering it.
@@ -1378,6 +1397,30 @@ test "a closure that makes no sense is refused, with the place of the mistake" {
   })
 }
 
+test "only a closure that's in the timetable can be reopened, and only once" {
+  with_line(railway => {
+    night_work = Works { closures: [closure("MID JCT", in_march(6, 7), "02:00 03:00")] }
+    _ = railway.publish_works(night_work)
+    _ = railway.enter_works(night_work)
+    for id in [2, 99] {
+      refused = railway.enter_works(Works { reopens: [1, id] })
+      expect refused.status() == 409 and refused.text_at("code") == "not_published"
+    }
+
+    ids = List.filled_by(2, _ => railway.enter_works(Works { reopens: [1] }).int_at("id"))
+    expect railway.approver.get("/alterations/{ids[0]}").json_at("reopens")
+      == anonymous().get("/closures/2027-03-06").json_at("closures")
+
+    replies = tasks.map_index(2, at => railway.publish(ids[at]))
+    winner = replies.find_where(reply => reply.status() == 200) else panic("one of them is first")
+    expect replies[1 - winner].text_at("code") == "not_published"
+    expect railway.broken_by(ids[1 - winner]).status() == 200
+    for day in [6, 7] {
+      expect closures_on(day).is_empty() and closures_on(day, "?revision=2") == [1]
+    }
+  })
+}
+
 // ## Every route
 
 fn set_up_colleagues(name: Str) -> Customer {
@@ -1396,6 +1439,10 @@ fn set_up_colleagues(name: Str) -> Customer {
     season.int_at("schedule_ids.0"),
     season.int_at("schedule_ids.1"),
   ])
+  night_work = closure("A B", in_march(1, 31), "01:00 02:00")
+  closed = railway.enter_works(Works { closures: [night_work, night_work] })
+  _ = railway.publish_as_reviewed(closed.int_at("id"), railway.broken_by(closed.int_at("id")))
+  _ = railway.enter_works(Works { reopens: [0, 1].map(at => closed.int_at("closure_ids.{at}")) })
   _ = railway.promise(train, "T2", in_march(1, 31))
   for priority in 1..=3 {
     _ = railway.draft([schedule(train, in_march(1, 31), priority, "")])
@@ -1406,6 +1453,7 @@ fn set_up_colleagues(name: Str) -> Customer {
     "stations/A/departures/2027-03-02/changes?revision=0",
     "trains/{train}/runs/2027-03-02",
     "broken-connections/2027-03-02",
+    "closures/2027-03-02",
   ] {
     _ = railway.planner.get("/{path}")
   }
@@ -1417,6 +1465,7 @@ fn set_up_colleagues(name: Str) -> Customer {
       ([railway.planner], "select * from station"),
       ([railway.planner], "select * from promise"),
       ([railway.approver], "select * from schedule"),
+      ([railway.approver], "select * from closure"),
       ([railway.planner, railway.approver], "select id, role, token_hash::text from account"),
     ],
   }
@@ -1434,6 +1483,7 @@ test "no route lets a planner publish, or an approver plan" {
 
       // Passengers may see these.
       :shared_reply("GET /connections"),
+      :shared_reply("GET /closures/:date"),
       :shared_reply("GET /broken-connections/:operating_day"),
       :shared_reply("GET /stations/:station/departures/:date"),
       :shared_reply("GET /stations/:station/departures/:date/changes"),
@@ -1444,8 +1494,9 @@ test "no route lets a planner publish, or an approver plan" {
 
 // ## What passengers can't see
 
-// T1 feeds T2 at B, and a draft that's yet to be published withdraws T3. These are saved directly,
-// since two_worlds tries every pair of the words that a scene's requests and replies have.
+// T1 feeds T2 at B, the line is closed at night, and a draft that's yet to be published withdraws
+// T3. These are saved directly, since two_worlds tries every pair of the words that a scene's
+// requests and replies have.
 fn with_seeded_server(scene: fn()) {
   inserts: List<Sql> = [
     "insert into station values ('A', 'A', 5), ('B', 'B', 5)",
@@ -1457,6 +1508,8 @@ fn with_seeded_server(scene: fn()) {
         (1, 0, 'A', null, '08:00'), (1, 1, 'B', '08:30', null),
         (2, 0, 'B', null, '08:40'), (2, 1, 'A', '09:00', null);
       insert into withdrawal values (2, 3);
+      insert into closure (alteration_id, stations, from_time, until_time, first_day, last_day, weekdays)
+        values (1, array['A', 'B'], '01:00', '02:00', '2027-03-01', '2027-03-31', array['sat']);
       insert into promise values (1, 'B', 'T1', 'T2', '2027-03-01', '2027-03-31', array['sat'], 0, 1, 1)
       """,
     """
@@ -1472,6 +1525,7 @@ fn with_seeded_server(scene: fn()) {
 fn passenger_questions() -> List<Text> {
   var paths: List<Text> = ["/broken-connections/2027-03-06"]
   for as_of in ["", "?at=2027-04-01T00:00:00Z", "?revision=0", "?revision=1", "?revision=2"] {
+    paths.push("/closures/2027-03-06{as_of}")
     for train in ["T1", "T2"] { paths.push("/trains/{train}/runs/2027-03-06{as_of}") }
     for station in ["A", "B"] {
       paths.push("/stations/{station}/departures/2027-03-06{as_of}")
@@ -1491,12 +1545,19 @@ test "no reply to a passenger depends on a draft or a discarded alteration" {
       approver: add_account("ann", "approver"),
     }
 
-    // Either of these would change the runs, the departures and the connection on March 6.
-    late = schedule("T1", in_march(6, 6, [:sat]), 1, "A - 08:10, B 08:50 -")
+    // Either of these would change the runs, departures, connection and closures on March 6.
+    saturday = in_march(6, 6, [:sat])
+    works = Works {
+      schedules: [schedule("T1", saturday, 1, "A - 08:10, B 08:50 -")],
+      withdraws: [2],
+      closures: [closure("A B", saturday, "08:00 08:10")],
+      reopens: [1],
+    }
+
     _ = worlds.secretly(owner: railway.planner, outsiders: [anonymous()], () => {
-      discarded = railway.draft([late], withdraws: [2])
+      discarded = railway.enter_works(works).int_at("id")
       expect railway.planner.post("/alterations/{discarded}/discard", "").status() == 204
-      entered = railway.enter([late], withdraws: [2])
+      entered = railway.enter_works(works)
       expect entered.status() == 201
       entered
     })

@@ -110,6 +110,9 @@ fn publish(
     reviews.check_against(edit tx, proposal, latest)
   }
 
+  // Another alteration may have reopened them since this one was entered.
+  _ = reviews.closures_to_reopen(edit tx, proposal.reopened.map(closure => closure.id), latest)
+
   // A later revision never has an earlier time, even if the clock is put back.
   previous =
     tx.one<Moment>("select published_at from {access.publications()} where revision = {latest}")

@@ -4,6 +4,7 @@ import sql
 import server/db { Tx }
 import server/http { SignedIn }
 import ./access { Promises }
+import ./rail/closures { Closure }
 import ./rail/connections { Connection }
 import ./rail/impacts { Impact }
 import ./rail/proposals { NotPublished, Proposal }
@@ -19,7 +20,18 @@ pub fn read(edit tx: Tx, caller: SignedIn<Text>, alteration_id: Int) -> Proposal
     added: stored.schedules(edit tx, access.schedules_in(caller, alteration_id)),
     withdrawn: stored.schedules(edit tx, access.schedules_withdrawn_by(caller, alteration_id)),
     closures: stored.closures(edit tx, access.closures_in(caller, alteration_id)),
+    reopened: stored.closures(edit tx, access.closures_reopened_by(caller, alteration_id)),
   }
+}
+
+// Returns the closures with these ids, or fails with 409 unless that revision has all of them.
+pub fn closures_to_reopen(edit tx: Tx, ids: [Int], revision: Int) -> List<Closure> {
+  found = stored.closures(edit tx, access.published_closures(revision).where("id = any({ids})"))
+  if found.size != ids.size {
+    fail error.conflict("it reopens a closure that isn't in the timetable", code: "not_published")
+  }
+
+  found
 }
 
 // Fails with 409 unless it could be published on top of that revision.

@@ -200,3 +200,10 @@ pub fn add_closures(edit tx: Tx, planner: Planner, alteration_id: Int, added: [C
 
   _ = tx.insert_all(access.closures_for_planner(planner), rows)
 }
+
+data ReopeningRow is Row { alteration_id: Int, closure_id: Int }
+
+pub fn add_reopenings(edit tx: Tx, planner: Planner, alteration_id: Int, reopened: [Closure]) {
+  rows = reopened.map(closure => ReopeningRow { alteration_id, closure_id: closure.id })
+  _ = tx.insert_all(access.reopenings_for_planner(planner), rows)
+}

@@ -5,7 +5,12 @@ import ./scopes { Scope }
 import ./timetables { Timetable, has_tie }
 import ./trains { tie_on }
 
-pub data Proposal { added: List<Schedule>, withdrawn: List<Schedule>, closures: List<Closure> }
+pub data Proposal {
+  added: List<Schedule>,
+  withdrawn: List<Schedule>,
+  closures: List<Closure>,
+  reopened: List<Closure>,
+}
 
 // It withdraws a schedule that isn't in the timetable.
 pub data NotPublished {}
