@@ -19,6 +19,7 @@ import ./rail/schedules { Priority, Schedule, Stop, Time, is_journey }
 import ./refusals
 import ./reviews
 import ./revisions
+import ./safety
 import ./stored
 
 pub fn add_routes(edit router: http.Router<Text>) {
@@ -85,9 +86,10 @@ fn enter(planner: Planner, edit tx: Tx, new: NewAlteration) -> Created<Entered> 
   if withdrawn.size != new.withdraws.size { fail reviews.not_published() }
   reopened = reviews.closures_to_reopen(edit tx, new.reopens.keys(), latest)
 
-  // Publishing checks this again, since other drafts may be published first.
+  // Publishing checks these again, since other drafts may be published first.
   proposal = Proposal { added, withdrawn, closures, reopened }
   reviews.check_against(edit tx, proposal, latest)
+  safety.check_against(edit tx, proposal, latest)
 
   promise_version = revisions.promise_version(edit tx)
   id = row.required(tx.execute_one<Int>("""

@@ -1421,6 +1421,77 @@ test "only a closure that's in the timetable can be reopened, and only once" {
   })
 }
 
+// ## No train in the work
+
+// The work is between MID and JCT, on these days.
+fn closing(calendar: Calendar, times: Str) -> Works {
+  Works { closures: [closure("MID JCT", calendar, times)] }
+}
+
+fn expect_line_closed(refused: Reply, train: Str, day: Int) {
+  expect refused.status() == 409 and refused.text_at("code") == "line_closed"
+  expect refused.text_at("error")
+    == "train {train} would run a closed leg on its operating day 2027-03-{day.zero_pad(2)}"
+}
+
+test "a closure may begin as one train arrives and end as another leaves, and no more" {
+  with_line(railway => {
+    day = in_march(6, 6)
+    expect_line_closed(railway.enter_works(closing(day, "08:00 12:00")), "D", 6)
+    expect_line_closed(railway.enter_works(closing(day, "08:19 09:10")), "D", 6)
+    expect_line_closed(railway.enter_works(closing(day, "08:20 09:11")), "U", 6)
+    expect_line_closed(railway.enter_works(closing(day, "00:00 05:00")), "N", 5)
+    expect_line_closed(railway.enter_works(closing(day, "32:00 33:00")), "D", 7)
+    expect railway.planner.get("/alterations").int_at("items.size") == 1
+    expect railway.publish_works(closing(day, "08:20 09:10")).status() == 201
+  })
+}
+
+fn extra(day: Int, journey: Str = "MID - 11:00, JCT 11:09 -") -> Text {
+  schedule("E", in_march(day, day), 0, journey)
+}
+
+test "no later schedule or withdrawal sends a train through the work, unless it's reopened" {
+  with_line(railway => {
+    _ = railway.publish_works(Works {
+      ..closing(in_march(6, 6), "09:30 23:30"),
+      schedules: [schedule("S", in_march(6, 6), 1, "")],
+    })
+
+    _ = railway.publish_works(closing(in_march(9, 9), "26:00 27:00"))
+
+    expect_line_closed(railway.enter([extra(6)]), "E", 6)
+    expect_line_closed(railway.enter([extra(5, "MID - 35:00, JCT 35:09 -")]), "E", 5)
+    expect_line_closed(railway.enter([extra(10, "MID - 02:00, JCT 02:09 -")]), "E", 10)
+    expect_line_closed(railway.enter([], withdraws: [7]), "S", 6)
+    season = schedule("E", for_all_time(), 0, "JCT - 12:00, MID 12:09 -")
+    expect_line_closed(railway.enter([season]), "E", 6)
+
+    // Only the schedule that wins a day counts.
+    expect railway.enter([season, schedule("E", in_march(6, 6), 1, "")]).status() == 201
+    _ = railway.publish_works(Works { withdraws: [7], reopens: [1] })
+    expect run_on("S", 6).text_at("status") == "runs"
+  })
+}
+
+test "the older refusals come before line_closed, and a report is still given" {
+  with_line(railway => {
+    clash = Works { ..closing(in_march(6, 6), "08:00 12:00"), schedules: [extra(6), extra(6)] }
+    expect railway.enter_works(clash).text_at("code") == "overlap"
+    expect railway.enter_works(Works { ..clash, withdraws: [99] }).text_at("code")
+      == "not_published"
+
+    id = railway.draft([extra(6)])
+    stale = railway.broken_by(id)
+    _ = railway.publish_works(closing(in_march(6, 6), "10:30 12:00"))
+    expect railway.publish_as_reviewed(id, stale).text_at("code") == "timetable_changed"
+    expect_line_closed(railway.publish_as_reviewed(id, railway.broken_by(id)), "E", 6)
+
+    _ = railway.alter([extra(6, "")])
+    expect railway.publish(id).text_at("code") == "overlap"
+  })
+}
+
 // ## Every route
 
 fn set_up_colleagues(name: Str) -> Customer {

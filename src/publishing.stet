@@ -11,6 +11,7 @@ import ./access { Approver }
 import ./refusals
 import ./reviews
 import ./revisions
+import ./safety
 
 pub fn add_routes(edit router: http.Router<Text>) {
   router.change("POST /alterations/:id/discard", discard)
@@ -112,6 +113,7 @@ fn publish(
 
   // Another alteration may have reopened them since this one was entered.
   _ = reviews.closures_to_reopen(edit tx, proposal.reopened.map(closure => closure.id), latest)
+  safety.check_against(edit tx, proposal, latest)
 
   // A later revision never has an earlier time, even if the clock is put back.
   previous =

@@ -80,6 +80,22 @@ pub fn trains_calling_at(
     """)
 }
 
+// Returns the trains that may run from one of these stations to another on those operating days.
+pub fn trains_between(
+  edit tx: Tx,
+  revision: Int,
+  stations: [Text],
+  first: Int,
+  last: Int,
+) -> List<Text> {
+  tx.all<Text>("""
+    select distinct train from {published_between(revision, first, last)}
+    where id in (
+      select stop.schedule_id from {access.stops()} where stop.station = any({stations})
+      group by stop.schedule_id having count(*) > 1)
+    """)
+}
+
 // Returns the trains whose schedules around those days aren't the same in the two revisions.
 pub fn trains_altered(edit tx: Tx, from: Int, to: Int, first: Int, last: Int) -> List<Text> {
   tx.all<Text>("""

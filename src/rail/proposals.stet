@@ -73,3 +73,19 @@ pub fn Proposal.applied_to(self, published: [Schedule]) -> Timetable {
   kept = published.filter(schedule => not withdrawn.has(schedule.id))
   Timetable.of(kept + @added)
 }
+
+// Returns the closures that it would leave, of these and its own.
+pub fn Proposal.closures_left(self, published: [Closure]) -> List<Closure> {
+  reopened = Set.of(@reopened.map(closure => closure.id))
+  published.filter(closure => not reopened.has(closure.id)) + @closures
+}
+
+// Returns the first and the last operating day on which it could put a train on a closed leg, or
+// none if it only reopens. A closure can meet the trains of the day before and the day after.
+pub fn Proposal.days_at_risk(self) -> (Int, Int)? {
+  calendars = (@added + @withdrawn).map(schedule => schedule.calendar)
+    + @closures.map(closure => closure.calendar)
+  first = try calendars.map(calendar => calendar.first_day.number).min()
+  last = try calendars.map(calendar => calendar.last_day.number).max()
+  (first - 1, last + 1)
+}
