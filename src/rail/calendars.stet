@@ -93,3 +93,38 @@ pub fn Calendar.is_empty(self) -> Bool {
 
   @first_shared_day(self) is none
 }
+
+// Returns this calendar with one later day added, if a calendar can have just those days.
+fn Calendar.extended_to(self, day: DayNumber) -> Calendar? {
+  (first, last) = (@first_day.number, @last_day.number)
+  if not (first <= last < day <= last + 7) { return none }
+
+  var longer = Calendar { ..copy self, last_day: Day { number: day } }
+  if not @weekdays.has(weekday_of(day)) {
+    // The new weekday would bring in the same day of the week before.
+    if day - 7 >= first { return none }
+    longer.weekdays.push(weekday_of(day))
+  }
+
+  for skipped in last + 1..day {
+    if longer.covers(skipped) { return none }
+  }
+
+  longer
+}
+
+// Returns calendars that together have just these days. If the days are in order, a weekly pattern
+// takes one calendar for as long as it lasts.
+pub fn covering(days: [DayNumber]) -> List<Calendar> {
+  var calendars = List<Calendar>()
+  for day in days {
+    if calendars.last()?.extended_to(day) is some(longer) {
+      calendars[calendars.size - 1] = longer
+    } else {
+      only = Day { number: day }
+      calendars.push(Calendar { first_day: only, last_day: only, weekdays: [weekday_of(day)] })
+    }
+  }
+
+  calendars
+}

@@ -1,4 +1,5 @@
 import time { Date }
+import ./samples { in_march, march }
 
 fn day(text: Str) -> Day { Day.read(text) else panic("that's a date") }
 
@@ -26,3 +27,23 @@ test "calendars share a day only if a shared weekday falls on their shared dates
 expect calendar("2027-03-02", "2027-03-01", [:mon, :tue]).is_empty()
 expect calendar("2027-03-02", "2027-03-07", [:mon]).is_empty()
 expect not calendar("2027-03-02", "2027-03-08", [:mon]).is_empty()
+
+test "a weekly pattern takes one calendar, and a gap in it another" {
+  weekends = [7, 13, 14, 20, 21, 27, 28].map(day => DayNumber(march(day)))
+  expect covering(weekends) == [in_march(7, 28, [:sun, :sat])]
+  expect covering(weekends[..3] + weekends[4..])
+    == [in_march(7, 14, [:sun, :sat]), in_march(21, 28, [:sun, :sat])]
+}
+
+test "each day that's grouped is in one calendar, and no other day is in any" (chosen: List<Bool>) {
+  var days = List<DayNumber>()
+  for at, is_chosen in chosen {
+    if is_chosen { days.push(march(at)) }
+  }
+
+  calendars = covering(days)
+  for at in -7..chosen.size + 7 {
+    expect calendars.count(calendar => calendar.covers(march(at)))
+      == if chosen.get(at) == true { 1 } else { 0 }
+  }
+}
