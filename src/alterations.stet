@@ -14,6 +14,7 @@ import ./access { Planner }
 import ./rail/calendars { Calendar }
 import ./rail/closures { Closure }
 import ./rail/codes { Code }
+import ./rail/cuts { Cut }
 import ./rail/proposals { Proposal }
 import ./rail/schedules { Priority, Schedule, Stop, Time, is_journey }
 import ./refusals
@@ -38,8 +39,10 @@ type Title = Text where 1 <= it.char_count() <= 200
 
 // Some of the work grows with the square of these sizes, so they're limited, far above any real
 // need.
+const max_schedules = 10_000
+
 type NewStops = List<Stop> where it.size <= 200
-type NewSchedules = List<NewSchedule> where it.size <= 10_000
+type NewSchedules = List<NewSchedule> where it.size <= max_schedules
 type NewClosures = List<NewClosure> where it.size <= 100
 type ClosedStations = List<Code> where 2 <= it.size <= 200
 
@@ -61,6 +64,7 @@ data NewAlteration is Json {
   withdraws: Set<Int> = Set(),
   closures: NewClosures = [],
   reopens: Set<Int> = Set(),
+  cut_back: Bool = false,
 }
 
 fn NewAlteration.is_empty(self) -> Bool {
@@ -87,9 +91,14 @@ fn enter(planner: Planner, edit tx: Tx, new: NewAlteration) -> Created<Entered> 
   reopened = reviews.closures_to_reopen(edit tx, new.reopens.keys(), latest)
 
   // Publishing checks these again, since other drafts may be published first.
-  proposal = Proposal { added, withdrawn, closures, reopened }
+  var proposal = Proposal { added, withdrawn, closures, reopened }
   reviews.check_against(edit tx, proposal, latest)
-  safety.check_against(edit tx, proposal, latest)
+  if new.cut_back {
+    needed = safety.cut_back(edit tx, proposal, latest, room: max_schedules - new.schedules.size)
+    proposal.added.append(cut_schedules(edit tx, needed))
+  } else {
+    safety.check_against(edit tx, proposal, latest)
+  }
 
   promise_version = revisions.promise_version(edit tx)
   id = row.required(tx.execute_one<Int>("""
@@ -118,6 +127,28 @@ fn new_schedules(edit tx: Tx, entries: [NewSchedule], stations: Set<Text>) -> Li
   for at, entry in entries {
     check_schedule("schedules[{at}]", entry, stations)
     NewSchedule { train, calendar, priority, stops, .. } = entry
+    added.push(Schedule { id: ids[at], train, calendar, priority, stops })
+  }
+
+  added
+}
+
+// Gives each cut an id.
+fn cut_schedules(edit tx: Tx, needed: [Cut]) -> List<Schedule> {
+  claim if succeeds {
+    every new in result { new.stops.is_empty() or is_journey(new.stops) }
+  }
+
+  ids = stored.new_schedule_ids(edit tx, needed.size)
+  var added = List<Schedule>()
+  for at, cut in needed {
+    Cut { train, calendar, priority, stops } = cut
+
+    // No proof knows that what was read from the database is a journey.
+    if not stops.is_empty() and schedules.journey_problem(stops) is not none {
+      panic("a piece of a journey is a journey")
+    }
+
     added.push(Schedule { id: ids[at], train, calendar, priority, stops })
   }
 

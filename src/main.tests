@@ -1288,6 +1288,7 @@ data Works {
   withdraws: List<Int> = [],
   closures: List<Text> = [],
   reopens: List<Int> = [],
+  cut_back: Bool = false,
 }
 
 fn Railway.enter_works(self, works: Works) -> Reply {
@@ -1296,6 +1297,8 @@ fn Railway.enter_works(self, works: Works) -> Reply {
     + works.closures.join(",")
     + `],"reopens":`
     + json.encode(works.reopens)
+    + `,"cut_back":`
+    + json.encode(works.cut_back)
     + "}"
   @planner.post("/alterations", body)
 }
@@ -1492,6 +1495,178 @@ test "the older refusals come before line_closed, and a report is still given" {
   })
 }
 
+// ## Cutting back
+
+fn cutting(calendar: Calendar, times: Str) -> Works {
+  Works { ..closing(calendar, times), cut_back: true }
+}
+
+fn mornings_work() -> Works { cutting(in_march(6, 6), "08:00 12:00") }
+
+// `journey` is as samples.stops reads it.
+fn expect_run(train: Str, day: Int, journey: Str) {
+  expect run_on(train, day).json_at("stops") == json.encode(samples.stops(journey))
+}
+
+// Returns each schedule of an alteration as its train and its priority, such as "D 1".
+fn Railway.schedules_of(self, entered: Reply) -> List<Text> {
+  shown = @planner.get("/alterations/{entered.int_at("id")}")
+  expect shown.int_at("schedules.size") == entered.int_at("schedule_ids.size")
+  List.filled_by(shown.int_at("schedules.size"), at => {
+    expect shown.int_at("schedules.{at}.id") == entered.int_at("schedule_ids.{at}")
+    "{shown.text_at("schedules.{at}.train")} {shown.int_at("schedules.{at}.priority")}"
+  })
+}
+
+test "a morning's work cuts back the trains that meet it, and no others" {
+  with_line(railway => {
+    entered = railway.enter_works(mornings_work())
+    expect entered.status() == 201 and closures_on(6).is_empty()
+    expect railway.schedules_of(entered) == ["D 1", "D-2 1", "U 1", "U-2 1", "S 1"]
+
+    report = railway.broken_by(entered.int_at("id"))
+    expect report.json_at("broken")
+      == `[{"connection_id":1,"station":"JCT","feeder":"D","onward":"P",`
+        + `"reason":"feeder_does_not_stop","transfer_minutes":5,`
+        + `"calendar":{"first_day":"2027-03-06","last_day":"2027-03-06","weekdays":["sat"]},`
+        + `"was_kept":true}]`
+    expect railway.publish_as_reviewed(entered.int_at("id"), report).status() == 200
+    expect closures_on(6) == [1] and closures_on(6, "?revision=1").is_empty()
+
+    expect_run("D", 6, "CITY - 08:00, MID 08:10 -")
+    expect_run("D-2", 6, "JCT - 08:21, BAY 08:30 -")
+    expect_run("U", 6, "BAY - 09:00, JCT 09:09 -")
+    expect_run("U-2", 6, "MID - 09:20, CITY 09:30 -")
+    expect run_on("S", 6).text_at("status") == "cancelled"
+    expect ["N", "X", "P"].map(train => run_on(train, 6).int_at("schedule_id")) == [3, 5, 6]
+    for day in [5, 7] {
+      expect ["D", "U", "N", "S", "X", "P"].map(train => run_on(train, day).int_at("schedule_id"))
+        == [1, 2, 3, 4, 5, 6]
+      expect run_on("D-2", day).text_at("status") == "not_scheduled"
+    }
+  })
+}
+
+test "work after midnight cuts the train of the day before, whichever day it's counted from" {
+  (work_day, times) = each((7, "00:00 05:00"), (6, "24:00 29:00"))
+  with_line(railway => {
+    entered = railway.publish_works(cutting(in_march(work_day, work_day), times))
+    expect railway.schedules_of(entered) == ["N 1", "N-2 1"]
+    expect_run("N", 6, "CITY - 23:45, MID 23:55 -")
+    expect_run("N-2", 6, "JCT - 24:06, BAY 24:15 -")
+    expect [5, 7].all(day => run_on("N", day).int_at("schedule_id") == 3)
+
+    listed = anonymous().get("/stations/JCT/departures/2027-03-07")
+    expect ["time", "train", "operating_day"].map(field => listed.text_at("departures.0.{field}"))
+      == ["00:06", "N-2", "2027-03-06"]
+    expect [6, 7, 8].map(day => closures_on(day)) == [[], [1], []]
+  })
+}
+
+test "a cut is an ordinary schedule, which reopening the line leaves in place" {
+  with_line(railway => {
+    _ = railway.publish_works(mornings_work())
+    cancellation = run_on("S", 6).int_at("schedule_id")
+    expect_line_closed(railway.enter([extra(6)]), "E", 6)
+    expect_line_closed(railway.enter([], withdraws: [cancellation]), "S", 6)
+
+    _ = railway.publish_works(Works { withdraws: [cancellation], reopens: [1] })
+    expect run_on("S", 6).text_at("status") == "runs"
+    expect_run("D", 6, "CITY - 08:00, MID 08:10 -")
+    expect closures_on(6).is_empty() and closures_on(6, "?revision=2") == [1]
+    expect railway.enter_works(Works { reopens: [1] }).text_at("code") == "not_published"
+  })
+}
+
+test "of a closure and a train that meets it, only the first to be published gets through" {
+  (first, is_at_once) = (each(0, 1), each(false, true))
+  with_line(railway => {
+    drafts = [railway.draft([extra(6)]), railway.enter_works(mornings_work()).int_at("id")]
+    ids = [drafts[first], drafts[1 - first]]
+    replies = if is_at_once {
+      tasks.map_index(2, at => railway.publish(ids[at]))
+    } else {
+      ids.map(id => railway.publish(id))
+    }
+
+    winner = replies.find_where(reply => reply.status() == 200) else panic("one of them is first")
+    expect is_at_once or winner == 0
+    expect_line_closed(replies[1 - winner], "E", 6)
+    expect railway.planner.get("/alterations/{ids[1 - winner]}").text_at("status") == "draft"
+  })
+}
+
+test "trains are cut back as the rest of the alteration leaves them" {
+  is_published_first = each(false, true)
+  with_line(railway => {
+    later = "CITY - 09:00, MID 09:10 09:11, JCT 09:20 09:21, BAY 09:30 -"
+    own = [
+      schedule("D", in_march(13, 13), 4, later),
+      schedule("D-2", in_march(20, 20), 0, "BAY - 12:00, PORT 12:20 -"),
+      schedule("U", in_march(27, 27), 1, ""),
+    ]
+
+    var works = cutting(in_march(1, 31, [:sat]), "08:00 12:00")
+    if is_published_first { _ = railway.alter(own) } else { works.schedules = copy own[..] }
+    listed = railway.schedules_of(railway.publish_works(works))
+    expect is_published_first or listed[..3] == ["D 4", "D-2 0", "U 1"]
+    expect listed.has("D 5") and listed.has("D-2 5")
+
+    expect_run("D", 13, "CITY - 09:00, MID 09:10 -")
+    expect_run("D-2", 13, "JCT - 09:21, BAY 09:30 -")
+    expect_run("D-2", 20, "BAY - 12:00, PORT 12:20 -")
+    expect_run("D-3", 20, "JCT - 08:21, BAY 08:30 -")
+    expect run_on("U", 27).text_at("status") == "cancelled"
+    expect run_on("U-2", 27).text_at("status") == "not_scheduled"
+  })
+}
+
+test "a train keeps its code if it starts short, and an express needs its own closure" {
+  (stations, train, journey) =
+    each(("CITY MID JCT", "D", "JCT - 08:21, BAY 08:30 -"), ("CITY BAY", "X", ""))
+  with_line(railway => {
+    closures: List<Text> = [closure(stations, in_march(6, 6), "08:00 08:30")]
+    entered = railway.publish_works(Works { closures, cut_back: true })
+    expect railway.schedules_of(entered) == ["{train} 1"]
+    expect_run(train, 6, journey)
+  })
+}
+
+test "a new season is cut back for closures that were published before it" {
+  with_line(railway => {
+    _ = railway.publish_works(cutting(in_april(1, 30), "08:00 12:00"))
+    season: List<Text> = [schedule("D", in_april(1, 61), 0, down)]
+    expect railway.enter(season).text_at("code") == "line_closed"
+    entered = railway.publish_works(Works { schedules: season, cut_back: true })
+    expect railway.schedules_of(entered) == ["D 0", "D 1", "D-2 1"]
+    expect railway.enter_works(Works { cut_back: true }).text_at("field") == "schedules"
+  })
+}
+
+test "a cut that needs too long a code or too high a priority is refused" {
+  with_line(railway => {
+    (longest, highest) = ("T".repeat(14), Int.max_value() - 1)
+    cases: List<(Text, Int, Text?)> = [
+      (longest, highest, none),
+      ("{longest}T", 0, "a code that's too long"),
+      (longest, highest + 1, "a priority that's too high"),
+    ]
+
+    for (train, priority, problem) in cases {
+      schedules: List<Text> = [schedule(train, in_march(6, 6), priority, down)]
+      reply = railway.enter_works(Works { ..mornings_work(), schedules })
+      if problem is some(words) {
+        expect reply.status() == 400 and reply.text_at("field") == "cut_back"
+        expect reply.text_at("error").contains(words) and reply.text_at("error").contains(train)
+      } else {
+        expect reply.status() == 201
+      }
+    }
+
+    expect railway.planner.get("/alterations").int_at("items.size") == 2
+  })
+}
+
 // ## Every route
 
 fn set_up_colleagues(name: Str) -> Customer {
@@ -1511,7 +1686,7 @@ fn set_up_colleagues(name: Str) -> Customer {
     season.int_at("schedule_ids.1"),
   ])
   night_work = closure("A B", in_march(1, 31), "01:00 02:00")
-  closed = railway.enter_works(Works { closures: [night_work, night_work] })
+  closed = railway.enter_works(Works { closures: [night_work, night_work], cut_back: true })
   _ = railway.publish_as_reviewed(closed.int_at("id"), railway.broken_by(closed.int_at("id")))
   _ = railway.enter_works(Works { reopens: [0, 1].map(at => closed.int_at("closure_ids.{at}")) })
   _ = railway.promise(train, "T2", in_march(1, 31))
@@ -1623,6 +1798,7 @@ test "no reply to a passenger depends on a draft or a discarded alteration" {
       withdraws: [2],
       closures: [closure("A B", saturday, "08:00 08:10")],
       reopens: [1],
+      cut_back: true,
     }
 
     _ = worlds.secretly(owner: railway.planner, outsiders: [anonymous()], () => {

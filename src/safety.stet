@@ -1,43 +1,70 @@
 // Keeps trains out of the work. The published timetable never has a train on a closed leg, so only
 // an alteration's own trains and its own closures can bring one about.
+//
+// An alteration that's given to these functions has to have passed `reviews.check_against`.
 import error
 import server/db { Tx }
+import ./rail/cuts { CannotCut, Cut }
 import ./rail/obstructions { Obstruction, Worksites }
 import ./rail/proposals { Proposal }
 import ./rail/scopes { Scope }
 import ./rail/timetables { Timetable }
+import ./refusals
 import ./stored
 
-// The closures and the timetable as an alteration would leave them, wherever it could matter.
-data Outcome { worksites: Worksites, timetable: Timetable }
+// The closures that an alteration would leave, and the trains that it could put on them.
+data Risk { worksites: Worksites, scope: Scope }
 
-// Returns none if no closure is near. The alteration has to have passed `reviews.check_against`.
-fn outcome_of(edit tx: Tx, proposal: Proposal, revision: Int) -> Outcome? {
-  (first, last) = try proposal.days_at_risk()
-  nearby = stored.published_closures(edit tx, revision, first - 1, last + 1)
-  worksites = Worksites(proposal.closures_left(nearby), first, last)
+// Returns none if no closure is near, so that no schedule has to be loaded.
+fn risk_of(edit tx: Tx, proposal: Proposal, revision: Int) -> Risk? {
+  (first_day, last_day) = try proposal.days_at_risk()
+  nearby = stored.published_closures(edit tx, revision, first_day - 1, last_day + 1)
+  worksites = Worksites(proposal.closures_left(nearby), first_day, last_day)
   if worksites.days.is_empty() { return none }
 
   stations = Set.of(proposal.closures.flat_map(closure => closure.stations.keys())).keys()
-  trains = proposal.reach().trains + stored.trains_between(edit tx, revision, stations, first, last)
-  published =
-    stored.published(edit tx, revision, Scope { trains, first_day: first, last_day: last })
-  timetable = proposal.applied_to(published) catch _ {
-    panic("it was checked against this revision")
+  passing = stored.trains_between(edit tx, revision, stations, first_day, last_day)
+  Risk {
+    worksites,
+    scope: Scope { trains: proposal.reach().trains + passing, first_day, last_day },
   }
+}
 
-  Outcome { worksites, timetable }
+fn timetable_left(edit tx: Tx, proposal: Proposal, revision: Int, scope: Scope) -> Timetable {
+  published = stored.published(edit tx, revision, scope)
+  proposal.applied_to(published) catch _ { panic("it was checked against this revision") }
 }
 
 // Fails with 409 if publishing it on top of that revision would leave a train on a closed leg.
 pub fn check_against(edit tx: Tx, proposal: Proposal, revision: Int) {
-  outcome = outcome_of(edit tx, proposal, revision) else return
-  Obstruction { train, operating_day } =
-    outcome.worksites.obstruction_in(outcome.timetable) else return
+  Risk { worksites, scope } = risk_of(edit tx, proposal, revision) else return
+  timetable = timetable_left(edit tx, proposal, revision, scope)
+  Obstruction { train, operating_day } = worksites.obstruction_in(timetable) else return
 
   // The train is a Code, so its name is safe to log and to send back.
   fail error.conflict(
     error.any_text("train {train} would run a closed leg on its operating day {operating_day}"),
     code: "line_closed",
   )
+}
+
+// Returns the schedules that it needs in order to pass that check. Fails with 400 if they can't be
+// made, or if there would be more than `room`.
+pub fn cut_back(edit tx: Tx, proposal: Proposal, revision: Int, room: Size) -> List<Cut> {
+  Risk { worksites, scope } = risk_of(edit tx, proposal, revision) else return []
+  trains = scope.trains + stored.trains_numbered_after(edit tx, revision, scope)
+  timetable = timetable_left(edit tx, proposal, revision, Scope { ..scope, trains })
+  cuts.clearing(worksites, timetable, room) catch reason {
+    fail refusals.invalid("cut_back", explain(reason))
+  }
+}
+
+fn explain(reason: CannotCut) -> error.Sentence {
+  match reason {
+    :code_too_long(train) =>
+      error.any_text("would give a piece of train {train} a code that's too long")
+    :priority_too_high(train) =>
+      error.any_text("would give train {train} a priority that's too high")
+    :too_many_schedules => "would give the draft more than 10,000 schedules"
+  }
 }

@@ -96,6 +96,14 @@ pub fn trains_between(
     """)
 }
 
+// Returns the trains, within the scope's days, that are named like later pieces of its trains.
+pub fn trains_numbered_after(edit tx: Tx, revision: Int, scope: Scope) -> List<Text> {
+  tx.all<Text>("""
+    select distinct train from {published_between(revision, scope.first_day, scope.last_day)}
+    where substring(train from '^(.+)-[0-9]+$') = any({scope.trains})
+    """)
+}
+
 // Returns the trains whose schedules around those days aren't the same in the two revisions.
 pub fn trains_altered(edit tx: Tx, from: Int, to: Int, first: Int, last: Int) -> List<Text> {
   tx.all<Text>("""
