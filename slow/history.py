@@ -1,6 +1,7 @@
 #!/usr/bin/env python3
-"""The railway of test/large.py, after a year in which a line was altered twice a week. This takes
-too long for the gate. README.md says how to run it."""
+"""The railway of test/large.py, after a year in which a line was altered twice a week, and then
+with a year of weekend closures too. This takes too long for the gate.
+README.md says how to run it."""
 import datetime
 import pathlib
 import sys
@@ -52,9 +53,9 @@ with running() as server:
         promise = {"station": "HUB", "feeder": f"T{feeder}", "onward": f"T{feeder + 1}"}
         server.ok("POST", "/connections", {**promise, "calendar": YEAR, "onward_day_offset": 0}, approver)
 
-    def review_and_publish(schedules, withdraws):
+    def review_and_publish(schedules, withdraws, **others):
         """Takes an alteration through every route. Returns its schedules' ids and what it breaks."""
-        entered = timed("POST", "/alterations", {"title": "Any", "schedules": schedules, "withdraws": withdraws}, planner)
+        entered = timed("POST", "/alterations", {"title": "Any", "schedules": schedules, "withdraws": withdraws, **others}, planner)
         path = f"/alterations/{entered['id']}"
         assert len(timed("GET", path, token=approver)["withdraws"]) == len(withdraws)
         report = timed("GET", f"{path}/broken-connections", token=approver)
@@ -73,3 +74,19 @@ with running() as server:
                 for train in range(TRAINS) for day in YEAR.values()]
     assert len(review_and_publish(holidays, [])[1]) == TRAINS
     assert len({entry["connection_id"] for entry in review_and_publish([], season_ids)[1]}) == TRAINS // 2
+
+    # Each weekend's closure is an alteration of its own, on another stretch of the same line.
+    season_ids, _ = review_and_publish([schedule(train, YEAR, 0) for train in range(TRAINS)], [])
+    for week in range(52):
+        saturday = datetime.date(2027, 1, 2) + datetime.timedelta(weeks=week)
+        closure = {"stations": [f"L0-{week % 4 + n}" for n in (3, 4)], "from": "00:00", "until": "47:59", "calendar": one_day(saturday)}
+        entered = server.ok("POST", "/alterations", {"title": "Any", "closures": [closure], "cut_back": True}, planner)
+        server.ok("POST", f"/alterations/{entered['id']}/publish", token=approver)
+
+    # The old cuts already clear the closures for one season. One that outranks them needs its own,
+    # but the line's 500 trains would take 52,000 schedules in a year, so it lasts a month.
+    season_ids, _ = review_and_publish([schedule(train, YEAR, 0, delay=1) for train in range(TRAINS)], season_ids, cut_back=True)
+    assert len(season_ids) == TRAINS
+    january = {"first_day": "2027-01-01", "last_day": "2027-01-31"}
+    season_ids, _ = review_and_publish([schedule(train, january, 9) for train in range(TRAINS)], [], cut_back=True)
+    assert len(season_ids) == TRAINS + 5 * 2 * TRAINS // LINES

@@ -26,9 +26,13 @@ import ./stored
 pub fn add_routes(edit router: http.Router<Text>) {
   router.read("GET /alterations", list_alterations)
 
-  // A season's timetable is one alteration.
-  router.with(http.Options { max_body: 8 << 20, cpu: 5s }, large => {
+  // A season's timetable is one alteration. Its cuts may have two million stops, which take over a
+  // minute to save.
+  router.with(http.Options { ..safety.limits, max_body: 8 << 20, time_limit: 3m }, large => {
     large.change("POST /alterations", enter)
+  })
+
+  router.with(reviews.report_limits, large => {
     large.query("GET /alterations/:id", show_alteration)
   })
 }

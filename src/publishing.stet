@@ -15,9 +15,7 @@ import ./safety
 
 pub fn add_routes(edit router: http.Router<Text>) {
   router.change("POST /alterations/:id/discard", discard)
-  router.with(reviews.report_limits, large => {
-    large.change("POST /alterations/:id/publish", publish)
-  })
+  router.with(safety.limits, large => { large.change("POST /alterations/:id/publish", publish) })
 }
 
 // Fails unless it's a draft. If it is, it stays one until the commit, and the timetable stays as it

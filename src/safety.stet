@@ -4,6 +4,7 @@
 // An alteration that's given to these functions has to have passed `reviews.check_against`.
 import error
 import server/db { Tx }
+import server/http
 import ./rail/cuts { CannotCut, Cut }
 import ./rail/obstructions { Obstruction, Worksites }
 import ./rail/proposals { Proposal }
@@ -11,6 +12,10 @@ import ./rail/scopes { Scope }
 import ./rail/timetables { Timetable }
 import ./refusals
 import ./stored
+
+// For a route that calls these functions. They load as much as a report does, and then try each
+// train on each closed day.
+pub const limits = http.Options { cpu: 20s, memory: 1 << 30 }
 
 // The closures that an alteration would leave, and the trains that it could put on them.
 data Risk { worksites: Worksites, scope: Scope }
@@ -21,6 +26,9 @@ fn risk_of(edit tx: Tx, proposal: Proposal, revision: Int) -> Risk? {
   nearby = stored.published_closures(edit tx, revision, first_day - 1, last_day + 1)
   worksites = Worksites(proposal.closures_left(nearby), first_day, last_day)
   if worksites.days.is_empty() { return none }
+
+  // The database would otherwise end the transaction after 3 s of that work.
+  tx.execute("set local idle_in_transaction_session_timeout = '20s'")
 
   stations = Set.of(proposal.closures.flat_map(closure => closure.stations.keys())).keys()
   passing = stored.trains_between(edit tx, revision, stations, first_day, last_day)
