@@ -96,6 +96,10 @@ pub fn Calendar.is_empty(self) -> Bool {
 
 // Returns this calendar with one later day added, if a calendar can have just those days.
 fn Calendar.extended_to(self, day: DayNumber) -> Calendar? {
+  claim if result is some(longer) {
+    every other: Int { longer.covers(other) == (@covers(other) or other == day) }
+  }
+
   (first, last) = (@first_day.number, @last_day.number)
   if not (first <= last < day <= last + 7) { return none }
 
@@ -116,6 +120,16 @@ fn Calendar.extended_to(self, day: DayNumber) -> Calendar? {
 // Returns calendars that together have just these days. If the days are in order, a weekly pattern
 // takes one calendar for as long as it lasts.
 pub fn covering(days: [DayNumber]) -> List<Calendar> {
+  claim every calendar in result {
+    every day: DayNumber {
+      if calendar.covers(day) { days.has(day) }
+    }
+  }
+
+  claim every day in days {
+    any calendar in result { calendar.covers(day) }
+  }
+
   var calendars = List<Calendar>()
   for day in days {
     if calendars.last()?.extended_to(day) is some(longer) {

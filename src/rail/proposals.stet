@@ -76,6 +76,12 @@ pub fn Proposal.applied_to(self, published: [Schedule]) -> Timetable {
 
 // Returns the closures that it would leave, of these and its own.
 pub fn Proposal.closures_left(self, published: [Closure]) -> List<Closure> {
+  claim every closure: Closure {
+    result.has(closure)
+      == (@closures.has(closure)
+        or (published.has(closure) and not any gone in @reopened { gone.id == closure.id }))
+  }
+
   reopened = Set.of(@reopened.map(closure => closure.id))
   published.filter(closure => not reopened.has(closure.id)) + @closures
 }
@@ -83,6 +89,16 @@ pub fn Proposal.closures_left(self, published: [Closure]) -> List<Closure> {
 // Returns the first and the last operating day on which it could put a train on a closed leg, or
 // none if it only reopens. A closure can meet the trains of the day before and the day after.
 pub fn Proposal.days_at_risk(self) -> (Int, Int)? {
+  claim (result is none) == (@added.is_empty() and @withdrawn.is_empty() and @closures.is_empty())
+  claim if result is some((first, last)) {
+    (every schedule in @added + @withdrawn {
+      first <= schedule.calendar.first_day.number and schedule.calendar.last_day.number <= last
+    })
+      and every closure in @closures {
+        first < closure.calendar.first_day.number and closure.calendar.last_day.number < last
+      }
+  }
+
   calendars = (@added + @withdrawn).map(schedule => schedule.calendar)
     + @closures.map(closure => closure.calendar)
   first = try calendars.map(calendar => calendar.first_day.number).min()
