@@ -86,6 +86,17 @@ fn publish(
   body: http.Body,
   query: http.Later<Condition>,
 ) -> Published {
+  // However the report is named, the draft is checked against the revision that it follows.
+  claim if succeeds {
+    any revisions.latest(_) returned latest {
+      any reviews.read(_, _, read_id) returned proposal {
+        read_id == id and any safety.check_against(_, checked, revision) returned _ {
+          identical(checked, proposal) and revision == latest
+        }
+      }
+    }
+  }
+
   refuse_other_inputs(request, body)
   condition = query.read()
   hold_draft(edit tx, approver.caller, id)

@@ -7,7 +7,7 @@ import ./proposals { Proposal }
 import ./schedules { Schedule }
 import ./scopes { Scope }
 import ./timetables { Timetable }
-import ./trains { Train }
+import ./trains { same_choice }
 
 // ## What to load
 // A promise goes by the feeder's days, and the onward train may be a day to either side. So the
@@ -142,14 +142,6 @@ proof fn same_verdict(a: Timetable, b: Timetable, connection: Connection, day: D
 
   same_choice(a.train(feeder), b.train(feeder), day)
   same_choice(a.train(onward), b.train(onward), onward_day)
-}
-
-proof fn same_choice(a: Train, b: Train, day: Int) {
-  require every schedule: Schedule {
-    if schedule.calendar.covers(day) { a.schedules.has(schedule) == b.schedules.has(schedule) }
-  }
-
-  claim a.schedule_on(day) == b.schedule_on(day)
 }
 
 // The report on the part that's loaded has just the harm that's done to the whole railway.

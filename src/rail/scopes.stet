@@ -6,7 +6,7 @@ import ./schedules { Schedule }
 // These trains, on the days from `first_day` to `last_day`.
 pub data Scope { trains: List<Text>, first_day: Int, last_day: Int }
 
-spec fn Scope.meets(self, calendar: Calendar) -> Bool {
+pub spec fn Scope.meets(self, calendar: Calendar) -> Bool {
   calendar.first_day.number <= @last_day and @first_day <= calendar.last_day.number
 }
 

@@ -68,3 +68,11 @@ pub fn Train.runs_on(self, day: Int) -> Bool {
 
   @schedule_on(day) is some(schedule) and not schedule.is_cancellation()
 }
+
+pub proof fn same_choice(a: Train, b: Train, day: Int) {
+  require every schedule: Schedule {
+    if schedule.calendar.covers(day) { a.schedules.has(schedule) == b.schedules.has(schedule) }
+  }
+
+  claim a.schedule_on(day) == b.schedule_on(day)
+}
