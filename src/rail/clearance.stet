@@ -23,10 +23,6 @@ spec fn may_meet(closure: Closure, stops: [Stop], day: Int) -> Bool {
 proof fn still_closed(all: [Closure], kept: [Closure], stops: [Stop], day: Int) {
   require every one in all { kept.has(one) or not may_meet(one, stops, day) }
   claim if has_closed_leg(all, stops, day) { has_closed_leg(kept, stops, day) }
-
-  prove every leg in 0..stops.size - 1 {
-    if is_closed(all, stops, leg, day) { is_closed(kept, stops, leg, day) }
-  }
 }
 
 // If a train had no closed leg on a day, and none is found in what's loaded, it still has none.
@@ -88,22 +84,8 @@ pub proof fn stays_clear(
       if scope.trains.has(code) and scope.first_day <= day <= scope.last_day {
         // This run was checked, against every closure that could meet it.
         same_choice(loaded.train(code), after.train(code), day)
-        prove every one in all_closures {
-          nearby.has(one) or not may_meet(one, schedule.stops, day)
-        }
-
-        prove every one: Closure {
-          if all_left.has(one) and (nearby.has(one) or not all_closures.has(one)) {
-            worksites.closures.has(one)
-          }
-        }
-
-        prove every one in all_left {
-          worksites.closures.has(one) or not may_meet(one, schedule.stops, day)
-        }
 
         still_closed(all_left, worksites.closures, schedule.stops, day)
-        prove loaded.trains.get(code) == some(loaded.train(code))
         prove not has_closed_leg(worksites.closures, schedule.stops, day)
       } else {
         // It's the run that it was, and no new closure can meet it.

@@ -121,7 +121,6 @@ fn parts_of(timetable: Timetable, train: Code, run: ClosedRun) -> List<Part> {
   for at in 1..left.size {
     invariant parts.size == at and parts[0].train == train
     invariant every i in 0..at { parts[i].piece == left.get(i) }
-    invariant every part in parts { part.fits(timetable, train, run) }
 
     (code, number) = free_code(timetable, train, run.day, last_number)
     parts.push(Part { train: code, piece: left[at] })
@@ -267,14 +266,7 @@ pub fn clearing(worksites: Worksites, timetable: Timetable, room: Size) -> List<
 
   var cuts = List<Cut>()
   for _, train in timetable.trains {
-    invariant every code, done in timetable.trains {
-      _rest.has(code)
-        or every schedule in done.schedules { is_cleared(cuts, worksites, done, schedule) }
-    }
-
-    spec before = cuts
     for at, schedule in train.schedules {
-      invariant every cut in before { cuts.has(cut) }
       invariant every done in train.schedules[..at] { is_cleared(cuts, worksites, train, done) }
 
       cuts.append(of_schedule(worksites, timetable, train, schedule, room - cuts.size))
