@@ -41,16 +41,15 @@ type Title = Text where 1 <= it.char_count() <= 200
 
 // ## Entering
 
+const max_schedules = 10_000
+const max_closure_days = 366
+
 // Some of the work grows with the square of these sizes, so they're limited, far above any real
 // need.
-const max_schedules = 10_000
-
 type NewStops = List<Stop> where it.size <= 200
 type NewSchedules = List<NewSchedule> where it.size <= max_schedules
 type NewClosures = List<NewClosure> where it.size <= 100
 type ClosedStations = List<Code> where 2 <= it.size <= 200
-
-const max_closure_days = 366
 
 data NewSchedule is Json {
   train: Code,

@@ -1,5 +1,6 @@
 // Keeps trains out of the work. The published timetable never has a train on a closed leg, so only
-// an alteration's own trains and its own closures can bring one about.
+// an alteration's own trains and its own closures can bring one about, as rail/clearance.stet
+// proves.
 //
 // An alteration that's given to these functions has to have passed `reviews.check_against`.
 import error
