@@ -7,11 +7,11 @@ None.
 1. A train has at most one schedule on an operating day, and it's the one of highest priority that covers the day.
 2. Two published schedules of a train never have the same priority and a day in common.
 3. A stop after midnight belongs to the day the train set out, which is the operating day that it's planned for. A departure, even a train's first, is in the list of the date on which it happens, with its own operating day.
-4. A connection is kept exactly when both promised stops are made, and the wait is at least the station's transfer time and at most the promise's longest wait.
+4. A connection is kept exactly when both promised stops are made, and the wait is at least the time needed to change and at most the promise's longest wait. That time is the station's transfer time, plus its `bus_minutes` if just one of the two is a bus.
 5. The approver is told of every promised connection that an alteration would break, on every day that it would. A publication that names its report breaks nothing that the report left out, and one that misnames it publishes nothing.
 6. Passengers see nothing that an approver hasn't published, and never half of an alteration.
 7. The timetable that a passenger looked up can always be shown again as it stood, with its closures.
-8. No published timetable has a train running a closed leg, in whatever order drafts are published.
+8. No published timetable has a train running a closed leg, in whatever order drafts are published. A bus has no closed legs, so it's never refused or cut back because of a closure.
 9. Cutting back loses no open leg, changes no time, and touches no run that has no closed leg.
 
 ## Other rules
@@ -20,12 +20,14 @@ None.
 - Withdrawing a schedule removes it on all of its days, including past ones. Earlier revisions still have it.
 - A train's first stop has only a departure, its last only an arrival, and every other stop has both. Times may repeat, but never go back.
 - A departure list leaves out cancelled trains and those that end at the station. Trains at the same minute are in order of their codes.
-- A departure counts as altered if its time, a later stop or a later arrival time differs. One that's moved across midnight is listed on both dates.
+- A departure counts as altered if its time, a later stop or a later arrival time differs, or if it has turned from train to bus or back. One that's moved across midnight is listed on both dates.
 - If a train leaves a station several times, its changed departures are paired in order. Where it has lost or gained some, those that are furthest in time from any in the other timetable count as removed or added.
-- Promises and transfer times have no drafts or revisions. Every report uses today's, even one for an alteration that was published earlier.
+- Promises, transfer times and `bus_minutes` have no drafts or revisions. Every report uses today's, even one for an alteration that was published earlier.
+- A change to a station's `bus_minutes` puts a report out of date just as a change to its transfer time does, even if the draft breaks only connections between trains there.
+- Putting a station replaces all of it, so leaving out `bus_minutes` sets it back to 0.
 - A promise is broken on a promised day when either train has no schedule, so it may be made before its trains exist. A train can't connect with itself.
-- A promise's longest wait may be less than its station's transfer time, and then it's never kept.
-- An alteration isn't blamed for a day that it leaves broken in exactly the way that it was, with the same reason and minutes. The exception is a day on which the feeder runs neither before nor after it, and the onward train runs only after it. A train doesn't run if it's cancelled or has no schedule.
+- A promise's longest wait may be less than the time needed to change, and then it's never kept. The walk to the bus stop counts as part of the wait.
+- An alteration isn't blamed for a day that it leaves broken in exactly the way that it was, with the same reason, `minutes_to_change` and `minutes_needed`. The exception is a day on which the feeder runs neither before nor after it, and the onward train runs only after it. A train doesn't run if it's cancelled or has no schedule.
 - A report that was read before the release that brought longest waits counts as older than every promise, since it left out long waits and forgotten feeders. So its draft gets `promises_changed` if it breaks anything, until the report is read again.
 - One breach may be reported in several entries, since an entry ends wherever a schedule of either train begins or ends.
 - A closure that ends at 24:00 isn't in force on the next date.
@@ -34,6 +36,7 @@ None.
 - A draft whose closure to reopen has since been reopened gets `not_published` when it's published, but its report can still be read.
 - An alteration's own reopenings count when it's checked or cut back, so one alteration can replace a closure.
 - An alteration with nothing but `cut_back` is empty, and gets 400. If no train has a closed leg, `cut_back` adds nothing.
+- The pieces of a train that's cut back are trains. A later piece skips a code that a bus has that day, as it does a train's.
 - A priority is too high for `cut_back` only if it's already the largest, 9223372036854775807.
 - A day's broken connections at a station that doesn't exist get 404. A `station` that isn't a code at all, such as `jct`, gets 400.
 - A station can't be deleted, and an account's role can't be changed. To shut someone out, replace their token. Account 1's only token is `ADMIN_TOKEN`, which is replaced by changing that setting.
