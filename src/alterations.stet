@@ -57,6 +57,7 @@ data NewSchedule is Json {
   priority: Priority,
   stops: NewStops = [],
   is_cancellation: Bool = false,
+  is_bus: Bool = false,
 }
 
 data NewClosure is Json { stations: ClosedStations, from: Time, until: Time, calendar: Calendar }
@@ -129,8 +130,8 @@ fn new_schedules(edit tx: Tx, entries: [NewSchedule], stations: Set<Text>) -> Li
   var added = List<Schedule>()
   for at, entry in entries {
     check_schedule("schedules[{at}]", entry, stations)
-    NewSchedule { train, calendar, priority, stops, .. } = entry
-    added.push(Schedule { id: ids[at], train, calendar, priority, stops })
+    NewSchedule { train, calendar, priority, stops, is_bus, .. } = entry
+    added.push(Schedule { id: ids[at], train, calendar, priority, stops, is_bus })
   }
 
   added
@@ -152,7 +153,7 @@ fn cut_schedules(edit tx: Tx, needed: [Cut]) -> List<Schedule> {
       panic("a piece of a journey is a journey")
     }
 
-    added.push(Schedule { id: ids[at], train, calendar, priority, stops })
+    added.push(Schedule { id: ids[at], train, calendar, priority, stops, is_bus: false })
   }
 
   added
@@ -162,6 +163,10 @@ fn cut_schedules(edit tx: Tx, needed: [Cut]) -> List<Schedule> {
 fn check_schedule(field: Str, new: NewSchedule, stations: Set<Text>) {
   refusals.check_calendar("{field}.calendar", new.calendar)
   if new.is_cancellation {
+    if new.is_bus {
+      fail refusals.invalid("{field}.is_bus", "can't be true of a cancellation")
+    }
+
     if new.stops.is_empty() { return }
     fail refusals.invalid("{field}.stops", "must be left out of a cancellation")
   }

@@ -290,5 +290,9 @@ pub Migrations is db.Schema {
       "reopening",
       "exists (select 1 from alteration where id = new.alteration_id and status = 'draft')",
     ),
+    db.step(
+      "add_is_bus_to_schedule",
+      "alter table schedule add is_bus boolean not null default false",
+    ),
   ]
 }

@@ -216,7 +216,8 @@ test "a draft changes nothing until an approver publishes it" {
     id = railway.draft([schedule("T1", in_march(1, 31), 0, morning)])
     expect railway.planner.post("/alterations/{id}/publish", "").status() == 403
     expect admin().post("/alterations/{id}/publish", "").status() == 403
-    expect run_on("T1", 2).body == `{"revision":0,"status":"not_scheduled","stops":[]}`
+    expect run_on("T1", 2).body
+      == `{"revision":0,"status":"not_scheduled","stops":[],"is_bus":false}`
 
     expect railway.publish(id).int_at("revision") == 1
     expect run_on("T1", 2).text_at("stops.1.arrival") == "08:30"
@@ -1667,6 +1668,77 @@ test "a cut that needs too long a code or too high a priority is refused" {
   })
 }
 
+// ## Buses
+
+const shuttle: Str = "MID - 10:00, JCT 10:09 -"
+const to_port: Str = "JCT - 08:30, PORT 08:50 -"
+
+// Revision 1 runs D, S and P on every day of March. At JCT, D is promised to P.
+fn with_three_trains(scene: fn(Railway)) {
+  with_railway(railway => {
+    for code in ["CITY", "MID", "JCT", "BAY", "PORT"] { _ = put_station(railway.approver, code, 5) }
+    month = in_march(1, 31)
+    _ = railway.alter([
+      schedule("D", month, 0, down),
+      schedule("S", month, 0, shuttle),
+      schedule("P", month, 0, to_port),
+    ])
+    expect railway.approver.post("/connections", promise_at_jct("D", "P", month)).status() == 201
+    scene(railway)
+  })
+}
+
+fn with_is_bus(one: Str, is_bus: Bool) -> Text { one.trim_suffix("}") + `,"is_bus":` + "{is_bus}}" }
+
+// The train runs as a bus on March 6.
+fn as_bus(train: Str, journey: Str) -> Text {
+  with_is_bus(schedule(train, in_march(6, 6), 1, journey), true)
+}
+
+test "a run and an alteration say whether each schedule is a bus" {
+  with_three_trains(railway => {
+    id = railway.alter([as_bus("S", shuttle), schedule("P", in_march(6, 6), 1, "")])
+    expect run_on("S", 6).json_at("is_bus") == "true"
+    for other in [run_on("S", 6, "?revision=1"), run_on("S", 7), run_on("P", 6), run_on("R", 6)] {
+      expect other.json_at("is_bus") == "false"
+    }
+
+    shown = railway.approver.get("/alterations/{id}")
+    expect [0, 1].map(at => shown.json_at("schedules.{at}.is_bus")) == ["true", "false"]
+    withdrawal = railway.draft([], withdraws: [shown.int_at("schedules.0.id")])
+    expect railway.approver.get("/alterations/{withdrawal}").json_at("withdraws.0.is_bus") == "true"
+  })
+}
+
+test "a cancellation can't be a bus, and a bus can't tie with a train" {
+  with_three_trains(railway => {
+    refused = railway.enter([as_bus("S", "")])
+    expect refused.status() == 400 and refused.text_at("field") == "schedules[0].is_bus"
+    expect railway.enter([with_is_bus(schedule("S", in_march(6, 6), 1, ""), false)]).status() == 201
+
+    tied = with_is_bus(schedule("S", in_march(6, 6), 0, shuttle), true)
+    expect railway.enter([tied]).text_at("code") == "overlap"
+  })
+}
+
+test "what was saved before there were buses has none" {
+  inserts: List<Sql> = [
+    """
+      insert into station values ('A', 'A', 5), ('B', 'B', 5);
+      insert into alteration (title, entered_by) values ('Old', 1);
+      insert into schedule values (1, 1, 'T1', '2027-03-01', '2027-03-31', array['sat'], 0);
+      insert into stop values (1, 0, 'A', null, '08:00'), (1, 1, 'B', '08:30', null)
+      """,
+    "update alteration set status = 'published', revision = 1, published_by = 1, published_at = now()",
+  ]
+
+  // These are the steps up to reopening_joins_a_draft. The server runs the rest.
+  test_db.run(main, database.Migrations.steps[..37], inserts: inserts, () => {
+    run = run_on("T1", 6)
+    expect run.text_at("status") == "runs" and run.json_at("is_bus") == "false"
+  })
+}
+
 // ## Every route
 
 fn set_up_colleagues(name: Str) -> Customer {
@@ -1689,6 +1761,7 @@ fn set_up_colleagues(name: Str) -> Customer {
   closed = railway.enter_works(Works { closures: [night_work, night_work], cut_back: true })
   _ = railway.publish_as_reviewed(closed.int_at("id"), railway.broken_by(closed.int_at("id")))
   _ = railway.enter_works(Works { reopens: [0, 1].map(at => closed.int_at("closure_ids.{at}")) })
+  _ = railway.draft([as_bus(train, morning)])
   _ = railway.promise(train, "T2", in_march(1, 31))
   for priority in 1..=3 {
     _ = railway.draft([schedule(train, in_march(1, 31), priority, "")])

@@ -15,7 +15,13 @@ pub fn add_routes(edit router: http.Router<Text>) {
 
 type Status = runs | cancelled | not_scheduled
 
-data Run is Json { revision: Int, status: Status, schedule_id: Int? = none, stops: List<Stop> = [] }
+data Run is Json {
+  revision: Int,
+  status: Status,
+  schedule_id: Int? = none,
+  stops: List<Stop> = [],
+  is_bus: Bool = false,
+}
 
 fn show_run(_: Anyone, edit tx: Tx, train: Code, operating_day: Day, as_of: AsOf) -> Run {
   revision = as_of.find(edit tx)
@@ -24,5 +30,5 @@ fn show_run(_: Anyone, edit tx: Tx, train: Code, operating_day: Day, as_of: AsOf
   schedule = timetable.train(train).schedule_on(day)
     else return Run { revision, status: :not_scheduled }
   status: Status = if schedule.is_cancellation() { :cancelled } else { :runs }
-  Run { revision, status, schedule_id: schedule.id, stops: schedule.stops }
+  Run { revision, status, schedule_id: schedule.id, stops: schedule.stops, is_bus: schedule.is_bus }
 }

@@ -10,7 +10,14 @@ import ./rail/schedules { Priority, Schedule, Stop, Time, is_journey }
 import ./rail/scopes { Scope }
 import ./rail/timetables { Timetable }
 
-data ScheduleRow is Row { id: Int, train: Code, calendar: Calendar, priority: Priority }
+data ScheduleRow is Row {
+  id: Int,
+  train: Code,
+  calendar: Calendar,
+  priority: Priority,
+  is_bus: Bool,
+}
+
 data StopRow is Row { schedule_id: Int, position: Int, stop: Stop }
 
 // Returns these schedules with their stops, in the order in which they were entered.
@@ -37,7 +44,14 @@ fn schedule_rows(edit tx: Tx, rows: sql.Rows<Schedules>) -> List<ScheduleRow> {
 }
 
 fn ScheduleRow.with_stops(self, stops: [Stop]) -> Schedule {
-  Schedule { id: @id, train: @train, calendar: @calendar, priority: @priority, stops: copy stops }
+  Schedule {
+    id: @id,
+    train: @train,
+    calendar: @calendar,
+    priority: @priority,
+    stops: copy stops,
+    is_bus: @is_bus,
+  }
 }
 
 // Returns the schedules that the scope's trains had in a revision. Those whose dates are wholly
@@ -156,10 +170,10 @@ pub fn add_schedules(edit tx: Tx, planner: Planner, alteration_id: Int, added: [
 
   var new_rows = List<NewScheduleRow>(), stop_rows = List<StopRow>()
   for new in added {
-    Schedule { id, train, calendar, priority, stops } = new
+    Schedule { id, train, calendar, priority, stops, is_bus } = new
     new_rows.push(NewScheduleRow {
       alteration_id,
-      schedule: ScheduleRow { id, train, calendar, priority },
+      schedule: ScheduleRow { id, train, calendar, priority, is_bus },
     })
 
     for position, stop in stops { stop_rows.push(StopRow { schedule_id: id, position, stop }) }

@@ -149,7 +149,7 @@ def enter(railway, alteration):
     shown = server.ok("GET", f"/alterations/{entered['id']}", token=planner)
     own = len(alteration["schedules"])
     assert [s["id"] for s in shown["schedules"]] == entered["schedule_ids"]
-    assert shown["schedules"][:own] == [{**s, "id": n} for s, n in zip(alteration["schedules"], entered["schedule_ids"])]
+    assert shown["schedules"][:own] == [{"is_bus": False, **s, "id": n} for s, n in zip(alteration["schedules"], entered["schedule_ids"])]
     assert shown["closures"] == [{**c, "id": n} for c, n in zip(alteration["closures"], entered["closure_ids"], strict=True)]
     assert shown["reopens"] == sorted((c for c in railway.closures if c["id"] in alteration["reopens"]), key=lambda c: c["id"])
     got = [(s["train"], day, s["priority"], s["stops"]) for s in shown["schedules"][own:] for day in DATES if covers(s["calendar"], day)]

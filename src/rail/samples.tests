@@ -29,7 +29,7 @@ pub fn stops(text: Str) -> List<Stop> {
 }
 
 pub fn schedule(calendar: Calendar, priority: Int, journey: Str) -> Schedule {
-  Schedule { id: priority, train: "T1", calendar, priority, stops: stops(journey) }
+  Schedule { id: priority, train: "T1", calendar, priority, stops: stops(journey), is_bus: false }
 }
 
 pub fn train(schedules: [Schedule]) -> Train {

@@ -44,6 +44,9 @@ pub data Schedule is Json {
   calendar: Calendar,
   priority: Priority,
   stops: List<Stop>,
+
+  // A bus goes by road. In every other way it counts as a train, here and in the other modules.
+  is_bus: Bool,
 }
 
 pub fn Schedule.is_cancellation(self) -> Bool { @stops.is_empty() }
