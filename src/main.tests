@@ -1721,6 +1721,74 @@ test "a cancellation can't be a bus, and a bus can't tie with a train" {
   })
 }
 
+// R is a bus with a code of its own, between the two closed stations.
+const by_road: Str = "MID - 08:15, JCT 08:35 -"
+
+fn bus_r() -> Text { with_is_bus(schedule("R", in_march(6, 6), 0, by_road), true) }
+
+test "cutting back cuts the trains, and leaves the bus that replaces them" {
+  with_three_trains(railway => {
+    entered = railway.publish_works(Works { ..mornings_work(), schedules: [bus_r()] })
+    expect entered.status() == 201
+    expect railway.schedules_of(entered) == ["R 0", "D 1", "D-2 1", "S 1"]
+    expect run_on("S", 6).text_at("status") == "cancelled"
+    expect board("MID", "2027-03-06") == ["08:15 R to JCT"]
+    expect board("JCT", "2027-03-06") == ["08:21 D-2 to BAY", "08:30 P to PORT"]
+  })
+}
+
+test "a bus may run through published work, and the same schedule as a train may not" {
+  with_three_trains(railway => {
+    _ = railway.publish_works(mornings_work())
+    as_train = schedule("R", in_march(6, 6), 0, by_road)
+    for train in [as_train, with_is_bus(as_train, false)] {
+      expect_line_closed(railway.enter([train]), "R", 6)
+    }
+
+    entered = railway.publish_works(Works { schedules: [bus_r()] })
+    expect entered.status() == 201
+    expect_run("R", 6, by_road)
+  })
+}
+
+test "a closure needn't cut a train that runs as a bus, but then the bus can't be withdrawn" {
+  with_three_trains(railway => {
+    _ = railway.alter([as_bus("S", shuttle)])
+    bus = run_on("S", 6).int_at("schedule_id")
+    expect_line_closed(railway.enter_works(closing(in_march(6, 7), "09:00 12:00")), "S", 7)
+    expect railway.publish_works(closing(in_march(6, 6), "09:00 12:00")).status() == 201
+
+    expect_line_closed(railway.enter([], withdraws: [bus]), "S", 6)
+    expect_line_closed(railway.enter([schedule("S", in_march(6, 6), 2, shuttle)]), "S", 6)
+  })
+}
+
+test "of a closure and the withdrawal of the bus that it relies on, only one gets through" {
+  first = each(0, 1)
+  with_three_trains(railway => {
+    _ = railway.alter([as_bus("S", shuttle)])
+    drafts = [
+      railway.draft([], withdraws: [run_on("S", 6).int_at("schedule_id")]),
+      railway.enter_works(closing(in_march(6, 6), "09:00 12:00")).int_at("id"),
+    ]
+
+    replies = tasks.map_index(2, at => railway.publish(drafts[(first + at) % 2]))
+    winner = replies.find_where(reply => reply.status() == 200) else panic("one of them is first")
+    expect_line_closed(replies[1 - winner], "S", 6)
+  })
+}
+
+test "a later piece is a train, and doesn't take a bus's code" {
+  with_three_trains(railway => {
+    _ = railway.alter([bus_r().replace(`"R"`, `"D-2"`)])
+    expect railway.schedules_of(railway.publish_works(mornings_work())) == ["D 1", "D-3 1", "S 1"]
+    expect_run("D-2", 6, by_road)
+
+    further = Works { closures: [closure("JCT BAY", in_march(6, 6), "08:00 12:00")] }
+    expect_line_closed(railway.enter_works(further), "D-3", 6)
+  })
+}
+
 test "what was saved before there were buses has none" {
   inserts: List<Sql> = [
     """

@@ -44,9 +44,9 @@ def winners(schedules):
 def closed_runs(railway):
     """Returns whether each leg is closed, for each train and day that has a closed leg."""
     works = [(closure["stations"], begins, ends) for closure in railway.closures for begins, ends in periods(closure)]
-    runs = {(train, day): [any(a["station"] in stations and b["station"] in stations
-                               and moment(day, a["departure"]) < ends and moment(day, b["arrival"]) > begins
-                               for stations, begins, ends in works)
+    runs = {(train, day): [not s.get("is_bus") and any(a["station"] in stations and b["station"] in stations
+                                                       and moment(day, a["departure"]) < ends and moment(day, b["arrival"]) > begins
+                                                       for stations, begins, ends in works)
                            for a, b in zip(s["stops"], s["stops"][1:])]
             for (train, day), s in winners(railway.schedules).items()}
     return {run: closed for run, closed in runs.items() if any(closed)}
@@ -88,7 +88,7 @@ def cuts(railway):
 
 
 def legs_run(railway):
-    return collections.Counter((day, a["station"], a["departure"], b["station"], b["arrival"])
+    return collections.Counter((day, s.get("is_bus", False), a["station"], a["departure"], b["station"], b["arrival"])
                                for (_, day), s in winners(railway.schedules).items() for a, b in zip(s["stops"], s["stops"][1:]))
 
 
@@ -107,7 +107,8 @@ def any_schedule():
         calls.append((rng.choice(STATIONS), time, time + rng.choice([0, 10])))
         time = calls[-1][2] + rng.choice([0, 10, 10])
     is_cancellation = rng.random() < 0.1
-    return {"train": rng.choice(TRAINS), "calendar": any_calendar(), "priority": rng.randrange(12),
+    mode = rng.choice([{}, {}, {"is_bus": False}, {"is_bus": not is_cancellation}])
+    return {"train": rng.choice(TRAINS), "calendar": any_calendar(), "priority": rng.randrange(12), **mode,
             "is_cancellation": is_cancellation, "stops": [] if is_cancellation else stops(calls)}
 
 
@@ -187,8 +188,11 @@ with running() as server:
             seen[f"publishing: {expected}"] += 1
             if not expected:
                 revisions.append(after)
+                as_trains = Railway([{**s, "is_bus": False} for s in after.schedules], after.closures)
+                seen["bus through the work"] += bool(closed_runs(as_trains))
         check_closures_on(rng.choice(DATES), rng.randrange(len(revisions)))
 
-    # Three answers to an entry and four to a publication, 0 to 3 pieces, and a code that was taken.
-    assert len(+seen) == 3 + 4 + 4 + 1, seen
+    # Three answers to an entry and four to a publication, 0 to 3 pieces, a code that was taken, and
+    # a bus that runs where a train couldn't.
+    assert len(+seen) == 3 + 4 + 4 + 1 + 1, seen
     print(dict(seen))

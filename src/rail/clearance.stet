@@ -20,9 +20,9 @@ spec fn may_meet(closure: Closure, stops: [Stop], day: Int) -> Bool {
 }
 
 // Leaving out closures that can't meet a run opens none of its legs.
-proof fn still_closed(all: [Closure], kept: [Closure], stops: [Stop], day: Int) {
-  require every one in all { kept.has(one) or not may_meet(one, stops, day) }
-  claim if has_closed_leg(all, stops, day) { has_closed_leg(kept, stops, day) }
+proof fn still_closed(all: [Closure], kept: [Closure], schedule: Schedule, day: Int) {
+  require every one in all { kept.has(one) or not may_meet(one, schedule.stops, day) }
+  claim if has_closed_leg(all, schedule, day) { has_closed_leg(kept, schedule, day) }
 }
 
 // If a train had no closed leg on a day, and none is found in what's loaded, it still has none.
@@ -85,8 +85,8 @@ pub proof fn stays_clear(
         // This run was checked, against every closure that could meet it.
         same_choice(loaded.train(code), after.train(code), day)
 
-        still_closed(all_left, worksites.closures, schedule.stops, day)
-        prove not has_closed_leg(worksites.closures, schedule.stops, day)
+        still_closed(all_left, worksites.closures, schedule, day)
+        prove not has_closed_leg(worksites.closures, schedule, day)
       } else {
         // It's the run that it was, and no new closure can meet it.
         same_choice(before.train(code), after.train(code), day)
@@ -95,7 +95,7 @@ pub proof fn stays_clear(
           all_closures.has(one) or not may_meet(one, schedule.stops, day)
         }
 
-        still_closed(all_left, all_closures, schedule.stops, day)
+        still_closed(all_left, all_closures, schedule, day)
       }
     }
   }

@@ -30,7 +30,7 @@ spec fn stands_in(
     and every leg in 0..cut.stops.size - 1 {
       any was in 0..schedule.stops.size - 1 {
         is_same_leg(cut.stops, leg, schedule.stops, was)
-          and not is_closed(closures, schedule.stops, was, day)
+          and not is_closed(closures, schedule, was, day)
       }
     }
 }
@@ -40,7 +40,7 @@ spec fn is_needed_by(cut: Cut, worksites: Worksites, timetable: Timetable, train
   every day: DayNumber {
     if cut.calendar.covers(day) {
       train.schedule_on(day) is some(schedule)
-        and has_closed_leg(worksites.closures, schedule.stops, day)
+        and has_closed_leg(worksites.closures, schedule, day)
         and stands_in(cut, schedule, day, worksites.closures, timetable)
     }
   }
@@ -60,7 +60,7 @@ spec fn is_replaced(cuts: [Cut], schedule: Schedule, day: Int, closures: [Closur
     cut.calendar.covers(day) and cut.train == schedule.train and cut.priority > schedule.priority
   })
     and every was in 0..schedule.stops.size - 1 {
-      is_closed(closures, schedule.stops, was, day)
+      is_closed(closures, schedule, was, day)
         or any cut in cuts { cut.calendar.covers(day) and has_leg_of(cut, schedule, was) }
     }
 }
@@ -68,7 +68,7 @@ spec fn is_replaced(cuts: [Cut], schedule: Schedule, day: Int, closures: [Closur
 spec fn is_cleared(cuts: [Cut], worksites: Worksites, train: Train, schedule: Schedule) -> Bool {
   every day in worksites.days {
     if train.schedule_on(day) == some(schedule)
-        and has_closed_leg(worksites.closures, schedule.stops, day) {
+        and has_closed_leg(worksites.closures, schedule, day) {
       is_replaced(cuts, schedule, day, worksites.closures)
     }
   }
@@ -257,7 +257,7 @@ pub fn clearing(worksites: Worksites, timetable: Timetable, room: Size) -> List<
     every _, train in timetable.trains {
       every day in worksites.days {
         if train.schedule_on(day) is some(schedule)
-            and has_closed_leg(worksites.closures, schedule.stops, day) {
+            and has_closed_leg(worksites.closures, schedule, day) {
           is_replaced(result, schedule, day, worksites.closures)
         }
       }

@@ -9,10 +9,11 @@ import ./trains { Train }
 // ## The rule
 
 // Both of the leg's stops are in one closure, which is in force while it's run on that operating
-// day.
-pub spec fn is_closed(closures: [Closure], stops: [Stop], leg: Int, day: Int) -> Bool {
-  stops.get(leg) is some(start)
-    and stops.get(leg + 1) is some(end)
+// day. A bus goes by road, so none of its legs is closed.
+pub spec fn is_closed(closures: [Closure], schedule: Schedule, leg: Int, day: Int) -> Bool {
+  not schedule.is_bus
+    and schedule.stops.get(leg) is some(start)
+    and schedule.stops.get(leg + 1) is some(end)
     and start.departure is some(leaves)
     and end.arrival is some(arrives)
     and any closure in closures {
@@ -22,13 +23,13 @@ pub spec fn is_closed(closures: [Closure], stops: [Stop], leg: Int, day: Int) ->
     }
 }
 
-pub spec fn has_closed_leg(closures: [Closure], stops: [Stop], day: Int) -> Bool {
-  any leg in 0..stops.size - 1 { is_closed(closures, stops, leg, day) }
+pub spec fn has_closed_leg(closures: [Closure], schedule: Schedule, day: Int) -> Bool {
+  any leg in 0..schedule.stops.size - 1 { is_closed(closures, schedule, leg, day) }
 }
 
 // Only the schedule that wins the day counts.
 pub spec fn is_obstructed(closures: [Closure], train: Train, day: Int) -> Bool {
-  train.schedule_on(day) is some(schedule) and has_closed_leg(closures, schedule.stops, day)
+  train.schedule_on(day) is some(schedule) and has_closed_leg(closures, schedule, day)
 }
 
 // ## One schedule
@@ -74,10 +75,12 @@ fn legs_in_the_way(closure: Closure, offset: Offset, stops: [Stop]) -> List<Size
   legs
 }
 
-spec fn is_true_of(block: Block, closures: [Closure], stops: [Stop]) -> Bool {
+spec fn is_true_of(block: Block, closures: [Closure], schedule: Schedule) -> Bool {
   every leg in block.legs {
     every day: DayNumber {
-      if block.closure.calendar.covers(day + block.offset) { is_closed(closures, stops, leg, day) }
+      if block.closure.calendar.covers(day + block.offset) {
+        is_closed(closures, schedule, leg, day)
+      }
     }
   }
 }
@@ -85,13 +88,15 @@ spec fn is_true_of(block: Block, closures: [Closure], stops: [Stop]) -> Bool {
 fn blocks_of(closures: [Closure], schedule: Schedule) -> List<Block> {
   claim every leg: Size, day: DayNumber {
     if schedule.calendar.covers(day) {
-      blocks_leg(result, leg, day) == is_closed(closures, schedule.stops, leg, day)
+      blocks_leg(result, leg, day) == is_closed(closures, schedule, leg, day)
     }
   }
 
+  if schedule.is_bus { return [] }
+
   var blocks = List<Block>()
   for at, closure in closures {
-    invariant every block in blocks { is_true_of(block, closures, schedule.stops) }
+    invariant every block in blocks { is_true_of(block, closures, schedule) }
     invariant every done in closures[..at] {
       every offset: Offset, leg: Size, day: DayNumber {
         if schedule.calendar.covers(day)
@@ -107,7 +112,7 @@ fn blocks_of(closures: [Closure], schedule: Schedule) -> List<Block> {
 
     spec before = blocks
     for offset in -1..2 {
-      invariant every block in blocks { is_true_of(block, closures, schedule.stops) }
+      invariant every block in blocks { is_true_of(block, closures, schedule) }
       invariant every block in before { blocks.has(block) }
       invariant every tried: Offset, leg: Size, day: DayNumber {
         if tried < offset
@@ -155,8 +160,10 @@ pub fn Worksites.new(take closures: List<Closure>, first: Int, last: Int) -> Wor
   claim every day in result.days { first <= day <= last }
 
   // No train has a closed leg on a day that's left out.
-  claim every stops: List<Stop>, day: Int {
-    if first <= day <= last and has_closed_leg(result.closures, stops, day) { result.days.has(day) }
+  claim every schedule: Schedule, day: Int {
+    if first <= day <= last and has_closed_leg(result.closures, schedule, day) {
+      result.days.has(day)
+    }
   }
 
   var days = Set<Int>()
@@ -190,15 +197,13 @@ pub fn Worksites.closed_runs(self, train: Train, schedule: Schedule) -> List<Clo
   claim every run in result {
     @days.has(run.day)
       and train.schedule_on(run.day) == some(schedule)
-      and has_closed_leg(@closures, schedule.stops, run.day)
+      and has_closed_leg(@closures, schedule, run.day)
       and run.closed.size == schedule.stops.size - 1
-      and every leg, closed in run.closed {
-        closed == is_closed(@closures, schedule.stops, leg, run.day)
-      }
+      and every leg, closed in run.closed { closed == is_closed(@closures, schedule, leg, run.day) }
   }
 
   claim every day in @days {
-    if train.schedule_on(day) == some(schedule) and has_closed_leg(@closures, schedule.stops, day) {
+    if train.schedule_on(day) == some(schedule) and has_closed_leg(@closures, schedule, day) {
       any run in result { run.day == day }
     }
   }
