@@ -28,6 +28,7 @@ data Listed is Json {
   operating_day: Day,
   destination: Text,
   schedule_id: Int,
+  is_bus: Bool,
 }
 
 // A passenger keeps `revision`, to ask later what has changed.
@@ -48,6 +49,7 @@ fn list_departures(_: Anyone, edit tx: Tx, station: Code, date: Day, as_of: AsOf
         operating_day: Day { number: departure.operating_day },
         destination: departure.destination(),
         schedule_id: departure.schedule_id,
+        is_bus: departure.is_bus,
       })
     }
   }
@@ -57,7 +59,7 @@ fn list_departures(_: Anyone, edit tx: Tx, station: Code, date: Day, as_of: AsOf
 }
 
 // Its times are on the operating day, since it may be on either side of midnight.
-data Version is Json { departure: Time, onward: List<Stop>, schedule_id: Int }
+data Version is Json { departure: Time, onward: List<Stop>, schedule_id: Int, is_bus: Bool }
 
 type ChangeKind = added | removed | altered
 
@@ -114,6 +116,7 @@ fn version_of(departure: Departure) -> Version {
     departure: departure.time,
     onward: departure.onward,
     schedule_id: departure.schedule_id,
+    is_bus: departure.is_bus,
   }
 }
 

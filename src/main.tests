@@ -561,7 +561,8 @@ test "a departure list is in order of time, and has last night's trains" {
     expect board("B", "2027-03-01") == ["08:00 T1 to A", "08:00 T2 to C"]
     expect board("B", "2027-03-02") == ["00:06 N1 to C", "08:00 T1 to A", "08:00 T2 to C"]
     expect anonymous().get("/stations/B/departures/2027-04-01").json_at("departures")
-      == `[{"time":"00:06","train":"N1","operating_day":"2027-03-31","destination":"C","schedule_id":3}]`
+      == `[{"time":"00:06","train":"N1","operating_day":"2027-03-31","destination":"C",`
+        + `"schedule_id":3,"is_bus":false}]`
     expect board("C", "2027-03-02").is_empty()
     expect anonymous().get("/stations/Z/departures/2027-03-02").status() == 404
   })
@@ -620,7 +621,8 @@ test "a passenger sees what has changed since they looked" {
       expect compared.int_at("changes.size") == 3
       expect compared.json_at("changes.0")
         == `{"change":"removed","train":"N1","operating_day":"2027-03-05","was":`
-          + `{"departure":"24:06","onward":[{"station":"C","arrival":"24:30"}],"schedule_id":1}}`
+          + `{"departure":"24:06","onward":[{"station":"C","arrival":"24:30"}],"schedule_id":1,`
+          + `"is_bus":false}}`
       expect compared.text_at("changes.1.change") == "added"
       expect compared.text_at("changes.2.change") == "altered"
       expect compared.text_at("changes.2.was.departure") == "08:00"
@@ -1734,6 +1736,11 @@ test "cutting back cuts the trains, and leaves the bus that replaces them" {
     expect run_on("S", 6).text_at("status") == "cancelled"
     expect board("MID", "2027-03-06") == ["08:15 R to JCT"]
     expect board("JCT", "2027-03-06") == ["08:21 D-2 to BAY", "08:30 P to PORT"]
+
+    for (station, at, is_bus) in [("MID", 0, true), ("JCT", 0, false), ("JCT", 1, false)] {
+      listed = anonymous().get("/stations/{station}/departures/2027-03-06")
+      expect listed.json_at("departures.{at}.is_bus") == "{is_bus}"
+    }
   })
 }
 
@@ -1748,6 +1755,22 @@ test "a bus may run through published work, and the same schedule as a train may
     entered = railway.publish_works(Works { schedules: [bus_r()] })
     expect entered.status() == 201
     expect_run("R", 6, by_road)
+  })
+}
+
+test "a departure that turns from train to bus, or back, is altered though its times aren't" {
+  with_three_trains(railway => {
+    path = "/stations/MID/departures/2027-03-06/changes"
+    for at, is_bus in [true, false] {
+      _ = railway.alter([with_is_bus(schedule("S", in_march(6, 6), at + 1, shuttle), is_bus)])
+      compared = anonymous().get("{path}?revision={at + 1}")
+      expect compared.int_at("changes.size") == 1
+      fields = ["change", "train", "was.is_bus", "now.is_bus"]
+      expect fields.map(field => compared.json_at("changes.0.{field}"))
+        == [`"altered"`, `"S"`, "{not is_bus}", "{is_bus}"]
+    }
+
+    expect anonymous().get("{path}?revision=1").int_at("changes.size") == 0
   })
 }
 

@@ -3,6 +3,7 @@
 railway is small and busy around midnight, so that random alterations keep meeting each other."""
 import collections
 import datetime
+import functools
 import random
 
 from server import clock, running, stops
@@ -27,9 +28,21 @@ def has_overlap(timetable):
     return len(claims) != len(set(claims))
 
 
+class Timetable(list):
+    @functools.cache
+    def winner(self, train, day):
+        versions = [s for s in self if s["train"] == train and covers(s["calendar"], day)]
+        return max(versions, key=lambda s: s["priority"], default={"stops": []})
+
+    __hash__, __eq__ = object.__hash__, object.__eq__  # for the cache
+
+
 def run(timetable, train, day):
-    versions = [s for s in timetable if s["train"] == train and covers(s["calendar"], day)]
-    return max(versions, key=lambda s: s["priority"])["stops"] if versions else []
+    return timetable.winner(train, day)["stops"]
+
+
+def is_bus(timetable, train, day):
+    return timetable.winner(train, day).get("is_bus", False)
 
 
 def moment(day, time):
@@ -37,7 +50,7 @@ def moment(day, time):
 
 
 def departures(timetable, station, date):
-    """Returns (when, train, operating day, the onward stations and arrivals) for each."""
+    """Returns (when, train, operating day, the onward stations and arrivals, whether it's a bus) for each."""
     found = []
     for train in TRAINS:
         for day in DATES:
@@ -45,7 +58,7 @@ def departures(timetable, station, date):
             for at, stop in enumerate(calls[:-1]):
                 when = moment(day, stop["departure"])
                 if stop["station"] == station and when.date() == date:
-                    found.append((when, train, str(day), onward_of(calls[at + 1:])))
+                    found.append((when, train, str(day), onward_of(calls[at + 1:]), is_bus(timetable, train, day)))
     return found
 
 
@@ -92,7 +105,8 @@ def any_schedule():
         calls.append((rng.choice(list(STATIONS)), time, time + rng.choice([0, 1])))
         time += rng.choice([5, 10])
     is_cancellation = rng.random() < 0.15
-    return {"train": rng.choice(TRAINS), "calendar": any_calendar(rng.choice([2, 30])), "priority": rng.randrange(6),
+    mode = rng.choice([{}, {"is_bus": False}, {"is_bus": not is_cancellation}])
+    return {"train": rng.choice(TRAINS), "calendar": any_calendar(rng.choice([2, 30])), "priority": rng.randrange(6), **mode,
             "is_cancellation": is_cancellation, "stops": [] if is_cancellation else stops(calls)}
 
 
@@ -101,7 +115,15 @@ def any_retiming(timetable):
     usual, new = rng.choice(timetable), any_schedule()
     start = rng.choice([0, 10, 1400, 1420, 1439, 1445, 2850])
     calls = [(stop["station"], start + 7 * at, start + 7 * at) for at, stop in enumerate(usual["stops"])]
-    return {**new, "train": usual["train"], "is_cancellation": not calls, "stops": stops(calls) if calls else []}
+    return {**new, "train": usual["train"], "is_cancellation": not calls, "stops": stops(calls) if calls else [],
+            "is_bus": bool(calls) and new.get("is_bus", False)}
+
+
+def any_replacement(timetable):
+    """Returns a bus with a train's stops and times, or a train with a bus's."""
+    usual, new = rng.choice(timetable), any_schedule()
+    return {**new, "train": usual["train"], "is_cancellation": usual["is_cancellation"], "stops": usual["stops"],
+            "is_bus": not usual["is_cancellation"] and not usual.get("is_bus")}
 
 
 def any_promise():
@@ -142,16 +164,17 @@ def check_passenger_views(station, date, revision):
     path = f"/stations/{station}/departures/{date}"
     was, now = departures(revisions[revision], station, date), departures(revisions[-1], station, date)
     board = server.ok("GET", f"{path}?revision={revision}")["departures"]
-    got = [(d["time"], d["train"], d["operating_day"], d["destination"]) for d in board]
-    assert got == [(clock(w.hour * 60 + w.minute), train, day, onward[-1][0]) for w, train, day, onward in sorted(was, key=lambda d: d[:3])]
+    got = [(d["time"], d["train"], d["operating_day"], d["destination"], d["is_bus"]) for d in board]
+    assert got == [(clock(w.hour * 60 + w.minute), train, day, onward[-1][0], bus) for w, train, day, onward, bus in sorted(was, key=lambda d: d[:3])]
 
     # Taking the changes' old sides out of the old list, and putting their new ones in, gives today's.
     changes = server.ok("GET", f"{path}/changes?revision={revision}")["changes"]
     for side, only_there in [("was", set(was) - set(now)), ("now", set(now) - set(was))]:
         listed = {(moment(datetime.date.fromisoformat(c["operating_day"]), c[side]["departure"]), c["train"],
-                   c["operating_day"], onward_of(c[side]["onward"])) for c in changes if side in c}
+                   c["operating_day"], onward_of(c[side]["onward"]), c[side]["is_bus"]) for c in changes if side in c}
         assert {entry for entry in listed if entry[0].date() == date} == only_there, (path, revision, changes)
     seen.update(change["change"] for change in changes)
+    seen.update("only turned" for old in was for new in now if old[:4] == new[:4] and old != new)
 
     broken = server.ok("GET", f"/broken-connections/{date}")["broken"]
     expected = {number: breach(revisions[-1], promise, date) for number, promise in promises.items()}
@@ -164,12 +187,13 @@ with running() as server:
         server.ok("PUT", f"/stations/{code}", {"name": code, "transfer_minutes": minutes}, approver)
     promises = {server.ok("POST", "/connections", p, approver)["id"]: p for p in [any_promise() for _ in range(120)]}
 
-    revisions, published = [[]], []
+    revisions, published = [Timetable()], []
     for _ in range(200):
         before = revisions[-1]
-        added = [any_retiming(before) if before and rng.random() < 0.5 else any_schedule() for _ in range(rng.randint(1, 2))]
+        added = [rng.choice([any_retiming, any_retiming, any_replacement])(before) if before and rng.random() < 0.6
+                 else any_schedule() for _ in range(rng.randint(1, 2))]
         withdrawn = [s["id"] for s in before if rng.random() < 0.02]
-        after = [s for s in before if s["id"] not in withdrawn] + added
+        after = Timetable([s for s in before if s["id"] not in withdrawn] + added)
         status, entered = server.call("POST", "/alterations", {"title": "Any", "schedules": added, "withdraws": withdrawn}, planner)
         assert status == (409 if has_overlap(after) else 201), (status, entered)
         seen[status] += 1
@@ -184,13 +208,17 @@ with running() as server:
             revisions.append(after)
             published.append(entered["id"])
             promises.update({server.ok("POST", "/connections", p, approver)["id"]: p for p in some_kept_promises(after)})
+            for schedule in added:
+                for stop in schedule["stops"][:1]:
+                    first_day = datetime.date.fromisoformat(schedule["calendar"]["first_day"])
+                    check_passenger_views(stop["station"], moment(first_day, stop["departure"]).date(), len(revisions) - 2)
         for _ in range(4):
             check_passenger_views(rng.choice(list(STATIONS)), rng.choice(DATES), rng.randrange(len(revisions)))
 
     for at, alteration in enumerate(published):
         check_report(alteration, revisions[at], revisions[at + 1])
 
-    # Both answers to an entry, all three kinds of change, each reason on kept and broken days, and
-    # a forgotten feeder.
-    assert len(seen) == 2 + 3 + 6 * 2 + 1, seen
+    # Both answers to an entry, all three kinds of change, each reason on kept and broken days, a
+    # forgotten feeder, and a departure that only turned from train to bus or back.
+    assert len(seen) == 2 + 3 + 6 * 2 + 1 + 1, seen
     print(dict(seen))

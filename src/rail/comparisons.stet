@@ -6,12 +6,15 @@ import ./trains { Train }
 // One of the two is none if the departure was added or removed.
 pub data Change { operating_day: Int, was: Departure?, now: Departure? }
 
-// Someone who boards cares when it leaves, and where and when it arrives. They don't care which
-// schedule says so, or what the train did earlier.
+// Someone who boards cares when it leaves, whether it's a bus, and where and when it arrives. They
+// don't care which schedule says so, or what the train did earlier.
 spec fn is_same_trip(a: Departure, b: Departure) -> Bool {
-  a.time == b.time and a.onward.size == b.onward.size and every at, stop in a.onward {
-    stop.station == b.onward[at].station and stop.arrival == b.onward[at].arrival
-  }
+  a.time == b.time
+    and a.is_bus == b.is_bus
+    and a.onward.size == b.onward.size
+    and every at, stop in a.onward {
+      stop.station == b.onward[at].station and stop.arrival == b.onward[at].arrival
+    }
 }
 
 // It's one of these departures, and none of those would do as well.
@@ -125,6 +128,7 @@ fn is_same_for_passenger(a: Departure, b: Departure) -> Bool {
   claim result == is_same_trip(a, b)
 
   a.time == b.time
+    and a.is_bus == b.is_bus
     and a.onward.map(stop => (stop.station[..], stop.arrival))
       == b.onward.map(stop => (stop.station[..], stop.arrival))
 }

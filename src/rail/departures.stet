@@ -8,6 +8,7 @@ pub data Departure {
   operating_day: Int,
   time: Time,
   schedule_id: Int,
+  is_bus: Bool,
   position: Size,
   onward: List<Stop>,
 }
@@ -43,6 +44,7 @@ pub fn of_run(train: Train, station: Str, operating_day: Int) -> List<Departure>
   claim every found in result {
     train.schedule_on(operating_day) is some(schedule)
       and found.schedule_id == schedule.id
+      and found.is_bus == schedule.is_bus
       and found.onward == schedule.stops[found.position + 1..]
       and (not found.onward.is_empty() or not is_journey(schedule.stops))
   }
@@ -58,7 +60,14 @@ pub fn of_run(train: Train, station: Str, operating_day: Int) -> List<Departure>
   for position, stop in schedule.stops {
     if stop.station == station and stop.departure is some(time) {
       onward = copy schedule.stops[position + 1..]
-      departures.push(Departure { operating_day, time, schedule_id: schedule.id, position, onward })
+      departures.push(Departure {
+        operating_day,
+        time,
+        schedule_id: schedule.id,
+        is_bus: schedule.is_bus,
+        position,
+        onward,
+      })
     }
   }
 
