@@ -32,6 +32,7 @@ data Broken is Json {
   onward: Code,
   reason: Literal,
   minutes_to_change: Int?,
+  minutes_needed: Int?,
   transfer_minutes: Int,
   longest_wait_minutes: Int?,
 }
@@ -44,9 +45,10 @@ fn describe(connection: Connection, breach: Breach) -> Broken {
     onward: connection.promise.onward,
     reason: reason_for(breach),
     minutes_to_change: match breach {
-      :too_little_time(minutes) | :too_long_a_wait(minutes) => minutes
+      :too_little_time(minutes, _) | :too_long_a_wait(minutes) => minutes
       else => none
     },
+    minutes_needed: if breach is :too_little_time(_, needed) { needed } else { none },
     transfer_minutes: connection.transfer_minutes,
     longest_wait_minutes: if breach is :too_long_a_wait(_) {
       connection.promise.longest_wait_minutes
@@ -57,12 +59,12 @@ fn describe(connection: Connection, breach: Breach) -> Broken {
 }
 
 table reason_for(breach: Breach) -> Literal {
-  :feeder_does_not_run  => "feeder_does_not_run"
-  :feeder_does_not_stop => "feeder_does_not_stop"
-  :onward_does_not_run  => "onward_does_not_run"
-  :onward_does_not_stop => "onward_does_not_stop"
-  :too_little_time(_)   => "too_little_time"
-  :too_long_a_wait(_)   => "too_long_a_wait"
+  :feeder_does_not_run   => "feeder_does_not_run"
+  :feeder_does_not_stop  => "feeder_does_not_stop"
+  :onward_does_not_run   => "onward_does_not_run"
+  :onward_does_not_stop  => "onward_does_not_stop"
+  :too_little_time(_, _) => "too_little_time"
+  :too_long_a_wait(_)    => "too_long_a_wait"
 }
 
 data Filter is http.Query { station: Code? = none }

@@ -294,5 +294,9 @@ pub Migrations is db.Schema {
       "add_is_bus_to_schedule",
       "alter table schedule add is_bus boolean not null default false",
     ),
+    db.step(
+      "add_bus_minutes_to_station",
+      "alter table station add bus_minutes integer not null default 0 check (bus_minutes >= 0)",
+    ),
   ]
 }

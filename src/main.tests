@@ -90,7 +90,7 @@ test "an approver adds and changes a station, and anyone sees it" {
     expect put_station(ann, "A", -1).status() == 400
     expect put_station(pat, "A", 1).status() == 403 and put_station(admin(), "A", 1).status() == 403
     expect anonymous().get("/stations").json_at("items")
-      == `[{"code":"A","name":"Station A","transfer_minutes":7}]`
+      == `[{"code":"A","name":"Station A","transfer_minutes":7,"bus_minutes":0}]`
   })
 }
 
@@ -692,7 +692,7 @@ test "a connection is broken on the promised days that lack a train or the trans
     expect put_station(railway.approver, "B", 6).status() == 204
     expect broken_on(4).json_at("broken.0")
       == `{"connection_id":1,"station":"B","feeder":"N1","onward":"T2",`
-        + `"reason":"too_little_time","minutes_to_change":5,"transfer_minutes":6}`
+        + `"reason":"too_little_time","minutes_to_change":5,"minutes_needed":6,"transfer_minutes":6}`
   })
 }
 
@@ -717,7 +717,8 @@ test "an alteration's broken connections are the same before it's published and 
     id = railway.draft([schedule("T1", in_march(6, 28, [:sat, :sun]), 1, "A - 08:00, B 08:36 -")])
     report = `{"against_revision":1,"against_promises":2,`
       + `"broken":[{"connection_id":1,"station":"B","feeder":"T1",`
-      + `"onward":"T2","reason":"too_little_time","minutes_to_change":4,"transfer_minutes":5,`
+      + `"onward":"T2","reason":"too_little_time","minutes_to_change":4,"minutes_needed":5,`
+      + `"transfer_minutes":5,`
       + `"calendar":{"first_day":"2027-03-06","last_day":"2027-03-28","weekdays":["sat","sun"]},`
       + `"was_kept":true}]}`
 
@@ -1827,6 +1828,77 @@ test "what was saved before there were buses has none" {
   test_db.run(main, database.Migrations.steps[..37], inserts: inserts, () => {
     run = run_on("T1", 6)
     expect run.text_at("status") == "runs" and run.json_at("is_bus") == "false"
+    expect anonymous().get("/stations").int_at("items.0.bus_minutes") == 0
+  })
+}
+
+// ## The walk to the bus stop
+
+fn Railway.set_walk_at_jct(self, bus_minutes: Int) -> Reply {
+  body = json.object().put("name", "Junction").put("transfer_minutes", 5)
+  @approver.put("/stations/JCT", body.put("bus_minutes", bus_minutes).finish())
+}
+
+// Returns the `broken` of a report in which D to P has too little time on March 6.
+fn missed_at_jct(to_change: Int, needed: Int, was_kept: Bool) -> Text {
+  too_little_at_jct(to_change, needed).trim_suffix("}]")
+    + `,"calendar":{"first_day":"2027-03-06","last_day":"2027-03-06","weekdays":["sat"]},`
+    + `"was_kept":`
+    + "{was_kept}}]"
+}
+
+// Returns the same for the day's own list.
+fn too_little_at_jct(to_change: Int, needed: Int) -> Text {
+  `[{"connection_id":1,"station":"JCT","feeder":"D","onward":"P","reason":"too_little_time",`
+    + "\"minutes_to_change\":{to_change},\"minutes_needed\":{needed},\"transfer_minutes\":5}]"
+}
+
+test "a station's walk to the bus stop is from 0 to 1440 minutes, and 0 if it's left out" {
+  with_server(() => {
+    railway = Railway {
+      planner: add_account("pat", "planner"),
+      approver: add_account("ann", "approver"),
+    }
+
+    for minutes in [-1, 1441] {
+      refused = railway.set_walk_at_jct(minutes)
+      expect refused.status() == 400 and refused.text_at("field") == "bus_minutes"
+    }
+
+    expect railway.set_walk_at_jct(1440).status() == 204
+    expect anonymous().get("/stations").int_at("items.0.bus_minutes") == 1440
+    expect put_station(railway.approver, "JCT", 5).status() == 204
+    expect anonymous().get("/stations").int_at("items.0.bus_minutes") == 0
+  })
+}
+
+test "a change to a bus or from one is broken if it leaves no time for the walk" {
+  (train, journey) = each(("D", down), ("P", to_port))
+  with_three_trains(railway => {
+    _ = railway.set_walk_at_jct(6)
+    id = railway.draft([as_bus(train, journey)])
+    expect railway.broken_by(id).json_at("broken") == missed_at_jct(10, 11, was_kept: true)
+    both = railway.draft([as_bus("D", down), as_bus("P", to_port)])
+    expect railway.broken_by(both).int_at("broken.size") == 0
+
+    _ = railway.set_walk_at_jct(5)
+    expect railway.broken_by(id).int_at("broken.size") == 0
+
+    _ = railway.set_walk_at_jct(6)
+    expect railway.publish(id).status() == 200
+    expect broken_on(6).json_at("broken") == too_little_at_jct(10, 11)
+    expect broken_on(7).int_at("broken.size") == 0
+  })
+}
+
+test "a day that comes to need more minutes is broken in another way" {
+  with_three_trains(railway => {
+    _ = railway.set_walk_at_jct(6)
+    later = "CITY - 08:08, MID 08:18 08:19, JCT 08:28 08:29, BAY 08:38 -"
+    id = railway.alter([schedule("D", in_march(6, 6), 1, later)])
+    expect railway.broken_by(id).json_at("broken") == missed_at_jct(2, 5, was_kept: true)
+    expect railway.broken_by_draft(as_bus("P", to_port)).json_at("broken")
+      == missed_at_jct(2, 11, was_kept: false)
   })
 }
 

@@ -8,7 +8,7 @@ import server/owned
 import server/verbs { Verbs }
 import ./access { Approver }
 import ./rail/codes { Code }
-import ./rail/connections { TransferMinutes }
+import ./rail/connections { BusMinutes, TransferMinutes }
 
 pub fn add_routes(edit router: http.Router<Text>) {
   router.read("GET /stations", list_stations)
@@ -17,8 +17,18 @@ pub fn add_routes(edit router: http.Router<Text>) {
 
 type Name = Text where 1 <= it.char_count() <= 100
 
-data Station is Json, Row { code: Code, name: Name, transfer_minutes: TransferMinutes }
-data NewStation is Json { name: Name, transfer_minutes: TransferMinutes }
+data Station is Json, Row {
+  code: Code,
+  name: Name,
+  transfer_minutes: TransferMinutes,
+  bus_minutes: BusMinutes,
+}
+
+data NewStation is Json {
+  name: Name,
+  transfer_minutes: TransferMinutes,
+  bus_minutes: BusMinutes = 0,
+}
 
 fn list_stations(_: Anyone, paging: owned.Wanted<500>) -> Page<Station> {
   db.page<Station>(access.stations(), "code", paging.page())
@@ -26,9 +36,10 @@ fn list_stations(_: Anyone, paging: owned.Wanted<500>) -> Page<Station> {
 
 fn put_station(approver: Approver, edit tx: Tx, code: Code, new: NewStation) {
   tx.execute("""
-    insert into {access.stations_for_approver(approver)} (code, name, transfer_minutes)
-    values ({code}, {new.name}, {new.transfer_minutes})
-    on conflict (code) do update set name = excluded.name, transfer_minutes = excluded.transfer_minutes
+    insert into {access.stations_for_approver(approver)} (code, name, transfer_minutes, bus_minutes)
+    values ({code}, {new.name}, {new.transfer_minutes}, {new.bus_minutes})
+    on conflict (code) do update set name = excluded.name,
+      transfer_minutes = excluded.transfer_minutes, bus_minutes = excluded.bus_minutes
     """)
 }
 

@@ -143,7 +143,7 @@ pub fn connections(
   last: Int,
 ) -> List<Connection> {
   tx.all<Connection>("""
-    select promise.*, station.transfer_minutes
+    select promise.*, station.transfer_minutes, station.bus_minutes
     from {rows} join {access.stations()} on station.code = promise.station
     where first_day <= date 'epoch' + {last}::int and last_day >= date 'epoch' + {first}::int
     order by promise.id

@@ -9,6 +9,7 @@ import random
 from server import clock, running, stops
 
 STATIONS = {"A": 0, "B": 5, "C": 10}  # each with its transfer time
+BUS_MINUTES = {"A": 7, "C": 3}  # B's are left out
 TRAINS = ["T1", "T2", "T3", "T4"]
 WEEKDAYS = ["mon", "tue", "wed", "thu", "fri", "sat", "sun"]
 DAY = datetime.timedelta(days=1)
@@ -67,21 +68,23 @@ def onward_of(calls):
 
 
 def breach(timetable, promise, day):
-    """Returns (reason, minutes to change, longest wait), or None if the connection is kept or isn't promised."""
+    """Returns (reason, minutes to change, minutes needed, longest wait), or None if the connection is kept or isn't promised."""
     if not covers(promise["calendar"], day):
         return None
-    moments = []
+    moments, buses = [], 0
     for leg, kind, leg_day in [("feeder", "arrival", day), ("onward", "departure", day + DAY * promise["onward_day_offset"])]:
         calls = run(timetable, promise[leg], leg_day)
         times = [stop[kind] for stop in calls if stop["station"] == promise["station"] and kind in stop]
         if len(times) < promise[f"{leg}_visit"]:
-            return (f"{leg}_does_not_stop" if calls else f"{leg}_does_not_run", None, None)
+            return (f"{leg}_does_not_stop" if calls else f"{leg}_does_not_run", None, None, None)
         moments.append(moment(leg_day, times[promise[f"{leg}_visit"] - 1]))
+        buses += is_bus(timetable, promise[leg], leg_day)
     minutes = (moments[1] - moments[0]) // datetime.timedelta(minutes=1)
     longest = promise.get("longest_wait_minutes", 120)
-    if STATIONS[promise["station"]] <= minutes <= longest:
+    needed = STATIONS[promise["station"]] + (BUS_MINUTES.get(promise["station"], 0) if buses == 1 else 0)
+    if needed <= minutes <= longest:
         return None
-    return ("too_little_time", minutes, None) if minutes < STATIONS[promise["station"]] else ("too_long_a_wait", minutes, longest)
+    return ("too_little_time", minutes, needed, None) if minutes < needed else ("too_long_a_wait", minutes, None, longest)
 
 
 def forgets_feeder(before, after, promise, day):
@@ -143,7 +146,7 @@ def some_kept_promises(timetable):
 # Comparisons with the server
 
 def breach_in(entry):
-    return (entry["reason"], entry.get("minutes_to_change"), entry.get("longest_wait_minutes"))
+    return (entry["reason"], entry.get("minutes_to_change"), entry.get("minutes_needed"), entry.get("longest_wait_minutes"))
 
 
 def check_report(alteration, before, after):
@@ -154,6 +157,7 @@ def check_report(alteration, before, after):
             if now is not None and (now != was or forgets_feeder(before, after, promise, day)):
                 expected.append((number, day, now, was is None))
                 seen["forgotten" if now == was else (now[0], was is None)] += 1
+                seen["only the minutes needed"] += was is not None and was != now and was[:2] == now[:2]
     report = server.ok("GET", f"/alterations/{alteration}/broken-connections", token=planner)["broken"]
     got = [(b["connection_id"], day, breach_in(b), b["was_kept"])
            for b in report for day in DATES if covers(b["calendar"], day)]
@@ -184,7 +188,8 @@ def check_passenger_views(station, date, revision):
 with running() as server:
     planner, approver = server.add_account("planner"), server.add_account("approver")
     for code, minutes in STATIONS.items():
-        server.ok("PUT", f"/stations/{code}", {"name": code, "transfer_minutes": minutes}, approver)
+        walk = {"bus_minutes": BUS_MINUTES[code]} if code in BUS_MINUTES else {}
+        server.ok("PUT", f"/stations/{code}", {"name": code, "transfer_minutes": minutes, **walk}, approver)
     promises = {server.ok("POST", "/connections", p, approver)["id"]: p for p in [any_promise() for _ in range(120)]}
 
     revisions, published = [Timetable()], []
@@ -219,6 +224,7 @@ with running() as server:
         check_report(alteration, revisions[at], revisions[at + 1])
 
     # Both answers to an entry, all three kinds of change, each reason on kept and broken days, a
-    # forgotten feeder, and a departure that only turned from train to bus or back.
-    assert len(seen) == 2 + 3 + 6 * 2 + 1 + 1, seen
+    # forgotten feeder, a departure that only turned from train to bus or back, and a breach in which
+    # only the minutes needed changed.
+    assert len(+seen) == 2 + 3 + 6 * 2 + 1 + 1 + 1, seen
     print(dict(seen))

@@ -7,6 +7,7 @@ import ./schedules { Schedule, Stop, Time, minutes_per_day }
 import ./trains { Train }
 
 pub type TransferMinutes = Int where 0 <= it <= minutes_per_day
+pub type BusMinutes = Int where 0 <= it <= minutes_per_day
 pub type WaitMinutes = Int where 0 <= it <= minutes_per_day
 pub type DayOffset = Int where -1 <= it <= 1
 
@@ -41,22 +42,36 @@ pub type Breach =
   | feeder_does_not_stop
   | onward_does_not_run
   | onward_does_not_stop
-  | too_little_time(minutes_to_change: Int)
+  | too_little_time(minutes_to_change: Int, minutes_needed: Int)
   | too_long_a_wait(minutes_to_change: Int)
 
-// A promise, with the time that it takes to change trains at its station.
-pub data Connection is Row { id: Int, promise: Promise, transfer_minutes: TransferMinutes }
+// A promise, with the time that it takes to change trains at its station, and to walk between the
+// platforms and the bus stop.
+pub data Connection is Row {
+  id: Int,
+  promise: Promise,
+  transfer_minutes: TransferMinutes,
+  bus_minutes: BusMinutes,
+}
+
+// How long it takes to change from one to the other.
+spec fn Connection.minutes_needed(self, inbound: Schedule, outbound: Schedule) -> Int {
+  match (inbound.is_bus, outbound.is_bus) {
+    (false, false) | (true, true) => @transfer_minutes
+    (false, true) | (true, false) => @transfer_minutes + @bus_minutes
+  }
+}
 
 // Returns why the connection is broken on one of the feeder's operating days, or none if it's kept.
 pub fn Connection.breach_on(self, feeder: Train, onward: Train, day: Int) -> Breach? {
-  // It's kept exactly if both promised stops are made, at least the transfer time apart and at most
+  // It's kept exactly if both promised stops are made, at least the time needed apart and at most
   // the longest wait.
   claim (result is none)
     == (feeder.schedule_on(day) is some(inbound)
       and onward.schedule_on(day + @promise.onward_day_offset) is some(outbound)
       and arrivals(inbound, @promise.station).get(@promise.feeder_visit - 1) is some(arrival)
       and departures(outbound, @promise.station).get(@promise.onward_visit - 1) is some(departure)
-      and day * 1440 + arrival.minutes + @transfer_minutes
+      and day * 1440 + arrival.minutes + @minutes_needed(inbound, outbound)
         <= (day + @promise.onward_day_offset) * 1440 + departure.minutes
         <= day * 1440 + arrival.minutes + @promise.longest_wait_minutes)
 
@@ -71,7 +86,7 @@ pub fn Connection.breach_on(self, feeder: Train, onward: Train, day: Int) -> Bre
             and on.station == @promise.station
             and off.arrival is some(arrival)
             and on.departure is some(departure)
-            and @transfer_minutes
+            and @minutes_needed(inbound, outbound)
               <= @promise.onward_day_offset * 1440 + departure.minutes - arrival.minutes
               <= @promise.longest_wait_minutes
         }
@@ -86,7 +101,7 @@ pub fn Connection.breach_on(self, feeder: Train, onward: Train, day: Int) -> Bre
       and departures(outbound, @promise.station).get(@promise.onward_visit - 1) is some(departure)
       and minutes == @promise.onward_day_offset * 1440 + departure.minutes - arrival.minutes
       and minutes > @promise.longest_wait_minutes
-      and minutes >= @transfer_minutes
+      and minutes >= @minutes_needed(inbound, outbound)
   }
 
   inbound = feeder.schedule_on(day) else return :feeder_does_not_run
@@ -100,7 +115,9 @@ pub fn Connection.breach_on(self, feeder: Train, onward: Train, day: Int) -> Bre
     else return :onward_does_not_stop
 
   to_change = @promise.onward_day_offset * minutes_per_day + departure.minutes - arrival.minutes
-  if to_change < @transfer_minutes { return :too_little_time(to_change) }
+  walk: Int = if inbound.is_bus == outbound.is_bus { 0 } else { @bus_minutes }
+  needed = @transfer_minutes + walk
+  if to_change < needed { return :too_little_time(to_change, needed) }
   if to_change > @promise.longest_wait_minutes { return :too_long_a_wait(to_change) }
   none
 }

@@ -15,8 +15,9 @@ fn impacts_of(usual: [Schedule], added: [Schedule]) -> List<Impact> {
 test "weekend works break a connection on those weekends alone" {
   weekends = in_march(6, 28, [:sat, :sun])
   works = schedule(weekends, 1, "A - 08:00, B 08:31 -")
-  expect impacts_of([schedule(in_march(1, 31), 0, inbound)], [works])
-    == [Impact { calendar: weekends, harm: Harm { breach: :too_little_time(4), was_kept: true } }]
+  expect impacts_of([schedule(in_march(1, 31), 0, inbound)], [works]) == [
+    Impact { calendar: weekends, harm: Harm { breach: :too_little_time(4, 5), was_kept: true } },
+  ]
 }
 
 test "an alteration isn't blamed for days on which a higher priority hides it" {
@@ -35,7 +36,7 @@ test "a new season that misses a connection is reported, though it was never kep
   expect impacts_of([], [season]) == [
     Impact {
       calendar: in_march(1, 31),
-      harm: Harm { breach: :too_little_time(-5), was_kept: false },
+      harm: Harm { breach: :too_little_time(-5, 5), was_kept: false },
     },
   ]
 }

@@ -53,5 +53,5 @@ pub fn closure(stations: Str, calendar: Calendar, times: Str) -> Closure {
 // From T1 to T2, with five minutes needed to change.
 pub fn connection_at_b(calendar: Calendar, onward_day_offset: DayOffset) -> Connection {
   promise = Promise { station: "B", feeder: "T1", onward: "T2", calendar, onward_day_offset }
-  Connection { id: 1, promise, transfer_minutes: 5 }
+  Connection { id: 1, promise, transfer_minutes: 5, bus_minutes: 0 }
 }
