@@ -195,8 +195,8 @@ pub fn promises_for_approver(_: Approver) -> sql.Writable<Promises, sql.Everyone
   Promises.rows()
 }
 
-// The promises that were made after that version, or whose station's transfer time has changed
-// since.
+// The promises that were made after that version, or whose station's transfer time or
+// bus_minutes has changed since.
 pub fn promises_newer_than(version: Int) -> sql.Rows<Promises> {
   changed = stations().where("version > {version}")
   promises().where("version > {version} or station in (select station.code from {changed})")
@@ -208,7 +208,8 @@ PromiseVersion is tables.Shared { name = "promise_version" }
 pub fn promise_version() -> sql.Rows<PromiseVersion> { PromiseVersion.rows().read_only() }
 
 // Until this transaction ends, no other on any copy of the server can publish or discard a draft.
-// Nor can one add a promise or change a transfer time, since those update the row that this locks.
+// Nor can one add a promise or change a station's minutes, since those update the row that this
+// locks.
 pub fn wait_for_turn(edit tx: Tx) {
   _ = row.required(tx.one<Int>("select latest from {PromiseVersion.rows()} for update"))
 }

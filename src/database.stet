@@ -298,5 +298,16 @@ pub Migrations is db.Schema {
       "add_bus_minutes_to_station",
       "alter table station add bus_minutes integer not null default 0 check (bus_minutes >= 0)",
     ),
+    // A longer walk can break a connection that a report said was kept.
+    db.step(
+      "bus_minutes_take_version",
+      """
+        drop trigger transfer_time_takes_version on station;
+        create trigger time_to_change_takes_version before update on station
+          for each row
+          when (new.transfer_minutes <> old.transfer_minutes or new.bus_minutes <> old.bus_minutes)
+          execute function take_promise_version()
+        """,
+    ),
   ]
 }

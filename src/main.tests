@@ -1902,6 +1902,51 @@ test "a day that comes to need more minutes is broken in another way" {
   })
 }
 
+test "a report is out of date once the draft would leave no time for a new walk" {
+  with_three_trains(railway => {
+    id = railway.draft([as_bus("D", down)])
+    report = railway.broken_by(id)
+    expect report.int_at("broken.size") == 0
+
+    _ = railway.set_walk_at_jct(6)
+    expect railway.publish_as_reviewed(id, report).text_at("code") == "promises_changed"
+    expect railway.approver.post("/alterations/{id}/publish?against_revision=1", "").text_at("code")
+      == "promises_changed"
+
+    // Saving the same minutes again changes nothing.
+    again = railway.broken_by(id)
+    _ = railway.set_walk_at_jct(6)
+    expect railway.publish_as_reviewed(id, again).int_at("revision") == 2
+  })
+}
+
+test "a report stays good through a new walk that there's time for" {
+  with_three_trains(railway => {
+    id = railway.draft([as_bus("D", down)])
+    report = railway.broken_by(id)
+    _ = railway.set_walk_at_jct(5)
+    expect railway.publish_as_reviewed(id, report).int_at("revision") == 2
+  })
+}
+
+test "a publication waits for a walk that's being saved" {
+  longer_walk: List<Sql> = ["update station set bus_minutes = 6 where code = 'JCT'"]
+  with_three_trains(railway => {
+    id = railway.draft([as_bus("D", down)])
+    report = railway.broken_by(id)
+    outcomes = tasks.map_index(2, task => {
+      if task == 1 {
+        while not is_saving_a_version() { wait(1ms) }
+        return railway.publish_as_reviewed(id, report).text_at("code")
+      }
+
+      rule_against(longer_walk + List.filled_by(200, _ => idle_statement)) else "saved"
+    })
+
+    expect outcomes == ["saved", "promises_changed"]
+  })
+}
+
 // ## Every route
 
 fn set_up_colleagues(name: Str) -> Customer {

@@ -11,7 +11,7 @@ pub fn latest(edit tx: Tx) -> Int {
   row.required(tx.one<Int>("select coalesce(max(revision), 0) from {access.publications()}"))
 }
 
-// Promises and transfer times aren't part of a revision. This number rises with each new one.
+// Promises and stations' minutes aren't part of a revision. This number rises with each new one.
 pub fn promise_version(edit tx: Tx) -> Int {
   row.required(tx.one<Int>("select latest from {access.promise_version()}"))
 }
