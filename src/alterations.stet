@@ -123,7 +123,9 @@ fn enter(planner: Planner, edit tx: Tx, new: NewAlteration) -> Created<Entered> 
 // Checks each entry, and gives it an id.
 fn new_schedules(edit tx: Tx, entries: [NewSchedule], stations: Set<Text>) -> List<Schedule> {
   claim if succeeds {
-    every new in result { new.stops.is_empty() or is_journey(new.stops) }
+    every new in result {
+      if new.stops.is_empty() { not new.is_bus } else { is_journey(new.stops) }
+    }
   }
 
   ids = stored.new_schedule_ids(edit tx, entries.size)
@@ -141,6 +143,11 @@ fn new_schedules(edit tx: Tx, entries: [NewSchedule], stations: Set<Text>) -> Li
 fn cut_schedules(edit tx: Tx, needed: [Cut]) -> List<Schedule> {
   claim if succeeds {
     every new in result { new.stops.is_empty() or is_journey(new.stops) }
+  }
+
+  // What's left of a train is a train, so a later closure still stops it.
+  claim if succeeds {
+    every new in result { not new.is_bus }
   }
 
   ids = stored.new_schedule_ids(edit tx, needed.size)

@@ -168,6 +168,9 @@ pub fn add_schedules(edit tx: Tx, planner: Planner, alteration_id: Int, added: [
   // Departure lists and connections take this for granted of what they read back.
   proved require every new in added { new.stops.is_empty() or is_journey(new.stops) }
 
+  // A cancelled run is never shown as a bus.
+  proved require every new in added { not (new.is_bus and new.stops.is_empty()) }
+
   var new_rows = List<NewScheduleRow>(), stop_rows = List<StopRow>()
   for new in added {
     Schedule { id, train, calendar, priority, stops, is_bus } = new

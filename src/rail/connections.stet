@@ -93,6 +93,17 @@ pub fn Connection.breach_on(self, feeder: Train, onward: Train, day: Int) -> Bre
       }
   }
 
+  // A wait that's called too short is the real one, and so is the time that it's said to need.
+  claim if result is some(:too_little_time(minutes, minutes_needed)) {
+    feeder.schedule_on(day) is some(inbound)
+      and onward.schedule_on(day + @promise.onward_day_offset) is some(outbound)
+      and arrivals(inbound, @promise.station).get(@promise.feeder_visit - 1) is some(arrival)
+      and departures(outbound, @promise.station).get(@promise.onward_visit - 1) is some(departure)
+      and minutes == @promise.onward_day_offset * 1440 + departure.minutes - arrival.minutes
+      and minutes_needed == @minutes_needed(inbound, outbound)
+      and minutes < minutes_needed
+  }
+
   // A wait that's called too long is the real one, and nothing else is wrong with the connection.
   claim if result is some(:too_long_a_wait(minutes)) {
     feeder.schedule_on(day) is some(inbound)

@@ -275,3 +275,20 @@ pub fn clearing(worksites: Worksites, timetable: Timetable, room: Size) -> List<
 
   cuts
 }
+
+// Passengers lose no bus to a closure: no cut has the code of one on a day when it runs.
+pub proof fn spares_buses(
+  worksites: Worksites,
+  published: [Schedule],
+  room: Size,
+  cut: Cut,
+  day: DayNumber,
+) {
+  claim if Timetable.of(published) returns timetable
+      and clearing(worksites, timetable, room) returns cuts
+      and cuts.has(cut)
+      and cut.calendar.covers(day)
+      and timetable.train(cut.train).schedule_on(day) is some(outranked) {
+    not outranked.is_bus
+  }
+}

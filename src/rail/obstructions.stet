@@ -232,6 +232,12 @@ pub fn Worksites.obstruction_in(self, timetable: Timetable) -> Obstruction? {
       and is_obstructed(@closures, train, found.operating_day.number)
   }
 
+  // A bus is never refused because of a closure.
+  claim if result is some(found) {
+    timetable.train(found.train).schedule_on(found.operating_day.number) is some(schedule)
+      and not schedule.is_bus
+  }
+
   claim if result is none {
     every _, train in timetable.trains {
       every day in @days { not is_obstructed(@closures, train, day) }
