@@ -1,6 +1,6 @@
 # Timetables under engineering work
 
-An HTTP service, on Postgres, that lays temporary alterations over a railway's seasonal schedules. Planners enter alterations, close stretches of line, see which promised connections each would break, and an approver publishes them. Passengers get departure lists, and can ask what has changed since they looked.
+An HTTP service, on Postgres, that lays temporary alterations over a railway's seasonal schedules. Planners enter alterations, close stretches of line, put on buses, see which promised connections each would break, and an approver publishes them. Passengers get departure lists, and can ask what has changed since they looked.
 
 ## Running it
 Build it with `stet build`, and start it on a Postgres database (14 or later). It creates its own tables, and listens on `HOST` and `PORT`, or else on 127.0.0.1:8080. Any number of copies can share the database.
@@ -52,7 +52,7 @@ curl -s -w '\n' 127.0.0.1:8080/closures/2027-03-28
 | Route | Who | What it does |
 |-|-|-|
 | `POST /accounts`, `POST /accounts/:id/token` | admin | Adds a `planner`, an `approver` or an `admin`, and gives them a new token |
-| `PUT /stations/:code` | approver | Adds or changes a station, with its `transfer_minutes` |
+| `PUT /stations/:code` | approver | Adds or changes a station, with its `transfer_minutes` and `bus_minutes` |
 | `POST /connections`, `DELETE /connections/:id` | approver | Makes or ends a promise |
 | `POST /alterations` | planner | Enters a draft, which adds `schedules` and `closures`, and `withdraws` or `reopens` published ones by their ids. Returns its `id`, `schedule_ids` and `closure_ids` |
 | `GET /alterations?status=`, `GET /alterations/:id` | any account | Lists or shows alterations, each a `draft`, `published` or `discarded` |
@@ -70,11 +70,13 @@ curl -s -w '\n' 127.0.0.1:8080/closures/2027-03-28
 - **Times** count from the start of the operating day that the train is planned for, so `24:10` is ten past midnight, and the latest is `47:59`. That goes for a first departure too, so a `23:55` can be held until `24:05`. A departure list shows the time on the clock, with the train's `operating_day`.
 - **Closures** name 2 to 200 `stations`, and a `calendar` that spans at most 366 days. `from` and `until` count from each of its days, as a stop's times do. A leg, from one stop of a train to its next, is closed if both stops are in one closure, and it leaves before `until` and arrives after `from`, whichever day the train set out. Entering or publishing an alteration that would leave a train running one gets `line_closed`, which names a train and its operating day. Reopening withdraws no schedule.
 - **Cutting back.** With `"cut_back": true`, entering adds the schedules that clear every closure, after the planner's own. A run loses its closed legs. The first piece that's left keeps the train's code, and later pieces of `D` run as `D-2`, `D-3` and so on, skipping any code that has a schedule that day. With no piece left, it's cancelled. Each has a priority one above the schedule that was cut, and a later piece keeps none of the train's promises. If a code would be too long, a priority too high or the draft too large, entering gets 400 for `cut_back`.
+- **Buses.** A schedule with `"is_bus": true` goes by road, so none of its legs is closed, and it's never cut back. Otherwise it counts as a train. It may have a code of its own, or run under a train's at a higher priority, and then that train's promises apply to it. A cancellation can't be a bus. `is_bus` is shown in a run, a departure, both sides of a change and an alteration's schedules. A departure that turns from train to bus, or back, is `altered`.
+- **The time to change** is a station's `transfer_minutes`. Between a train and a bus, in either direction, it's that plus the station's `bus_minutes`, which is from 0 to 1440, and is 0 if it's left out.
 - **Earlier timetables.** A run, a departure list or a list of closures says which `revision` it's from. Pass `?revision=3`, or a time as in `?at=2027-03-01T09:00:00Z`, to see it as it stood. `changes` needs one of those.
 - **Promises** go by the feeder's operating days. `onward_day_offset` is 0 if the onward train sets out on the same day, 1 on the next, and -1 on the day before. If a train calls at the station twice, `feeder_visit` or `onward_visit` says which arrival or departure is meant, counting from 1. `longest_wait_minutes` is the longest that a passenger may have to wait, from 0 to 1440, and is 120 if it's left out.
-- **A broken connection's** `reason` is `feeder_does_not_run`, `feeder_does_not_stop`, `onward_does_not_run`, `onward_does_not_stop`, `too_little_time` or `too_long_a_wait`, whichever of those applies first. The last two have `minutes_to_change`, and the last also has `longest_wait_minutes`.
-- **An alteration's report** has the days that it breaks, or leaves broken in another way. It also has those on which it begins to run the onward train while the feeder still doesn't run, as when a season forgets a feeder. `was_kept` is false if the day was already broken, as it is before a season's trains exist.
-- **A report is out of date** if another alteration has been published, or if the draft breaks a connection whose promise or transfer time is newer than the report. Read it again, and pass its new numbers. With `against_revision` alone, the report is taken to be as old as the draft. With neither number, the draft is published whatever it breaks. Any other name in the query gets 400, and so does any body but `{}`.
+- **A broken connection's** `reason` is `feeder_does_not_run`, `feeder_does_not_stop`, `onward_does_not_run`, `onward_does_not_stop`, `too_little_time` or `too_long_a_wait`, whichever of those applies first. The last two have `minutes_to_change`. `too_little_time` also has `minutes_needed`, and `too_long_a_wait` has `longest_wait_minutes`.
+- **An alteration's report** has the days that it breaks, or leaves broken in another way, as when `minutes_needed` changes. It also has those on which it begins to run the onward train while the feeder still doesn't run, as when a season forgets a feeder. `was_kept` is false if the day was already broken, as it is before a season's trains exist.
+- **A report is out of date** if another alteration has been published, or if the draft breaks a connection whose promise, transfer time or `bus_minutes` is newer than the report. Read it again, and pass its new numbers. With `against_revision` alone, the report is taken to be as old as the draft. With neither number, the draft is published whatever it breaks. Any other name in the query gets 400, and so does any body but `{}`.
 - **Errors** have an `error`, and most 400s name a `field`. A 409's `code` is `overlap`, `not_published`, `line_closed`, `not_a_draft`, `timetable_changed`, `promises_changed` or `token_is_a_setting`. To retry a write safely, send an `Idempotency-Key` header.
 - **Sizes.** A code has up to 16 capital letters, digits and hyphens. An alteration has up to 8 MiB, 100 closures and 10,000 schedules, of up to 200 stops each. Its cuts count among those schedules. A report may use 1 GiB, since it loads every schedule within the alteration's dates for its trains and their connections. So may entering or publishing an alteration that has a closure within its dates. They've been run on 110,000 schedules of 25 stops, and will fail at some larger size. The lists of stations, connections and alterations come in pages: pass a reply's `next` as `?after=`.
 
@@ -82,6 +84,7 @@ curl -s -w '\n' 127.0.0.1:8080/closures/2027-03-28
 - **Times go by the clock's face,** and every day counts as 24 hours. On a night when the clocks change, a wait that spans the change is an hour shorter or longer than reported.
 - **The service has no map.** An express that passes through a closed stretch without stopping isn't noticed, so it needs a closure between its own stops.
 - **Cuts are worked out once,** when the draft is entered, and are then ordinary schedules. They stay, with their old times, if the line is reopened or the schedule that was cut is withdrawn or outranked. So withdraw them along with the closure or the season, or a `D-2` may go on running beside its replacement.
+- **A bus doesn't clear away cuts.** One that takes over a train which has been cut back needs a priority above the cut's, and `D-2` goes on running beside it. So withdraw the cuts in the bus's alteration. A draft's cuts also take no account of a bus that's published after it was entered, and may outrank it.
 - **Cuts share a schedule only while they repeat weekly.** The same closure every weekend for a year takes one schedule for each piece of a train. A different one each weekend takes 52 times as many, so a season over those may have to be entered in parts.
 - **Checking and cutting try each closed train on each closed day,** and get 20 s of CPU time. Cutting 5,000 trains for a year, or 200 for a century, takes about 4 s of it. Saving the most cuts, with 200 stops each, takes a minute and a half.
 - **The approver decides.** They may publish an alteration that breaks connections, and may publish without naming a report.
@@ -99,12 +102,12 @@ These hold of the code in src/rail/, for the schedules, closures and promises th
 - **Journeys.** A list of stops counts as a journey exactly if it has at least two, has the right times at each stop and never goes back in time. Only those and cancellations are passed on to be saved, and every departure in such a journey has a destination.
 - **Trains (1, 2).** Each train gets all of its own schedules and no others, and they're refused exactly if two of one train have equal priority and a day in common. The schedule that's chosen for a day covers it, and outranks every other that does. None is chosen only if none covers it.
 - **Departures (3).** A train's departures from a station on a date are those of its chosen schedules that happen on that date, whichever day it set out. None is missed or invented.
-- **Connections (4).** A connection is kept exactly when both promised visits are made, and the wait between them is at least the station's transfer time and at most the promise's longest wait. A wait is called too long only if it really is, and no other reason applies. Visits are counted in the order of the journey.
+- **Connections (4).** A connection is kept exactly when both promised visits are made, and the wait between them is at least the time needed to change and at most the promise's longest wait. That time is the station's transfer time, plus its `bus_minutes` if just one of the two is a bus. A wait that's called too short really is, and the minutes needed are the real ones. A wait is called too long only if it really is, and no other reason applies. Visits are counted in the order of the journey.
 - **Alterations.** One leaves the schedules that it adds and those that it doesn't withdraw, and no others. It's refused exactly if that has a tie, or if a schedule to withdraw isn't there.
 - **Reports (5).** An alteration's report has each promised connection and day that it leaves broken, unless that was already broken in the same way. It also has each on which the feeder runs neither before nor after it, and the onward train only after. It has nothing else. The trains and days that it asks the database for are enough to make that true of the whole railway.
-- **Comparisons.** Given a train in two timetables, the changes at a station have each departure on the date that went or came, or whose time or later arrivals differ. They have no departure that stayed the same. Whether a change is called `added`, `removed` or `altered` is only tested.
-- **Closed legs (8).** A train that's named as running a closed leg really does, by the schedule that wins that day. If none is named, none of the trains that were checked has one on the days that were checked. If the railway had none before, it's enough to check the alteration's own trains and those that pass its closures, within a day of its dates. In src/publishing.stet, a publication succeeds only if it has passed the check against the latest revision.
-- **Cuts (9).** When cutting back succeeds, each cut applies only on days when the run that it stands in for has a closed leg. It's one priority above that run, under the train's code or one that has no schedule that day, and has only open legs of it, with the same stations and times. Every such run is outranked by a cut, and each of its open legs is in a cut. Which piece gets which code, that no two cuts tie, and when cutting back is refused are only tested. That each cut is a journey is checked on every call.
+- **Comparisons.** Given a train in two timetables, the changes at a station have each departure on the date that went or came, that turned from train to bus or back, or whose time or later arrivals differ. They have no departure that stayed the same. Whether a change is called `added`, `removed` or `altered` is only tested.
+- **Closed legs (8).** A train that's named as running a closed leg really does, by the schedule that wins that day, and that's never a bus. If none is named, none of the trains that were checked has one on the days that were checked. If the railway had none before, it's enough to check the alteration's own trains and those that pass its closures, within a day of its dates. In src/publishing.stet, a publication succeeds only if it has passed the check against the latest revision.
+- **Cuts (9).** When cutting back succeeds, each cut applies only on days when the run that it stands in for has a closed leg. It's one priority above that run, under the train's code or one that has no schedule that day, and has only open legs of it, with the same stations and times. Every such run is outranked by a cut, and each of its open legs is in a cut. No cut has the code of a bus on a day when that bus runs. In src/alterations.stet, no cut is made a bus. Which piece gets which code, that no two cuts tie, and when cutting back is refused are only tested. That each cut is a journey is checked on every call.
 - **A date's closures.** A closure counts as in force on a date exactly if some of its time is between that date's midnights.
 
 No proof sees what a SQL statement does, or how an answer is turned into a reply.
@@ -120,7 +123,7 @@ It doesn't check that saved stops make a journey or keep out of closures, or sto
 
 ### Only tested
 - **All of the SQL,** so roles, publishing all at once, reading earlier revisions (6, 7), and returning the rows that a report asks for.
-- **That a report is given the right revision and every promise,** and that a publication is refused if its report is out of date or misnamed (5).
+- **That a report is given the right revision and every promise,** and that a publication is refused if its report is out of date or misnamed (5), including by a change to `bus_minutes`.
 - **That the check for closed legs and cutting back are given those trains, days and closures,** and that a closed leg that's found becomes a refusal (8, 9).
 - **That publications, discards and new promises take turns** when they're sent at once.
 - **That passengers' replies don't depend on drafts or discarded alterations (6).** One scene is played with them and without, and every route has to give a passenger the same replies. The known exception is that they use up schedule ids, which shows in those of later schedules.
