@@ -21,3 +21,31 @@ I tried each of these, and the program does what its notes or claims allow.
 - **A report's work grows with the square of one train's schedules.** With 10,000 one-day schedules for a train, it takes 2 s for 4 promises, and fails for 8. That's 27 years of daily changes, so I left it.
 - **A lookup by `at` can get a revision that the passenger didn't,** in the moment between a publication's time and its commit. That lasted 0.3 s for 10,000 schedules.
 - A NUL in a name or a title gets a 400 with no `field`.
+
+## 2027-01-07, review after closures and buses
+I read the spec, the ticket, the code and every claim, and called the built program on Postgres. I tried odd values for the new fields, closures on the first and last dates, the wrong roles, repeats, racing publications, a kill while a season was being saved, four seasons of 5,000 trains through one station, a season under 1,460 closures, and 10,000 cuts of 199 stops. A day-by-day model of my own agreed with 924 random publications of trains, buses, closures and cuts, taken out of order.
+
+D, S, P and "the work" are those of the buses ticket. D runs CITY 08:00, MID 08:10 08:11, JCT 08:20 08:21, BAY 08:30, all March at priority 0. The work closes MID and JCT on 6 March from 08:00 until 12:00.
+
+### Bugs, worst first
+1. **A waiting draft's cuts cut back a bus that was published in the meantime.** Enter the work with `cut_back`, and leave it as a draft. Publish an alteration that withdraws D's schedule, and adds D as a bus with the same stops and dates at priority 0. Then read the draft's report, and publish it with those numbers.
+   - The bus should still run on 6 March, or the draft should be refused. Rule 8 and the ticket say that a bus is never cut back because of a closure, and rule 9 that no run without a closed leg is touched. README.md's Limits admit the gap, but the rules make no exception for it.
+   - It got 200. D became a train from CITY to MID, a train D-2 left JCT, and MID had no departures. The report named only D's promise to P.
+   - A bus `D-2` at priority 0, MID 08:15 to JCT 08:35, vanishes in the same way, and the report says nothing of it.
+   - So does a train that no longer meets the work. If D is replaced by one that leaves at 13:00, that run is lost, and passengers are shown D at 08:00 and D-2 at 08:21. If D is only withdrawn, those two come back. With no promise on D, the report is empty.
+2. **A report fails on a railway with many promises and a year of track work.** Publish 500 trains of 10 stops for a year, and then 104 one-day alterations of all of them, which makes 52,500 schedules. Make 4,000 promises for the year, 8 for each feeder. Enter one draft that cancels every train on 1 January and 25 December, or one that replaces the season.
+   - Each should get its report (rule 5). README.md says that reports have run on 110,000 schedules, and warns only of a train with many thousands. These have 105 each. With a draft for each holiday, a report takes 0.2 s, even for 6,000 promises.
+   - Both reports got 503, "it can't be done now", after 5 s. With 3,000 promises they got 200. With 5,000 or 6,000 every try got that 503, or a 500 for CPU time. So the approver can publish only without a report.
+   - The same happens with 200 trains that each have a schedule for every day of a year, and 1,200 promises.
+
+### For the owner to decide
+I tried each of these, and the program does what its notes or claims allow.
+- **A bus that comes after the cuts may never be shown, with no warning.** Publish the work with `cut_back`. Then replace S's season by a bus at the same priority: it gets 201 and is published, but stays cancelled on 6 March. A bus `D-2` at priority 0 is hidden likewise.
+- **A bus that takes over a cut train needs priority 2, and leaves D-2 running.** At priority 1 it gets `overlap`. At 2, JCT lists both the bus D and the train D-2 at 08:21.
+- **Cancelling a cut train cancels only its first piece.** D-2 is still listed.
+- **Reopening the line brings no train back.** MID still has no departures, though no closure is listed.
+- **A promise onto a cut train is reported as broken though the passenger can still travel,** since the piece that leaves JCT at the same minute is now D-2.
+- **Renaming a station without sending `bus_minutes` wipes the walk.** A connection that lacked a minute then dropped out of the day's broken connections.
+- **An express runs through closed track** if it doesn't stop at two of the closure's stations. One from MID to BAY isn't cut.
+- **One train with a code of 15 characters stops `cut_back` for the whole alteration,** if it would be cut in two.
+- **A lookup that misspells `revision` gets today's timetable,** as with `/closures/…?revison=0`. The reply does say which revision it's from.
