@@ -106,11 +106,13 @@ These hold of the code in src/rail/, for the schedules, closures and promises th
 - **Alterations.** One leaves the schedules that it adds and those that it doesn't withdraw, and no others. It's refused exactly if that has a tie, or if a schedule to withdraw isn't there.
 - **Reports (5).** An alteration's report has each promised connection and day that it leaves broken, unless that was already broken in the same way. It also has each on which the feeder runs neither before nor after it, and the onward train only after. It has nothing else. The trains and days that it asks the database for are enough to make that true of the whole railway.
 - **Comparisons.** Given a train in two timetables, the changes at a station have each departure on the date that went or came, that turned from train to bus or back, or whose time or later arrivals differ. They have no departure that stayed the same. Whether a change is called `added`, `removed` or `altered` is only tested.
-- **Closed legs (8).** A train that's named as running a closed leg really does, by the schedule that wins that day, and that's never a bus. If none is named, none of the trains that were checked has one on the days that were checked. If the railway had none before, it's enough to check the alteration's own trains and those that pass its closures, within a day of its dates. In src/publishing.stet, a publication succeeds only if it has passed the check against the latest revision.
-- **Cuts (9).** When cutting back succeeds, each cut applies only on days when the run that it stands in for has a closed leg. It's one priority above that run, under the train's code or one that has no schedule that day, and has only open legs of it, with the same stations and times. Every such run is outranked by a cut, and each of its open legs is in a cut. No cut has the code of a bus on a day when that bus runs. In src/alterations.stet, no cut is made a bus. Which piece gets which code, that no two cuts tie, and when cutting back is refused are only tested. That each cut is a journey is checked on every call.
+- **Closed legs (8).** A train that's named as running a closed leg really does, and a bus is never named. If none is named, none of the trains that were checked has one on the days that were checked. If the railway had none before, it's enough to check the alteration's own trains and those that pass its closures, within a day of its dates. In src/publishing.stet, every publication first passes that check against the latest revision.
+- **Cuts (8, 9), for the timetable as it stands when the draft is entered.** Every run that has a closed leg is replaced by cuts, and no other run is. The cuts have all of its open legs and no others, with the same stations and times. Each is one priority above the run, under the train's code or one that has no schedule that day. No cut replaces a bus, and in src/alterations.stet none is made a bus.
+  - That isn't checked again when the draft is published. By then its cuts may replace a bus, or a train that no longer meets the work (REVIEWS.md). So if their trains have changed since, discard the draft and enter it again.
+  - Which piece gets which code, that no two cuts tie or repeat a leg, and when cutting back is refused are only tested. That each cut is a journey is checked on every call.
 - **A date's closures.** A closure counts as in force on a date exactly if some of its time is between that date's midnights.
 
-No proof sees what a SQL statement does, or how an answer is turned into a reply.
+No proof sees what a SQL statement does, or how an answer is turned into a reply. Nor does one say that a large request will finish within its time and memory.
 
 ### Checked by the database, at run time
 It refuses these from any route or program, short of one that truncates a table or alters the schema:
