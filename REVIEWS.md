@@ -49,3 +49,25 @@ I tried each of these, and the program does what its notes or claims allow.
 - **An express runs through closed track** if it doesn't stop at two of the closure's stations. One from MID to BAY isn't cut.
 - **One train with a code of 15 characters stops `cut_back` for the whole alteration,** if it would be cut in two.
 - **A lookup that misspells `revision` gets today's timetable,** as with `/closures/…?revison=0`. The reply does say which revision it's from.
+
+## 2027-01-07, second review after closures and buses
+I read the spec, the ticket, the code and every claim, and called the built program on Postgres, looking where the last review didn't. The code hasn't changed since, so its two bugs are still open.
+
+I tried shutting out an account that's busy, requests held open while their token was replaced, slow uploads, a season sent twice at once or after a dropped connection under one `Idempotency-Key`, lost database connections, paging, and empty, repeated and misspelled inputs. For size, I tried 5,000 trains with four weekday patterns and four holidays, 40 discarded seasons, 30 replaced ones, 1,400 revisions, 20 seasons at once, and passengers' lookups during a year's cuts. I also upgraded a database from the release before buses, with 48 random revisions, and 933 replies were the same apart from the new fields.
+
+### Bugs, worst first
+1. **A planner who keeps saving drafts can't be shut out.** With one planner's token, send a season of 5,000 trains with 25 stops over and over, on two connections that start 1.5 s apart. As the admin, send `POST /accounts/2/token` for that planner.
+   - It should get 201, and the old token should then get 401. NOTES.md says "To shut someone out, replace their token", and there's no other way. So someone with a stolen token shouldn't be able to prevent it.
+   - It waited 30 s and got 503, "it can't be done now", three times running. The old token went on working: it saved about 50 more seasons, and discarded a colleague's draft. The replacement got through only once the planner stopped.
+   - Smaller drafts delay it. With 50 trains each, on eight connections, it took 17 s, and 1,442 drafts were saved meanwhile.
+   - One request is enough for the 503. It also came while the planner was saving a single alteration whose 10,000 cuts took 44 s.
+
+### For the owner to decide
+I tried each of these, and the program does what its notes or claims allow.
+- **A report's numbers fit any draft.** Read a harmless draft's empty report, and publish another draft with its numbers, as by mistyping the id. That gets 200, and breaks a connection that the approver was never shown.
+- **The release before buses still runs on an upgraded database, and takes buses for trains.** A copy that's left running, or started again, shows a bus as a train. A `cut_back` that it entered cancelled a published bus, and the new release published that. So stop every old copy before entering a bus.
+- **A leg of no minutes at midnight runs through an unbroken closure.** Close MID and JCT from 00:00 until 24:00 for all of March. A train that leaves MID at 24:00 and reaches JCT at 24:00 isn't refused, and is listed as leaving MID.
+- **On the night that the clocks go forward, a missed connection counts as kept.** A feeder arrives at 01:58, and the onward train leaves at 03:01. If 02:00 becomes 03:00, that's 3 minutes where 5 are needed, but nothing is reported.
+- **A loop that starts a lap later looks as if every lap is late.** Move laps at 08:00, 09:00 and 10:00 to 09:00, 10:00 and 11:00. A passenger for the 09:00 is told that it's now at 10:00, though one still leaves at 09:00.
+- **Publishing slows down as seasons are replaced.** After 30 replacements of 5,000 trains, publishing one train took about 3 s, and after 40 discarded seasons 0.6 s. Nearly all of that is the commit, so it widens the moment in which a lookup by `at` gets a revision that the passenger didn't.
+- **No route lists the accounts.** To shut someone out, the admin has to have kept a note of their id.
