@@ -87,6 +87,15 @@ def cuts(railway):
     return added
 
 
+def runs_of(schedules):
+    """Returns (train, day, priority, stops) for each day of each schedule."""
+    return [(s["train"], day, s["priority"], s["stops"]) for s in schedules for day in DATES if covers(s["calendar"], day)]
+
+
+def are_same_runs(some, others):
+    return sorted(some, key=lambda run: run[:2]) == sorted(others, key=lambda run: run[:2])
+
+
 def legs_run(railway):
     return collections.Counter((day, s.get("is_bus", False), a["station"], a["departure"], b["station"], b["arrival"])
                                for (_, day), s in winners(railway.schedules).items() for a, b in zip(s["stops"], s["stops"][1:]))
@@ -136,8 +145,17 @@ def check_reply(status, reply, expected, after):
         assert (train, datetime.date.fromisoformat(day)) in closed_runs(after), reply
 
 
+def check_cuts_do_no_harm(uncut, after):
+    """However the pieces are made, the railway loses just its closed legs and gains none, and every
+    other run keeps its schedule."""
+    assert not legs_run(after) - legs_run(uncut), "cuts run legs that weren't in the timetable"
+    assert (legs_run(uncut) - legs_run(after)).total() == sum(map(sum, closed_runs(uncut).values()))
+    won, closed = winners(after.schedules), closed_runs(uncut)
+    assert all(won[run] is schedule for run, schedule in winners(uncut.schedules).items() if run not in closed)
+
+
 def enter(railway, alteration):
-    """Returns the draft with its ids and its cuts, or None if it's refused."""
+    """Returns the draft with its ids, and with its cuts after its own schedules, or None if it's refused."""
     expected, uncut = refusal(railway, alteration), applied(railway, alteration)
     if expected == "line_closed" and alteration["cut_back"]:
         expected = None
@@ -153,15 +171,30 @@ def enter(railway, alteration):
     assert shown["schedules"][:own] == [{"is_bus": False, **s, "id": n} for s, n in zip(alteration["schedules"], entered["schedule_ids"])]
     assert shown["closures"] == [{**c, "id": n} for c, n in zip(alteration["closures"], entered["closure_ids"], strict=True)]
     assert shown["reopens"] == sorted((c for c in railway.closures if c["id"] in alteration["reopens"]), key=lambda c: c["id"])
-    got = [(s["train"], day, s["priority"], s["stops"]) for s in shown["schedules"][own:] for day in DATES if covers(s["calendar"], day)]
-    assert sorted(got, key=lambda run: run[:2]) == sorted(cuts(uncut), key=lambda run: run[:2]), alteration
+    assert are_same_runs(runs_of(shown["schedules"][own:]), cuts(uncut)), alteration
 
-    # However the pieces are made, the railway loses just its closed legs, and gains none.
-    draft = {**alteration, "id": entered["id"], "schedules": shown["schedules"], "closures": shown["closures"]}
-    before, after = legs_run(uncut), legs_run(applied(railway, draft))
-    assert refusal(railway, draft) is None and not after - before
-    assert (before - after).total() == sum(map(sum, closed_runs(uncut).values()))
+    draft = {**alteration, "id": entered["id"], "entered_on": railway, "own": own,
+             "schedules": shown["schedules"], "closures": shown["closures"]}
+    assert refusal(railway, draft) is None
+    check_cuts_do_no_harm(applied(railway, {**draft, "schedules": draft["schedules"][:own]}), applied(railway, draft))
     return draft
+
+
+def publish(railway, draft):
+    """Returns the next revision, or None if it's refused."""
+    own, saved_cuts = draft["schedules"][:draft["own"]], draft["schedules"][draft["own"]:]
+    uncut, after = applied(railway, {**draft, "schedules": own}), applied(railway, draft)
+    status, reply = server.call("POST", f"/alterations/{draft['id']}/publish", token=approver)
+    if status == 200:
+        check_cuts_do_no_harm(uncut, after)
+
+    expected = refusal(railway, draft)
+    if not expected and draft["cut_back"] and not are_same_runs(runs_of(saved_cuts), cuts(uncut)):
+        expected = "cuts_out_of_date"
+    check_reply(status, reply, expected, after)
+    seen[f"publishing: {expected}"] += 1
+    seen["cuts published after a wait"] += not expected and bool(saved_cuts) and draft["entered_on"] is not railway
+    return None if expected else after
 
 
 def check_closures_on(date, revision):
@@ -182,17 +215,14 @@ with running() as server:
         if any(alteration[part] for part in ["schedules", "closures", "withdraws", "reopens"]):
             waiting += filter(None, [enter(railway, alteration)])
         if waiting and rng.random() < 0.5 + len(waiting) / 10:
-            draft = waiting.pop(rng.randrange(len(waiting)))
-            expected, after = refusal(railway, draft), applied(railway, draft)
-            check_reply(*server.call("POST", f"/alterations/{draft['id']}/publish", token=approver), expected, after)
-            seen[f"publishing: {expected}"] += 1
-            if not expected:
+            after = publish(railway, waiting.pop(rng.randrange(len(waiting))))
+            if after:
                 revisions.append(after)
                 as_trains = Railway([{**s, "is_bus": False} for s in after.schedules], after.closures)
                 seen["bus through the work"] += bool(closed_runs(as_trains))
         check_closures_on(rng.choice(DATES), rng.randrange(len(revisions)))
 
-    # Three answers to an entry and four to a publication, 0 to 3 pieces, a code that was taken, and
-    # a bus that runs where a train couldn't.
-    assert len(+seen) == 3 + 4 + 4 + 1 + 1, seen
+    # Three answers to an entry and five to a publication, 0 to 3 pieces, a code that was taken, a
+    # bus that runs where a train couldn't, and cuts that were still right in a later revision.
+    assert len(+seen) == 3 + 5 + 4 + 1 + 1 + 1, seen
     print(dict(seen))
