@@ -70,6 +70,7 @@ curl -s -w '\n' 127.0.0.1:8080/closures/2027-03-28
 - **Times** count from the start of the operating day that the train is planned for, so `24:10` is ten past midnight, and the latest is `47:59`. That goes for a first departure too, so a `23:55` can be held until `24:05`. A departure list shows the time on the clock, with the train's `operating_day`.
 - **Closures** name 2 to 200 `stations`, and a `calendar` that spans at most 366 days. `from` and `until` count from each of its days, as a stop's times do. A leg, from one stop of a train to its next, is closed if both stops are in one closure, and it leaves before `until` and arrives after `from`, whichever day the train set out. Entering or publishing an alteration that would leave a train running one gets `line_closed`, which names a train and its operating day. Reopening withdraws no schedule.
 - **Cutting back.** With `"cut_back": true`, entering adds the schedules that clear every closure, after the planner's own. A run loses its closed legs. The first piece that's left keeps the train's code, and later pieces of `D` run as `D-2`, `D-3` and so on, skipping any code that has a schedule that day. With no piece left, it's cancelled. Each has a priority one above the schedule that was cut, and a later piece keeps none of the train's promises. If a code would be too long, a priority too high or the draft too large, entering gets 400 for `cut_back`.
+- **Cuts are out of date** if entering the draft afresh would now give others on any day, in code, priority or stops. Publishing it then gets `cuts_out_of_date`, with or without a report, unless another refusal applies. It stays a draft, so discard it and enter it again.
 - **Buses.** A schedule with `"is_bus": true` goes by road, so none of its legs is closed, and it's never cut back. Otherwise it counts as a train. It may have a code of its own, or run under a train's at a higher priority, and then that train's promises apply to it. A cancellation can't be a bus. `is_bus` is shown in a run, a departure, both sides of a change and an alteration's schedules. A departure that turns from train to bus, or back, is `altered`.
 - **The time to change** is a station's `transfer_minutes`. Between a train and a bus, in either direction, it's that plus the station's `bus_minutes`, which is from 0 to 1440, and is 0 if it's left out.
 - **Earlier timetables.** A run, a departure list or a list of closures says which `revision` it's from. Pass `?revision=3`, or a time as in `?at=2027-03-01T09:00:00Z`, to see it as it stood. `changes` needs one of those.
@@ -77,14 +78,15 @@ curl -s -w '\n' 127.0.0.1:8080/closures/2027-03-28
 - **A broken connection's** `reason` is `feeder_does_not_run`, `feeder_does_not_stop`, `onward_does_not_run`, `onward_does_not_stop`, `too_little_time` or `too_long_a_wait`, whichever of those applies first. The last two have `minutes_to_change`. `too_little_time` also has `minutes_needed`, and `too_long_a_wait` has `longest_wait_minutes`.
 - **An alteration's report** has the days that it breaks, or leaves broken in another way, as when `minutes_needed` changes. It also has those on which it begins to run the onward train while the feeder still doesn't run, as when a season forgets a feeder. `was_kept` is false if the day was already broken, as it is before a season's trains exist.
 - **A report is out of date** if another alteration has been published, or if the draft breaks a connection whose promise, transfer time or `bus_minutes` is newer than the report. Read it again, and pass its new numbers. With `against_revision` alone, the report is taken to be as old as the draft. With neither number, the draft is published whatever it breaks. Any other name in the query gets 400, and so does any body but `{}`.
-- **Errors** have an `error`, and most 400s name a `field`. A 409's `code` is `overlap`, `not_published`, `line_closed`, `not_a_draft`, `timetable_changed`, `promises_changed` or `token_is_a_setting`. To retry a write safely, send an `Idempotency-Key` header.
+- **Errors** have an `error`, and most 400s name a `field`. A 409's `code` is `overlap`, `not_published`, `line_closed`, `cuts_out_of_date`, `not_a_draft`, `timetable_changed`, `promises_changed` or `token_is_a_setting`. To retry a write safely, send an `Idempotency-Key` header.
 - **Sizes.** A code has up to 16 capital letters, digits and hyphens. An alteration has up to 8 MiB, 100 closures and 10,000 schedules, of up to 200 stops each. Its cuts count among those schedules. A report may use 1 GiB, since it loads every schedule within the alteration's dates for its trains and their connections. So may entering or publishing an alteration that has a closure within its dates. They've been run on 110,000 schedules of 25 stops, and will fail at some larger size. The lists of stations, connections and alterations come in pages: pass a reply's `next` as `?after=`.
 
 ## Limits
 - **Times go by the clock's face,** and every day counts as 24 hours. On a night when the clocks change, a wait that spans the change is an hour shorter or longer than reported.
 - **The service has no map.** An express that passes through a closed stretch without stopping isn't noticed, so it needs a closure between its own stops.
-- **Cuts are worked out once,** when the draft is entered, and are then ordinary schedules. They stay, with their old times, if the line is reopened or the schedule that was cut is withdrawn or outranked. So withdraw them along with the closure or the season, or a `D-2` may go on running beside its replacement.
-- **A bus doesn't clear away cuts.** One that takes over a train which has been cut back needs a priority above the cut's, and `D-2` goes on running beside it. So withdraw the cuts in the bus's alteration. A draft's cuts also take no account of a bus that's published after it was entered, and may outrank it.
+- **Published cuts are ordinary schedules.** They stay, with their old times, if the line is reopened or the schedule that was cut is withdrawn or outranked. So withdraw them along with the closure or the season, or a `D-2` may go on running beside its replacement.
+- **A bus doesn't clear away cuts.** One that takes over a train which has been cut back needs a priority above the cut's, and `D-2` goes on running beside it. So withdraw the cuts in the bus's alteration.
+- **A draft that was saved by a release without `cuts_out_of_date` is published with the cuts that it has,** since nothing says which of its schedules they are. They may replace a bus or a retimed train, so discard any such draft that was entered with `cut_back`, and enter it again.
 - **Cuts share a schedule only while they repeat weekly.** The same closure every weekend for a year takes one schedule for each piece of a train. A different one each weekend takes 52 times as many, so a season over those may have to be entered in parts.
 - **Checking and cutting try each closed train on each closed day,** and get 20 s of CPU time. Cutting 5,000 trains for a year, or 200 for a century, takes about 4 s of it. Saving the most cuts, with 200 stops each, takes a minute and a half.
 - **The approver decides.** They may publish an alteration that breaks connections, and may publish without naming a report.
@@ -107,8 +109,8 @@ These hold of the code in src/rail/, for the schedules, closures and promises th
 - **Reports (5).** An alteration's report has each promised connection and day that it leaves broken, unless that was already broken in the same way. It also has each on which the feeder runs neither before nor after it, and the onward train only after. It has nothing else. The trains and days that it asks the database for are enough to make that true of the whole railway.
 - **Comparisons.** Given a train in two timetables, the changes at a station have each departure on the date that went or came, that turned from train to bus or back, or whose time or later arrivals differ. They have no departure that stayed the same. Whether a change is called `added`, `removed` or `altered` is only tested.
 - **Closed legs (8).** A train that's named as running a closed leg really does, and a bus is never named. If none is named, none of the trains that were checked has one on the days that were checked. If the railway had none before, it's enough to check the alteration's own trains and those that pass its closures, within a day of its dates. In src/publishing.stet, every publication first passes that check against the latest revision.
-- **Cuts (8, 9), for the timetable as it stands when the draft is entered.** Every run that has a closed leg is replaced by cuts, and no other run is. The cuts have all of its open legs and no others, with the same stations and times. Each is one priority above the run, under the train's code or one that has no schedule that day. No cut replaces a bus, and in src/alterations.stet none is made a bus.
-  - That isn't checked again when the draft is published. By then its cuts may replace a bus, or a train that no longer meets the work (REVIEWS.md). So if their trains have changed since, discard the draft and enter it again.
+- **Cuts (8, 9).** Every run that has a closed leg is replaced by cuts, and no other run is. The cuts have all of its open legs and no others, with the same stations and times. Each is one priority above the run, under the train's code or one that has no schedule that day. No cut replaces a bus, and in src/alterations.stet none is made a bus.
+  - A draft's cuts count as still right exactly if they have the same codes, priorities and stops as fresh ones on every day. They then touch only runs that have a closed leg now, keep those runs' times and replace no bus. In src/publishing.stet, every draft that's recorded as cut back first has its cuts checked against the latest revision.
   - Which piece gets which code, that no two cuts tie or repeat a leg, and when cutting back is refused are only tested. That each cut is a journey is checked on every call.
 - **A date's closures.** A closure counts as in force on a date exactly if some of its time is between that date's midnights.
 
@@ -126,7 +128,7 @@ It doesn't check that saved stops make a journey or keep out of closures, or sto
 ### Only tested
 - **All of the SQL,** so roles, publishing all at once, reading earlier revisions (6, 7), and returning the rows that a report asks for.
 - **That a report is given the right revision and every promise,** and that a publication is refused if its report is out of date or misnamed (5), including by a change to `bus_minutes`.
-- **That the check for closed legs and cutting back are given those trains, days and closures,** and that a closed leg that's found becomes a refusal (8, 9).
+- **That the check for closed legs and cutting back are given those trains, days and closures,** that a draft's cuts are told from its own schedules, and that a closed leg or a difference in cuts that's found becomes a refusal (8, 9).
 - **That publications, discards and new promises take turns** when they're sent at once.
 - **That passengers' replies don't depend on drafts or discarded alterations (6).** One scene is played with them and without, and every route has to give a passenger the same replies. The known exception is that they use up schedule ids, which shows in those of later schedules.
 - **Which trains and days are loaded** for a run, a departure list, a comparison, a date's closures and a day's broken connections.

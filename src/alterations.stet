@@ -26,9 +26,8 @@ import ./stored
 pub fn add_routes(edit router: http.Router<Text>) {
   router.read("GET /alterations", list_alterations)
 
-  // A season's timetable is one alteration. Its cuts may have two million stops, which take over a
-  // minute to save.
-  router.with(http.Options { ..safety.limits, max_body: 8 << 20, time_limit: 3m }, large => {
+  // A season's timetable is one alteration.
+  router.with(http.Options { ..safety.limits, max_body: 8 << 20 }, large => {
     large.change("POST /alterations", enter)
   })
 
@@ -95,19 +94,21 @@ fn enter(planner: Planner, edit tx: Tx, new: NewAlteration) -> Created<Entered> 
   reopened = reviews.closures_to_reopen(edit tx, new.reopens.keys(), latest)
 
   // Publishing checks these again, since other drafts may be published first.
-  var proposal = Proposal { added, withdrawn, closures, reopened }
+  var proposal = Proposal { added, withdrawn, closures, reopened }, cut_count: Int? = none
   reviews.check_against(edit tx, proposal, latest)
   if new.cut_back {
     needed = safety.cut_back(edit tx, proposal, latest, room: max_schedules - new.schedules.size)
     proposal.added.append(cut_schedules(edit tx, needed))
+    cut_count = needed.size
   } else {
     safety.check_against(edit tx, proposal, latest)
   }
 
   promise_version = revisions.promise_version(edit tx)
   id = row.required(tx.execute_one<Int>("""
-    insert into {access.drafts_for_planner(planner)} (title, entered_by, promise_version_at_entry)
-    values ({new.title}, {planner.account_id}, {promise_version}) returning id
+    insert into {access.drafts_for_planner(planner)}
+      (title, entered_by, promise_version_at_entry, cut_count)
+    values ({new.title}, {planner.account_id}, {promise_version}, {cut_count}) returning id
     """))
   stored.add_schedules(edit tx, planner, id, proposal.added)
   stored.add_withdrawals(edit tx, planner, id, proposal.withdrawn)

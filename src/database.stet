@@ -309,5 +309,11 @@ pub Migrations is db.Schema {
           execute function take_promise_version()
         """,
     ),
+    // How many of a draft's schedules, the last ones, are cuts. It's null without cut_back, and for
+    // a draft from before this step.
+    db.step(
+      "add_cut_count_to_alteration",
+      "alter table alteration add cut_count integer check (cut_count >= 0)",
+    ),
   ]
 }

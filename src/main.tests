@@ -2097,6 +2097,23 @@ test "cuts that are published at the same time as a bus never come after it" {
   })
 }
 
+test "a draft from before cuts were counted is published with the cuts that it has" {
+  inserts: List<Sql> = [
+    """
+      insert into alteration (title, entered_by) values ('Old', 1);
+      insert into schedule values (1, 1, 'S', '2027-03-06', '2027-03-06', array['sat'], 1);
+      insert into closure
+        values (1, 1, array['MID', 'JCT'], '08:00', '12:00', '2027-03-06', '2027-03-06', array['sat'])
+      """,
+  ]
+
+  // These are the steps up to bus_minutes_take_version. The server runs the rest.
+  test_db.run(main, database.Migrations.steps[..40], inserts: inserts, () => {
+    expect add_account("ann", "approver").post("/alterations/1/publish", "").status() == 200
+    expect run_on("S", 6).text_at("status") == "cancelled"
+  })
+}
+
 // ## Every route
 
 fn set_up_colleagues(name: Str) -> Customer {

@@ -75,6 +75,13 @@ fn Condition.promises_seen(self, edit tx: Tx, caller: SignedIn<Text>, id: Int) -
   seen
 }
 
+// Returns none unless it was entered with cut_back.
+fn count_of_cuts(edit tx: Tx, caller: SignedIn<Text>, id: Int) -> Size? {
+  tx.one<Size>(
+    "select cut_count from {access.alterations(caller)} where id = {id} and cut_count is not null"
+  )
+}
+
 data Published is Json, Row { revision: Int, published_at: Moment }
 
 // Of two publications at once, one waits for the other, and is then checked against it.
@@ -94,6 +101,20 @@ fn publish(
           identical(checked, proposal) and revision == latest
         }
       }
+    }
+  }
+
+  // And so are its cuts, if it was entered with cut_back.
+  claim if succeeds {
+    any count_of_cuts(_, _, counted_id) returned counted {
+      counted_id == id
+        and (counted is none or any revisions.latest(_) returned latest {
+          any reviews.read(_, _, _) returned proposal {
+            any safety.check_cuts(_, checked, revision, count) returned _ {
+              identical(checked, proposal) and revision == latest and counted == some(count)
+            }
+          }
+        })
     }
   }
 
@@ -123,6 +144,9 @@ fn publish(
   // Another alteration may have reopened them since this one was entered.
   _ = reviews.closures_to_reopen(edit tx, proposal.reopened.map(closure => closure.id), latest)
   safety.check_against(edit tx, proposal, latest)
+  if count_of_cuts(edit tx, approver.caller, id) is some(count) {
+    safety.check_cuts(edit tx, proposal, latest, count)
+  }
 
   // A later revision never has an earlier time, even if the clock is put back.
   previous =

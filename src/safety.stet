@@ -15,8 +15,9 @@ import ./refusals
 import ./stored
 
 // For a route that calls these functions. They load as much as a report does, and then try each
-// train on each closed day.
-pub const limits = http.Options { cpu: 20s, memory: 1 << 30 }
+// train on each closed day. Cuts may have two million stops, which take over a minute to save, and
+// are worked out again when they're published.
+pub const limits = http.Options { cpu: 20s, memory: 1 << 30, time_limit: 3m }
 
 // The closures that an alteration would leave, and the trains that it could put on them.
 data Risk { worksites: Worksites, scope: Scope }
@@ -60,12 +61,35 @@ pub fn check_against(edit tx: Tx, proposal: Proposal, revision: Int) {
 // Returns the schedules that it needs in order to pass that check. Fails with 400 if they can't be
 // made, or if there would be more than `room`.
 pub fn cut_back(edit tx: Tx, proposal: Proposal, revision: Int, room: Size) -> List<Cut> {
+  cuts_needed(edit tx, proposal, revision, room) catch CannotCut(reason) {
+    fail refusals.invalid("cut_back", explain(reason))
+  }
+}
+
+// Fails with 409 unless its last `cut_count` schedules are what cutting back the rest would now
+// give. However many schedules that would take, only their runs count.
+pub fn check_cuts(edit tx: Tx, take proposal: Proposal, revision: Int, cut_count: Size) {
+  var uncut = proposal
+  saved = uncut.added.split_off(uncut.added.size - cut_count).map(cuts.of)
+  needed = cuts_needed(edit tx, uncut, revision, Size.largest()) catch CannotCut(_) {
+    fail cuts_out_of_date()
+  }
+
+  if not cuts.are_alike(saved, needed) { fail cuts_out_of_date() }
+}
+
+fn cuts_needed(edit tx: Tx, proposal: Proposal, revision: Int, room: Size) -> List<Cut> {
   Risk { worksites, scope } = risk_of(edit tx, proposal, revision) else return []
   trains = scope.trains + stored.trains_numbered_after(edit tx, revision, scope)
   timetable = timetable_left(edit tx, proposal, revision, Scope { ..scope, trains })
-  cuts.clearing(worksites, timetable, room) catch reason {
-    fail refusals.invalid("cut_back", explain(reason))
-  }
+  cuts.clearing(worksites, timetable, room)
+}
+
+fn cuts_out_of_date() -> error.Error {
+  error.conflict(
+    "cutting back would now give other schedules, so discard it and enter it again",
+    code: "cuts_out_of_date",
+  )
 }
 
 fn explain(reason: CannotCut) -> error.Sentence {

@@ -142,3 +142,27 @@ pub fn covering(days: [DayNumber]) -> List<Calendar> {
 
   calendars
 }
+
+// Returns whether both lists have the same days, however those are shared among their calendars.
+pub fn have_same_days(these: [Calendar], those: [Calendar]) -> Bool {
+  claim result == every day: DayNumber { has_day(these, day) == has_day(those, day) }
+
+  these == those or days_in(these) == days_in(those)
+}
+
+pub spec fn has_day(calendars: [Calendar], day: Int) -> Bool {
+  any calendar in calendars { calendar.covers(day) }
+}
+
+fn days_in(calendars: [Calendar]) -> Set<Int> {
+  claim every day: Int { result.has(day) == has_day(calendars, day) }
+
+  var days = Set<Int>()
+  for calendar in calendars {
+    for day in calendar.first_day.number..calendar.last_day.number + 1 {
+      if calendar.covers(day) { days.add(day) }
+    }
+  }
+
+  days
+}

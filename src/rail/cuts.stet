@@ -11,6 +11,11 @@ import ./trains { Train }
 // A schedule that has no id yet.
 pub data Cut { train: Code, calendar: Calendar, priority: Priority, stops: List<Stop> }
 
+pub fn of(schedule: Schedule) -> Cut {
+  Schedule { train, calendar, priority, stops, .. } = schedule
+  Cut { train, calendar, priority, stops }
+}
+
 // The first two name the train that can't be cut back.
 pub type CannotCut = code_too_long(Code) | priority_too_high(Code) | too_many_schedules
 
@@ -290,5 +295,77 @@ pub proof fn spares_buses(
       and cut.calendar.covers(day)
       and timetable.train(cut.train).schedule_on(day) is some(outranked) {
     not outranked.is_bus
+  }
+}
+
+// ## Cuts that have waited
+
+// All of a cut but its days.
+data Working { train: Code, priority: Priority, stops: List<Stop> }
+
+spec fn has_working(cuts: [Cut], working: Working, day: Int) -> Bool {
+  any cut in cuts {
+    Working { train: cut.train, priority: cut.priority, stops: cut.stops } == working
+      and cut.calendar.covers(day)
+  }
+}
+
+fn calendars_by_working(cuts: [Cut]) -> Map<Working, List<Calendar>> {
+  claim every working: Working, day: DayNumber {
+    has_working(cuts, working, day)
+      == (result.get(working) is some(listed) and calendars.has_day(listed, day))
+  }
+
+  var grouped = Map<Working, List<Calendar>>()
+  for cut in cuts {
+    Cut { train, calendar, priority, stops } = cut
+    grouped.get_or_insert(Working { train, priority, stops }, []).push(calendar)
+  }
+
+  grouped
+}
+
+// Returns whether they have the same codes, priorities and stops on every day. Their calendars may
+// differ, as they do once a train's schedule has been split in two.
+pub fn are_alike(these: [Cut], those: [Cut]) -> Bool {
+  claim result == every working: Working, day: DayNumber {
+    has_working(these, working, day) == has_working(those, working, day)
+  }
+
+  (ours, theirs) = (calendars_by_working(these), calendars_by_working(those))
+  ours.all((working, listed) => calendars.have_same_days(listed, theirs.get(working) else []))
+    and theirs.all((working, listed) => ours.has(working) or calendars.have_same_days(listed, []))
+}
+
+// Cuts that are alike to those needed now touch only runs that have a closed leg now, and keep
+// those runs' times. So they replace no bus.
+pub proof fn still_right(
+  worksites: Worksites,
+  published: [Schedule],
+  room: Size,
+  saved: [Cut],
+  cut: Cut,
+  day: DayNumber,
+) {
+  claim if Timetable.of(published) returns timetable
+      and clearing(worksites, timetable, room) returns needed
+      and are_alike(saved, needed)
+      and saved.has(cut)
+      and cut.calendar.covers(day) {
+    (any _, train in timetable.trains {
+      train.schedule_on(day) is some(schedule)
+        and has_closed_leg(worksites.closures, schedule, day)
+        and stands_in(cut, schedule, day, worksites.closures, timetable)
+    }) and not (timetable.train(cut.train).schedule_on(day) is some(outranked) and outranked.is_bus)
+  } by {
+    if Timetable.of(published) returns timetable
+        and clearing(worksites, timetable, room) returns needed
+        and are_alike(saved, needed)
+        and saved.has(cut)
+        and cut.calendar.covers(day) {
+      working = Working { train: cut.train, priority: cut.priority, stops: cut.stops }
+      prove has_working(saved, working, day)
+      prove has_working(needed, working, day)
+    }
   }
 }

@@ -33,3 +33,23 @@ test "weekends that are closed one at a time share their schedules, if there's r
     == List.filled(2, in_march(6, 21, [:sat, :sun]))
   expect cuts_in_march(season, closures, room: 1) fails :too_many_schedules
 }
+
+test "cuts are alike if they have the same runs, however their days are grouped" {
+  piece: Text = "A - 08:00, B 08:10 -"
+  saturdays = cut("T1", in_march(6, 20, [:sat]), piece)
+  split = [cut("T1", in_march(13, 26, [:sat]), piece), cut("T1", in_march(6, 6), piece)]
+  expect are_alike([saturdays], split) and are_alike(split, [saturdays])
+
+  others: List<List<Cut>> = [
+    [],
+    copy split[..1],
+    [saturdays, cut("T1", in_march(27, 27), piece)],
+    [saturdays, cut("T2", in_march(6, 6), "")],
+    [Cut { ..copy saturdays, train: "T1-2" }],
+    [Cut { ..copy saturdays, priority: 2 }],
+    [Cut { ..copy saturdays, stops: stops("A - 08:00, B 08:11 -") }],
+  ]
+  for other in others {
+    expect not are_alike([saturdays], other) and not are_alike(other, [saturdays])
+  }
+}
