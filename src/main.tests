@@ -537,6 +537,37 @@ test "a row that's added while its draft is being published can't slip into hist
   })
 }
 
+// Returns whether a transaction has written to that table, and hasn't committed.
+fn is_saving_to(table_name: Str) -> Bool {
+  not test_db.rows("""
+    select 1 from pg_locks
+    where relation::regclass::text = {table_name} and mode = 'RowExclusiveLock'
+      and database = (select oid from pg_database where datname = current_database())
+    """)
+    .is_empty()
+}
+
+test "a token is replaced without waiting for what its account is saving" {
+  saves: List<(Int, Sql)> = [
+    (2, "insert into alteration (title, entered_by) values ('Slow', 2)"),
+    (3, publish_directly(1, 1)),
+  ]
+
+  (account, save) = saves[each(0..saves.size)]
+  with_railway(railway => {
+    _ = railway.draft([schedule("T1", in_march(1, 31), 0, morning)])
+    tasks.each_index(2, task => {
+      if task == 0 {
+        expect rule_against([copy save] + List.filled_by(200, _ => idle_statement)) is none
+      } else {
+        while not is_saving_to("alteration") { wait(1ms) }
+        expect admin().post("/accounts/{account}/token", "").status() == 201
+        expect is_saving_to("alteration")
+      }
+    })
+  })
+}
+
 // ## Departure lists
 
 // Returns a line for each departure, such as "00:06 N1 to C".
@@ -856,16 +887,6 @@ test "a report is out of date once the draft would break a new promise or transf
   })
 }
 
-// Returns whether a transaction has taken a version of the promises, and hasn't committed it.
-fn is_saving_a_version() -> Bool {
-  not test_db.rows("""
-    select 1 from pg_locks
-    where relation = 'promise_version'::regclass and mode = 'RowExclusiveLock'
-      and database = (select oid from pg_database where datname = current_database())
-    """)
-    .is_empty()
-}
-
 test "a publication waits for a promise or a transfer time that's being saved" {
   changes: List<Sql> = [
     "insert into promise values (9, 'B', 'T1', 'T3', '2027-03-01', '2027-03-31', array['sat'], 0, 1, 1)",
@@ -879,7 +900,7 @@ test "a publication waits for a promise or a transfer time that's being saved" {
     outcomes = tasks.map_index(2, task => {
       if task == 1 {
         // Publishing first would be a fair order too, but isn't the one that's tested here.
-        while not is_saving_a_version() { wait(1ms) }
+        while not is_saving_to("promise_version") { wait(1ms) }
         return railway.publish_as_reviewed(id, report).text_at("code")
       }
 
@@ -1936,7 +1957,7 @@ test "a publication waits for a walk that's being saved" {
     report = railway.broken_by(id)
     outcomes = tasks.map_index(2, task => {
       if task == 1 {
-        while not is_saving_a_version() { wait(1ms) }
+        while not is_saving_to("promise_version") { wait(1ms) }
         return railway.publish_as_reviewed(id, report).text_at("code")
       }
 
