@@ -568,6 +568,36 @@ test "a token is replaced without waiting for what its account is saving" {
   })
 }
 
+// Returns how many transactions are waiting for a lock.
+fn count_waiting() -> Int {
+  test_db.rows("""
+    select pid from pg_stat_activity
+    where datname = current_database() and cardinality(pg_blocking_pids(pid)) > 0
+    """).size
+}
+
+test "a token is replaced while its account's requests hold every connection that they can" {
+  (account, ending) = each((2, "discard"), (3, "discard"), (3, "publish"))
+  with_railway(railway => {
+    id = railway.draft([schedule("T1", in_march(1, 31), 0, morning)])
+    busy = if account == 2 { railway.planner } else { railway.approver }
+    long_turn: List<Sql> = ["update promise_version set latest = latest"]
+    tasks.each_index(22, task => {
+      if task == 0 {
+        expect rule_against(long_turn + List.filled_by(400, _ => idle_statement)) is none
+      } else if task == 1 {
+        // Transactions may use 14 of the 16.
+        while count_waiting() < 14 { wait(1ms) }
+        expect admin().post("/accounts/{account}/token", "").status() == 201
+        expect busy.get("/alterations").status() == 401 and count_waiting() == 14
+      } else {
+        while not is_saving_to("promise_version") { wait(1ms) }
+        _ = busy.post("/alterations/{id}/{ending}", "")
+      }
+    })
+  })
+}
+
 // ## Departure lists
 
 // Returns a line for each departure, such as "00:06 N1 to C".
