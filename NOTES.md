@@ -13,6 +13,7 @@ None.
 7. The timetable that a passenger looked up can always be shown again as it stood, with its closures.
 8. No published timetable has a train running a closed leg, in whatever order drafts are published. A bus has no closed legs, so it's never refused or cut back because of a closure.
 9. Cutting back loses no open leg, changes no time, and touches no run that has no closed leg. That's so when the draft is published, and not just when it's entered, so its cuts never replace a bus.
+10. Nothing that an account does can keep its token from being replaced.
 
 ## Other rules
 - A schedule's, a closure's or a promise's calendar has to cover at least one day. Dates in the past are allowed.
@@ -40,4 +41,5 @@ None.
 - A draft's cuts are compared with fresh ones day by day, so they're still right if they would now only be grouped into other schedules, even into more than 10,000. If a code would now be too long or a priority too high, they're out of date.
 - A priority is too high for `cut_back` only if it's already the largest, 9223372036854775807.
 - A day's broken connections at a station that doesn't exist get 404. A `station` that isn't a code at all, such as `jct`, gets 400.
+- An account's drafts that have a closure near their dates are entered one at a time, so one may wait for the same account's last.
 - A station can't be deleted, and an account's role can't be changed. To shut someone out, replace their token. Account 1's only token is `ADMIN_TOKEN`, which is replaced by changing that setting.

@@ -78,6 +78,7 @@ curl -s -w '\n' 127.0.0.1:8080/closures/2027-03-28
 - **A broken connection's** `reason` is `feeder_does_not_run`, `feeder_does_not_stop`, `onward_does_not_run`, `onward_does_not_stop`, `too_little_time` or `too_long_a_wait`, whichever of those applies first. The last two have `minutes_to_change`. `too_little_time` also has `minutes_needed`, and `too_long_a_wait` has `longest_wait_minutes`.
 - **An alteration's report** has the days that it breaks, or leaves broken in another way, as when `minutes_needed` changes. It also has those on which it begins to run the onward train while the feeder still doesn't run, as when a season forgets a feeder. `was_kept` is false if the day was already broken, as it is before a season's trains exist.
 - **A report is out of date** if another alteration has been published, or if the draft breaks a connection whose promise, transfer time or `bus_minutes` is newer than the report. Read it again, and pass its new numbers. With `against_revision` alone, the report is taken to be as old as the draft. With neither number, the draft is published whatever it breaks. Any other name in the query gets 400, and so does any body but `{}`.
+- **A new token** ends the last one at once, however busy its account is. A request that's already under way may still finish, and saves all of its changes or none.
 - **Errors** have an `error`, and most 400s name a `field`. A 409's `code` is `overlap`, `not_published`, `line_closed`, `cuts_out_of_date`, `not_a_draft`, `timetable_changed`, `promises_changed` or `token_is_a_setting`. To retry a write safely, send an `Idempotency-Key` header.
 - **Sizes.** A code has up to 16 capital letters, digits and hyphens. An alteration has up to 8 MiB, 100 closures and 10,000 schedules, of up to 200 stops each. Its cuts count among those schedules. A report may use 1 GiB, since it loads every schedule within the alteration's dates for its trains and their connections. So may entering or publishing an alteration that has a closure within its dates. They've been run on 110,000 schedules of 25 stops, and will fail at some larger size. The lists of stations, connections and alterations come in pages: pass a reply's `next` as `?after=`.
 
@@ -130,9 +131,10 @@ It doesn't check that saved stops make a journey or keep out of closures, or sto
 - **That a report is given the right revision and every promise,** and that a publication is refused if its report is out of date or misnamed (5), including by a change to `bus_minutes`.
 - **That the check for closed legs and cutting back are given those trains, days and closures,** that a draft's cuts are told from its own schedules, and that a closed leg or a difference in cuts that's found becomes a refusal (8, 9).
 - **That publications, discards and new promises take turns** when they're sent at once.
+- **That a token is replaced while its account is saving,** or is asking for every connection to the database or every core (10).
 - **That passengers' replies don't depend on drafts or discarded alterations (6).** One scene is played with them and without, and every route has to give a passenger the same replies. The known exception is that they use up schedule ids, which shows in those of later schedules.
 - **Which trains and days are loaded** for a run, a departure list, a comparison, a date's closures and a day's broken connections.
 - **That a station which doesn't exist is refused,** wherever a request names it.
 - Reading dates and times, what makes a closure valid, how few calendars cuts take, a promise's default longest wait, a departure's destination, which of the other reasons is given for a broken connection, that nothing is listed twice, and the order and form of replies.
 
-test/model.py and test/closures_model.py compare the server with plain models that try every day, test/two_copies.py races two servers, test/large.py runs 5,000 trains and the largest requests, test/weekends.py closes their line for a year, and test/busy.py saves a season among other writes. slow/history.py tries that railway after a year of track work and closures. The gate leaves it out, so run it with `PROGRAM`, a free `PORT` and the `DATABASE_URL` of an empty database.
+test/model.py and test/closures_model.py compare the server with plain models that try every day, test/two_copies.py races two servers, test/large.py runs 5,000 trains and the largest requests, test/weekends.py closes their line for a year, test/busy.py saves a season among other writes, and test/shut_out.py replaces a busy planner's token. slow/history.py tries that railway after a year of track work and closures. The gate leaves it out, so run it with `PROGRAM`, a free `PORT` and the `DATABASE_URL` of an empty database.

@@ -213,3 +213,11 @@ pub fn promise_version() -> sql.Rows<PromiseVersion> { PromiseVersion.rows().rea
 pub fn wait_for_turn(edit tx: Tx) {
   _ = row.required(tx.one<Int>("select latest from {PromiseVersion.rows()} for update"))
 }
+
+// Until this transaction ends, any other of the same account's that calls this has to wait.
+pub fn wait_for_own_turn(edit tx: Tx) {
+  account = tx.actor().id
+  _ = tx.execute_and_count(
+    "select pg_advisory_xact_lock(hashtext(current_schema()), hashtext({account}))"
+  )
+}

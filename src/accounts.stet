@@ -12,8 +12,9 @@ import ./access { Role }
 pub fn add_routes(edit router: http.Router<Text>) {
   router.change("POST /accounts", add_account)
 
-  // A token is never stored, so a retry can't be sent the same one. It gets a new one.
-  router.change("POST /accounts/:id/token", replace_token, key: :ignored)
+  // A token is never stored, so a retry can't be sent the same one. It gets a new one. This isn't
+  // a `change`, since a busy account can hold every connection that transactions may use.
+  router.write("POST /accounts/:id/token", replace_token)
 }
 
 type Name = Text where 1 <= it.char_count() <= 100
@@ -29,13 +30,13 @@ fn add_account(admin: Staff<Text>, edit tx: Tx, new: NewAccount) -> Created<Adde
 }
 
 // The account's last token stops working. `must_change` fails with 404 if no row matches.
-fn replace_token(admin: Staff<Text>, edit tx: Tx, id: Int) -> http.Response {
+fn replace_token(admin: Staff<Text>, id: Int) -> http.Response {
   if id == access.first_admin_id {
     fail error.conflict("to replace this token, change ADMIN_TOKEN", code: "token_is_a_setting")
   }
 
   token = auth.new_token()
-  tx.must_change(
+  _ = db.must_change(
     "update {access.accounts_for_admin(admin)} set token_hash = {token.hash} where id = {id}"
   )
   http.json_with_token(201, "token", token)

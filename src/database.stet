@@ -315,5 +315,14 @@ pub Migrations is db.Schema {
       "add_cut_count_to_alteration",
       "alter table alteration add cut_count integer check (cut_count >= 0)",
     ),
+    // Postgres takes a unique column for a key, and a key can't change while any transaction is
+    // saving a row that refers to the account. A partial index is as strict, but makes no key.
+    db.step(
+      "token_is_not_a_key",
+      """
+        create unique index account_by_token on account (token_hash) where token_hash is not null;
+        alter table account drop constraint account_token_hash_key
+        """,
+    ),
   ]
 }

@@ -54,6 +54,16 @@ test "only an admin hands out tokens, and a new token ends the last one" {
   })
 }
 
+test "a retry gets a new token, and an account that doesn't exist gets none" {
+  with_server(() => {
+    _ = add_account("pat", "planner")
+    keyed = admin().with_header("idempotency-key", "k")
+    tokens = List.filled_by(2, _ => keyed.post("/accounts/2/token", "").text_at("token"))
+    expect tokens.map(token => with_token("pat", token).get("/alterations").status()) == [401, 200]
+    expect admin().post("/accounts/3/token", "").status() == 404
+  })
+}
+
 test "the first admin's token is a setting, so a route can't replace it" {
   with_server(() => {
     refused = admin().post("/accounts/1/token", "")

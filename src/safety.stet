@@ -6,6 +6,7 @@
 import error
 import server/db { Tx }
 import server/http
+import ./access
 import ./rail/cuts { CannotCut, Cut }
 import ./rail/obstructions { Obstruction, Worksites }
 import ./rail/proposals { Proposal }
@@ -28,6 +29,10 @@ fn risk_of(edit tx: Tx, proposal: Proposal, revision: Int) -> Risk? {
   nearby = stored.published_closures(edit tx, revision, first_day - 1, last_day + 1)
   worksites = Worksites(proposal.closures_left(nearby), first_day, last_day)
   if worksites.days.is_empty() { return none }
+
+  // A transaction can't give up its core as it computes. If one account could hold them all, nobody
+  // could replace its token.
+  access.wait_for_own_turn(edit tx)
 
   // The database would otherwise end the transaction after 3 s of that work.
   tx.execute("set local idle_in_transaction_session_timeout = '20s'")
