@@ -80,7 +80,7 @@ curl -s -w '\n' 127.0.0.1:8080/closures/2027-03-28
 - **A report is out of date** if another alteration has been published, or if the draft breaks a connection whose promise, transfer time or `bus_minutes` is newer than the report. Read it again, and pass its new numbers. With `against_revision` alone, the report is taken to be as old as the draft. With neither number, the draft is published whatever it breaks. Any other name in the query gets 400, and so does any body but `{}`.
 - **A new token** ends the last one at once, however busy its account is. A request that's already under way may still finish, and saves all of its changes or none.
 - **Errors** have an `error`, and most 400s name a `field`. A 409's `code` is `overlap`, `not_published`, `line_closed`, `cuts_out_of_date`, `not_a_draft`, `timetable_changed`, `promises_changed` or `token_is_a_setting`. To retry a write safely, send an `Idempotency-Key` header.
-- **Sizes.** A code has up to 16 capital letters, digits and hyphens. An alteration has up to 8 MiB, 100 closures and 10,000 schedules, of up to 200 stops each. Its cuts count among those schedules. A report may use 1 GiB, since it loads every schedule within the alteration's dates for its trains and their connections. So may entering or publishing an alteration that has a closure within its dates. They've been run on 110,000 schedules of 25 stops, and will fail at some larger size. The lists of stations, connections and alterations come in pages: pass a reply's `next` as `?after=`.
+- **Sizes.** A code has up to 16 capital letters, digits and hyphens. An alteration has up to 8 MiB, 100 closures and 10,000 schedules, of up to 200 stops each. Its cuts count among those schedules. A report may use 1 GiB, since it loads every schedule within the alteration's dates for its trains and their connections. So may entering or publishing an alteration that has a closure within its dates. They've been run on 110,000 schedules of 25 stops, and will fail at some larger size. Reports have also been run on 14,000 promises for a year over 52,500 schedules, and 2,000 over 73,200, which take about 3 s. The lists of stations, connections and alterations come in pages: pass a reply's `next` as `?after=`.
 
 ## Limits
 - **Times go by the clock's face,** and every day counts as 24 hours. On a night when the clocks change, a wait that spans the change is an hour shorter or longer than reported.
@@ -94,7 +94,7 @@ curl -s -w '\n' 127.0.0.1:8080/closures/2027-03-28
 - **Schedule ids may have gaps,** since drafts and refused alterations use them up.
 - **A promise keeps its visit's number.** When a loop gains or loses a lap, check its promises by hand, since they may now watch another call at the station.
 - **Only a lookup by `revision` is exact in the instant of a publication.** Its time is taken just before it commits, so a lookup by `at` may get it though the passenger didn't.
-- **A report may fail for one train with many thousands of schedules,** since the work grows with the square of their number.
+- **A report gets 20 s of CPU time.** Its work grows with its promises times their trains' schedules, and with the square of one train's schedules. It has been run with 10,000 of those.
 
 ## What's proved, and what's tested
 The numbers are those of the rules in NOTES.md.
@@ -137,4 +137,4 @@ It doesn't check that saved stops make a journey or keep out of closures, or sto
 - **That a station which doesn't exist is refused,** wherever a request names it.
 - Reading dates and times, what makes a closure valid, how few calendars cuts take, a promise's default longest wait, a departure's destination, which of the other reasons is given for a broken connection, that nothing is listed twice, and the order and form of replies.
 
-test/model.py and test/closures_model.py compare the server with plain models that try every day, test/two_copies.py races two servers, test/large.py runs 5,000 trains and the largest requests, test/weekends.py closes their line for a year, test/busy.py saves a season among other writes, and test/shut_out.py replaces a busy planner's token. slow/history.py tries that railway after a year of track work and closures. The gate leaves it out, so run it with `PROGRAM`, a free `PORT` and the `DATABASE_URL` of an empty database.
+test/model.py and test/closures_model.py compare the server with plain models that try every day, test/two_copies.py races two servers, test/large.py runs 5,000 trains and the largest requests, test/weekends.py closes their line for a year, test/promises.py asks for reports on thousands of promises, test/busy.py saves a season among other writes, and test/shut_out.py replaces a busy planner's token. slow/history.py tries the railway of 5,000 trains after a year of track work and closures, and slow/report_shapes.py tries reports on railways of other shapes. The gate leaves those two out, so run each with `PROGRAM`, a free `PORT` and the `DATABASE_URL` of an empty database.

@@ -1,4 +1,5 @@
 // The routes that report broken connections: those of one day, and those that an alteration breaks.
+import cores
 import error
 import format
 import json { Json }
@@ -113,17 +114,17 @@ fn list_broken_by(caller: SignedIn<Text>, edit tx: Tx, id: Int) -> BrokenByAlter
     revisions.latest(edit tx)
   }
 
-  impacts =
-    reviews.impacts(edit tx, reviews.read(edit tx, caller, id), against_revision, access.promises())
+  against_promises = revisions.promise_version(edit tx)
+  proposal = reviews.read(edit tx, caller, id)
+  review = reviews.load(edit tx, proposal, against_revision, access.promises())
+
+  // This may take seconds, and one account mustn't hold every core by asking for many at once.
+  impacts = cores.compute(() => review.impacts()) else fail error.unavailable()
   broken = impacts.map(((connection, impact)) => BrokenOnDays {
     broken: format.Flat(describe(connection, impact.harm.breach)),
     calendar: impact.calendar,
     was_kept: impact.harm.was_kept,
   })
 
-  BrokenByAlteration {
-    against_revision,
-    against_promises: revisions.promise_version(edit tx),
-    broken,
-  }
+  BrokenByAlteration { against_revision, against_promises, broken }
 }

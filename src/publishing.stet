@@ -129,7 +129,7 @@ fn publish(
     }
 
     unseen = access.promises_newer_than(condition.promises_seen(edit tx, approver.caller, id))
-    if not reviews.impacts(edit tx, proposal, latest, unseen).is_empty() {
+    if not reviews.load(edit tx, proposal, latest, unseen).impacts().is_empty() {
       fail error.conflict(
         "it breaks a newer promise or transfer time, so read its report and pass against_promises",
         code: "promises_changed",

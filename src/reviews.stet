@@ -4,16 +4,18 @@ import sql
 import server/db { Tx }
 import server/http { SignedIn }
 import ./access { Promises }
+import ./database
 import ./rail/closures { Closure }
 import ./rail/connections { Connection }
 import ./rail/impacts { Impact }
 import ./rail/proposals { NotPublished, Proposal }
 import ./rail/reports
+import ./rail/schedules { Schedule }
 import ./rail/trains { Overlap }
 import ./stored
 
-// For a route that calls `impacts`. A season's report loads all of the track work within its dates.
-pub const report_limits = http.Options { cpu: 5s, memory: 1 << 30 }
+// For a route that calls `load`. A season's report loads all of the track work within its dates.
+pub const report_limits = http.Options { cpu: 20s, memory: 1 << 30 }
 
 pub fn read(edit tx: Tx, caller: SignedIn<Text>, alteration_id: Int) -> Proposal {
   Proposal {
@@ -40,30 +42,39 @@ pub fn check_against(edit tx: Tx, proposal: Proposal, revision: Int) {
   _ = or_conflict(() => proposal.applied_to(published))
 }
 
-// Returns which of these promises it breaks if it's published on top of that revision, and when.
-// Fails as `check_against` does.
-pub fn impacts(
+// An alteration, with the part of the railway that its report depends on.
+pub type Review { proposal: read Proposal, promised: List<Connection>, published: List<Schedule> }
+
+// Loads what it takes to judge these promises, if it's published on top of that revision.
+pub fn load(
   edit tx: Tx,
   proposal: Proposal,
   revision: Int,
   promises: sql.Rows<Promises>,
-) -> List<(Connection, Impact)> {
-  // The answer is the report on what was loaded, and that's all that `reports.misses_nothing`
-  // needs.
+) -> Review {
+  // That's all that `reports.misses_nothing` needs.
   claim if succeeds {
     any stored.connections_in(_, _, at_risk) returned promised {
       any stored.published(_, loaded_revision, needed) returned published {
         loaded_revision == revision
           and reports.has_promises_at_risk(at_risk, proposal)
           and reports.has_schedules_needed(needed, proposal, promised)
-          and result == reports.of(proposal, promised, published)
+          and identical(result, Review { proposal, promised, published })
       }
     }
   }
 
+  database.allow_long_computing(edit tx)
   promised = stored.connections_in(edit tx, promises, reports.promises_at_risk(proposal))
   published = stored.published(edit tx, revision, reports.schedules_needed(proposal, promised))
-  or_conflict(() => reports.of(proposal, promised, published))
+  Review { proposal, promised, published }
+}
+
+// Returns which of those promises it breaks, and when. Fails as `check_against` does.
+pub fn Review.impacts(self) -> List<(Connection, Impact)> {
+  claim if succeeds { result == reports.of(@proposal, @promised, @published) }
+
+  or_conflict(() => reports.of(@proposal, @promised, @published))
 }
 
 fn or_conflict<T>(judge: fn() -> T fails NotPublished | Overlap) -> T {

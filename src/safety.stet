@@ -7,6 +7,7 @@ import error
 import server/db { Tx }
 import server/http
 import ./access
+import ./database
 import ./rail/cuts { CannotCut, Cut }
 import ./rail/obstructions { Obstruction, Worksites }
 import ./rail/proposals { Proposal }
@@ -33,9 +34,7 @@ fn risk_of(edit tx: Tx, proposal: Proposal, revision: Int) -> Risk? {
   // A transaction can't give up its core as it computes. If one account could hold them all, nobody
   // could replace its token.
   access.wait_for_own_turn(edit tx)
-
-  // The database would otherwise end the transaction after 3 s of that work.
-  tx.execute("set local idle_in_transaction_session_timeout = '20s'")
+  database.allow_long_computing(edit tx)
 
   stations = Set.of(proposal.closures.flat_map(closure => closure.stations.keys())).keys()
   passing = stored.trains_between(edit tx, revision, stations, first_day, last_day)

@@ -116,11 +116,16 @@ pub fn Connection.breach_on(self, feeder: Train, onward: Train, day: Int) -> Bre
   }
 
   inbound = feeder.schedule_on(day) else return :feeder_does_not_run
+  @breach_between(inbound, onward.schedule_on(day + @promise.onward_day_offset))
+}
+
+// Returns the same, given the schedule that wins each train's day.
+pub fn Connection.breach_between(self, inbound: Schedule, onward: read Schedule?) -> Breach? {
   if inbound.is_cancellation() { return :feeder_does_not_run }
   arrival = arrivals(inbound, @promise.station).get(@promise.feeder_visit - 1)
     else return :feeder_does_not_stop
 
-  outbound = onward.schedule_on(day + @promise.onward_day_offset) else return :onward_does_not_run
+  outbound = onward else return :onward_does_not_run
   if outbound.is_cancellation() { return :onward_does_not_run }
   departure = departures(outbound, @promise.station).get(@promise.onward_visit - 1)
     else return :onward_does_not_stop

@@ -4,15 +4,15 @@
 // stretches in which no schedule begins or ends, and judges each stretch by its first week.
 import ./calendars { Calendar, Day, DayNumber, Weekday, weekday_of }
 import ./connections { Breach, Connection, Promise }
-import ./trains { Train }
+import ./timelines { Timeline, is_steady, schedules_repeat }
 
 // A connection's two trains, before an alteration and after it.
 pub data Case {
   connection: read Connection,
-  old_feeder: read Train,
-  old_onward: read Train,
-  new_feeder: read Train,
-  new_onward: read Train,
+  old_feeder: read Timeline,
+  old_onward: read Timeline,
+  new_feeder: read Timeline,
+  new_onward: read Timeline,
 }
 
 // `was_kept` is false if the connection was broken already. That can be worth reporting, since
@@ -26,14 +26,14 @@ fn Case.harm_on(self, day: Int) -> Harm? {
   // There's harm only on a promised day that's left broken, and that the alteration has changed.
   claim if result is some(harm) {
     @connection.promise.calendar.covers(day)
-      and @connection.breach_on(@new_feeder, @new_onward, day) == some(harm.breach)
-      and (@connection.breach_on(@old_feeder, @old_onward, day) != some(harm.breach)
-        or (not @new_feeder.runs_on(day) and @starts_onward(day)))
+      and @connection.breach_on(@new_feeder.train, @new_onward.train, day) == some(harm.breach)
+      and (@connection.breach_on(@old_feeder.train, @old_onward.train, day) != some(harm.breach)
+        or (not @new_feeder.train.runs_on(day) and @starts_onward(day)))
   }
 
   if not @connection.promise.calendar.covers(day) { return none }
-  breach = try @connection.breach_on(@new_feeder, @new_onward, day)
-  was = @connection.breach_on(@old_feeder, @old_onward, day)
+  breach = try @breach_on(@new_feeder, @new_onward, day)
+  was = @breach_on(@old_feeder, @old_onward, day)
 
   // A missing feeder hides whatever the onward train does, so the breach alone wouldn't show that
   // a new season has forgotten it.
@@ -41,9 +41,19 @@ fn Case.harm_on(self, day: Int) -> Harm? {
   if was == breach and not forgets_feeder { none } else { Harm { breach, was_kept: was is none } }
 }
 
+fn Case.breach_on(self, feeder: Timeline, onward: Timeline, day: DayNumber) -> Breach? {
+  claim result == @connection.breach_on(feeder.train, onward.train, day)
+
+  inbound = feeder.schedule_on(day) else return :feeder_does_not_run
+  @connection.breach_between(
+    inbound,
+    onward.schedule_on(day + @connection.promise.onward_day_offset),
+  )
+}
+
 // The train that's promised on this day of the feeder's runs after the alteration, and didn't
 // before.
-fn Case.starts_onward(self, day: Int) -> Bool {
+fn Case.starts_onward(self, day: DayNumber) -> Bool {
   onward_day = day + @connection.promise.onward_day_offset
   @new_onward.runs_on(onward_day) and not @old_onward.runs_on(onward_day)
 }
@@ -56,8 +66,8 @@ pub fn Case.impacts(self) -> List<Impact> {
   // Nobody loses a promised connection on a day that the approver wasn't told of.
   claim every day: Int {
     if @connection.promise.calendar.covers(day)
-        and @connection.breach_on(@old_feeder, @old_onward, day) is none
-        and @connection.breach_on(@new_feeder, @new_onward, day) is some(breach) {
+        and @connection.breach_on(@old_feeder.train, @old_onward.train, day) is none
+        and @connection.breach_on(@new_feeder.train, @new_onward.train, day) is some(breach) {
       reports(result, day, Harm { breach, was_kept: true })
     }
   }
@@ -65,9 +75,9 @@ pub fn Case.impacts(self) -> List<Impact> {
   // Nor does an onward train begin to run without its feeder, and the approver not hear of it.
   claim every day: Int {
     if @connection.promise.calendar.covers(day)
-        and not @new_feeder.runs_on(day)
-        and not @old_onward.runs_on(day + @connection.promise.onward_day_offset)
-        and @new_onward.runs_on(day + @connection.promise.onward_day_offset) {
+        and not @new_feeder.train.runs_on(day)
+        and not @old_onward.train.runs_on(day + @connection.promise.onward_day_offset)
+        and @new_onward.train.runs_on(day + @connection.promise.onward_day_offset) {
       reports(result, day, Harm { breach: :feeder_does_not_run, was_kept: false })
     }
   }
@@ -99,58 +109,24 @@ pub fn Case.impacts(self) -> List<Impact> {
   impacts
 }
 
-// None of the train's schedules begins or ends between these days.
-spec fn is_steady(train: Train, first: Int, last: Int) -> Bool {
-  every schedule in train.schedules {
-    not (first < schedule.calendar.first_day.number <= last)
-      and not (first <= schedule.calendar.last_day.number < last)
-  }
-}
-
 // These days are within the promise's dates, and neither train's schedules change during them.
 spec fn Case.is_stretch(self, first: Int, last: Int) -> Bool {
   Promise { calendar, onward_day_offset: offset, .. } = @connection.promise
   calendar.first_day.number <= first <= last <= calendar.last_day.number
-    and is_steady(@old_feeder, first, last)
-    and is_steady(@new_feeder, first, last)
-    and is_steady(@old_onward, first + offset, last + offset)
-    and is_steady(@new_onward, first + offset, last + offset)
+    and is_steady(@old_feeder.train, first, last)
+    and is_steady(@new_feeder.train, first, last)
+    and is_steady(@old_onward.train, first + offset, last + offset)
+    and is_steady(@new_onward.train, first + offset, last + offset)
 }
 
 fn Case.end_of_stretch(self, first: DayNumber) -> DayNumber {
   claim if @is_stretch(first, first) { @is_stretch(first, result) }
 
   offset = @connection.promise.onward_day_offset
-  var last: Int = @connection.promise.calendar.last_day.number
-  last = steady_until(@old_feeder, first, last)
-  last = steady_until(@new_feeder, first, last)
-  last = steady_until(@old_onward, first + offset, last + offset) - offset
-  steady_until(@new_onward, first + offset, last + offset) - offset
-}
-
-// Returns the last day, up to `limit`, before one of the train's schedules begins or has ended.
-fn steady_until(train: Train, first: Int, limit: Int) -> Int {
-  claim min(first, limit) <= result <= limit and is_steady(train, first, result)
-
-  var last = limit
-  for schedule in train.schedules {
-    (begins, ends) = (schedule.calendar.first_day.number, schedule.calendar.last_day.number)
-    if begins > first { last = min(last, begins - 1) }
-    if ends >= first { last = min(last, ends) }
-  }
-
-  last
-}
-
-proof fn schedules_repeat(train: Train, first: Int, last: Int, a: Int, b: Int) {
-  require is_steady(train, first, last), first <= a <= last, first <= b <= last, (a - b) % 7 == 0
-  require -1_000_000 <= first, last <= 3_000_000
-  claim train.schedule_on(a) == train.schedule_on(b)
-
-  // The same schedules cover both days, so the same one wins.
-  prove every schedule in train.schedules {
-    schedule.calendar.covers(a) == schedule.calendar.covers(b)
-  }
+  of_feeder = min(@old_feeder.steady_until(first), @new_feeder.steady_until(first))
+  of_onward =
+    min(@old_onward.steady_until(first + offset), @new_onward.steady_until(first + offset))
+  min(@connection.promise.calendar.last_day.number, min(of_feeder, of_onward - offset))
 }
 
 // Within a stretch, every week is like the first.
@@ -160,10 +136,10 @@ proof fn harm_repeats(case: Case, first: Int, last: Int, a: Int, b: Int) {
 
   offset = case.connection.promise.onward_day_offset
   prove weekday_of(a) == weekday_of(b)
-  schedules_repeat(case.old_feeder, first, last, a, b)
-  schedules_repeat(case.new_feeder, first, last, a, b)
-  schedules_repeat(case.old_onward, first + offset, last + offset, a + offset, b + offset)
-  schedules_repeat(case.new_onward, first + offset, last + offset, a + offset, b + offset)
+  schedules_repeat(case.old_feeder.train, first, last, a, b)
+  schedules_repeat(case.new_feeder.train, first, last, a, b)
+  schedules_repeat(case.old_onward.train, first + offset, last + offset, a + offset, b + offset)
+  schedules_repeat(case.new_onward.train, first + offset, last + offset, a + offset, b + offset)
 }
 
 fn Case.impacts_in_stretch(self, first: DayNumber, last: DayNumber) -> List<Impact> {

@@ -1,5 +1,6 @@
 import ./samples { connection_at_b, in_march, march, schedule, train }
 import ./schedules { Schedule }
+import ./trains { Train }
 
 const inbound: Str = "A - 08:00, B 08:30 -"
 const outbound: Str = "B - 08:35, C 09:00 -"
@@ -9,7 +10,18 @@ fn impacts_of(usual: [Schedule], added: [Schedule]) -> List<Impact> {
   forever = Calendar { first_day: Day { number: march(1) }, last_day: Day { number: 2_932_896 } }
   (connection, onward) = (connection_at_b(forever, 0), train([schedule(forever, 0, outbound)]))
   (old_feeder, new_feeder) = (train(usual), train(usual + added))
-  Case { connection, old_feeder, old_onward: onward, new_feeder, new_onward: onward }.impacts()
+  impacts_between(connection, (old_feeder, onward), (new_feeder, onward))
+}
+
+// Each pair is a feeder and its onward train.
+fn impacts_between(
+  connection: Connection,
+  was: (Train, Train),
+  now: (Train, Train),
+) -> List<Impact> {
+  (old_feeder, old_onward) = (Timeline(was.0), Timeline(was.1))
+  (new_feeder, new_onward) = (Timeline(now.0), Timeline(now.1))
+  Case { connection, old_feeder, old_onward, new_feeder, new_onward }.impacts()
 }
 
 test "weekend works break a connection on those weekends alone" {
@@ -51,7 +63,7 @@ test "a missing feeder is reported only where its onward train begins to run" {
   (old_feeder, new_feeder) = (train([]), on_days(in_march(10, 10), journeys[missing]))
   connection = connection_at_b(in_march(1, 31), offset)
 
-  impacts = Case { connection, old_feeder, old_onward, new_feeder, new_onward }.impacts()
+  impacts = impacts_between(connection, (old_feeder, old_onward), (new_feeder, new_onward))
   forgotten = Impact {
     calendar: in_march(10, 10, [:wed]),
     harm: Harm { breach: :feeder_does_not_run, was_kept: false },

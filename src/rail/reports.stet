@@ -6,6 +6,7 @@ import ./impacts { Case, Harm, Impact }
 import ./proposals { Proposal }
 import ./schedules { Schedule }
 import ./scopes { Scope }
+import ./timelines { Timeline }
 import ./timetables { Timetable }
 import ./trains { same_choice }
 
@@ -80,6 +81,16 @@ spec fn tells(
   }
 }
 
+fn timelines_in(timetable: Timetable, codes: [Text]) -> Map<Text, Timeline> {
+  claim every code in codes {
+    result.get(code) is some(timeline) and timeline.train == timetable.train(code)
+  }
+
+  var by_code = Map<Text, Timeline>()
+  for code in codes { by_code[code] = Timeline(timetable.train(code)) }
+  by_code
+}
+
 // Returns which of these connections are broken in going from one timetable to the other, and when.
 fn between(
   before: Timetable,
@@ -91,16 +102,22 @@ fn between(
       == (promised.has(connection) and is_harmed(before, after, connection, day, harm))
   }
 
+  codes = connections.trains_in(promised)
+  (was, now) = (timelines_in(before, codes), timelines_in(after, codes))
   promised.flat_map(connection => {
     (feeder, onward) = (connection.promise.feeder, connection.promise.onward)
     case = Case {
       connection,
-      old_feeder: before.train(feeder),
-      old_onward: before.train(onward),
-      new_feeder: after.train(feeder),
-      new_onward: after.train(onward),
+      old_feeder: was[feeder],
+      old_onward: was[onward],
+      new_feeder: now[feeder],
+      new_onward: now[onward],
     }
 
+    prove case.old_feeder.train == before.train(feeder)
+      and case.old_onward.train == before.train(onward)
+    prove case.new_feeder.train == after.train(feeder)
+      and case.new_onward.train == after.train(onward)
     case.impacts().map(impact => (copy connection, copy impact))
   })
 }

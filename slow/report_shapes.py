@@ -1,6 +1,11 @@
 #!/usr/bin/env python3
 """A report's size may come from trains, from each one's promises or from each one's schedules.
-It has to be given whichever of those is large."""
+It has to be given whichever of those is large. This takes too long for the gate.
+README.md says how to run it."""
+import pathlib
+import sys
+
+sys.path.insert(0, str(pathlib.Path(__file__).resolve().parent.parent / "test"))
 from railways import days_from_2027, try_railway
 from server import running
 
