@@ -2175,6 +2175,36 @@ test "a draft from before cuts were counted is published with the cuts that it h
   })
 }
 
+// ## Whose report it is
+
+const down_8_minutes_late: Str = "CITY - 08:08, MID 08:18 08:19, JCT 08:28 08:29, BAY 08:38 -"
+
+test "one draft's report doesn't let another through" {
+  with_three_trains(railway => {
+    harmless = railway.draft([schedule("S", in_march(6, 6), 1, "MID - 10:02, JCT 10:11 -")])
+    harmful = railway.draft([schedule("D", in_march(6, 6), 1, down_8_minutes_late)])
+    expect railway.broken_by(harmless).body
+      == `{"against_revision":1,"against_promises":2,"against_alteration":2,"broken":[]}`
+
+    all_three = "against_revision=1&against_promises=2&against_alteration=2"
+    for (id, query) in [
+      (harmful, all_three),
+      (harmless, "against_alteration=2"),
+      (harmless, "against_promises=2&against_alteration=2"),
+      (harmless, "against_revision=1&against_alteration="),
+      (harmless, "against_revision=1&against_alteration=-2"),
+      (harmless, "against_revision=1&against_alteration=3&against_alteration=2"),
+    ] {
+      refused = railway.approver.post("/alterations/{id}/publish?{query}", "")
+      expect refused.status() == 400 and refused.text_at("field") == "against_alteration"
+      expect railway.approver.get("/alterations/{id}").text_at("status") == "draft"
+    }
+
+    expect railway.approver.post("/alterations/{harmless}/publish?{all_three}", "").status() == 200
+    expect railway.broken_by(harmless).int_at("against_alteration") == harmless
+  })
+}
+
 // ## Every route
 
 fn set_up_colleagues(name: Str) -> Customer {
