@@ -2205,6 +2205,38 @@ test "one draft's report doesn't let another through" {
   })
 }
 
+// Returns a query that has every number in a report, whatever they're called.
+fn numbers_in(report: Reply) -> Text {
+  parsed = json.parse(report.body)
+  var params = List<Text>()
+  for member in parsed.root().entries() {
+    if member.value.as_int() is some(number) { params.push("{member.name}={number}") }
+  }
+
+  params.join("&")
+}
+
+test "a report's numbers publish the draft that it's about, and no other" {
+  with_three_trains(railway => {
+    drafts = ["", down, down_8_minutes_late].map(journey => railway.draft([
+      schedule("D", in_march(6, 6), 1, journey),
+    ]))
+    expect railway.planner.post("/alterations/{drafts[0]}/discard", "").status() == 204
+
+    // These are a published alteration, a discarded one and two drafts. There's no fifth.
+    for read_id in reverse 1..5 {
+      numbers = numbers_in(railway.broken_by(read_id))
+      for id in [3, 4, 1, 2, 5] {
+        if id == read_id { continue }
+        expect railway.approver.post("/alterations/{id}/publish?{numbers}", "").status() == 400
+      }
+    }
+
+    numbers = numbers_in(railway.broken_by(4))
+    expect railway.approver.post("/alterations/4/publish?{numbers}", "").int_at("revision") == 2
+  })
+}
+
 // ## Every route
 
 fn set_up_colleagues(name: Str) -> Customer {
