@@ -8,7 +8,7 @@ None.
 2. Two published schedules of a train never have the same priority and a day in common.
 3. A stop after midnight belongs to the day the train set out, which is the operating day that it's planned for. A departure, even a train's first, is in the list of the date on which it happens, with its own operating day.
 4. A connection is kept exactly when both promised stops are made, and the wait is at least the time needed to change and at most the promise's longest wait. That time is the station's transfer time, plus its `bus_minutes` if just one of the two is a bus.
-5. The approver is told of every promised connection that an alteration would break, on every day that it would. A publication that names its report breaks nothing that the report left out, and one that misnames it publishes nothing.
+5. The approver is told of every promised connection that an alteration would break, on every day that it would. A publication that names its report breaks nothing that the report left out, and one that misnames it, or names another alteration's by `against_alteration`, publishes nothing.
 6. Passengers see nothing that an approver hasn't published, and never half of an alteration.
 7. The timetable that a passenger looked up can always be shown again as it stood, with its closures.
 8. No published timetable has a train running a closed leg, in whatever order drafts are published. A bus has no closed legs, so it's never refused or cut back because of a closure.
@@ -30,6 +30,7 @@ None.
 - A promise's longest wait may be less than the time needed to change, and then it's never kept. The walk to the bus stop counts as part of the wait.
 - An alteration isn't blamed for a day that it leaves broken in exactly the way that it was, with the same reason, `minutes_to_change` and `minutes_needed`. The exception is a day on which the feeder runs neither before nor after it, and the onward train runs only after it. A train doesn't run if it's cancelled or has no schedule.
 - A report that was read before the release that brought longest waits counts as older than every promise, since it left out long waits and forgotten feeders. So its draft gets `promises_changed` if it breaks anything, until the report is read again.
+- A wrong `against_alteration` gets its 400 even if the id in the path isn't a draft's, or doesn't exist.
 - One breach may be reported in several entries, since an entry ends wherever a schedule of either train begins or ends.
 - A closure that ends at 24:00 isn't in force on the next date.
 - A leg from a station back to itself is closed by any closure that names the station, at those times.

@@ -38,7 +38,7 @@ call $PAT POST /alterations --json '{"title": "Track work", "schedules": [
   {"train": "N1", "priority": 1, "calendar": {"first_day": "2027-03-06", "last_day": "2027-03-20", "weekdays": ["sat"]},
    "stops": [{"station": "CITY", "departure": "23:40"}, {"station": "JCT", "arrival": "24:13"}]}]}'
 call $ANN GET /alterations/2/broken-connections
-call $ANN POST '/alterations/2/publish?against_revision=1&against_promises=2'
+call $ANN POST '/alterations/2/publish?against_revision=1&against_promises=2&against_alteration=2'
 curl -s -w '\n' '127.0.0.1:8080/stations/CITY/departures/2027-03-06/changes?revision=1'
 
 # The line to the bay is closed for a night, which cancels B1.
@@ -58,7 +58,7 @@ curl -s -w '\n' 127.0.0.1:8080/closures/2027-03-28
 | `GET /alterations?status=`, `GET /alterations/:id` | any account | Lists or shows alterations, each a `draft`, `published` or `discarded` |
 | `GET /alterations/:id/broken-connections` | any account | Lists the connections that it would break, or did, and on which days |
 | `POST /alterations/:id/discard` | any account | Discards a draft |
-| `POST /alterations/:id/publish?against_revision=&against_promises=` | approver | Publishes a draft as the next revision. Given those two numbers from its report, it's refused if the report is out of date |
+| `POST /alterations/:id/publish?against_revision=&against_promises=&against_alteration=` | approver | Publishes a draft as the next revision. Given those three numbers from its report, it's refused if the report is out of date, or is another alteration's |
 | `GET /stations`, `GET /connections` | anyone | Lists them |
 | `GET /trains/:train/runs/:operating_day` | anyone | Shows the version of the train that runs on that day |
 | `GET /stations/:station/departures/:date` | anyone | Lists the departures from midnight to midnight |
@@ -77,7 +77,8 @@ curl -s -w '\n' 127.0.0.1:8080/closures/2027-03-28
 - **Promises** go by the feeder's operating days. `onward_day_offset` is 0 if the onward train sets out on the same day, 1 on the next, and -1 on the day before. If a train calls at the station twice, `feeder_visit` or `onward_visit` says which arrival or departure is meant, counting from 1. `longest_wait_minutes` is the longest that a passenger may have to wait, from 0 to 1440, and is 120 if it's left out.
 - **A broken connection's** `reason` is `feeder_does_not_run`, `feeder_does_not_stop`, `onward_does_not_run`, `onward_does_not_stop`, `too_little_time` or `too_long_a_wait`, whichever of those applies first. The last two have `minutes_to_change`. `too_little_time` also has `minutes_needed`, and `too_long_a_wait` has `longest_wait_minutes`.
 - **An alteration's report** has the days that it breaks, or leaves broken in another way, as when `minutes_needed` changes. It also has those on which it begins to run the onward train while the feeder still doesn't run, as when a season forgets a feeder. `was_kept` is false if the day was already broken, as it is before a season's trains exist.
-- **A report is out of date** if another alteration has been published, or if the draft breaks a connection whose promise, transfer time or `bus_minutes` is newer than the report. Read it again, and pass its new numbers. With `against_revision` alone, the report is taken to be as old as the draft. With neither number, the draft is published whatever it breaks. Any other name in the query gets 400, and so does any body but `{}`.
+- **A report is out of date** if another alteration has been published, or if the draft breaks a connection whose promise, transfer time or `bus_minutes` is newer than the report. Read it again, and pass its new numbers. With `against_revision` alone, the report is taken to be as old as the draft. With no number, the draft is published whatever it breaks.
+- **A report names its alteration** in `against_alteration`. Publishing gets 400 for that field if it isn't the id in the path, or comes without `against_revision`. If it's left out, the other two numbers are taken for this draft's. Any other name in the query gets 400, and so does any body but `{}`.
 - **A new token** ends the last one at once, however busy its account is. A request that's already under way may still finish, and saves all of its changes or none.
 - **Errors** have an `error`, and most 400s name a `field`. A 409's `code` is `overlap`, `not_published`, `line_closed`, `cuts_out_of_date`, `not_a_draft`, `timetable_changed`, `promises_changed` or `token_is_a_setting`. To retry a write safely, send an `Idempotency-Key` header.
 - **Sizes.** A code has up to 16 capital letters, digits and hyphens. An alteration has up to 8 MiB, 100 closures and 10,000 schedules, of up to 200 stops each. Its cuts count among those schedules. A report may use 1 GiB, since it loads every schedule within the alteration's dates for its trains and their connections. So may entering or publishing an alteration that has a closure within its dates. They've been run on 110,000 schedules of 25 stops, and will fail at some larger size. Reports have also been run on 14,000 promises for a year over 52,500 schedules, and 2,000 over 73,200, which take about 3 s. The lists of stations, connections and alterations come in pages: pass a reply's `next` as `?after=`.
@@ -108,6 +109,7 @@ These hold of the code in src/rail/, for the schedules, closures and promises th
 - **Connections (4).** A connection is kept exactly when both promised visits are made, and the wait between them is at least the time needed to change and at most the promise's longest wait. That time is the station's transfer time, plus its `bus_minutes` if just one of the two is a bus. A wait that's called too short really is, and the minutes needed are the real ones. A wait is called too long only if it really is, and no other reason applies. Visits are counted in the order of the journey.
 - **Alterations.** One leaves the schedules that it adds and those that it doesn't withdraw, and no others. It's refused exactly if that has a tie, or if a schedule to withdraw isn't there.
 - **Reports (5).** An alteration's report has each promised connection and day that it leaves broken, unless that was already broken in the same way. It also has each on which the feeder runs neither before nor after it, and the onward train only after. It has nothing else. The trains and days that it asks the database for are enough to make that true of the whole railway.
+- **Publishing (5).** In src/publishing.stet, a publication whose `against_alteration` isn't its own id always fails.
 - **Comparisons.** Given a train in two timetables, the changes at a station have each departure on the date that went or came, that turned from train to bus or back, or whose time or later arrivals differ. They have no departure that stayed the same. Whether a change is called `added`, `removed` or `altered` is only tested.
 - **Closed legs (8).** A train that's named as running a closed leg really does, and a bus is never named. If none is named, none of the trains that were checked has one on the days that were checked. If the railway had none before, it's enough to check the alteration's own trains and those that pass its closures, within a day of its dates. In src/publishing.stet, every publication first passes that check against the latest revision.
 - **Cuts (8, 9).** Every run that has a closed leg is replaced by cuts, and no other run is. The cuts have all of its open legs and no others, with the same stations and times. Each is one priority above the run, under the train's code or one that has no schedule that day. No cut replaces a bus, and in src/alterations.stet none is made a bus.

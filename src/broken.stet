@@ -100,6 +100,7 @@ data BrokenOnDays is Json { broken: format.Flat<Broken>, calendar: Calendar, was
 data BrokenByAlteration is Json {
   against_revision: Int,
   against_promises: Int,
+  against_alteration: Int,
   broken: List<BrokenOnDays>,
 }
 
@@ -126,5 +127,5 @@ fn list_broken_by(caller: SignedIn<Text>, edit tx: Tx, id: Int) -> BrokenByAlter
     was_kept: impact.harm.was_kept,
   })
 
-  BrokenByAlteration { against_revision, against_promises, broken }
+  BrokenByAlteration { against_revision, against_promises, against_alteration: id, broken }
 }

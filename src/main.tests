@@ -786,7 +786,7 @@ test "an alteration's broken connections are the same before it's published and 
   with_railway(railway => {
     railway.add_connecting_trains()
     id = railway.draft([schedule("T1", in_march(6, 28, [:sat, :sun]), 1, "A - 08:00, B 08:36 -")])
-    report = `{"against_revision":1,"against_promises":2,`
+    report = `{"against_revision":1,"against_promises":2,"against_alteration":2,`
       + `"broken":[{"connection_id":1,"station":"B","feeder":"T1",`
       + `"onward":"T2","reason":"too_little_time","minutes_to_change":4,"minutes_needed":5,`
       + `"transfer_minutes":5,`
@@ -1009,7 +1009,8 @@ test "however an out-of-date report is named, nothing is published" {
   with_railway(railway => {
     path = "/alterations/{railway.draft_of_late_feeder()}"
     others: List<Text> = ["revision", "AGAINST_REVISION", "against-revision", "againstRevision"]
-    for name in slips_in("against_revision") + slips_in("against_promises") + others {
+    names = ["against_revision", "against_promises", "against_alteration"]
+    for name in names.flat_map(slips_in) + others {
       for query in ["{name}=1", "against_revision=2&{name}", "{name}=&against_promises=x"] {
         refused = railway.approver.post("{path}/publish?{query}", "")
         expect refused.status() == 400 and refused.text_at("field") == name

@@ -38,7 +38,13 @@ fn discard(caller: SignedIn<Text>, edit tx: Tx, id: Int) {
 
 // An approver who has read an alteration's broken connections passes the revision and the version
 // of the promises that they were judged against, since with later ones it might break others.
-data Condition { against_revision: Size? = none, against_promises: Size? = none }
+// They pass the id that the report gave too, in case they mistype the one in the path.
+data Condition {
+  against_revision: Size? = none,
+  against_promises: Size? = none,
+  against_alteration: Size? = none,
+}
+
 Condition is http.Query { null_is_none = false }
 
 data EmptyObject is Json {}
@@ -48,8 +54,11 @@ data EmptyObject is Json {}
 fn refuse_other_inputs(request: http.Request, body: http.Body) {
   (_, query) = request.target().cut('?')
   for param in url.parse_query(query else "") {
-    if param.name is not "against_revision" | "against_promises" {
-      fail refusals.invalid(param.name, "isn't against_revision or against_promises")
+    if param.name is not "against_revision" | "against_promises" | "against_alteration" {
+      fail refusals.invalid(
+        param.name,
+        "isn't against_revision, against_promises or against_alteration",
+      )
     }
   }
 
@@ -59,6 +68,17 @@ fn refuse_other_inputs(request: http.Request, body: http.Body) {
       "the body must be empty, so name the report in the query",
       code: "invalid",
     )
+  }
+}
+
+fn Condition.check_is_about(self, id: Int) {
+  reviewed = @against_alteration else return
+  if reviewed != id {
+    fail refusals.invalid("against_alteration", "isn't the alteration that's being published")
+  }
+
+  if @against_revision is none {
+    fail refusals.invalid("against_alteration", "needs against_revision too")
   }
 }
 
@@ -118,8 +138,16 @@ fn publish(
     }
   }
 
+  // Another alteration's report publishes nothing.
+  claim if succeeds {
+    any http.Later<Condition>.read(_) returned condition {
+      condition.against_alteration is none or condition.against_alteration == some(id)
+    }
+  }
+
   refuse_other_inputs(request, body)
   condition = query.read()
+  condition.check_is_about(id)
   hold_draft(edit tx, approver.caller, id)
   latest = revisions.latest(edit tx)
   proposal = reviews.read(edit tx, approver.caller, id)
