@@ -2238,6 +2238,42 @@ test "a report's numbers publish the draft that it's about, and no other" {
   })
 }
 
+// ## Legs that take no minutes
+
+test "a train can't slip through a line that's closed all month" {
+  with_three_trains(railway => {
+    _ = railway.publish_works(Works {
+      closures: [closure("BAY PORT", in_march(1, 31), "00:00 24:00")],
+    })
+
+    for time in ["24:00", "00:00", "12:00"] {
+      refused = railway.enter_works(on_the_day("Z", 0, "BAY - {time}, PORT {time} -"))
+      expect_line_closed(refused, "Z", 6)
+    }
+
+    at_midnight = "BAY - 24:00, PORT 24:00 -"
+    expect railway.enter_works(on_the_day("Z", 0, at_midnight, is_bus: true)).status() == 201
+    expect railway.enter([schedule("Z", in_march(31, 31), 0, at_midnight)]).status() == 201
+  })
+}
+
+test "a leg of no minutes is closed as the work begins, and open as it ends" {
+  with_three_trains(railway => {
+    _ = railway.publish_works(mornings_work())
+    for journey in ["MID - 07:59, JCT 08:00 -", "MID - 12:00, JCT 12:00 -"] {
+      expect railway.enter_works(on_the_day("Z", 0, journey)).status() == 201
+    }
+
+    expect_line_closed(railway.enter_works(on_the_day("Z", 0, "MID - 08:00, JCT 08:00 -")), "Z", 6)
+
+    through = on_the_day("Z", 0, "CITY - 07:50, MID 08:00 08:00, JCT 08:00 08:00, BAY 08:10 -")
+    entered = railway.publish_works(Works { ..through, cut_back: true })
+    expect railway.schedules_of(entered) == ["Z 0", "Z 1", "Z-2 1"]
+    expect_run("Z", 6, "CITY - 07:50, MID 08:00 -")
+    expect_run("Z-2", 6, "JCT - 08:00, BAY 08:10 -")
+  })
+}
+
 // ## Every route
 
 fn set_up_colleagues(name: Str) -> Customer {
