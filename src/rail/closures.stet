@@ -21,6 +21,13 @@ pub spec fn Closure.is_during(self, start: Int, end: Int) -> Bool {
   }
 }
 
+// It has begun by that minute since 1970, and hasn't ended.
+pub spec fn Closure.is_in_force_at(self, minute: Int) -> Bool {
+  any day: Int {
+    @calendar.covers(day) and day * 1440 + @from.minutes <= minute < day * 1440 + @until.minutes
+  }
+}
+
 // Returns whether it's in force at some time between the two midnights of a date.
 pub fn Closure.is_in_force_on(self, date: DayNumber) -> Bool {
   claim if @from.minutes < @until.minutes { result == @is_during(date * 1440, (date + 1) * 1440) }

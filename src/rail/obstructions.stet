@@ -32,6 +32,30 @@ pub spec fn is_obstructed(closures: [Closure], train: Train, day: Int) -> Bool {
   train.schedule_on(day) is some(schedule) and has_closed_leg(closures, schedule, day)
 }
 
+// No train sets out along a stretch, or is still on it, in a minute when it's closed.
+pub proof fn keeps_trains_out(
+  closures: [Closure],
+  closure: Closure,
+  schedule: Schedule,
+  leg: Size,
+  day: Int,
+  minute: Int,
+) {
+  claim if closures.has(closure)
+      and not schedule.is_bus
+      and schedule.stops.get(leg) is some(start)
+      and schedule.stops.get(leg + 1) is some(end)
+      and closure.stations.has(start.station)
+      and closure.stations.has(end.station)
+      and start.departure is some(leaves)
+      and end.arrival is some(arrives)
+      and leaves.minutes <= arrives.minutes
+      and (minute == leaves.minutes or leaves.minutes < minute < arrives.minutes)
+      and closure.is_in_force_at(day * 1440 + minute) {
+    has_closed_leg(closures, schedule, day)
+  }
+}
+
 // ## One schedule
 // Stations and times are compared once for each schedule, so that a day needs only calendars.
 
