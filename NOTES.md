@@ -1,7 +1,7 @@
 # Notes
 
 ## Open questions about the spec
-None.
+- Should a leg of no minutes that an earlier release published through a closure be let off for good? It stays in the timetable, but counts as closed when its train is next checked around those days, which is when an alteration changes that train or closes a stretch that it passes. That alteration then gets `line_closed`, naming the train, or cuts it back. To clear it, replace the train's schedule with `cut_back`.
 
 ## Rules that must always hold
 1. A train has at most one schedule on an operating day, and it's the one of highest priority that covers the day.
@@ -11,7 +11,7 @@ None.
 5. The approver is told of every promised connection that an alteration would break, on every day that it would. A publication that names its report breaks nothing that the report left out, and one that misnames it, or names another alteration's by `against_alteration`, publishes nothing.
 6. Passengers see nothing that an approver hasn't published, and never half of an alteration.
 7. The timetable that a passenger looked up can always be shown again as it stood, with its closures.
-8. No published timetable has a train running a closed leg, in whatever order drafts are published. A bus has no closed legs, so it's never refused or cut back because of a closure.
+8. No published timetable has a train running a closed leg, in whatever order drafts are published. A bus has no closed legs, so it's never refused or cut back because of a closure. The one exception is a leg of no minutes at a closure's `from` that an earlier release published, which stays as it is.
 9. Cutting back loses no open leg, changes no time, and touches no run that has no closed leg. That's so when the draft is published, and not just when it's entered, so its cuts never replace a bus.
 10. Nothing that an account does can keep its token from being replaced.
 

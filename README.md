@@ -68,7 +68,7 @@ curl -s -w '\n' 127.0.0.1:8080/closures/2027-03-28
 
 - **Schedules.** A season and a night's track work are both alterations. The highest `priority` that covers a day wins. A calendar includes its first and last day, and every weekday unless it lists some, from `mon` to `sun`. To cancel a train, give `"is_cancellation": true` and no stops. A draft can't be edited, so discard it and enter another.
 - **Times** count from the start of the operating day that the train is planned for, so `24:10` is ten past midnight, and the latest is `47:59`. That goes for a first departure too, so a `23:55` can be held until `24:05`. A departure list shows the time on the clock, with the train's `operating_day`.
-- **Closures** name 2 to 200 `stations`, and a `calendar` that spans at most 366 days. `from` and `until` count from each of its days, as a stop's times do. A leg, from one stop of a train to its next, is closed if both stops are in one closure, and it leaves before `until` and arrives after `from`, whichever day the train set out. Entering or publishing an alteration that would leave a train running one gets `line_closed`, which names a train and its operating day. Reopening withdraws no schedule.
+- **Closures** name 2 to 200 `stations`, and a `calendar` that spans at most 366 days. `from` and `until` count from each of its days, as a stop's times do. A leg, from one stop of a train to its next, is closed if both stops are in one closure, and it leaves before `until` and arrives after `from`, whichever day the train set out. A leg that takes no minutes is closed if its time is at or after `from`, and before `until`. Entering or publishing an alteration that would leave a train running one gets `line_closed`, which names a train and its operating day. Reopening withdraws no schedule.
 - **Cutting back.** With `"cut_back": true`, entering adds the schedules that clear every closure, after the planner's own. A run loses its closed legs. The first piece that's left keeps the train's code, and later pieces of `D` run as `D-2`, `D-3` and so on, skipping any code that has a schedule that day. With no piece left, it's cancelled. Each has a priority one above the schedule that was cut, and a later piece keeps none of the train's promises. If a code would be too long, a priority too high or the draft too large, entering gets 400 for `cut_back`.
 - **Cuts are out of date** if entering the draft afresh would now give others on any day, in code, priority or stops. Publishing it then gets `cuts_out_of_date`, with or without a report, unless another refusal applies. It stays a draft, so discard it and enter it again.
 - **Buses.** A schedule with `"is_bus": true` goes by road, so none of its legs is closed, and it's never cut back. Otherwise it counts as a train. It may have a code of its own, or run under a train's at a higher priority, and then that train's promises apply to it. A cancellation can't be a bus. `is_bus` is shown in a run, a departure, both sides of a change and an alteration's schedules. A departure that turns from train to bus, or back, is `altered`.
@@ -111,7 +111,7 @@ These hold of the code in src/rail/, for the schedules, closures and promises th
 - **Reports (5).** An alteration's report has each promised connection and day that it leaves broken, unless that was already broken in the same way. It also has each on which the feeder runs neither before nor after it, and the onward train only after. It has nothing else. The trains and days that it asks the database for are enough to make that true of the whole railway.
 - **Publishing (5).** In src/publishing.stet, a publication whose `against_alteration` isn't its own id always fails.
 - **Comparisons.** Given a train in two timetables, the changes at a station have each departure on the date that went or came, that turned from train to bus or back, or whose time or later arrivals differ. They have no departure that stayed the same. Whether a change is called `added`, `removed` or `altered` is only tested.
-- **Closed legs (8).** A train that's named as running a closed leg really does, and a bus is never named. If none is named, none of the trains that were checked has one on the days that were checked. If the railway had none before, it's enough to check the alteration's own trains and those that pass its closures, within a day of its dates. In src/publishing.stet, every publication first passes that check against the latest revision.
+- **Closed legs (8).** A train has a closed leg if it sets out between two of a closure's stations, or is still between them, in a minute when that's in force. A train that's named as running a closed leg really does, and a bus is never named. If none is named, none of the trains that were checked has one on the days that were checked. If the railway had none before, it's enough to check the alteration's own trains and those that pass its closures, within a day of its dates. In src/publishing.stet, every publication first passes that check against the latest revision.
 - **Cuts (8, 9).** Every run that has a closed leg is replaced by cuts, and no other run is. The cuts have all of its open legs and no others, with the same stations and times. Each is one priority above the run, under the train's code or one that has no schedule that day. No cut replaces a bus, and in src/alterations.stet none is made a bus.
   - A draft's cuts count as still right exactly if they have the same codes, priorities and stops as fresh ones on every day. They then touch only runs that have a closed leg now, keep those runs' times and replace no bus. In src/publishing.stet, every draft that's recorded as cut back first has its cuts checked against the latest revision.
   - Which piece gets which code, that no two cuts tie or repeat a leg, and when cutting back is refused are only tested. That each cut is a journey is checked on every call.

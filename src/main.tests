@@ -2274,6 +2274,38 @@ test "a leg of no minutes is closed as the work begins, and open as it ends" {
   })
 }
 
+test "a leg of no minutes that was published through a closure stays, until its train is altered" {
+  inserts: List<Sql> = [
+    """
+      insert into station values ('A', 'A', 5), ('B', 'B', 5), ('C', 'C', 5);
+      insert into alteration (title, entered_by) values ('Old', 1);
+      insert into schedule (alteration_id, train, first_day, last_day, weekdays, priority)
+        values (1, 'Z', '2027-03-01', '2027-03-31', array['sat'], 0);
+      insert into stop values (1, 0, 'A', null, '08:00'), (1, 1, 'B', '08:00', null);
+      insert into closure (alteration_id, stations, from_time, until_time, first_day, last_day, weekdays)
+        values (1, array['A', 'B'], '08:00', '12:00', '2027-03-06', '2027-03-06', array['sat'])
+      """,
+    "update alteration set status = 'published', revision = 1, published_by = 1, published_at = now()",
+  ]
+
+  test_db.run(main, database.Migrations.steps, inserts: inserts, () => {
+    railway = Railway {
+      planner: add_account("pat", "planner"),
+      approver: add_account("ann", "approver"),
+    }
+
+    _ = railway.publish_works(Works {
+      schedules: [schedule("T1", in_march(1, 31), 0, "A - 13:00, B 13:30 -")],
+      closures: [closure("B C", in_march(6, 6), "08:00 12:00")],
+      cut_back: true,
+    })
+
+    expect board("A", "2027-03-06") == ["08:00 Z to B", "13:00 T1 to B"]
+    expect_line_closed(railway.enter([schedule("Z", in_march(7, 7), 1, "")]), "Z", 6)
+    _ = railway.alter([schedule("Z", in_march(6, 6), 1, "")])
+  })
+}
+
 // ## Every route
 
 fn set_up_colleagues(name: Str) -> Customer {

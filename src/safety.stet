@@ -1,6 +1,6 @@
 // Keeps trains out of the work. The published timetable never has a train on a closed leg, so only
 // an alteration's own trains and its own closures can bring one about, as rail/clearance.stet
-// proves.
+// proves. NOTES.md has the one exception, which an earlier release may have published.
 //
 // An alteration that's given to these functions has to have passed `reviews.check_against`.
 import error

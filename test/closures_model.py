@@ -41,11 +41,15 @@ def winners(schedules):
             for day in DATES if covers(s["calendar"], day)}
 
 
+def meets(leaves, arrives, begins, ends):
+    return begins <= leaves < ends if leaves == arrives else leaves < ends and arrives > begins
+
+
 def closed_runs(railway):
     """Returns whether each leg is closed, for each train and day that has a closed leg."""
     works = [(closure["stations"], begins, ends) for closure in railway.closures for begins, ends in periods(closure)]
     runs = {(train, day): [not s.get("is_bus") and any(a["station"] in stations and b["station"] in stations
-                                                       and moment(day, a["departure"]) < ends and moment(day, b["arrival"]) > begins
+                                                       and meets(moment(day, a["departure"]), moment(day, b["arrival"]), begins, ends)
                                                        for stations, begins, ends in works)
                            for a, b in zip(s["stops"], s["stops"][1:])]
             for (train, day), s in winners(railway.schedules).items()}

@@ -9,7 +9,8 @@ import ./trains { Train }
 // ## The rule
 
 // Both of the leg's stops are in one closure, which is in force while it's run on that operating
-// day. A bus goes by road, so none of its legs is closed.
+// day, or at its one time if it takes no minutes. A bus goes by road, so none of its legs is
+// closed.
 pub spec fn is_closed(closures: [Closure], schedule: Schedule, leg: Int, day: Int) -> Bool {
   not schedule.is_bus
     and schedule.stops.get(leg) is some(start)
@@ -19,7 +20,11 @@ pub spec fn is_closed(closures: [Closure], schedule: Schedule, leg: Int, day: In
     and any closure in closures {
       closure.stations.has(start.station)
         and closure.stations.has(end.station)
-        and closure.is_during(day * 1440 + leaves.minutes, day * 1440 + arrives.minutes)
+        and if leaves.minutes < arrives.minutes {
+          closure.is_during(day * 1440 + leaves.minutes, day * 1440 + arrives.minutes)
+        } else {
+          closure.is_in_force_at(day * 1440 + leaves.minutes)
+        }
     }
 }
 
@@ -71,13 +76,14 @@ spec fn blocks_leg(blocks: [Block], leg: Size, day: DayNumber) -> Bool {
   }
 }
 
+// A leg of no minutes counts as lasting for the minute in which it leaves.
 fn is_in_the_way(closure: Closure, offset: Offset, stops: [Stop], leg: Size) -> Bool {
   stops.get(leg) is some(start)
     and stops.get(leg + 1) is some(end)
     and start.departure is some(leaves)
     and end.arrival is some(arrives)
     and leaves.minutes < offset * minutes_per_day + closure.until.minutes
-    and arrives.minutes > offset * minutes_per_day + closure.from.minutes
+    and max(arrives.minutes, leaves.minutes + 1) > offset * minutes_per_day + closure.from.minutes
     and closure.stations.has(start.station)
     and closure.stations.has(end.station)
 }

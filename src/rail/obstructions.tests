@@ -14,14 +14,16 @@ test "a leg is closed only if one closure has both of its stops" {
     .is_empty()
 }
 
-test "a leg meets a closure of the day before or the day after, but not at its very ends" {
+test "a leg meets a closure of the day before or the day after, if they share some time" {
   cases: List<(Text, Text, List<Int>)> = [
     ("A - 00:10, B 00:20 -", "23:00 24:10", []),
     ("A - 00:10, B 00:20 -", "23:00 24:11", [7]),
     ("A - 23:50, B 24:10 -", "00:10 05:00", []),
     ("A - 23:50, B 24:10 -", "00:09 05:00", [5]),
     ("A - 00:00, B 47:59 -", "00:00 47:59", [5, 6, 7]),
-    ("A - 08:00, B 08:00 -", "08:00 09:00", []),
+    ("A - 08:00, B 08:00 -", "08:00 09:00", [6]),
+    ("A - 08:00, B 08:00 -", "07:00 08:00", []),
+    ("A - 24:00, B 24:00 -", "00:00 24:00", [5]),
     ("A - 08:00, B 08:00 -", "07:59 09:00", [6]),
     ("A - 08:00, A 08:30 -", "07:59 09:00", [6]),
   ]
