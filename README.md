@@ -90,7 +90,8 @@ curl -s -w '\n' 127.0.0.1:8080/closures/2027-03-28
 - **A bus doesn't clear away cuts.** One that takes over a train which has been cut back needs a priority above the cut's, and `D-2` goes on running beside it. So withdraw the cuts in the bus's alteration.
 - **A draft that was saved by a release without `cuts_out_of_date` is published with the cuts that it has,** since nothing says which of its schedules they are. They may replace a bus or a retimed train, so discard any such draft that was entered with `cut_back`, and enter it again.
 - **Cuts share a schedule only while they repeat weekly.** The same closure every weekend for a year takes one schedule for each piece of a train. A different one each weekend takes 52 times as many, so a season over those may have to be entered in parts.
-- **Checking and cutting try each closed train on each closed day,** and get 20 s of CPU time. Cutting 5,000 trains for a year, or 200 for a century, takes about 4 s of it. Saving the most cuts, with 200 stops each, takes a minute and a half.
+- **Checking and cutting try each closed train on each closed day,** and get 20 s of CPU time. Cutting 5,000 trains for a year, or 200 for a century, takes about 4 s of it. Saving the most cuts, with 200 stops each, takes up to a minute and a half. Publishing works the cuts out again, and other publications, discards and new promises wait for it.
+- **Replacing an admin's token doesn't undo what it did.** It may have added accounts, or have a request of its own for a new token under way.
 - **The approver decides.** They may publish an alteration that breaks connections, and may publish without naming a report.
 - **Schedule ids may have gaps,** since drafts and refused alterations use them up.
 - **A promise keeps its visit's number.** When a loop gains or loses a lap, check its promises by hand, since they may now watch another call at the station.

@@ -28,6 +28,8 @@ I read the spec, the ticket, the code and every claim, and called the built prog
 D, S, P and "the work" are those of the buses ticket. D runs CITY 08:00, MID 08:10 08:11, JCT 08:20 08:21, BAY 08:30, all March at priority 0. The work closes MID and JCT on 6 March from 08:00 until 12:00.
 
 ### Bugs, worst first
+Both are fixed. A draft that was saved before the first fix still publishes as it did, as README.md says under Limits.
+
 1. **A waiting draft's cuts cut back a bus that was published in the meantime.** Enter the work with `cut_back`, and leave it as a draft. Publish an alteration that withdraws D's schedule, and adds D as a bus with the same stops and dates at priority 0. Then read the draft's report, and publish it with those numbers.
    - The bus should still run on 6 March, or the draft should be refused. Rule 8 and the ticket say that a bus is never cut back because of a closure, and rule 9 that no run without a closed leg is touched. README.md's Limits admit the gap, but the rules make no exception for it.
    - It got 200. D became a train from CITY to MID, a train D-2 left JCT, and MID had no departures. The report named only D's promise to P.
@@ -56,6 +58,8 @@ I read the spec, the ticket, the code and every claim, and called the built prog
 I tried shutting out an account that's busy, requests held open while their token was replaced, slow uploads, a season sent twice at once or after a dropped connection under one `Idempotency-Key`, lost database connections, paging, and empty, repeated and misspelled inputs. For size, I tried 5,000 trains with four weekday patterns and four holidays, 40 discarded seasons, 30 replaced ones, 1,400 revisions, 20 seasons at once, and passengers' lookups during a year's cuts. I also upgraded a database from the release before buses, with 48 random revisions, and 933 replies were the same apart from the new fields.
 
 ### Bugs, worst first
+It's fixed, and so are the first and the third of the things below for the owner to decide.
+
 1. **A planner who keeps saving drafts can't be shut out.** With one planner's token, send a season of 5,000 trains with 25 stops over and over, on two connections that start 1.5 s apart. As the admin, send `POST /accounts/2/token` for that planner.
    - It should get 201, and the old token should then get 401. NOTES.md says "To shut someone out, replace their token", and there's no other way. So someone with a stolen token shouldn't be able to prevent it.
    - It waited 30 s and got 503, "it can't be done now", three times running. The old token went on working: it saved about 50 more seasons, and discarded a colleague's draft. The replacement got through only once the planner stopped.

@@ -206,6 +206,7 @@ pub proof fn misses_nothing(
         // The alteration touches this day, so the promise and all that it depends on were loaded.
         prove at_risk.takes_promise(connection.promise)
         if promised.has(connection) {
+          // This is what the two days to either side are for.
           prove every schedule: Schedule {
             if bears_on(schedule, connection.promise, day) { needed.takes_schedule(schedule) }
           }
