@@ -2,8 +2,10 @@
 """An admin shuts out an account that's as busy as it can be, by replacing its token."""
 import contextlib
 import http.client
+import json
 import threading
 import time
+import urllib.request
 from concurrent.futures import ThreadPoolExecutor
 
 from server import ADMIN_TOKEN, running, stops
@@ -31,11 +33,16 @@ with ThreadPoolExecutor(64) as threads, running() as server:
         path = f"/accounts/{account}/token"
         old, is_over = server.ok("POST", path, token=ADMIN_TOKEN)["token"], threading.Event()
 
+        # Writing and parsing all of that JSON would hold up this script's own call for the token.
+        method, target, body = request
+        headers = {"authorization": f"Bearer {old}", "content-type": "application/json"}
+        prepared = urllib.request.Request(server.url + target, body and json.dumps(body, separators=(",", ":")).encode(), headers, method=method)
+
         def repeat():
             # A server that refuses a request, or is stopped, may hang up on it.
             while not is_over.is_set():
-                with contextlib.suppress(OSError, http.client.HTTPException):
-                    server.call(*request, old)
+                with contextlib.suppress(OSError, http.client.HTTPException), urllib.request.urlopen(prepared, timeout=60) as reply:
+                    reply.read()
 
         repeating = []
         try:
@@ -49,7 +56,7 @@ with ThreadPoolExecutor(64) as threads, running() as server:
         finally:
             is_over.set()
 
-        print(f"{took:6.2f}s {status} beside {request[0]} {request[1]} on {connections} connections", flush=True)
+        print(f"{took:6.2f}s {status} beside {method} {target} on {connections} connections", flush=True)
         assert status == 201 and took < 5, (status, reply, took)
         assert server.call("GET", "/alterations", token=old)[0] == 401
         assert server.call("GET", "/alterations", token=reply["token"])[0] == 200
