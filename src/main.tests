@@ -1,6 +1,6 @@
 // These tests run the real server beside an empty database, on a simulated network and clock.
 import error
-import json
+import json { Json }
 import keys { FakeKeys }
 import sql
 import tasks
@@ -11,6 +11,7 @@ import server/test_db
 import server/two_worlds
 import ./rail/calendars { Calendar }
 import ./rail/samples { in_march, march }
+import ./rail/schedules { Stop }
 import ./rail/scopes { Scope }
 import ./stored
 
@@ -117,37 +118,65 @@ fn with_railway(scene: fn(Railway)) {
   })
 }
 
-// Returns a schedule's JSON. `journey` is as samples.stops reads it, and an empty one cancels.
-fn schedule(train: Str, calendar: Calendar, priority: Int, journey: Str) -> Text {
-  json.object()
-    .put("train", train)
-    .put("calendar", calendar)
-    .put("priority", priority)
-    .put("stops", samples.stops(journey))
-    .put("is_cancellation", journey.is_empty())
-    .finish()
+// A part of a request that's none is left out.
+data NewSchedule is Json {
+  train: Text,
+  calendar: Calendar,
+  priority: Int,
+  stops: List<Stop>,
+  is_cancellation: Bool,
+  is_bus: Bool?,
 }
 
-fn alteration(schedules: [Text], withdraws: [Int] = []) -> Text {
-  `{"title":"Works","schedules":[`
-    + schedules.join(",")
-    + `],"withdraws":`
-    + json.encode(withdraws)
-    + "}"
+// `journey` is as samples.stops reads it, and an empty one cancels.
+fn schedule(
+  train: Str,
+  calendar: Calendar,
+  priority: Int,
+  journey: Str,
+  is_bus: Bool? = none,
+) -> NewSchedule {
+  stops = samples.stops(journey)
+  NewSchedule { train, calendar, priority, stops, is_cancellation: journey.is_empty(), is_bus }
 }
 
-fn Railway.enter(self, schedules: [Text], withdraws: [Int] = []) -> Reply {
-  @planner.post("/alterations", alteration(schedules, withdraws))
+data NewClosure is Json { stations: List<Text>, from: Text, until: Text, calendar: Calendar }
+
+// Reads stations such as "A B", and times such as "23:30 29:00".
+fn closure(stations: Str, calendar: Calendar, times: Str) -> NewClosure {
+  NewClosure {
+    stations: stations.words().map(code => copy code),
+    from: times[..5],
+    until: times[6..],
+    calendar,
+  }
+}
+
+data Alteration is Json {
+  title: Text = "Works",
+  schedules: List<NewSchedule> = [],
+  withdraws: List<Int> = [],
+  closures: List<NewClosure> = [],
+  reopens: List<Int> = [],
+  cut_back: Bool = false,
+}
+
+fn adding(schedules: [NewSchedule]) -> Alteration { Alteration { schedules: copy schedules } }
+
+fn withdrawing(ids: [Int]) -> Alteration { Alteration { withdraws: copy ids } }
+
+fn Railway.enter(self, alteration: Alteration) -> Reply {
+  @planner.post("/alterations", json.encode(alteration))
 }
 
 const morning: Str = "A - 08:00, B 08:30 -"
 
 test "a planner enters a draft, which every account can read and no passenger" {
   with_railway(railway => {
-    entered = railway.enter([
+    entered = railway.enter(adding([
       schedule("T1", in_march(1, 31, [:mon]), 0, "A - 23:50, B 24:10 -"),
       schedule("T1", in_march(8, 8), 1, ""),
-    ])
+    ]))
     expect entered.status() == 201
       and entered.body == `{"id":1,"schedule_ids":[1,2],"closure_ids":[]}`
 
@@ -162,7 +191,7 @@ test "a planner enters a draft, which every account can read and no passenger" {
     expect railway.approver.get("/alterations?status=draft").int_at("items.size") == 1
     expect railway.approver.get("/alterations?status=published").int_at("items.size") == 0
     expect anonymous().get("/alterations/1").status() == 401
-    body = alteration([schedule("T2", in_march(1, 31), 0, morning)])
+    body = json.encode(adding([schedule("T2", in_march(1, 31), 0, morning)]))
     expect railway.approver.post("/alterations", body).status() == 403
   })
 }
@@ -176,26 +205,30 @@ test "a schedule that no train could keep is refused, with the place of the mist
       (schedule("t2", in_march(1, 1), 0, morning), "train"),
       (schedule("T2", in_march(1, 1), 0, "A - 23:50, B 00:10 -"), "stops"),
       (schedule("T2", in_march(1, 1), 0, "A - 08:00, Z 08:10 -"), "stops[1].station"),
-      (schedule("T2", in_march(1, 1), 0, "").replace("true", "false"), "stops"),
-      (schedule("T2", in_march(1, 1), 0, morning).replace("false", "true"), "stops"),
+      (NewSchedule { ..schedule("T2", in_march(1, 1), 0, ""), is_cancellation: false }, "stops"),
+      (
+        NewSchedule { ..schedule("T2", in_march(1, 1), 0, morning), is_cancellation: true },
+        "stops",
+      ),
     ]
 
     for (mistake, field) in mistakes {
-      refused = railway.enter([good, mistake])
+      refused = railway.enter(adding([good, mistake]))
       expect refused.status() == 400 and refused.text_at("field") == "schedules[1].{field}"
     }
 
-    expect railway.enter([]).status() == 400
+    expect railway.enter(Alteration {}).status() == 400
+    expect railway.planner.post("/alterations", `{"title":"Works"}`).text_at("field") == "schedules"
     expect railway.planner.get("/alterations").int_at("items.size") == 0
   })
 }
 
 test "an alteration whose own schedules overlap is refused" {
   with_railway(railway => {
-    refused = railway.enter([
+    refused = railway.enter(adding([
       schedule("T1", in_march(1, 10), 3, morning),
       schedule("T1", in_march(9, 31, [:wed]), 3, ""),
-    ])
+    ]))
     expect refused.status() == 409 and refused.text_at("code") == "overlap"
     expect refused.text_at("error")
       == "train T1 would have two schedules of priority 3 on 2027-03-10"
@@ -204,17 +237,16 @@ test "an alteration whose own schedules overlap is refused" {
 
 // ## Publishing
 
-fn Railway.draft(self, schedules: [Text], withdraws: [Int] = []) -> Int {
-  @enter(schedules, withdraws).int_at("id")
-}
+// Enters it, and returns its id.
+fn Railway.draft(self, alteration: Alteration) -> Int { @enter(alteration).int_at("id") }
 
 fn Railway.publish(self, id: Int) -> Reply { @approver.post("/alterations/{id}/publish", "") }
 
-// Enters and publishes an alteration, and returns its id.
-fn Railway.alter(self, schedules: [Text], withdraws: [Int] = []) -> Int {
-  id = @draft(schedules, withdraws)
-  expect @publish(id).status() == 200
-  id
+// Enters and publishes it, and returns the reply to entering it.
+fn Railway.alter(self, alteration: Alteration) -> Reply {
+  entered = @enter(alteration)
+  expect @publish(entered.int_at("id")).status() == 200
+  entered
 }
 
 fn run_on(train: Str, day: Int, query: Str = "") -> Reply {
@@ -223,7 +255,7 @@ fn run_on(train: Str, day: Int, query: Str = "") -> Reply {
 
 test "a draft changes nothing until an approver publishes it" {
   with_railway(railway => {
-    id = railway.draft([schedule("T1", in_march(1, 31), 0, morning)])
+    id = railway.draft(adding([schedule("T1", in_march(1, 31), 0, morning)]))
     expect railway.planner.post("/alterations/{id}/publish", "").status() == 403
     expect admin().post("/alterations/{id}/publish", "").status() == 403
     expect run_on("T1", 2).body
@@ -240,7 +272,7 @@ test "a draft changes nothing until an approver publishes it" {
 
 test "a discarded draft can't be published" {
   with_railway(railway => {
-    id = railway.draft([schedule("T1", in_march(1, 31), 0, morning)])
+    id = railway.draft(adding([schedule("T1", in_march(1, 31), 0, morning)]))
     expect railway.planner.post("/alterations/{id}/discard", "").status() == 204
     expect railway.publish(id).text_at("code") == "not_a_draft"
   })
@@ -248,12 +280,12 @@ test "a discarded draft can't be published" {
 
 test "alterations lie over the season, and earlier revisions stay as they stood" {
   with_railway(railway => {
-    _ = railway.alter([schedule("T1", in_march(1, 30), 0, morning)])
+    _ = railway.alter(adding([schedule("T1", in_march(1, 30), 0, morning)]))
     wait(1m)
-    _ = railway.alter([
+    _ = railway.alter(adding([
       schedule("T1", in_march(6, 14, [:sat, :sun]), 1, "A - 09:00, B 09:45 -"),
       schedule("T1", in_march(7, 7), 2, ""),
-    ])
+    ]))
 
     expect [5, 6, 7, 31].map(day => run_on("T1", day).text_at("status"))
       == ["runs", "runs", "cancelled", "not_scheduled"]
@@ -270,13 +302,14 @@ test "alterations lie over the season, and earlier revisions stay as they stood"
 
 test "an overlap with what's published is refused on entry, and again on publishing" {
   with_railway(railway => {
-    late = railway.draft([
+    late = railway.draft(adding([
       schedule("T2", in_march(1, 31), 0, morning),
       schedule("T1", in_march(10, 20), 0, morning),
-    ])
-    _ = railway.alter([schedule("T1", in_march(1, 10), 0, morning)])
+    ]))
+    _ = railway.alter(adding([schedule("T1", in_march(1, 10), 0, morning)]))
 
-    expect railway.enter([schedule("T1", in_march(1, 1), 0, "")]).text_at("code") == "overlap"
+    expect railway.enter(adding([schedule("T1", in_march(1, 1), 0, "")])).text_at("code")
+      == "overlap"
     expect railway.publish(late).text_at("code") == "overlap"
     expect run_on("T2", 2).text_at("status") == "not_scheduled"
   })
@@ -284,9 +317,9 @@ test "an overlap with what's published is refused on entry, and again on publish
 
 test "of drafts published at once, only one of those that overlap gets through" {
   with_railway(railway => {
-    ids = ["T1", "T1", "T1", "T2", "T3"].map(train => railway.draft([
+    ids = ["T1", "T1", "T1", "T2", "T3"].map(train => railway.draft(adding([
       schedule(train, in_march(1, 31), 0, morning),
-    ]))
+    ])))
     replies = tasks.map_index(ids.size, at => railway.publish(ids[at]))
 
     expect replies[..3].map(reply => reply.status()).sorted() == [200, 409, 409]
@@ -303,7 +336,7 @@ test "a draft that's published and discarded at once is only one of those" {
     ["discard", "discard"],
   )
   with_railway(railway => {
-    id = railway.draft([schedule("T1", in_march(1, 31), 0, morning)])
+    id = railway.draft(adding([schedule("T1", in_march(1, 31), 0, morning)]))
     replies = tasks.map_index(2, at => railway.approver.post("/alterations/{id}/{endings[at]}", ""))
 
     winner = replies.find_where(reply => reply.status() < 300) else panic("one of them is first")
@@ -322,8 +355,8 @@ test "a retry doesn't enter or publish twice, even if a reply is lost" {
 
     season = [schedule("T1", in_march(1, 31), 0, morning)]
 
-    _ = simulate(only: [:lost_reply], () => keyed.enter(season))
-    id = keyed.draft(season)
+    _ = simulate(only: [:lost_reply], () => keyed.enter(adding(season)))
+    id = keyed.draft(adding(season))
     _ = simulate(only: [:lost_reply], () => keyed.publish(id))
     expect keyed.publish(id).int_at("revision") == 1
     expect railway.planner.get("/alterations").int_at("items.size") == 1
@@ -334,11 +367,15 @@ test "a retry doesn't enter or publish twice, even if a reply is lost" {
 
 test "withdrawing a schedule uncovers the one below, and frees its priority" {
   with_railway(railway => {
-    _ = railway.alter([
+    _ = railway.alter(adding([
       schedule("T1", in_march(1, 31), 0, morning),
       schedule("T1", in_march(6, 7), 1, ""),
-    ])
-    id = railway.draft([schedule("T1", in_march(7, 8), 1, "")], withdraws: [2])
+    ]))
+    id = railway.draft(Alteration {
+      schedules: [schedule("T1", in_march(7, 8), 1, "")],
+      withdraws: [2],
+    })
+
     expect railway.approver.get("/alterations/{id}").int_at("withdraws.0.id") == 2
     expect run_on("T1", 6).text_at("status") == "cancelled"
 
@@ -350,13 +387,13 @@ test "withdrawing a schedule uncovers the one below, and frees its priority" {
 
 test "only a schedule that's in the timetable can be withdrawn, and only once" {
   with_railway(railway => {
-    _ = railway.alter([schedule("T1", in_march(1, 31), 0, morning)])
-    _ = railway.draft([schedule("T2", in_march(1, 31), 0, morning)])
+    _ = railway.alter(adding([schedule("T1", in_march(1, 31), 0, morning)]))
+    _ = railway.draft(adding([schedule("T2", in_march(1, 31), 0, morning)]))
     for id in [2, 99] {
-      expect railway.enter([], withdraws: [id]).text_at("code") == "not_published"
+      expect railway.enter(withdrawing([id])).text_at("code") == "not_published"
     }
 
-    ids = [railway.draft([], withdraws: [1]), railway.draft([], withdraws: [1])]
+    ids = [railway.draft(withdrawing([1])), railway.draft(withdrawing([1]))]
     expect tasks.map_index(2, at => railway.publish(ids[at]).status()).sorted() == [200, 409]
     expect run_on("T1", 6).text_at("status") == "not_scheduled"
   })
@@ -364,11 +401,11 @@ test "only a schedule that's in the timetable can be withdrawn, and only once" {
 
 test "the database itself refuses to rewrite history" {
   with_railway(railway => {
-    _ = railway.alter([schedule("T1", in_march(1, 31), 0, morning)])
-    _ = railway.alter([], withdraws: [1])
+    _ = railway.alter(adding([schedule("T1", in_march(1, 31), 0, morning)]))
+    _ = railway.alter(withdrawing([1]))
     night_work = closure("A B", in_march(6, 6), "01:00 02:00")
-    _ = railway.publish_works(Works { closures: [night_work, night_work] })
-    _ = railway.publish_works(Works { reopens: [1] })
+    _ = railway.alter(Alteration { closures: [night_work, night_work] })
+    _ = railway.alter(Alteration { reopens: [1] })
 
     with db.Pool = db.new_pool(), Db = test_db.of_scene() {
       rewrites: List<Sql> = [
@@ -413,12 +450,12 @@ fn rule_against(statements: [Sql]) -> Text? {
 test "the database itself refuses to add to an alteration that's published or discarded" {
   (ending, is_open) = each(("publish", false), ("discard", false), ("", true))
   with_railway(railway => {
-    _ = railway.publish_works(Works {
+    _ = railway.alter(Alteration {
       schedules: [schedule("T1", in_march(1, 31), 0, morning)],
       closures: [closure("A B", in_march(6, 6), "01:00 02:00")],
     })
 
-    id = railway.draft([schedule("T2", in_march(1, 31), 0, morning)])
+    id = railway.draft(adding([schedule("T2", in_march(1, 31), 0, morning)]))
     if not is_open { _ = railway.approver.post("/alterations/{id}/{ending}", "") }
 
     additions: List<(Sql, Text)> = [
@@ -453,8 +490,8 @@ fn publish_directly(id: Int, revision: Int, hours_from_now: Int = 0) -> Sql {
 
 test "the database itself keeps publications in order" {
   with_railway(railway => {
-    _ = railway.alter([schedule("T1", in_march(1, 31), 0, morning)])
-    id = railway.draft([schedule("T2", in_march(1, 31), 0, morning)])
+    _ = railway.alter(adding([schedule("T1", in_march(1, 31), 0, morning)]))
+    id = railway.draft(adding([schedule("T2", in_march(1, 31), 0, morning)]))
 
     for (revision, hours_from_now) in [(0, 0), (3, 0), (2, -1)] {
       expect rule_against([publish_directly(id, revision, hours_from_now)])
@@ -497,7 +534,7 @@ test "the database itself refuses to publish a tie, and nothing else" {
 
   (added, ties) = cases[each(0..cases.size)]
   with_railway(railway => {
-    _ = railway.alter([schedule("T1", in_march(8, 15, [:mon, :sat]), 0, morning)])
+    _ = railway.alter(adding([schedule("T1", in_march(8, 15, [:mon, :sat]), 0, morning)]))
     expect rule_against(draft_directly(2, added)) is none
     expect rule_against([publish_directly(2, 2)])
       == if ties { "publication_makes_no_tie" } else { none }
@@ -507,8 +544,8 @@ test "the database itself refuses to publish a tie, and nothing else" {
 
 test "a withdrawal averts a tie in the database only once it's published" {
   with_railway(railway => {
-    _ = railway.alter([schedule("T1", in_march(1, 31), 0, morning)])
-    withdrawal = railway.draft([], withdraws: [1])
+    _ = railway.alter(adding([schedule("T1", in_march(1, 31), 0, morning)]))
+    withdrawal = railway.draft(withdrawing([1]))
     expect rule_against(draft_directly(3, [in_march(6, 6)])) is none
 
     // Revision 2 would have the tie for ever, even if revision 3 mended it at the same moment.
@@ -529,7 +566,7 @@ test "a row that's added while its draft is being published can't slip into hist
 
   at = each(0..additions.size)
   with_railway(railway => {
-    id = railway.draft([schedule("T1", in_march(1, 31), 0, morning)])
+    id = railway.draft(adding([schedule("T1", in_march(1, 31), 0, morning)]))
     seen = tasks.map_index(2, task => {
       if task == 0 {
         // The other statements keep its transaction open for longer than publishing takes.
@@ -565,7 +602,7 @@ test "a token is replaced without waiting for what its account is saving" {
 
   (account, save) = saves[each(0..saves.size)]
   with_railway(railway => {
-    _ = railway.draft([schedule("T1", in_march(1, 31), 0, morning)])
+    _ = railway.draft(adding([schedule("T1", in_march(1, 31), 0, morning)]))
     tasks.each_index(2, task => {
       if task == 0 {
         expect rule_against([copy save] + List.filled_by(200, _ => idle_statement)) is none
@@ -589,7 +626,7 @@ fn count_waiting() -> Int {
 test "a token is replaced while its account's requests hold every connection that they can" {
   (account, ending) = each((2, "discard"), (3, "discard"), (3, "publish"))
   with_railway(railway => {
-    id = railway.draft([schedule("T1", in_march(1, 31), 0, morning)])
+    id = railway.draft(adding([schedule("T1", in_march(1, 31), 0, morning)]))
     busy = if account == 2 { railway.planner } else { railway.approver }
     long_turn: List<Sql> = ["update promise_version set latest = latest"]
     tasks.each_index(22, task => {
@@ -623,11 +660,11 @@ const night: Str = "A - 23:50, B 24:05 24:06, C 24:30 -"
 
 test "a departure list is in order of time, and has last night's trains" {
   with_railway(railway => {
-    _ = railway.alter([
+    _ = railway.alter(adding([
       schedule("T2", in_march(1, 31), 0, "B - 08:00, C 08:30 -"),
       schedule("T1", in_march(1, 31), 0, "B - 08:00, A 08:30 -"),
       schedule("N1", in_march(1, 31), 0, night),
-    ])
+    ]))
 
     expect board("B", "2027-03-01") == ["08:00 T1 to A", "08:00 T2 to C"]
     expect board("B", "2027-03-02") == ["00:06 N1 to C", "08:00 T1 to A", "08:00 T2 to C"]
@@ -641,11 +678,11 @@ test "a departure list is in order of time, and has last night's trains" {
 
 test "a train that's diverted or cancelled leaves the list, once that's published" {
   with_railway(railway => {
-    _ = railway.alter([schedule("N1", in_march(1, 31), 0, night)])
-    id = railway.draft([
+    _ = railway.alter(adding([schedule("N1", in_march(1, 31), 0, night)]))
+    id = railway.draft(adding([
       schedule("N1", in_march(5, 5), 1, "A - 23:50, D 24:10 24:11, C 24:40 -"),
       schedule("N1", in_march(6, 6), 1, ""),
-    ])
+    ]))
     expect board("B", "2027-03-06").size == 1 and board("D", "2027-03-06").is_empty()
 
     expect railway.publish(id).status() == 200
@@ -661,7 +698,7 @@ fn for_all_time() -> Calendar {
 
 test "the first and the last date have departure lists" {
   with_railway(railway => {
-    _ = railway.alter([schedule("N1", for_all_time(), 0, night)])
+    _ = railway.alter(adding([schedule("N1", for_all_time(), 0, night)]))
     expect board("B", "0001-01-01").is_empty() and board("A", "0001-01-01").size == 1
     expect board("B", "9999-12-31").size == 1
     expect anonymous().get("/stations/B/departures/0000-12-31").status() == 404
@@ -670,21 +707,21 @@ test "the first and the last date have departure lists" {
 
 test "a passenger sees what has changed since they looked" {
   with_railway(railway => {
-    _ = railway.alter([
+    _ = railway.alter(adding([
       schedule("N1", in_march(1, 31), 0, night),
       schedule("T1", in_march(1, 31), 0, "B - 08:00, C 08:30 -"),
       schedule("T2", in_march(1, 31), 0, "B - 09:00, C 09:30 -"),
-    ])
+    ]))
     path = "/stations/B/departures/2027-03-06"
     seen = anonymous().get(path).int_at("revision")
     expect anonymous().get("{path}/changes?revision={seen}").int_at("changes.size") == 0
 
     wait(1m)
-    _ = railway.alter([schedule("N1", in_march(5, 5), 1, "")])
-    _ = railway.alter([
+    _ = railway.alter(adding([schedule("N1", in_march(5, 5), 1, "")]))
+    _ = railway.alter(adding([
       schedule("T1", in_march(6, 6), 1, "B - 07:50, C 08:30 -"),
       schedule("BUS", in_march(6, 6), 0, "B - 00:20, C 01:00 -"),
-    ])
+    ]))
 
     for since in ["revision={seen}", "at=2027-03-01T09:00:45Z"] {
       compared = anonymous().get("{path}/changes?{since}")
@@ -749,11 +786,11 @@ test "only an approver makes or ends a promise, and it has to make sense" {
 
 test "a connection is broken on the promised days that lack a train or the transfer time" {
   with_railway(railway => {
-    _ = railway.alter([
+    _ = railway.alter(adding([
       schedule("N1", in_march(1, 31), 0, night),
       schedule("T2", in_march(1, 31), 0, "B - 00:10, D 00:40 -"),
       schedule("T2", in_march(6, 7), 1, ""),
-    ])
+    ]))
     _ = railway.promise("N1", "T2", in_march(1, 31, [:thu, :fri]), offset: 1)
 
     expect [4, 5, 6].map(day => broken_on(day).int_at("broken.size")) == [0, 1, 0]
@@ -775,17 +812,19 @@ fn Railway.broken_by(self, id: Int) -> Reply {
 
 // T1 feeds T2 at B with ten minutes to change, on every day that there is.
 fn Railway.add_connecting_trains(self) {
-  _ = @alter([
+  _ = @alter(adding([
     schedule("T1", for_all_time(), 0, morning),
     schedule("T2", for_all_time(), 0, "B - 08:40, C 09:00 -"),
-  ])
+  ]))
   _ = @promise("T1", "T2", for_all_time())
 }
 
 test "an alteration's broken connections are the same before it's published and after" {
   with_railway(railway => {
     railway.add_connecting_trains()
-    id = railway.draft([schedule("T1", in_march(6, 28, [:sat, :sun]), 1, "A - 08:00, B 08:36 -")])
+    id = railway.draft(adding([
+      schedule("T1", in_march(6, 28, [:sat, :sun]), 1, "A - 08:00, B 08:36 -"),
+    ]))
     report = `{"against_revision":1,"against_promises":2,"against_alteration":2,`
       + `"broken":[{"connection_id":1,"station":"B","feeder":"T1",`
       + `"onward":"T2","reason":"too_little_time","minutes_to_change":4,"minutes_needed":5,`
@@ -803,7 +842,7 @@ test "an alteration's broken connections are the same before it's published and 
 test "withdrawing a schedule can break a connection too" {
   with_railway(railway => {
     railway.add_connecting_trains()
-    report = railway.broken_by(railway.draft([], withdraws: [2]))
+    report = railway.broken_by(railway.draft(withdrawing([2])))
     expect report.int_at("broken.size") == 1
     expect report.text_at("broken.0.reason") == "onward_does_not_run"
     expect report.json_at("broken.0.calendar.last_day") == `"9999-12-31"`
@@ -812,12 +851,12 @@ test "withdrawing a schedule can break a connection too" {
 
 test "altering tomorrow's first train breaks tonight's connection" {
   with_railway(railway => {
-    _ = railway.alter([
+    _ = railway.alter(adding([
       schedule("N1", in_march(5, 5), 0, night),
       schedule("T2", in_march(1, 31), 0, "B - 00:10, D 00:40 -"),
-    ])
+    ]))
     _ = railway.promise("N1", "T2", in_march(5, 5), offset: 1)
-    report = railway.broken_by(railway.draft([schedule("T2", in_march(6, 6), 1, "")]))
+    report = railway.broken_by(railway.draft(adding([schedule("T2", in_march(6, 6), 1, "")])))
     expect report.text_at("broken.0.calendar.first_day") == "2027-03-05"
     expect report.json_at("broken.0.was_kept") == "true"
   })
@@ -826,8 +865,8 @@ test "altering tomorrow's first train breaks tonight's connection" {
 test "two harmless drafts may break a connection together, and the approver can rule that out" {
   with_railway(railway => {
     railway.add_connecting_trains()
-    later = railway.draft([schedule("T1", in_march(6, 6), 1, "A - 08:00, B 08:34 -")])
-    earlier = railway.draft([schedule("T2", in_march(6, 6), 1, "B - 08:36, C 09:00 -")])
+    later = railway.draft(adding([schedule("T1", in_march(6, 6), 1, "A - 08:00, B 08:34 -")]))
+    earlier = railway.draft(adding([schedule("T2", in_march(6, 6), 1, "B - 08:36, C 09:00 -")]))
     for id in [later, earlier] { expect railway.broken_by(id).int_at("broken.size") == 0 }
 
     publish = "publish?against_revision=1"
@@ -845,11 +884,11 @@ test "a scope loads its trains' schedules and promises, if their dates touch its
       ((first, last)) => in_march(first, last)
     )
     for priority, calendar in calendars {
-      _ = railway.alter([schedule("T1", calendar, priority, morning)])
+      _ = railway.alter(adding([schedule("T1", calendar, priority, morning)]))
       _ = railway.promise("T1", "T2", calendar)
     }
 
-    _ = railway.alter([schedule("T2", in_march(1, 31), 0, morning)])
+    _ = railway.alter(adding([schedule("T2", in_march(1, 31), 0, morning)]))
     _ = railway.promise("T2", "T1", in_march(1, 31))
     _ = railway.promise("T2", "T3", in_march(1, 31))
 
@@ -899,8 +938,8 @@ fn Railway.publish_as_reviewed(self, id: Int, report: Reply) -> Reply {
 // This leaves six minutes to change from T1 to T2, and two to T3, which has no promise yet.
 fn Railway.draft_of_late_feeder(self) -> Int {
   @add_connecting_trains()
-  _ = @alter([schedule("T3", in_march(1, 31), 0, "B - 08:36, D 09:00 -")])
-  @draft([schedule("T1", in_march(6, 6), 1, "A - 08:00, B 08:34 -")])
+  _ = @alter(adding([schedule("T3", in_march(1, 31), 0, "B - 08:36, D 09:00 -")]))
+  @draft(adding([schedule("T1", in_march(6, 6), 1, "A - 08:00, B 08:34 -")]))
 }
 
 test "a report is out of date once the draft would break a new promise or transfer time" {
@@ -954,7 +993,7 @@ test "a publication waits for a promise or a transfer time that's being saved" {
 test "a transfer time that was lowered only while the report was read doesn't hide a breach" {
   with_railway(railway => {
     railway.add_connecting_trains()
-    id = railway.draft([schedule("T1", in_march(6, 6), 1, "A - 08:00, B 08:36 -")])
+    id = railway.draft(adding([schedule("T1", in_march(6, 6), 1, "A - 08:00, B 08:36 -")]))
     _ = put_station(railway.approver, "B", 4)
     report = railway.broken_by(id)
     _ = put_station(railway.approver, "B", 5)
@@ -967,7 +1006,7 @@ test "a report stays good through changes that add nothing to it" {
   sends_both_numbers = each(true, false)
   with_railway(railway => {
     railway.add_connecting_trains()
-    id = railway.draft([schedule("T1", in_march(6, 6), 1, "")])
+    id = railway.draft(adding([schedule("T1", in_march(6, 6), 1, "")]))
     report = railway.broken_by(id)
     expect report.int_at("broken.size") == 1
 
@@ -1055,12 +1094,12 @@ fn promise_at_jct(feeder: Str, onward: Str, calendar: Calendar, offset: Int = 0)
 fn with_junction(scene: fn(Railway)) {
   with_railway(railway => {
     for code in ["CITY", "JCT", "BAY"] { _ = put_station(railway.approver, code, 5) }
-    _ = railway.alter([
+    _ = railway.alter(adding([
       schedule("N1", in_march(1, 31), 0, "CITY - 23:40, JCT 24:10 -"),
       schedule("B1", in_march(1, 31), 0, "JCT - 00:15, BAY 00:40 -"),
       schedule("F", in_march(1, 31), 0, "CITY - 23:20, JCT 23:48 -"),
       schedule("L", in_march(1, 31), 0, "JCT - 23:55, BAY 24:20 -"),
-    ])
+    ]))
     for promise in [
       promise_at_jct("N1", "B1", in_march(1, 30), offset: 1),
       promise_at_jct("F", "L", in_march(1, 31)),
@@ -1074,7 +1113,8 @@ fn with_junction(scene: fn(Railway)) {
 
 test "a publication that misnames its report is refused" {
   with_junction(railway => {
-    path = "/alterations/{railway.draft([schedule("L", in_march(9, 9), 1, "")])}"
+    id = railway.draft(adding([schedule("L", in_march(9, 9), 1, "")]))
+    path = "/alterations/{id}"
     misspelled = railway.approver.post("{path}/publish?against_revison=1", "")
     expect misspelled.status() == 400 and misspelled.text_at("field") == "against_revison"
     expect railway.approver.post("{path}/publish", `{"against_revision": 1}`).status() == 400
@@ -1111,7 +1151,9 @@ test "wherever a request names a station, it's accepted only if there is one" {
       promise = promise_at_jct("F", "L", in_march(1, 31)).replace("JCT", code)
       for written in [
         railway.approver.post("/connections", promise),
-        railway.enter([schedule("T{at}", in_march(1, 31), 0, "CITY - 08:00, {code} 08:30 -")]),
+        railway.enter(adding([
+          schedule("T{at}", in_march(1, 31), 0, "CITY - 08:00, {code} 08:30 -"),
+        ])),
       ] {
         expect written.status() == if exists { 201 } else { 400 }
       }
@@ -1121,7 +1163,7 @@ test "wherever a request names a station, it's accepted only if there is one" {
 
 test "the last train can be held past midnight" {
   with_junction(railway => {
-    held = railway.enter([schedule("L", in_march(3, 3), 1, "JCT - 24:05, BAY 24:30 -")])
+    held = railway.enter(adding([schedule("L", in_march(3, 3), 1, "JCT - 24:05, BAY 24:30 -")]))
     expect held.status() == 201
     expect railway.broken_by(held.int_at("id")).int_at("broken.size") == 0
     expect railway.publish(held.int_at("id")).status() == 200
@@ -1140,16 +1182,19 @@ test "the last train can be held past midnight" {
         == ["altered", "L", "2027-03-03", "23:55", "24:05"]
     }
 
-    latest = schedule("L", in_march(4, 4), 1, "JCT - 47:59, BAY 47:59 -")
-    expect railway.enter([latest]).status() == 201
-    expect railway.enter([latest.replace("47:59", "48:00")]).status() == 400
+    latest = adding([schedule("L", in_march(4, 4), 1, "JCT - 47:59, BAY 47:59 -")])
+    expect railway.enter(latest).status() == 201
+
+    // No Stop can hold this time.
+    too_late = json.encode(latest).replace("47:59", "48:00")
+    expect railway.planner.post("/alterations", too_late).status() == 400
   })
 }
 
 test "a night train can start short after midnight" {
   with_railway(railway => {
-    _ = railway.alter([schedule("N1", in_march(1, 31), 0, night)])
-    _ = railway.alter([schedule("N1", in_march(5, 5), 1, "B - 24:06, C 24:30 -")])
+    _ = railway.alter(adding([schedule("N1", in_march(1, 31), 0, night)]))
+    _ = railway.alter(adding([schedule("N1", in_march(5, 5), 1, "B - 24:06, C 24:30 -")]))
     expect board("A", "2027-03-05").is_empty() and board("B", "2027-03-06") == ["00:06 N1 to C"]
     compared = anonymous().get("/stations/B/departures/2027-03-06/changes?revision=1")
     expect compared.int_at("changes.size") == 0
@@ -1164,11 +1209,13 @@ fn Railway.promise_with_longest_wait(self, promise: Str, minutes: Int) -> Reply 
 }
 
 // Returns the report on a draft of one schedule.
-fn Railway.broken_by_draft(self, one: Text) -> Reply { @broken_by(@draft([copy one])) }
+fn Railway.broken_by_draft(self, one: NewSchedule) -> Reply {
+  @broken_by(@draft(adding([copy one])))
+}
 
 test "a wait of nearly a day is broken, in a report and in the day's list" {
   with_junction(railway => {
-    id = railway.draft([schedule("B1", in_march(7, 7), 1, "JCT - 23:58, BAY 24:23 -")])
+    id = railway.draft(adding([schedule("B1", in_march(7, 7), 1, "JCT - 23:58, BAY 24:23 -")]))
     entry = `[{"connection_id":1,"station":"JCT","feeder":"N1","onward":"B1",`
       + `"reason":"too_long_a_wait","minutes_to_change":1428,"transfer_minutes":5,`
       + `"longest_wait_minutes":120`
@@ -1227,7 +1274,7 @@ test "too little time comes before too long a wait" {
 
 test "a report is out of date once the draft would keep a new promise waiting too long" {
   with_junction(railway => {
-    id = railway.draft([schedule("L", in_march(9, 9), 1, "JCT - 24:18, BAY 24:43 -")])
+    id = railway.draft(adding([schedule("L", in_march(9, 9), 1, "JCT - 24:18, BAY 24:43 -")]))
     report = railway.broken_by(id)
     expect report.int_at("broken.size") == 0
 
@@ -1260,7 +1307,7 @@ test "a season that forgets a feeder is reported, and later alterations aren't b
     _ = railway.approver.post("/connections", promise_at_jct("F", "L", in_april(1, 30)))
     expect railway.broken_by_draft(schedule("L", in_april(1, 30), 1, "")).int_at("broken.size") == 0
 
-    id = railway.draft([schedule("L", in_april(1, 30), 1, usual_last_train)])
+    id = railway.draft(adding([schedule("L", in_april(1, 30), 1, usual_last_train)]))
     report = railway.broken_by(id)
     expect report.json_at("broken")
       == `[{"connection_id":3,"station":"JCT","feeder":"F","onward":"L",`
@@ -1276,7 +1323,7 @@ test "a season that forgets a feeder is reported, and later alterations aren't b
 
 test "a report is out of date once the draft would forget a new promise's feeder" {
   with_junction(railway => {
-    id = railway.draft([schedule("L", in_april(1, 30), 1, usual_last_train)])
+    id = railway.draft(adding([schedule("L", in_april(1, 30), 1, usual_last_train)]))
     report = railway.broken_by(id)
     expect report.int_at("broken.size") == 0
 
@@ -1338,44 +1385,6 @@ test "a report from before long waits and forgotten feeders were listed is out o
 
 // ## Closures
 
-// Returns a closure's JSON, from stations such as "A B" and times such as "23:30 29:00".
-fn closure(stations: Str, calendar: Calendar, times: Str) -> Text {
-  json.object()
-    .put("stations", stations.words().map(code => copy code))
-    .put("from", times[..5])
-    .put("until", times[6..])
-    .put("calendar", calendar)
-    .finish()
-}
-
-// An alteration with all of its parts.
-data Works {
-  schedules: List<Text> = [],
-  withdraws: List<Int> = [],
-  closures: List<Text> = [],
-  reopens: List<Int> = [],
-  cut_back: Bool = false,
-}
-
-fn Railway.enter_works(self, works: Works) -> Reply {
-  body = alteration(works.schedules, works.withdraws).trim_suffix("}")
-    + `,"closures":[`
-    + works.closures.join(",")
-    + `],"reopens":`
-    + json.encode(works.reopens)
-    + `,"cut_back":`
-    + json.encode(works.cut_back)
-    + "}"
-  @planner.post("/alterations", body)
-}
-
-// Enters and publishes it, and returns the reply to entering it.
-fn Railway.publish_works(self, works: Works) -> Reply {
-  entered = @enter_works(works)
-  expect @publish(entered.int_at("id")).status() == 200
-  entered
-}
-
 // Returns the ids of the closures in force on a date in March.
 fn closures_on(day: Int, query: Str = "") -> List<Int> {
   reply = anonymous().get("/closures/2027-03-{day.zero_pad(2)}{query}")
@@ -1390,14 +1399,14 @@ fn with_line(scene: fn(Railway)) {
   with_railway(railway => {
     for code in ["CITY", "MID", "JCT", "BAY", "PORT"] { _ = put_station(railway.approver, code, 5) }
     month = in_march(1, 31)
-    _ = railway.alter([
+    _ = railway.alter(adding([
       schedule("D", month, 0, down),
       schedule("U", month, 0, "BAY - 09:00, JCT 09:09 09:10, MID 09:19 09:20, CITY 09:30 -"),
       schedule("N", month, 0, "CITY - 23:45, MID 23:55 23:56, JCT 24:05 24:06, BAY 24:15 -"),
       schedule("S", month, 0, "MID - 10:00, JCT 10:09 -"),
       schedule("X", month, 0, "CITY - 08:05, BAY 08:25 -"),
       schedule("P", month, 0, "JCT - 08:30, PORT 08:50 -"),
-    ])
+    ]))
     expect railway.approver.post("/connections", promise_at_jct("D", "P", month)).status() == 201
     scene(railway)
   })
@@ -1406,12 +1415,13 @@ fn with_line(scene: fn(Railway)) {
 test "passengers see a closure once it's published, on each date that has some of it" {
   with_line(railway => {
     night_work = closure("MID JCT", in_march(1, 31, [:sat]), "24:30 29:00")
-    entered = railway.enter_works(Works {
+    entered = railway.enter(Alteration {
       closures: [closure("PORT JCT BAY", in_march(6, 7), "20:00 24:00"), night_work],
     })
 
     expect entered.body == `{"id":2,"schedule_ids":[],"closure_ids":[1,2]}`
-    in_full = `{"id":2,` + night_work[1..]
+    in_full = `{"id":2,"stations":["MID","JCT"],"from":"24:30","until":"29:00",`
+      + `"calendar":{"first_day":"2027-03-01","last_day":"2027-03-31","weekdays":["sat"]}}`
     expect railway.approver.get("/alterations/2").json_at("closures.1") == in_full
     expect closures_on(7).is_empty()
 
@@ -1454,29 +1464,29 @@ test "a closure that makes no sense is refused, with the place of the mistake" {
     ]
 
     for (mistake, field) in mistakes {
-      refused = railway.enter_works(Works { closures: [mistake] })
+      refused = railway.enter(Alteration { closures: [mistake] })
       expect refused.status() == 400 and refused.text_at("field") == "closures[0].{field}"
     }
 
     good = closure("MID JCT", longest, hour)
-    expect good.contains(`"first_day":"2027-01-01","last_day":"2028-01-01"`)
-    expect railway.enter_works(Works { closures: List.filled(101, good) }).text_at("field")
+    expect json.encode(good).contains(`"first_day":"2027-01-01","last_day":"2028-01-01"`)
+    expect railway.enter(Alteration { closures: List.filled(101, good) }).text_at("field")
       == "closures"
-    expect railway.enter_works(Works { closures: List.filled(100, good) }).status() == 201
+    expect railway.enter(Alteration { closures: List.filled(100, good) }).status() == 201
   })
 }
 
 test "only a closure that's in the timetable can be reopened, and only once" {
   with_line(railway => {
-    night_work = Works { closures: [closure("MID JCT", in_march(6, 7), "02:00 03:00")] }
-    _ = railway.publish_works(night_work)
-    _ = railway.enter_works(night_work)
+    night_work = Alteration { closures: [closure("MID JCT", in_march(6, 7), "02:00 03:00")] }
+    _ = railway.alter(night_work)
+    _ = railway.enter(night_work)
     for id in [2, 99] {
-      refused = railway.enter_works(Works { reopens: [1, id] })
+      refused = railway.enter(Alteration { reopens: [1, id] })
       expect refused.status() == 409 and refused.text_at("code") == "not_published"
     }
 
-    ids = List.filled_by(2, _ => railway.enter_works(Works { reopens: [1] }).int_at("id"))
+    ids = List.filled_by(2, _ => railway.draft(Alteration { reopens: [1] }))
     expect railway.approver.get("/alterations/{ids[0]}").json_at("reopens")
       == anonymous().get("/closures/2027-03-06").json_at("closures")
 
@@ -1493,8 +1503,8 @@ test "only a closure that's in the timetable can be reopened, and only once" {
 // ## No train in the work
 
 // The work is between MID and JCT, on these days.
-fn closing(calendar: Calendar, times: Str) -> Works {
-  Works { closures: [closure("MID JCT", calendar, times)] }
+fn closing(calendar: Calendar, times: Str) -> Alteration {
+  Alteration { closures: [closure("MID JCT", calendar, times)] }
 }
 
 fn expect_line_closed(refused: Reply, train: Str, day: Int) {
@@ -1506,68 +1516,67 @@ fn expect_line_closed(refused: Reply, train: Str, day: Int) {
 test "a closure may begin as one train arrives and end as another leaves, and no more" {
   with_line(railway => {
     day = in_march(6, 6)
-    expect_line_closed(railway.enter_works(closing(day, "08:00 12:00")), "D", 6)
-    expect_line_closed(railway.enter_works(closing(day, "08:19 09:10")), "D", 6)
-    expect_line_closed(railway.enter_works(closing(day, "08:20 09:11")), "U", 6)
-    expect_line_closed(railway.enter_works(closing(day, "00:00 05:00")), "N", 5)
-    expect_line_closed(railway.enter_works(closing(day, "32:00 33:00")), "D", 7)
+    expect_line_closed(railway.enter(closing(day, "08:00 12:00")), "D", 6)
+    expect_line_closed(railway.enter(closing(day, "08:19 09:10")), "D", 6)
+    expect_line_closed(railway.enter(closing(day, "08:20 09:11")), "U", 6)
+    expect_line_closed(railway.enter(closing(day, "00:00 05:00")), "N", 5)
+    expect_line_closed(railway.enter(closing(day, "32:00 33:00")), "D", 7)
     expect railway.planner.get("/alterations").int_at("items.size") == 1
-    expect railway.publish_works(closing(day, "08:20 09:10")).status() == 201
+    expect railway.alter(closing(day, "08:20 09:10")).status() == 201
   })
 }
 
-fn extra(day: Int, journey: Str = "MID - 11:00, JCT 11:09 -") -> Text {
+fn extra(day: Int, journey: Str = "MID - 11:00, JCT 11:09 -") -> NewSchedule {
   schedule("E", in_march(day, day), 0, journey)
 }
 
 test "no later schedule or withdrawal sends a train through the work, unless it's reopened" {
   with_line(railway => {
-    _ = railway.publish_works(Works {
+    _ = railway.alter(Alteration {
       ..closing(in_march(6, 6), "09:30 23:30"),
       schedules: [schedule("S", in_march(6, 6), 1, "")],
     })
 
-    _ = railway.publish_works(closing(in_march(9, 9), "26:00 27:00"))
+    _ = railway.alter(closing(in_march(9, 9), "26:00 27:00"))
 
-    expect_line_closed(railway.enter([extra(6)]), "E", 6)
-    expect_line_closed(railway.enter([extra(5, "MID - 35:00, JCT 35:09 -")]), "E", 5)
-    expect_line_closed(railway.enter([extra(10, "MID - 02:00, JCT 02:09 -")]), "E", 10)
-    expect_line_closed(railway.enter([], withdraws: [7]), "S", 6)
+    expect_line_closed(railway.enter(adding([extra(6)])), "E", 6)
+    expect_line_closed(railway.enter(adding([extra(5, "MID - 35:00, JCT 35:09 -")])), "E", 5)
+    expect_line_closed(railway.enter(adding([extra(10, "MID - 02:00, JCT 02:09 -")])), "E", 10)
+    expect_line_closed(railway.enter(withdrawing([7])), "S", 6)
     season = schedule("E", for_all_time(), 0, "JCT - 12:00, MID 12:09 -")
-    expect_line_closed(railway.enter([season]), "E", 6)
+    expect_line_closed(railway.enter(adding([season])), "E", 6)
 
     // Only the schedule that wins a day counts.
-    expect railway.enter([season, schedule("E", in_march(6, 6), 1, "")]).status() == 201
-    _ = railway.publish_works(Works { withdraws: [7], reopens: [1] })
+    expect railway.enter(adding([season, schedule("E", in_march(6, 6), 1, "")])).status() == 201
+    _ = railway.alter(Alteration { withdraws: [7], reopens: [1] })
     expect run_on("S", 6).text_at("status") == "runs"
   })
 }
 
 test "the older refusals come before line_closed, and a report is still given" {
   with_line(railway => {
-    clash = Works { ..closing(in_march(6, 6), "08:00 12:00"), schedules: [extra(6), extra(6)] }
-    expect railway.enter_works(clash).text_at("code") == "overlap"
-    expect railway.enter_works(Works { ..clash, withdraws: [99] }).text_at("code")
-      == "not_published"
+    clash = Alteration { ..closing(in_march(6, 6), "08:00 12:00"), schedules: [extra(6), extra(6)] }
+    expect railway.enter(clash).text_at("code") == "overlap"
+    expect railway.enter(Alteration { ..clash, withdraws: [99] }).text_at("code") == "not_published"
 
-    id = railway.draft([extra(6)])
+    id = railway.draft(adding([extra(6)]))
     stale = railway.broken_by(id)
-    _ = railway.publish_works(closing(in_march(6, 6), "10:30 12:00"))
+    _ = railway.alter(closing(in_march(6, 6), "10:30 12:00"))
     expect railway.publish_as_reviewed(id, stale).text_at("code") == "timetable_changed"
     expect_line_closed(railway.publish_as_reviewed(id, railway.broken_by(id)), "E", 6)
 
-    _ = railway.alter([extra(6, "")])
+    _ = railway.alter(adding([extra(6, "")]))
     expect railway.publish(id).text_at("code") == "overlap"
   })
 }
 
 // ## Cutting back
 
-fn cutting(calendar: Calendar, times: Str) -> Works {
-  Works { ..closing(calendar, times), cut_back: true }
+fn cutting(calendar: Calendar, times: Str) -> Alteration {
+  Alteration { ..closing(calendar, times), cut_back: true }
 }
 
-fn mornings_work() -> Works { cutting(in_march(6, 6), "08:00 12:00") }
+fn mornings_work() -> Alteration { cutting(in_march(6, 6), "08:00 12:00") }
 
 // `journey` is as samples.stops reads it.
 fn expect_run(train: Str, day: Int, journey: Str) {
@@ -1586,7 +1595,7 @@ fn Railway.schedules_of(self, entered: Reply) -> List<Text> {
 
 test "a morning's work cuts back the trains that meet it, and no others" {
   with_line(railway => {
-    entered = railway.enter_works(mornings_work())
+    entered = railway.enter(mornings_work())
     expect entered.status() == 201 and closures_on(6).is_empty()
     expect railway.schedules_of(entered) == ["D 1", "D-2 1", "U 1", "U-2 1", "S 1"]
 
@@ -1616,7 +1625,7 @@ test "a morning's work cuts back the trains that meet it, and no others" {
 test "work after midnight cuts the train of the day before, whichever day it's counted from" {
   (work_day, times) = each((7, "00:00 05:00"), (6, "24:00 29:00"))
   with_line(railway => {
-    entered = railway.publish_works(cutting(in_march(work_day, work_day), times))
+    entered = railway.alter(cutting(in_march(work_day, work_day), times))
     expect railway.schedules_of(entered) == ["N 1", "N-2 1"]
     expect_run("N", 6, "CITY - 23:45, MID 23:55 -")
     expect_run("N-2", 6, "JCT - 24:06, BAY 24:15 -")
@@ -1631,23 +1640,23 @@ test "work after midnight cuts the train of the day before, whichever day it's c
 
 test "a cut is an ordinary schedule, which reopening the line leaves in place" {
   with_line(railway => {
-    _ = railway.publish_works(mornings_work())
+    _ = railway.alter(mornings_work())
     cancellation = run_on("S", 6).int_at("schedule_id")
-    expect_line_closed(railway.enter([extra(6)]), "E", 6)
-    expect_line_closed(railway.enter([], withdraws: [cancellation]), "S", 6)
+    expect_line_closed(railway.enter(adding([extra(6)])), "E", 6)
+    expect_line_closed(railway.enter(withdrawing([cancellation])), "S", 6)
 
-    _ = railway.publish_works(Works { withdraws: [cancellation], reopens: [1] })
+    _ = railway.alter(Alteration { withdraws: [cancellation], reopens: [1] })
     expect run_on("S", 6).text_at("status") == "runs"
     expect_run("D", 6, "CITY - 08:00, MID 08:10 -")
     expect closures_on(6).is_empty() and closures_on(6, "?revision=2") == [1]
-    expect railway.enter_works(Works { reopens: [1] }).text_at("code") == "not_published"
+    expect railway.enter(Alteration { reopens: [1] }).text_at("code") == "not_published"
   })
 }
 
 test "of a closure and a train that meets it, only the first to be published gets through" {
   (first, is_at_once) = (each(0, 1), each(false, true))
   with_line(railway => {
-    drafts = [railway.draft([extra(6)]), railway.enter_works(mornings_work()).int_at("id")]
+    drafts = [railway.draft(adding([extra(6)])), railway.draft(mornings_work())]
     ids = [drafts[first], drafts[1 - first]]
     replies = if is_at_once {
       tasks.map_index(2, at => railway.publish(ids[at]))
@@ -1673,8 +1682,8 @@ test "trains are cut back as the rest of the alteration leaves them" {
     ]
 
     var works = cutting(in_march(1, 31, [:sat]), "08:00 12:00")
-    if is_published_first { _ = railway.alter(own) } else { works.schedules = copy own[..] }
-    listed = railway.schedules_of(railway.publish_works(works))
+    if is_published_first { _ = railway.alter(adding(own)) } else { works.schedules = copy own[..] }
+    listed = railway.schedules_of(railway.alter(works))
     expect is_published_first or listed[..3] == ["D 4", "D-2 0", "U 1"]
     expect listed.has("D 5") and listed.has("D-2 5")
 
@@ -1691,8 +1700,8 @@ test "a train keeps its code if it starts short, and an express needs its own cl
   (stations, train, journey) =
     each(("CITY MID JCT", "D", "JCT - 08:21, BAY 08:30 -"), ("CITY BAY", "X", ""))
   with_line(railway => {
-    closures: List<Text> = [closure(stations, in_march(6, 6), "08:00 08:30")]
-    entered = railway.publish_works(Works { closures, cut_back: true })
+    closures: List<NewClosure> = [closure(stations, in_march(6, 6), "08:00 08:30")]
+    entered = railway.alter(Alteration { closures, cut_back: true })
     expect railway.schedules_of(entered) == ["{train} 1"]
     expect_run(train, 6, journey)
   })
@@ -1700,12 +1709,12 @@ test "a train keeps its code if it starts short, and an express needs its own cl
 
 test "a new season is cut back for closures that were published before it" {
   with_line(railway => {
-    _ = railway.publish_works(cutting(in_april(1, 30), "08:00 12:00"))
-    season: List<Text> = [schedule("D", in_april(1, 61), 0, down)]
-    expect railway.enter(season).text_at("code") == "line_closed"
-    entered = railway.publish_works(Works { schedules: season, cut_back: true })
+    _ = railway.alter(cutting(in_april(1, 30), "08:00 12:00"))
+    season: List<NewSchedule> = [schedule("D", in_april(1, 61), 0, down)]
+    expect railway.enter(adding(season)).text_at("code") == "line_closed"
+    entered = railway.alter(Alteration { schedules: season, cut_back: true })
     expect railway.schedules_of(entered) == ["D 0", "D 1", "D-2 1"]
-    expect railway.enter_works(Works { cut_back: true }).text_at("field") == "schedules"
+    expect railway.enter(Alteration { cut_back: true }).text_at("field") == "schedules"
   })
 }
 
@@ -1719,8 +1728,8 @@ test "a cut that needs too long a code or too high a priority is refused" {
     ]
 
     for (train, priority, problem) in cases {
-      schedules: List<Text> = [schedule(train, in_march(6, 6), priority, down)]
-      reply = railway.enter_works(Works { ..mornings_work(), schedules })
+      schedules: List<NewSchedule> = [schedule(train, in_march(6, 6), priority, down)]
+      reply = railway.enter(Alteration { ..mornings_work(), schedules })
       if problem is some(words) {
         expect reply.status() == 400 and reply.text_at("field") == "cut_back"
         expect reply.text_at("error").contains(words) and reply.text_at("error").contains(train)
@@ -1743,26 +1752,25 @@ fn with_three_trains(scene: fn(Railway)) {
   with_railway(railway => {
     for code in ["CITY", "MID", "JCT", "BAY", "PORT"] { _ = put_station(railway.approver, code, 5) }
     month = in_march(1, 31)
-    _ = railway.alter([
+    _ = railway.alter(adding([
       schedule("D", month, 0, down),
       schedule("S", month, 0, shuttle),
       schedule("P", month, 0, to_port),
-    ])
+    ]))
     expect railway.approver.post("/connections", promise_at_jct("D", "P", month)).status() == 201
     scene(railway)
   })
 }
 
-fn with_is_bus(one: Str, is_bus: Bool) -> Text { one.trim_suffix("}") + `,"is_bus":` + "{is_bus}}" }
-
 // The train runs as a bus on March 6.
-fn as_bus(train: Str, journey: Str) -> Text {
-  with_is_bus(schedule(train, in_march(6, 6), 1, journey), true)
+fn as_bus(train: Str, journey: Str) -> NewSchedule {
+  schedule(train, in_march(6, 6), 1, journey, is_bus: true)
 }
 
 test "a run and an alteration say whether each schedule is a bus" {
   with_three_trains(railway => {
-    id = railway.alter([as_bus("S", shuttle), schedule("P", in_march(6, 6), 1, "")])
+    id = railway.alter(adding([as_bus("S", shuttle), schedule("P", in_march(6, 6), 1, "")]))
+      .int_at("id")
     expect run_on("S", 6).json_at("is_bus") == "true"
     for other in [run_on("S", 6, "?revision=1"), run_on("S", 7), run_on("P", 6), run_on("R", 6)] {
       expect other.json_at("is_bus") == "false"
@@ -1770,30 +1778,31 @@ test "a run and an alteration say whether each schedule is a bus" {
 
     shown = railway.approver.get("/alterations/{id}")
     expect [0, 1].map(at => shown.json_at("schedules.{at}.is_bus")) == ["true", "false"]
-    withdrawal = railway.draft([], withdraws: [shown.int_at("schedules.0.id")])
+    withdrawal = railway.draft(withdrawing([shown.int_at("schedules.0.id")]))
     expect railway.approver.get("/alterations/{withdrawal}").json_at("withdraws.0.is_bus") == "true"
   })
 }
 
 test "a cancellation can't be a bus, and a bus can't tie with a train" {
   with_three_trains(railway => {
-    refused = railway.enter([as_bus("S", "")])
+    refused = railway.enter(adding([as_bus("S", "")]))
     expect refused.status() == 400 and refused.text_at("field") == "schedules[0].is_bus"
-    expect railway.enter([with_is_bus(schedule("S", in_march(6, 6), 1, ""), false)]).status() == 201
+    expect railway.enter(adding([schedule("S", in_march(6, 6), 1, "", is_bus: false)])).status()
+      == 201
 
-    tied = with_is_bus(schedule("S", in_march(6, 6), 0, shuttle), true)
-    expect railway.enter([tied]).text_at("code") == "overlap"
+    tied = schedule("S", in_march(6, 6), 0, shuttle, is_bus: true)
+    expect railway.enter(adding([tied])).text_at("code") == "overlap"
   })
 }
 
 // R is a bus with a code of its own, between the two closed stations.
 const by_road: Str = "MID - 08:15, JCT 08:35 -"
 
-fn bus_r() -> Text { with_is_bus(schedule("R", in_march(6, 6), 0, by_road), true) }
+fn bus_r() -> NewSchedule { schedule("R", in_march(6, 6), 0, by_road, is_bus: true) }
 
 test "cutting back cuts the trains, and leaves the bus that replaces them" {
   with_three_trains(railway => {
-    entered = railway.publish_works(Works { ..mornings_work(), schedules: [bus_r()] })
+    entered = railway.alter(Alteration { ..mornings_work(), schedules: [bus_r()] })
     expect entered.status() == 201
     expect railway.schedules_of(entered) == ["R 0", "D 1", "D-2 1", "S 1"]
     expect run_on("S", 6).text_at("status") == "cancelled"
@@ -1809,13 +1818,13 @@ test "cutting back cuts the trains, and leaves the bus that replaces them" {
 
 test "a bus may run through published work, and the same schedule as a train may not" {
   with_three_trains(railway => {
-    _ = railway.publish_works(mornings_work())
+    _ = railway.alter(mornings_work())
     as_train = schedule("R", in_march(6, 6), 0, by_road)
-    for train in [as_train, with_is_bus(as_train, false)] {
-      expect_line_closed(railway.enter([train]), "R", 6)
+    for train in [as_train, NewSchedule { ..copy as_train, is_bus: false }] {
+      expect_line_closed(railway.enter(adding([train])), "R", 6)
     }
 
-    entered = railway.publish_works(Works { schedules: [bus_r()] })
+    entered = railway.alter(adding([bus_r()]))
     expect entered.status() == 201
     expect_run("R", 6, by_road)
   })
@@ -1825,7 +1834,7 @@ test "a departure that turns from train to bus, or back, is altered though its t
   with_three_trains(railway => {
     path = "/stations/MID/departures/2027-03-06/changes"
     for at, is_bus in [true, false] {
-      _ = railway.alter([with_is_bus(schedule("S", in_march(6, 6), at + 1, shuttle), is_bus)])
+      _ = railway.alter(adding([schedule("S", in_march(6, 6), at + 1, shuttle, is_bus)]))
       compared = anonymous().get("{path}?revision={at + 1}")
       expect compared.int_at("changes.size") == 1
       fields = ["change", "train", "was.is_bus", "now.is_bus"]
@@ -1839,23 +1848,23 @@ test "a departure that turns from train to bus, or back, is altered though its t
 
 test "a closure needn't cut a train that runs as a bus, but then the bus can't be withdrawn" {
   with_three_trains(railway => {
-    _ = railway.alter([as_bus("S", shuttle)])
+    _ = railway.alter(adding([as_bus("S", shuttle)]))
     bus = run_on("S", 6).int_at("schedule_id")
-    expect_line_closed(railway.enter_works(closing(in_march(6, 7), "09:00 12:00")), "S", 7)
-    expect railway.publish_works(closing(in_march(6, 6), "09:00 12:00")).status() == 201
+    expect_line_closed(railway.enter(closing(in_march(6, 7), "09:00 12:00")), "S", 7)
+    expect railway.alter(closing(in_march(6, 6), "09:00 12:00")).status() == 201
 
-    expect_line_closed(railway.enter([], withdraws: [bus]), "S", 6)
-    expect_line_closed(railway.enter([schedule("S", in_march(6, 6), 2, shuttle)]), "S", 6)
+    expect_line_closed(railway.enter(withdrawing([bus])), "S", 6)
+    expect_line_closed(railway.enter(adding([schedule("S", in_march(6, 6), 2, shuttle)])), "S", 6)
   })
 }
 
 test "of a closure and the withdrawal of the bus that it relies on, only one gets through" {
   first = each(0, 1)
   with_three_trains(railway => {
-    _ = railway.alter([as_bus("S", shuttle)])
+    _ = railway.alter(adding([as_bus("S", shuttle)]))
     drafts = [
-      railway.draft([], withdraws: [run_on("S", 6).int_at("schedule_id")]),
-      railway.enter_works(closing(in_march(6, 6), "09:00 12:00")).int_at("id"),
+      railway.draft(withdrawing([run_on("S", 6).int_at("schedule_id")])),
+      railway.draft(closing(in_march(6, 6), "09:00 12:00")),
     ]
 
     replies = tasks.map_index(2, at => railway.publish(drafts[(first + at) % 2]))
@@ -1866,12 +1875,12 @@ test "of a closure and the withdrawal of the bus that it relies on, only one get
 
 test "a later piece is a train, and doesn't take a bus's code" {
   with_three_trains(railway => {
-    _ = railway.alter([bus_r().replace(`"R"`, `"D-2"`)])
-    expect railway.schedules_of(railway.publish_works(mornings_work())) == ["D 1", "D-3 1", "S 1"]
+    _ = railway.alter(adding([NewSchedule { ..bus_r(), train: "D-2" }]))
+    expect railway.schedules_of(railway.alter(mornings_work())) == ["D 1", "D-3 1", "S 1"]
     expect_run("D-2", 6, by_road)
 
-    further = Works { closures: [closure("JCT BAY", in_march(6, 6), "08:00 12:00")] }
-    expect_line_closed(railway.enter_works(further), "D-3", 6)
+    further = Alteration { closures: [closure("JCT BAY", in_march(6, 6), "08:00 12:00")] }
+    expect_line_closed(railway.enter(further), "D-3", 6)
   })
 }
 
@@ -1938,9 +1947,9 @@ test "a change to a bus or from one is broken if it leaves no time for the walk"
   (train, journey) = each(("D", down), ("P", to_port))
   with_three_trains(railway => {
     _ = railway.set_walk_at_jct(6)
-    id = railway.draft([as_bus(train, journey)])
+    id = railway.draft(adding([as_bus(train, journey)]))
     expect railway.broken_by(id).json_at("broken") == missed_at_jct(10, 11, was_kept: true)
-    both = railway.draft([as_bus("D", down), as_bus("P", to_port)])
+    both = railway.draft(adding([as_bus("D", down), as_bus("P", to_port)]))
     expect railway.broken_by(both).int_at("broken.size") == 0
 
     _ = railway.set_walk_at_jct(5)
@@ -1957,7 +1966,7 @@ test "a day that comes to need more minutes is broken in another way" {
   with_three_trains(railway => {
     _ = railway.set_walk_at_jct(6)
     later = "CITY - 08:08, MID 08:18 08:19, JCT 08:28 08:29, BAY 08:38 -"
-    id = railway.alter([schedule("D", in_march(6, 6), 1, later)])
+    id = railway.alter(adding([schedule("D", in_march(6, 6), 1, later)])).int_at("id")
     expect railway.broken_by(id).json_at("broken") == missed_at_jct(2, 5, was_kept: true)
     expect railway.broken_by_draft(as_bus("P", to_port)).json_at("broken")
       == missed_at_jct(2, 11, was_kept: false)
@@ -1966,7 +1975,7 @@ test "a day that comes to need more minutes is broken in another way" {
 
 test "a report is out of date once the draft would leave no time for a new walk" {
   with_three_trains(railway => {
-    id = railway.draft([as_bus("D", down)])
+    id = railway.draft(adding([as_bus("D", down)]))
     report = railway.broken_by(id)
     expect report.int_at("broken.size") == 0
 
@@ -1984,7 +1993,7 @@ test "a report is out of date once the draft would leave no time for a new walk"
 
 test "a report stays good through a new walk that there's time for" {
   with_three_trains(railway => {
-    id = railway.draft([as_bus("D", down)])
+    id = railway.draft(adding([as_bus("D", down)]))
     report = railway.broken_by(id)
     _ = railway.set_walk_at_jct(5)
     expect railway.publish_as_reviewed(id, report).int_at("revision") == 2
@@ -1994,7 +2003,7 @@ test "a report stays good through a new walk that there's time for" {
 test "a publication waits for a walk that's being saved" {
   longer_walk: List<Sql> = ["update station set bus_minutes = 6 where code = 'JCT'"]
   with_three_trains(railway => {
-    id = railway.draft([as_bus("D", down)])
+    id = railway.draft(adding([as_bus("D", down)]))
     report = railway.broken_by(id)
     outcomes = tasks.map_index(2, task => {
       if task == 1 {
@@ -2014,16 +2023,13 @@ test "a publication waits for a walk that's being saved" {
 const down_3_minutes_late: Str = "CITY - 08:03, MID 08:13 08:14, JCT 08:23 08:24, BAY 08:33 -"
 
 // Withdraws D's schedule, and runs it in this way for all of March.
-fn replacing_d(journey: Str, is_bus: Bool = false) -> Works {
-  Works {
-    schedules: [with_is_bus(schedule("D", in_march(1, 31), 0, journey), is_bus)],
-    withdraws: [1],
-  }
+fn replacing_d(journey: Str, is_bus: Bool = false) -> Alteration {
+  Alteration { schedules: [schedule("D", in_march(1, 31), 0, journey, is_bus)], withdraws: [1] }
 }
 
 // Adds one schedule on March 6.
-fn on_the_day(train: Str, priority: Int, journey: Str, is_bus: Bool = false) -> Works {
-  Works { schedules: [with_is_bus(schedule(train, in_march(6, 6), priority, journey), is_bus)] }
+fn on_the_day(train: Str, priority: Int, journey: Str, is_bus: Bool = false) -> Alteration {
+  adding([schedule(train, in_march(6, 6), priority, journey, is_bus)])
 }
 
 // The draft gets this code with a fresh report and with none, and nothing is published.
@@ -2040,12 +2046,12 @@ fn Railway.expect_refused(self, id: Int, code: Str) {
 
 test "a waiting draft's cuts don't replace a bus that was published meanwhile" {
   with_three_trains(railway => {
-    id = railway.enter_works(mornings_work()).int_at("id")
-    _ = railway.publish_works(replacing_d(down, is_bus: true))
+    id = railway.draft(mornings_work())
+    _ = railway.alter(replacing_d(down, is_bus: true))
     railway.expect_refused(id, "cuts_out_of_date")
     expect board("MID", "2027-03-06") == ["08:11 D to BAY", "10:00 S to JCT"]
 
-    expect railway.schedules_of(railway.publish_works(mornings_work())) == ["S 1"]
+    expect railway.schedules_of(railway.alter(mornings_work())) == ["S 1"]
     expect board("MID", "2027-03-06") == ["08:11 D to BAY"]
     expect run_on("D", 6).json_at("is_bus") == "true"
   })
@@ -2055,7 +2061,7 @@ test "a draft is refused once its cuts would have other stops, priorities or cod
   changes = [
     replacing_d(down_3_minutes_late),
     replacing_d("CITY - 13:00, MID 13:10 13:11, JCT 13:20 13:21, BAY 13:30 -"),
-    Works { withdraws: [1] },
+    withdrawing([1]),
     on_the_day("D", 5, ""),
     on_the_day("D", 5, down, is_bus: true),
     on_the_day("D-2", 0, by_road, is_bus: true),
@@ -2063,27 +2069,27 @@ test "a draft is refused once its cuts would have other stops, priorities or cod
 
   at = each(0..changes.size)
   with_three_trains(railway => {
-    id = railway.enter_works(mornings_work()).int_at("id")
-    _ = railway.publish_works(changes[at])
+    id = railway.draft(mornings_work())
+    _ = railway.alter(changes[at])
     railway.expect_refused(id, "cuts_out_of_date")
   })
 }
 
 test "a draft is refused once the train that it cuts has a lower priority" {
   with_three_trains(railway => {
-    above = railway.publish_works(on_the_day("D", 5, down)).int_at("schedule_ids.0")
-    id = railway.enter_works(mornings_work()).int_at("id")
-    _ = railway.alter([], withdraws: [above])
+    above = railway.alter(on_the_day("D", 5, down)).int_at("schedule_ids.0")
+    id = railway.draft(mornings_work())
+    _ = railway.alter(withdrawing([above]))
     railway.expect_refused(id, "cuts_out_of_date")
   })
 }
 
 test "a draft is refused once the line that it was cut back for is reopened" {
   with_three_trains(railway => {
-    _ = railway.publish_works(mornings_work())
+    _ = railway.alter(mornings_work())
     later = on_the_day("N", 0, "CITY - 10:00, MID 10:10 10:11, JCT 10:20 10:21, BAY 10:30 -")
-    id = railway.enter_works(Works { ..later, cut_back: true }).int_at("id")
-    _ = railway.publish_works(Works { reopens: [1] })
+    id = railway.draft(Alteration { ..later, cut_back: true })
+    _ = railway.alter(Alteration { reopens: [1] })
     railway.expect_refused(id, "cuts_out_of_date")
   })
 }
@@ -2091,28 +2097,28 @@ test "a draft is refused once the line that it was cut back for is reopened" {
 test "a draft is refused once its train can't be cut back at all" {
   with_three_trains(railway => {
     longest = "T".repeat(14)
-    _ = railway.publish_works(on_the_day(longest, 0, down))
-    id = railway.enter_works(mornings_work()).int_at("id")
+    _ = railway.alter(on_the_day(longest, 0, down))
+    id = railway.draft(mornings_work())
 
     // These leave no code for the second piece.
     _ = railway.alter(
-      List.filled_by(8, at => schedule("{longest}-{at + 2}", in_march(6, 6), 0, ""))
+      adding(List.filled_by(8, at => schedule("{longest}-{at + 2}", in_march(6, 6), 0, "")))
     )
-    expect railway.enter_works(mornings_work()).text_at("field") == "cut_back"
+    expect railway.enter(mornings_work()).text_at("field") == "cut_back"
     railway.expect_refused(id, "cuts_out_of_date")
   })
 }
 
 test "a draft whose cuts are still right is published, however its trains are now scheduled" {
   changes = [
-    Works {
+    Alteration {
       schedules: [
         schedule("P", in_march(6, 6), 1, "JCT - 08:35, PORT 08:55 -"),
         schedule("D", in_march(7, 7), 1, down_3_minutes_late),
       ],
     },
     replacing_d(down),
-    Works {
+    Alteration {
       schedules: [(1, 9), (10, 31)].map(
         ((first, last)) => schedule("D", in_march(first, last), 0, down)
       ),
@@ -2122,8 +2128,8 @@ test "a draft whose cuts are still right is published, however its trains are no
 
   (at, last_day) = (each(0..changes.size), each(6, 13))
   with_three_trains(railway => {
-    id = railway.enter_works(cutting(in_march(6, last_day, [:sat]), "08:00 12:00")).int_at("id")
-    _ = railway.publish_works(changes[at])
+    id = railway.draft(cutting(in_march(6, last_day, [:sat]), "08:00 12:00"))
+    _ = railway.alter(changes[at])
     expect railway.publish(id).int_at("revision") == 3
     expect_run("D", last_day, "CITY - 08:00, MID 08:10 -")
   })
@@ -2131,13 +2137,13 @@ test "a draft whose cuts are still right is published, however its trains are no
 
 test "the older refusals come before cuts_out_of_date" {
   with_three_trains(railway => {
-    id = railway.enter_works(mornings_work()).int_at("id")
+    id = railway.draft(mornings_work())
     stale = railway.broken_by(id)
-    _ = railway.publish_works(on_the_day("N", 0, "MID - 10:30, JCT 10:39 -"))
+    _ = railway.alter(on_the_day("N", 0, "MID - 10:30, JCT 10:39 -"))
     expect railway.publish_as_reviewed(id, stale).text_at("code") == "timetable_changed"
     railway.expect_refused(id, "line_closed")
 
-    _ = railway.publish_works(on_the_day("D", 1, down, is_bus: true))
+    _ = railway.alter(on_the_day("D", 1, down, is_bus: true))
     expect railway.publish(id).text_at("code") == "overlap"
   })
 }
@@ -2145,9 +2151,7 @@ test "the older refusals come before cuts_out_of_date" {
 test "cuts that are published at the same time as a bus never come after it" {
   first = each(0, 1)
   with_three_trains(railway => {
-    drafts = [mornings_work(), replacing_d(down, is_bus: true)].map(
-      works => railway.enter_works(works).int_at("id")
-    )
+    drafts = [mornings_work(), replacing_d(down, is_bus: true)].map(works => railway.draft(works))
     replies = tasks.map_index(2, at => railway.publish(drafts[(first + at) % 2]))
 
     (of_cuts, of_bus) = (replies[first], replies[1 - first])
@@ -2182,8 +2186,8 @@ const down_8_minutes_late: Str = "CITY - 08:08, MID 08:18 08:19, JCT 08:28 08:29
 
 test "one draft's report doesn't let another through" {
   with_three_trains(railway => {
-    harmless = railway.draft([schedule("S", in_march(6, 6), 1, "MID - 10:02, JCT 10:11 -")])
-    harmful = railway.draft([schedule("D", in_march(6, 6), 1, down_8_minutes_late)])
+    harmless = railway.draft(adding([schedule("S", in_march(6, 6), 1, "MID - 10:02, JCT 10:11 -")]))
+    harmful = railway.draft(adding([schedule("D", in_march(6, 6), 1, down_8_minutes_late)]))
     expect railway.broken_by(harmless).body
       == `{"against_revision":1,"against_promises":2,"against_alteration":2,"broken":[]}`
 
@@ -2219,9 +2223,9 @@ fn numbers_in(report: Reply) -> Text {
 
 test "a report's numbers publish the draft that it's about, and no other" {
   with_three_trains(railway => {
-    drafts = ["", down, down_8_minutes_late].map(journey => railway.draft([
+    drafts = ["", down, down_8_minutes_late].map(journey => railway.draft(adding([
       schedule("D", in_march(6, 6), 1, journey),
-    ]))
+    ])))
     expect railway.planner.post("/alterations/{drafts[0]}/discard", "").status() == 204
 
     // These are a published alteration, a discarded one and two drafts. There's no fifth.
@@ -2242,32 +2246,32 @@ test "a report's numbers publish the draft that it's about, and no other" {
 
 test "a train can't slip through a line that's closed all month" {
   with_three_trains(railway => {
-    _ = railway.publish_works(Works {
+    _ = railway.alter(Alteration {
       closures: [closure("BAY PORT", in_march(1, 31), "00:00 24:00")],
     })
 
     for time in ["24:00", "00:00", "12:00"] {
-      refused = railway.enter_works(on_the_day("Z", 0, "BAY - {time}, PORT {time} -"))
+      refused = railway.enter(on_the_day("Z", 0, "BAY - {time}, PORT {time} -"))
       expect_line_closed(refused, "Z", 6)
     }
 
     at_midnight = "BAY - 24:00, PORT 24:00 -"
-    expect railway.enter_works(on_the_day("Z", 0, at_midnight, is_bus: true)).status() == 201
-    expect railway.enter([schedule("Z", in_march(31, 31), 0, at_midnight)]).status() == 201
+    expect railway.enter(on_the_day("Z", 0, at_midnight, is_bus: true)).status() == 201
+    expect railway.enter(adding([schedule("Z", in_march(31, 31), 0, at_midnight)])).status() == 201
   })
 }
 
 test "a leg of no minutes is closed as the work begins, and open as it ends" {
   with_three_trains(railway => {
-    _ = railway.publish_works(mornings_work())
+    _ = railway.alter(mornings_work())
     for journey in ["MID - 07:59, JCT 08:00 -", "MID - 12:00, JCT 12:00 -"] {
-      expect railway.enter_works(on_the_day("Z", 0, journey)).status() == 201
+      expect railway.enter(on_the_day("Z", 0, journey)).status() == 201
     }
 
-    expect_line_closed(railway.enter_works(on_the_day("Z", 0, "MID - 08:00, JCT 08:00 -")), "Z", 6)
+    expect_line_closed(railway.enter(on_the_day("Z", 0, "MID - 08:00, JCT 08:00 -")), "Z", 6)
 
     through = on_the_day("Z", 0, "CITY - 07:50, MID 08:00 08:00, JCT 08:00 08:00, BAY 08:10 -")
-    entered = railway.publish_works(Works { ..through, cut_back: true })
+    entered = railway.alter(Alteration { ..through, cut_back: true })
     expect railway.schedules_of(entered) == ["Z 0", "Z 1", "Z-2 1"]
     expect_run("Z", 6, "CITY - 07:50, MID 08:00 -")
     expect_run("Z-2", 6, "JCT - 08:00, BAY 08:10 -")
@@ -2294,15 +2298,15 @@ test "a leg of no minutes that was published through a closure stays, until its 
       approver: add_account("ann", "approver"),
     }
 
-    _ = railway.publish_works(Works {
+    _ = railway.alter(Alteration {
       schedules: [schedule("T1", in_march(1, 31), 0, "A - 13:00, B 13:30 -")],
       closures: [closure("B C", in_march(6, 6), "08:00 12:00")],
       cut_back: true,
     })
 
     expect board("A", "2027-03-06") == ["08:00 Z to B", "13:00 T1 to B"]
-    expect_line_closed(railway.enter([schedule("Z", in_march(7, 7), 1, "")]), "Z", 6)
-    _ = railway.alter([schedule("Z", in_march(6, 6), 1, "")])
+    expect_line_closed(railway.enter(adding([schedule("Z", in_march(7, 7), 1, "")])), "Z", 6)
+    _ = railway.alter(adding([schedule("Z", in_march(6, 6), 1, "")]))
   })
 }
 
@@ -2316,22 +2320,20 @@ fn set_up_colleagues(name: Str) -> Customer {
 
   for code in ["A", "B"] { _ = put_station(railway.approver, code, 5) }
   train = name.upper_ascii()
-  season =
-    railway.enter([train, "{train}-2"].map(code => schedule(code, in_march(1, 31), 0, morning)))
+  season = railway.enter(
+    adding([train, "{train}-2"].map(code => schedule(code, in_march(1, 31), 0, morning)))
+  )
   id = season.int_at("id")
   _ = railway.publish_as_reviewed(id, railway.broken_by(id))
-  _ = railway.draft([], withdraws: [
-    season.int_at("schedule_ids.0"),
-    season.int_at("schedule_ids.1"),
-  ])
+  _ = railway.draft(withdrawing([season.int_at("schedule_ids.0"), season.int_at("schedule_ids.1")]))
   night_work = closure("A B", in_march(1, 31), "01:00 02:00")
-  closed = railway.enter_works(Works { closures: [night_work, night_work], cut_back: true })
+  closed = railway.enter(Alteration { closures: [night_work, night_work], cut_back: true })
   _ = railway.publish_as_reviewed(closed.int_at("id"), railway.broken_by(closed.int_at("id")))
-  _ = railway.enter_works(Works { reopens: [0, 1].map(at => closed.int_at("closure_ids.{at}")) })
-  _ = railway.draft([as_bus(train, morning)])
+  _ = railway.enter(Alteration { reopens: [0, 1].map(at => closed.int_at("closure_ids.{at}")) })
+  _ = railway.draft(adding([as_bus(train, morning)]))
   _ = railway.promise(train, "T2", in_march(1, 31))
   for priority in 1..=3 {
-    _ = railway.draft([schedule(train, in_march(1, 31), priority, "")])
+    _ = railway.draft(adding([schedule(train, in_march(1, 31), priority, "")]))
   }
 
   for path in [
@@ -2433,7 +2435,7 @@ test "no reply to a passenger depends on a draft or a discarded alteration" {
 
     // Either of these would change the runs, departures, connection and closures on March 6.
     saturday = in_march(6, 6, [:sat])
-    works = Works {
+    works = Alteration {
       schedules: [schedule("T1", saturday, 1, "A - 08:10, B 08:50 -")],
       withdraws: [2],
       closures: [closure("A B", saturday, "08:00 08:10")],
@@ -2442,9 +2444,9 @@ test "no reply to a passenger depends on a draft or a discarded alteration" {
     }
 
     _ = worlds.secretly(owner: railway.planner, outsiders: [anonymous()], () => {
-      discarded = railway.enter_works(works).int_at("id")
+      discarded = railway.draft(works)
       expect railway.planner.post("/alterations/{discarded}/discard", "").status() == 204
-      entered = railway.enter_works(works)
+      entered = railway.enter(works)
       expect entered.status() == 201
       entered
     })
