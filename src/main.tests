@@ -743,20 +743,39 @@ test "a passenger sees what has changed since they looked" {
 
 // ## Connections
 
-fn promise_body(feeder: Str, onward: Str, calendar: Calendar, offset: Int = 0) -> Text {
-  json.object()
-    .put("station", "B")
-    .put("feeder", feeder)
-    .put("onward", onward)
-    .put("calendar", calendar)
-    .put("onward_day_offset", offset)
-    .finish()
+data NewPromise is Json {
+  station: Text,
+  feeder: Text,
+  onward: Text,
+  calendar: Calendar,
+  onward_day_offset: Int,
+  longest_wait_minutes: Int?,
 }
 
-// Promises a connection at B, and returns its id.
-fn Railway.promise(self, feeder: Str, onward: Str, calendar: Calendar, offset: Int = 0) -> Int {
-  @approver.post("/connections", promise_body(feeder, onward, calendar, offset)).int_at("id")
+fn promise_at(
+  station: Str,
+  feeder: Str,
+  onward: Str,
+  calendar: Calendar,
+  offset: Int = 0,
+  longest_wait: Int? = none,
+) -> NewPromise {
+  NewPromise {
+    station,
+    feeder,
+    onward,
+    calendar,
+    onward_day_offset: offset,
+    longest_wait_minutes: longest_wait,
+  }
 }
+
+fn Railway.enter_promise(self, promise: NewPromise) -> Reply {
+  @approver.post("/connections", json.encode(promise))
+}
+
+// Makes the promise, and returns its id.
+fn Railway.promise(self, promise: NewPromise) -> Int { @enter_promise(promise).int_at("id") }
 
 fn broken_on(day: Int, query: Str = "") -> Reply {
   anonymous().get("/broken-connections/2027-03-{day.zero_pad(2)}{query}")
@@ -764,19 +783,19 @@ fn broken_on(day: Int, query: Str = "") -> Reply {
 
 test "only an approver makes or ends a promise, and it has to make sense" {
   with_railway(railway => {
-    good = promise_body("T1", "T2", in_march(1, 31))
-    expect railway.planner.post("/connections", good).status() == 403
+    good = promise_at("B", "T1", "T2", in_march(1, 31))
+    expect railway.planner.post("/connections", json.encode(good)).status() == 403
     mistakes = [
-      (promise_body("T1", "T1", in_march(1, 31)), "onward"),
-      (promise_body("T1", "T2", in_march(1, 31, [])), "calendar"),
-      (promise_body("T1", "T2", in_march(1, 31), offset: 2), "onward_day_offset"),
-      (good.replace(`"B"`, `"Z"`), "station"),
+      (promise_at("B", "T1", "T1", in_march(1, 31)), "onward"),
+      (promise_at("B", "T1", "T2", in_march(1, 31, [])), "calendar"),
+      (promise_at("B", "T1", "T2", in_march(1, 31), offset: 2), "onward_day_offset"),
+      (promise_at("Z", "T1", "T2", in_march(1, 31)), "station"),
     ]
-    for (body, field) in mistakes {
-      expect railway.approver.post("/connections", body).text_at("field") == field
+    for (mistake, field) in mistakes {
+      expect railway.enter_promise(mistake).text_at("field") == field
     }
 
-    id = railway.promise("T1", "T2", in_march(1, 31))
+    id = railway.promise(promise_at("B", "T1", "T2", in_march(1, 31)))
     expect anonymous().get("/connections").text_at("items.0.onward") == "T2"
     expect railway.planner.delete("/connections/{id}").status() == 403
     expect railway.approver.delete("/connections/{id}").status() == 204
@@ -791,7 +810,7 @@ test "a connection is broken on the promised days that lack a train or the trans
       schedule("T2", in_march(1, 31), 0, "B - 00:10, D 00:40 -"),
       schedule("T2", in_march(6, 7), 1, ""),
     ]))
-    _ = railway.promise("N1", "T2", in_march(1, 31, [:thu, :fri]), offset: 1)
+    _ = railway.promise(promise_at("B", "N1", "T2", in_march(1, 31, [:thu, :fri]), offset: 1))
 
     expect [4, 5, 6].map(day => broken_on(day).int_at("broken.size")) == [0, 1, 0]
     expect broken_on(5, "?station=B").text_at("broken.0.reason") == "onward_does_not_run"
@@ -816,7 +835,7 @@ fn Railway.add_connecting_trains(self) {
     schedule("T1", for_all_time(), 0, morning),
     schedule("T2", for_all_time(), 0, "B - 08:40, C 09:00 -"),
   ]))
-  _ = @promise("T1", "T2", for_all_time())
+  _ = @promise(promise_at("B", "T1", "T2", for_all_time()))
 }
 
 test "an alteration's broken connections are the same before it's published and after" {
@@ -855,7 +874,7 @@ test "altering tomorrow's first train breaks tonight's connection" {
       schedule("N1", in_march(5, 5), 0, night),
       schedule("T2", in_march(1, 31), 0, "B - 00:10, D 00:40 -"),
     ]))
-    _ = railway.promise("N1", "T2", in_march(5, 5), offset: 1)
+    _ = railway.promise(promise_at("B", "N1", "T2", in_march(5, 5), offset: 1))
     report = railway.broken_by(railway.draft(adding([schedule("T2", in_march(6, 6), 1, "")])))
     expect report.text_at("broken.0.calendar.first_day") == "2027-03-05"
     expect report.json_at("broken.0.was_kept") == "true"
@@ -885,12 +904,12 @@ test "a scope loads its trains' schedules and promises, if their dates touch its
     )
     for priority, calendar in calendars {
       _ = railway.alter(adding([schedule("T1", calendar, priority, morning)]))
-      _ = railway.promise("T1", "T2", calendar)
+      _ = railway.promise(promise_at("B", "T1", "T2", calendar))
     }
 
     _ = railway.alter(adding([schedule("T2", in_march(1, 31), 0, morning)]))
-    _ = railway.promise("T2", "T1", in_march(1, 31))
-    _ = railway.promise("T2", "T3", in_march(1, 31))
+    _ = railway.promise(promise_at("B", "T2", "T1", in_march(1, 31)))
+    _ = railway.promise(promise_at("B", "T2", "T3", in_march(1, 31)))
 
     scope = Scope { trains: ["T1"], first_day: march(10), last_day: march(12) }
     with db.Pool = db.new_pool(), Db = test_db.of_scene() {
@@ -950,7 +969,7 @@ test "a report is out of date once the draft would break a new promise or transf
     expect report.int_at("broken.size") == 0
 
     if is_promise {
-      _ = railway.promise("T1", "T3", in_march(1, 31))
+      _ = railway.promise(promise_at("B", "T1", "T3", in_march(1, 31)))
     } else {
       expect put_station(railway.approver, "B", 7).status() == 204
     }
@@ -1010,7 +1029,7 @@ test "a report stays good through changes that add nothing to it" {
     report = railway.broken_by(id)
     expect report.int_at("broken.size") == 1
 
-    _ = railway.promise("T1", "T2", in_march(7, 31))
+    _ = railway.promise(promise_at("B", "T1", "T2", in_march(7, 31)))
     _ = put_station(railway.approver, "C", 30)
     _ = railway.approver.put("/stations/B", `{"name":"Renamed","transfer_minutes":5}`)
     published = if sends_both_numbers {
@@ -1086,10 +1105,6 @@ test "however an out-of-date report is named, nothing is published" {
 
 // ## The last trains at a junction
 
-fn promise_at_jct(feeder: Str, onward: Str, calendar: Calendar, offset: Int = 0) -> Text {
-  promise_body(feeder, onward, calendar, offset).replace(`"B"`, `"JCT"`)
-}
-
 // In revision 1, N1 feeds the next day's B1 with five minutes to change, and F feeds L with seven.
 fn with_junction(scene: fn(Railway)) {
   with_railway(railway => {
@@ -1101,10 +1116,10 @@ fn with_junction(scene: fn(Railway)) {
       schedule("L", in_march(1, 31), 0, "JCT - 23:55, BAY 24:20 -"),
     ]))
     for promise in [
-      promise_at_jct("N1", "B1", in_march(1, 30), offset: 1),
-      promise_at_jct("F", "L", in_march(1, 31)),
+      promise_at("JCT", "N1", "B1", in_march(1, 30), offset: 1),
+      promise_at("JCT", "F", "L", in_march(1, 31)),
     ] {
-      expect railway.approver.post("/connections", promise).status() == 201
+      expect railway.enter_promise(promise).status() == 201
     }
 
     scene(railway)
@@ -1148,9 +1163,9 @@ test "wherever a request names a station, it's accepted only if there is one" {
         }
       }
 
-      promise = promise_at_jct("F", "L", in_march(1, 31)).replace("JCT", code)
+      promise = promise_at(code, "F", "L", in_march(1, 31))
       for written in [
-        railway.approver.post("/connections", promise),
+        railway.enter_promise(promise),
         railway.enter(adding([
           schedule("T{at}", in_march(1, 31), 0, "CITY - 08:00, {code} 08:30 -"),
         ])),
@@ -1201,13 +1216,6 @@ test "a night train can start short after midnight" {
   })
 }
 
-fn Railway.promise_with_longest_wait(self, promise: Str, minutes: Int) -> Reply {
-  @approver.post(
-    "/connections",
-    promise.trim_suffix("}") + `,"longest_wait_minutes":` + "{minutes}}",
-  )
-}
-
 // Returns the report on a draft of one schedule.
 fn Railway.broken_by_draft(self, one: NewSchedule) -> Reply {
   @broken_by(@draft(adding([copy one])))
@@ -1231,8 +1239,9 @@ test "a wait of nearly a day is broken, in a report and in the day's list" {
 
 test "each promise has its own longest wait, which is 120 minutes unless it says" {
   with_junction(railway => {
-    again = promise_at_jct("N1", "B1", in_march(1, 30), offset: 1)
-    expect railway.promise_with_longest_wait(again, 121).status() == 201
+    again = promise_at("JCT", "N1", "B1", in_march(1, 30), offset: 1)
+    expect railway.enter_promise(NewPromise { ..copy again, longest_wait_minutes: 121 }).status()
+      == 201
 
     longest = railway.broken_by_draft(schedule("B1", in_march(7, 7), 1, "JCT - 02:10, BAY 02:35 -"))
     expect longest.int_at("broken.size") == 0
@@ -1241,11 +1250,14 @@ test "each promise has its own longest wait, which is 120 minutes unless it says
     expect longer.int_at("broken.0.minutes_to_change") == 121
 
     for minutes in [-1, 1441] {
-      refused = railway.promise_with_longest_wait(again, minutes)
+      refused = railway.enter_promise(NewPromise { ..copy again, longest_wait_minutes: minutes })
       expect refused.status() == 400 and refused.text_at("field") == "longest_wait_minutes"
     }
 
-    for minutes in [0, 1440] { _ = railway.promise_with_longest_wait(again, minutes) }
+    for minutes in [0, 1440] {
+      _ = railway.promise(NewPromise { ..copy again, longest_wait_minutes: minutes })
+    }
+
     listed = anonymous().get("/connections")
     expect List.filled_by(
       listed.int_at("items.size"),
@@ -1256,7 +1268,7 @@ test "each promise has its own longest wait, which is 120 minutes unless it says
 
 test "too little time comes before too long a wait" {
   with_junction(railway => {
-    id = railway.promise_with_longest_wait(promise_at_jct("F", "L", in_march(9, 9)), 3).int_at("id")
+    id = railway.promise(promise_at("JCT", "F", "L", in_march(9, 9), longest_wait: 3))
     listed = broken_on(9)
     expect listed.int_at("broken.size") == 1 and listed.int_at("broken.0.connection_id") == id
     expect listed.text_at("broken.0.reason") == "too_long_a_wait"
@@ -1278,7 +1290,7 @@ test "a report is out of date once the draft would keep a new promise waiting to
     report = railway.broken_by(id)
     expect report.int_at("broken.size") == 0
 
-    _ = railway.promise_with_longest_wait(promise_at_jct("F", "L", in_march(1, 31)), 29)
+    _ = railway.promise(promise_at("JCT", "F", "L", in_march(1, 31), longest_wait: 29))
     expect railway.publish_as_reviewed(id, report).text_at("code") == "promises_changed"
     expect railway.publish_as_reviewed(id, railway.broken_by(id)).int_at("revision") == 2
   })
@@ -1304,7 +1316,7 @@ fn in_april(first: Int, last: Int) -> Calendar { in_march(31 + first, 31 + last)
 
 test "a season that forgets a feeder is reported, and later alterations aren't blamed" {
   with_junction(railway => {
-    _ = railway.approver.post("/connections", promise_at_jct("F", "L", in_april(1, 30)))
+    _ = railway.promise(promise_at("JCT", "F", "L", in_april(1, 30)))
     expect railway.broken_by_draft(schedule("L", in_april(1, 30), 1, "")).int_at("broken.size") == 0
 
     id = railway.draft(adding([schedule("L", in_april(1, 30), 1, usual_last_train)]))
@@ -1327,7 +1339,7 @@ test "a report is out of date once the draft would forget a new promise's feeder
     report = railway.broken_by(id)
     expect report.int_at("broken.size") == 0
 
-    _ = railway.approver.post("/connections", promise_at_jct("F", "L", in_april(1, 30)))
+    _ = railway.promise(promise_at("JCT", "F", "L", in_april(1, 30)))
     expect railway.publish_as_reviewed(id, report).text_at("code") == "promises_changed"
     expect railway.publish_as_reviewed(id, railway.broken_by(id)).int_at("revision") == 2
   })
@@ -1407,7 +1419,7 @@ fn with_line(scene: fn(Railway)) {
       schedule("X", month, 0, "CITY - 08:05, BAY 08:25 -"),
       schedule("P", month, 0, "JCT - 08:30, PORT 08:50 -"),
     ]))
-    expect railway.approver.post("/connections", promise_at_jct("D", "P", month)).status() == 201
+    expect railway.enter_promise(promise_at("JCT", "D", "P", month)).status() == 201
     scene(railway)
   })
 }
@@ -1757,7 +1769,7 @@ fn with_three_trains(scene: fn(Railway)) {
       schedule("S", month, 0, shuttle),
       schedule("P", month, 0, to_port),
     ]))
-    expect railway.approver.post("/connections", promise_at_jct("D", "P", month)).status() == 201
+    expect railway.enter_promise(promise_at("JCT", "D", "P", month)).status() == 201
     scene(railway)
   })
 }
@@ -1910,18 +1922,23 @@ fn Railway.set_walk_at_jct(self, bus_minutes: Int) -> Reply {
   @approver.put("/stations/JCT", body.put("bus_minutes", bus_minutes).finish())
 }
 
-// Returns the `broken` of a report in which D to P has too little time on March 6.
-fn missed_at_jct(to_change: Int, needed: Int, was_kept: Bool) -> Text {
-  too_little_at_jct(to_change, needed).trim_suffix("}]")
-    + `,"calendar":{"first_day":"2027-03-06","last_day":"2027-03-06","weekdays":["sat"]},`
-    + `"was_kept":`
-    + "{was_kept}}]"
+// Begins an entry that says that D to P has too little time.
+fn too_little_at_jct(to_change: Int, needed: Int) -> json.Writer {
+  json.object()
+    .put("connection_id", 1)
+    .put("station", "JCT")
+    .put("feeder", "D")
+    .put("onward", "P")
+    .put("reason", "too_little_time")
+    .put("minutes_to_change", to_change)
+    .put("minutes_needed", needed)
+    .put("transfer_minutes", 5)
 }
 
-// Returns the same for the day's own list.
-fn too_little_at_jct(to_change: Int, needed: Int) -> Text {
-  `[{"connection_id":1,"station":"JCT","feeder":"D","onward":"P","reason":"too_little_time",`
-    + "\"minutes_to_change\":{to_change},\"minutes_needed\":{needed},\"transfer_minutes\":5}]"
+// Returns the `broken` of a report that has only that entry, for March 6.
+fn missed_at_jct(to_change: Int, needed: Int, was_kept: Bool) -> Text {
+  entry = too_little_at_jct(to_change, needed).put("calendar", in_march(6, 6, [:sat]))
+  json.raw_list([entry.put("was_kept", was_kept).finish()])
 }
 
 test "a station's walk to the bus stop is from 0 to 1440 minutes, and 0 if it's left out" {
@@ -1957,7 +1974,7 @@ test "a change to a bus or from one is broken if it leaves no time for the walk"
 
     _ = railway.set_walk_at_jct(6)
     expect railway.publish(id).status() == 200
-    expect broken_on(6).json_at("broken") == too_little_at_jct(10, 11)
+    expect broken_on(6).json_at("broken") == json.raw_list([too_little_at_jct(10, 11).finish()])
     expect broken_on(7).int_at("broken.size") == 0
   })
 }
@@ -2331,7 +2348,7 @@ fn set_up_colleagues(name: Str) -> Customer {
   _ = railway.publish_as_reviewed(closed.int_at("id"), railway.broken_by(closed.int_at("id")))
   _ = railway.enter(Alteration { reopens: [0, 1].map(at => closed.int_at("closure_ids.{at}")) })
   _ = railway.draft(adding([as_bus(train, morning)]))
-  _ = railway.promise(train, "T2", in_march(1, 31))
+  _ = railway.promise(promise_at("B", train, "T2", in_march(1, 31)))
   for priority in 1..=3 {
     _ = railway.draft(adding([schedule(train, in_march(1, 31), priority, "")]))
   }
