@@ -25,6 +25,16 @@ with Keys, KeyChecks =
 
 fn with_server(scene: fn()) { test_db.run(main, database.Migrations.steps, scene) }
 
+// Starts on rows that an earlier release saved, when it had that many migrations. The server runs
+// the rest.
+fn with_saved_rows(
+  inserts: [Sql],
+  after_steps: Size = database.Migrations.steps.size,
+  scene: fn(),
+) {
+  test_db.run(main, database.Migrations.steps[..after_steps], inserts: inserts, scene)
+}
+
 fn with_token(name: Str, token: Str) -> TestClient {
   as_user(name).with_header("authorization", "Bearer {token}")
 }
@@ -87,8 +97,8 @@ test "whichever account is given a new token, its old one stops working" {
 test "the first admin has no stored token to outlive a change of the setting" {
   inserts: List<Sql> = ["update account set token_hash = sha256('from an older release')"]
 
-  // These are the steps up to create_promise. The server runs the rest.
-  test_db.run(main, database.Migrations.steps[..16], inserts: inserts, () => {
+  // These are the steps up to create_promise.
+  with_saved_rows(inserts, after_steps: 16, () => {
     expect test_db.rows("select id from account where token_hash is not null").is_empty()
     expect rule_against(inserts) == "first_admin_has_no_stored_token"
   })
@@ -107,14 +117,24 @@ test "an approver adds and changes a station, and anyone sees it" {
 
 // ## Entering alterations
 
-// A planner and an approver, on a railway whose stations A to D each need five minutes to change.
 type Railway { planner: TestClient, approver: TestClient }
 
+// Adds a planner and an approver, in that order.
+fn Railway.new(planner: Str = "pat", approver: Str = "ann") -> Railway {
+  Railway { planner: add_account(planner, "planner"), approver: add_account(approver, "approver") }
+}
+
+// Each needs five minutes to change.
+fn Railway.add_stations(self, codes: [Str]) {
+  for code in codes { expect put_station(@approver, code, 5).status() == 204 }
+}
+
+// The planner is account 2 and the approver account 3. The stations are A to D, and no train runs.
 fn with_railway(scene: fn(Railway)) {
   with_server(() => {
-    (planner, approver) = (add_account("pat", "planner"), add_account("ann", "approver"))
-    for code in ["A", "B", "C", "D"] { expect put_station(approver, code, 5).status() == 204 }
-    scene(Railway { planner, approver })
+    railway = Railway()
+    railway.add_stations(["A", "B", "C", "D"])
+    scene(railway)
   })
 }
 
@@ -932,13 +952,9 @@ test "a draft from before promises had versions needs a fresh report, and can th
       """,
   ]
 
-  // These are the steps up to create_promise. The server runs the rest.
-  test_db.run(main, database.Migrations.steps[..16], inserts: inserts, () => {
-    railway = Railway {
-      planner: add_account("pat", "planner"),
-      approver: add_account("ann", "approver"),
-    }
-
+  // These are the steps up to create_promise.
+  with_saved_rows(inserts, after_steps: 16, () => {
+    railway = Railway()
     expect railway.approver.post("/alterations/1/publish?against_revision=0", "").text_at("code")
       == "promises_changed"
     expect railway.publish_as_reviewed(1, railway.broken_by(1)).int_at("revision") == 1
@@ -1108,7 +1124,7 @@ test "however an out-of-date report is named, nothing is published" {
 // In revision 1, N1 feeds the next day's B1 with five minutes to change, and F feeds L with seven.
 fn with_junction(scene: fn(Railway)) {
   with_railway(railway => {
-    for code in ["CITY", "JCT", "BAY"] { _ = put_station(railway.approver, code, 5) }
+    railway.add_stations(["CITY", "JCT", "BAY"])
     _ = railway.alter(adding([
       schedule("N1", in_march(1, 31), 0, "CITY - 23:40, JCT 24:10 -"),
       schedule("B1", in_march(1, 31), 0, "JCT - 00:15, BAY 00:40 -"),
@@ -1304,8 +1320,8 @@ test "a promise that was saved before there were longest waits has one of 120 mi
       """,
   ]
 
-  // These are the steps up to first_admin_has_no_stored_token. The server runs the rest.
-  test_db.run(main, database.Migrations.steps[..27], inserts: inserts, () => {
+  // These are the steps up to first_admin_has_no_stored_token.
+  with_saved_rows(inserts, after_steps: 27, () => {
     expect anonymous().get("/connections").int_at("items.0.longest_wait_minutes") == 120
   })
 }
@@ -1375,12 +1391,9 @@ test "a report from before long waits and forgotten feeders were listed is out o
 
   (id, is_harmless) = each((2, false), (3, false), (4, true))
 
-  // These are the steps up to first_admin_has_no_stored_token. The server runs the rest.
-  test_db.run(main, database.Migrations.steps[..27], inserts: inserts, () => {
-    railway = Railway {
-      planner: add_account("pat", "planner"),
-      approver: add_account("ann", "approver"),
-    }
+  // These are the steps up to first_admin_has_no_stored_token.
+  with_saved_rows(inserts, after_steps: 27, () => {
+    railway = Railway()
 
     // The older release gave each draft an empty report, with these numbers.
     path = "/alterations/{id}/publish?against_revision=1"
@@ -1405,27 +1418,34 @@ fn closures_on(day: Int, query: Str = "") -> List<Int> {
 
 const down: Str = "CITY - 08:00, MID 08:10 08:11, JCT 08:20 08:21, BAY 08:30 -"
 
-// Revision 1 runs six trains on every day of March, whose schedules have the ids 1 to 6. At JCT, D
-// is promised to P.
-fn with_line(scene: fn(Railway)) {
+const shuttle: Str = "MID - 10:00, JCT 10:09 -"
+const to_port: Str = "JCT - 08:30, PORT 08:50 -"
+
+const three_trains: List<(Text, Text)> = [("D", down), ("S", shuttle), ("P", to_port)]
+
+const six_trains: List<(Text, Text)> = [
+  ("D", down),
+  ("U", "BAY - 09:00, JCT 09:09 09:10, MID 09:19 09:20, CITY 09:30 -"),
+  ("N", "CITY - 23:45, MID 23:55 23:56, JCT 24:05 24:06, BAY 24:15 -"),
+  ("S", shuttle),
+  ("X", "CITY - 08:05, BAY 08:25 -"),
+  ("P", to_port),
+]
+
+// Revision 1 runs these trains on every day of March, and their schedules' ids count from 1. At
+// JCT, D is promised to P.
+fn with_line(trains: [(Text, Text)] = three_trains, scene: fn(Railway)) {
   with_railway(railway => {
-    for code in ["CITY", "MID", "JCT", "BAY", "PORT"] { _ = put_station(railway.approver, code, 5) }
+    railway.add_stations(["CITY", "MID", "JCT", "BAY", "PORT"])
     month = in_march(1, 31)
-    _ = railway.alter(adding([
-      schedule("D", month, 0, down),
-      schedule("U", month, 0, "BAY - 09:00, JCT 09:09 09:10, MID 09:19 09:20, CITY 09:30 -"),
-      schedule("N", month, 0, "CITY - 23:45, MID 23:55 23:56, JCT 24:05 24:06, BAY 24:15 -"),
-      schedule("S", month, 0, "MID - 10:00, JCT 10:09 -"),
-      schedule("X", month, 0, "CITY - 08:05, BAY 08:25 -"),
-      schedule("P", month, 0, "JCT - 08:30, PORT 08:50 -"),
-    ]))
+    _ = railway.alter(adding(trains.map(((train, journey)) => schedule(train, month, 0, journey))))
     expect railway.enter_promise(promise_at("JCT", "D", "P", month)).status() == 201
     scene(railway)
   })
 }
 
 test "passengers see a closure once it's published, on each date that has some of it" {
-  with_line(railway => {
+  with_line(six_trains, railway => {
     night_work = closure("MID JCT", in_march(1, 31, [:sat]), "24:30 29:00")
     entered = railway.enter(Alteration {
       closures: [closure("PORT JCT BAY", in_march(6, 7), "20:00 24:00"), night_work],
@@ -1457,7 +1477,7 @@ test "passengers see a closure once it's published, on each date that has some o
 }
 
 test "a closure that makes no sense is refused, with the place of the mistake" {
-  with_line(railway => {
+  with_line(six_trains, railway => {
     // These are 1 January 2027 to 1 January 2028, and to the day after.
     (longest, too_long) = (in_march(-58, 307), in_march(-58, 308))
     (day, hour) = (in_march(6, 6), "02:00 03:00")
@@ -1489,7 +1509,7 @@ test "a closure that makes no sense is refused, with the place of the mistake" {
 }
 
 test "only a closure that's in the timetable can be reopened, and only once" {
-  with_line(railway => {
+  with_line(six_trains, railway => {
     night_work = Alteration { closures: [closure("MID JCT", in_march(6, 7), "02:00 03:00")] }
     _ = railway.alter(night_work)
     _ = railway.enter(night_work)
@@ -1526,7 +1546,7 @@ fn expect_line_closed(refused: Reply, train: Str, day: Int) {
 }
 
 test "a closure may begin as one train arrives and end as another leaves, and no more" {
-  with_line(railway => {
+  with_line(six_trains, railway => {
     day = in_march(6, 6)
     expect_line_closed(railway.enter(closing(day, "08:00 12:00")), "D", 6)
     expect_line_closed(railway.enter(closing(day, "08:19 09:10")), "D", 6)
@@ -1543,7 +1563,7 @@ fn extra(day: Int, journey: Str = "MID - 11:00, JCT 11:09 -") -> NewSchedule {
 }
 
 test "no later schedule or withdrawal sends a train through the work, unless it's reopened" {
-  with_line(railway => {
+  with_line(six_trains, railway => {
     _ = railway.alter(Alteration {
       ..closing(in_march(6, 6), "09:30 23:30"),
       schedules: [schedule("S", in_march(6, 6), 1, "")],
@@ -1566,7 +1586,7 @@ test "no later schedule or withdrawal sends a train through the work, unless it'
 }
 
 test "the older refusals come before line_closed, and a report is still given" {
-  with_line(railway => {
+  with_line(six_trains, railway => {
     clash = Alteration { ..closing(in_march(6, 6), "08:00 12:00"), schedules: [extra(6), extra(6)] }
     expect railway.enter(clash).text_at("code") == "overlap"
     expect railway.enter(Alteration { ..clash, withdraws: [99] }).text_at("code") == "not_published"
@@ -1606,7 +1626,7 @@ fn Railway.schedules_of(self, entered: Reply) -> List<Text> {
 }
 
 test "a morning's work cuts back the trains that meet it, and no others" {
-  with_line(railway => {
+  with_line(six_trains, railway => {
     entered = railway.enter(mornings_work())
     expect entered.status() == 201 and closures_on(6).is_empty()
     expect railway.schedules_of(entered) == ["D 1", "D-2 1", "U 1", "U-2 1", "S 1"]
@@ -1636,7 +1656,7 @@ test "a morning's work cuts back the trains that meet it, and no others" {
 
 test "work after midnight cuts the train of the day before, whichever day it's counted from" {
   (work_day, times) = each((7, "00:00 05:00"), (6, "24:00 29:00"))
-  with_line(railway => {
+  with_line(six_trains, railway => {
     entered = railway.alter(cutting(in_march(work_day, work_day), times))
     expect railway.schedules_of(entered) == ["N 1", "N-2 1"]
     expect_run("N", 6, "CITY - 23:45, MID 23:55 -")
@@ -1651,7 +1671,7 @@ test "work after midnight cuts the train of the day before, whichever day it's c
 }
 
 test "a cut is an ordinary schedule, which reopening the line leaves in place" {
-  with_line(railway => {
+  with_line(six_trains, railway => {
     _ = railway.alter(mornings_work())
     cancellation = run_on("S", 6).int_at("schedule_id")
     expect_line_closed(railway.enter(adding([extra(6)])), "E", 6)
@@ -1667,7 +1687,7 @@ test "a cut is an ordinary schedule, which reopening the line leaves in place" {
 
 test "of a closure and a train that meets it, only the first to be published gets through" {
   (first, is_at_once) = (each(0, 1), each(false, true))
-  with_line(railway => {
+  with_line(six_trains, railway => {
     drafts = [railway.draft(adding([extra(6)])), railway.draft(mornings_work())]
     ids = [drafts[first], drafts[1 - first]]
     replies = if is_at_once {
@@ -1685,7 +1705,7 @@ test "of a closure and a train that meets it, only the first to be published get
 
 test "trains are cut back as the rest of the alteration leaves them" {
   is_published_first = each(false, true)
-  with_line(railway => {
+  with_line(six_trains, railway => {
     later = "CITY - 09:00, MID 09:10 09:11, JCT 09:20 09:21, BAY 09:30 -"
     own = [
       schedule("D", in_march(13, 13), 4, later),
@@ -1711,7 +1731,7 @@ test "trains are cut back as the rest of the alteration leaves them" {
 test "a train keeps its code if it starts short, and an express needs its own closure" {
   (stations, train, journey) =
     each(("CITY MID JCT", "D", "JCT - 08:21, BAY 08:30 -"), ("CITY BAY", "X", ""))
-  with_line(railway => {
+  with_line(six_trains, railway => {
     closures: List<NewClosure> = [closure(stations, in_march(6, 6), "08:00 08:30")]
     entered = railway.alter(Alteration { closures, cut_back: true })
     expect railway.schedules_of(entered) == ["{train} 1"]
@@ -1720,7 +1740,7 @@ test "a train keeps its code if it starts short, and an express needs its own cl
 }
 
 test "a new season is cut back for closures that were published before it" {
-  with_line(railway => {
+  with_line(six_trains, railway => {
     _ = railway.alter(cutting(in_april(1, 30), "08:00 12:00"))
     season: List<NewSchedule> = [schedule("D", in_april(1, 61), 0, down)]
     expect railway.enter(adding(season)).text_at("code") == "line_closed"
@@ -1731,7 +1751,7 @@ test "a new season is cut back for closures that were published before it" {
 }
 
 test "a cut that needs too long a code or too high a priority is refused" {
-  with_line(railway => {
+  with_line(six_trains, railway => {
     (longest, highest) = ("T".repeat(14), Int.max_value() - 1)
     cases: List<(Text, Int, Text?)> = [
       (longest, highest, none),
@@ -1756,31 +1776,13 @@ test "a cut that needs too long a code or too high a priority is refused" {
 
 // ## Buses
 
-const shuttle: Str = "MID - 10:00, JCT 10:09 -"
-const to_port: Str = "JCT - 08:30, PORT 08:50 -"
-
-// Revision 1 runs D, S and P on every day of March. At JCT, D is promised to P.
-fn with_three_trains(scene: fn(Railway)) {
-  with_railway(railway => {
-    for code in ["CITY", "MID", "JCT", "BAY", "PORT"] { _ = put_station(railway.approver, code, 5) }
-    month = in_march(1, 31)
-    _ = railway.alter(adding([
-      schedule("D", month, 0, down),
-      schedule("S", month, 0, shuttle),
-      schedule("P", month, 0, to_port),
-    ]))
-    expect railway.enter_promise(promise_at("JCT", "D", "P", month)).status() == 201
-    scene(railway)
-  })
-}
-
 // The train runs as a bus on March 6.
 fn as_bus(train: Str, journey: Str) -> NewSchedule {
   schedule(train, in_march(6, 6), 1, journey, is_bus: true)
 }
 
 test "a run and an alteration say whether each schedule is a bus" {
-  with_three_trains(railway => {
+  with_line(railway => {
     id = railway.alter(adding([as_bus("S", shuttle), schedule("P", in_march(6, 6), 1, "")]))
       .int_at("id")
     expect run_on("S", 6).json_at("is_bus") == "true"
@@ -1796,7 +1798,7 @@ test "a run and an alteration say whether each schedule is a bus" {
 }
 
 test "a cancellation can't be a bus, and a bus can't tie with a train" {
-  with_three_trains(railway => {
+  with_line(railway => {
     refused = railway.enter(adding([as_bus("S", "")]))
     expect refused.status() == 400 and refused.text_at("field") == "schedules[0].is_bus"
     expect railway.enter(adding([schedule("S", in_march(6, 6), 1, "", is_bus: false)])).status()
@@ -1813,7 +1815,7 @@ const by_road: Str = "MID - 08:15, JCT 08:35 -"
 fn bus_r() -> NewSchedule { schedule("R", in_march(6, 6), 0, by_road, is_bus: true) }
 
 test "cutting back cuts the trains, and leaves the bus that replaces them" {
-  with_three_trains(railway => {
+  with_line(railway => {
     entered = railway.alter(Alteration { ..mornings_work(), schedules: [bus_r()] })
     expect entered.status() == 201
     expect railway.schedules_of(entered) == ["R 0", "D 1", "D-2 1", "S 1"]
@@ -1829,7 +1831,7 @@ test "cutting back cuts the trains, and leaves the bus that replaces them" {
 }
 
 test "a bus may run through published work, and the same schedule as a train may not" {
-  with_three_trains(railway => {
+  with_line(railway => {
     _ = railway.alter(mornings_work())
     as_train = schedule("R", in_march(6, 6), 0, by_road)
     for train in [as_train, NewSchedule { ..copy as_train, is_bus: false }] {
@@ -1843,7 +1845,7 @@ test "a bus may run through published work, and the same schedule as a train may
 }
 
 test "a departure that turns from train to bus, or back, is altered though its times aren't" {
-  with_three_trains(railway => {
+  with_line(railway => {
     path = "/stations/MID/departures/2027-03-06/changes"
     for at, is_bus in [true, false] {
       _ = railway.alter(adding([schedule("S", in_march(6, 6), at + 1, shuttle, is_bus)]))
@@ -1859,7 +1861,7 @@ test "a departure that turns from train to bus, or back, is altered though its t
 }
 
 test "a closure needn't cut a train that runs as a bus, but then the bus can't be withdrawn" {
-  with_three_trains(railway => {
+  with_line(railway => {
     _ = railway.alter(adding([as_bus("S", shuttle)]))
     bus = run_on("S", 6).int_at("schedule_id")
     expect_line_closed(railway.enter(closing(in_march(6, 7), "09:00 12:00")), "S", 7)
@@ -1872,7 +1874,7 @@ test "a closure needn't cut a train that runs as a bus, but then the bus can't b
 
 test "of a closure and the withdrawal of the bus that it relies on, only one gets through" {
   first = each(0, 1)
-  with_three_trains(railway => {
+  with_line(railway => {
     _ = railway.alter(adding([as_bus("S", shuttle)]))
     drafts = [
       railway.draft(withdrawing([run_on("S", 6).int_at("schedule_id")])),
@@ -1886,7 +1888,7 @@ test "of a closure and the withdrawal of the bus that it relies on, only one get
 }
 
 test "a later piece is a train, and doesn't take a bus's code" {
-  with_three_trains(railway => {
+  with_line(railway => {
     _ = railway.alter(adding([NewSchedule { ..bus_r(), train: "D-2" }]))
     expect railway.schedules_of(railway.alter(mornings_work())) == ["D 1", "D-3 1", "S 1"]
     expect_run("D-2", 6, by_road)
@@ -1907,8 +1909,8 @@ test "what was saved before there were buses has none" {
     "update alteration set status = 'published', revision = 1, published_by = 1, published_at = now()",
   ]
 
-  // These are the steps up to reopening_joins_a_draft. The server runs the rest.
-  test_db.run(main, database.Migrations.steps[..37], inserts: inserts, () => {
+  // These are the steps up to reopening_joins_a_draft.
+  with_saved_rows(inserts, after_steps: 37, () => {
     run = run_on("T1", 6)
     expect run.text_at("status") == "runs" and run.json_at("is_bus") == "false"
     expect anonymous().get("/stations").int_at("items.0.bus_minutes") == 0
@@ -1943,11 +1945,7 @@ fn missed_at_jct(to_change: Int, needed: Int, was_kept: Bool) -> Text {
 
 test "a station's walk to the bus stop is from 0 to 1440 minutes, and 0 if it's left out" {
   with_server(() => {
-    railway = Railway {
-      planner: add_account("pat", "planner"),
-      approver: add_account("ann", "approver"),
-    }
-
+    railway = Railway()
     for minutes in [-1, 1441] {
       refused = railway.set_walk_at_jct(minutes)
       expect refused.status() == 400 and refused.text_at("field") == "bus_minutes"
@@ -1962,7 +1960,7 @@ test "a station's walk to the bus stop is from 0 to 1440 minutes, and 0 if it's 
 
 test "a change to a bus or from one is broken if it leaves no time for the walk" {
   (train, journey) = each(("D", down), ("P", to_port))
-  with_three_trains(railway => {
+  with_line(railway => {
     _ = railway.set_walk_at_jct(6)
     id = railway.draft(adding([as_bus(train, journey)]))
     expect railway.broken_by(id).json_at("broken") == missed_at_jct(10, 11, was_kept: true)
@@ -1980,10 +1978,9 @@ test "a change to a bus or from one is broken if it leaves no time for the walk"
 }
 
 test "a day that comes to need more minutes is broken in another way" {
-  with_three_trains(railway => {
+  with_line(railway => {
     _ = railway.set_walk_at_jct(6)
-    later = "CITY - 08:08, MID 08:18 08:19, JCT 08:28 08:29, BAY 08:38 -"
-    id = railway.alter(adding([schedule("D", in_march(6, 6), 1, later)])).int_at("id")
+    id = railway.alter(adding([schedule("D", in_march(6, 6), 1, down_8_minutes_late)])).int_at("id")
     expect railway.broken_by(id).json_at("broken") == missed_at_jct(2, 5, was_kept: true)
     expect railway.broken_by_draft(as_bus("P", to_port)).json_at("broken")
       == missed_at_jct(2, 11, was_kept: false)
@@ -1991,7 +1988,7 @@ test "a day that comes to need more minutes is broken in another way" {
 }
 
 test "a report is out of date once the draft would leave no time for a new walk" {
-  with_three_trains(railway => {
+  with_line(railway => {
     id = railway.draft(adding([as_bus("D", down)]))
     report = railway.broken_by(id)
     expect report.int_at("broken.size") == 0
@@ -2009,7 +2006,7 @@ test "a report is out of date once the draft would leave no time for a new walk"
 }
 
 test "a report stays good through a new walk that there's time for" {
-  with_three_trains(railway => {
+  with_line(railway => {
     id = railway.draft(adding([as_bus("D", down)]))
     report = railway.broken_by(id)
     _ = railway.set_walk_at_jct(5)
@@ -2019,7 +2016,7 @@ test "a report stays good through a new walk that there's time for" {
 
 test "a publication waits for a walk that's being saved" {
   longer_walk: List<Sql> = ["update station set bus_minutes = 6 where code = 'JCT'"]
-  with_three_trains(railway => {
+  with_line(railway => {
     id = railway.draft(adding([as_bus("D", down)]))
     report = railway.broken_by(id)
     outcomes = tasks.map_index(2, task => {
@@ -2062,7 +2059,7 @@ fn Railway.expect_refused(self, id: Int, code: Str) {
 }
 
 test "a waiting draft's cuts don't replace a bus that was published meanwhile" {
-  with_three_trains(railway => {
+  with_line(railway => {
     id = railway.draft(mornings_work())
     _ = railway.alter(replacing_d(down, is_bus: true))
     railway.expect_refused(id, "cuts_out_of_date")
@@ -2085,7 +2082,7 @@ test "a draft is refused once its cuts would have other stops, priorities or cod
   ]
 
   at = each(0..changes.size)
-  with_three_trains(railway => {
+  with_line(railway => {
     id = railway.draft(mornings_work())
     _ = railway.alter(changes[at])
     railway.expect_refused(id, "cuts_out_of_date")
@@ -2093,7 +2090,7 @@ test "a draft is refused once its cuts would have other stops, priorities or cod
 }
 
 test "a draft is refused once the train that it cuts has a lower priority" {
-  with_three_trains(railway => {
+  with_line(railway => {
     above = railway.alter(on_the_day("D", 5, down)).int_at("schedule_ids.0")
     id = railway.draft(mornings_work())
     _ = railway.alter(withdrawing([above]))
@@ -2102,7 +2099,7 @@ test "a draft is refused once the train that it cuts has a lower priority" {
 }
 
 test "a draft is refused once the line that it was cut back for is reopened" {
-  with_three_trains(railway => {
+  with_line(railway => {
     _ = railway.alter(mornings_work())
     later = on_the_day("N", 0, "CITY - 10:00, MID 10:10 10:11, JCT 10:20 10:21, BAY 10:30 -")
     id = railway.draft(Alteration { ..later, cut_back: true })
@@ -2112,7 +2109,7 @@ test "a draft is refused once the line that it was cut back for is reopened" {
 }
 
 test "a draft is refused once its train can't be cut back at all" {
-  with_three_trains(railway => {
+  with_line(railway => {
     longest = "T".repeat(14)
     _ = railway.alter(on_the_day(longest, 0, down))
     id = railway.draft(mornings_work())
@@ -2144,7 +2141,7 @@ test "a draft whose cuts are still right is published, however its trains are no
   ]
 
   (at, last_day) = (each(0..changes.size), each(6, 13))
-  with_three_trains(railway => {
+  with_line(railway => {
     id = railway.draft(cutting(in_march(6, last_day, [:sat]), "08:00 12:00"))
     _ = railway.alter(changes[at])
     expect railway.publish(id).int_at("revision") == 3
@@ -2153,7 +2150,7 @@ test "a draft whose cuts are still right is published, however its trains are no
 }
 
 test "the older refusals come before cuts_out_of_date" {
-  with_three_trains(railway => {
+  with_line(railway => {
     id = railway.draft(mornings_work())
     stale = railway.broken_by(id)
     _ = railway.alter(on_the_day("N", 0, "MID - 10:30, JCT 10:39 -"))
@@ -2167,7 +2164,7 @@ test "the older refusals come before cuts_out_of_date" {
 
 test "cuts that are published at the same time as a bus never come after it" {
   first = each(0, 1)
-  with_three_trains(railway => {
+  with_line(railway => {
     drafts = [mornings_work(), replacing_d(down, is_bus: true)].map(works => railway.draft(works))
     replies = tasks.map_index(2, at => railway.publish(drafts[(first + at) % 2]))
 
@@ -2190,8 +2187,8 @@ test "a draft from before cuts were counted is published with the cuts that it h
       """,
   ]
 
-  // These are the steps up to bus_minutes_take_version. The server runs the rest.
-  test_db.run(main, database.Migrations.steps[..40], inserts: inserts, () => {
+  // These are the steps up to bus_minutes_take_version.
+  with_saved_rows(inserts, after_steps: 40, () => {
     expect add_account("ann", "approver").post("/alterations/1/publish", "").status() == 200
     expect run_on("S", 6).text_at("status") == "cancelled"
   })
@@ -2202,7 +2199,7 @@ test "a draft from before cuts were counted is published with the cuts that it h
 const down_8_minutes_late: Str = "CITY - 08:08, MID 08:18 08:19, JCT 08:28 08:29, BAY 08:38 -"
 
 test "one draft's report doesn't let another through" {
-  with_three_trains(railway => {
+  with_line(railway => {
     harmless = railway.draft(adding([schedule("S", in_march(6, 6), 1, "MID - 10:02, JCT 10:11 -")]))
     harmful = railway.draft(adding([schedule("D", in_march(6, 6), 1, down_8_minutes_late)]))
     expect railway.broken_by(harmless).body
@@ -2239,7 +2236,7 @@ fn numbers_in(report: Reply) -> Text {
 }
 
 test "a report's numbers publish the draft that it's about, and no other" {
-  with_three_trains(railway => {
+  with_line(railway => {
     drafts = ["", down, down_8_minutes_late].map(journey => railway.draft(adding([
       schedule("D", in_march(6, 6), 1, journey),
     ])))
@@ -2262,7 +2259,7 @@ test "a report's numbers publish the draft that it's about, and no other" {
 // ## Legs that take no minutes
 
 test "a train can't slip through a line that's closed all month" {
-  with_three_trains(railway => {
+  with_line(railway => {
     _ = railway.alter(Alteration {
       closures: [closure("BAY PORT", in_march(1, 31), "00:00 24:00")],
     })
@@ -2279,7 +2276,7 @@ test "a train can't slip through a line that's closed all month" {
 }
 
 test "a leg of no minutes is closed as the work begins, and open as it ends" {
-  with_three_trains(railway => {
+  with_line(railway => {
     _ = railway.alter(mornings_work())
     for journey in ["MID - 07:59, JCT 08:00 -", "MID - 12:00, JCT 12:00 -"] {
       expect railway.enter(on_the_day("Z", 0, journey)).status() == 201
@@ -2309,12 +2306,8 @@ test "a leg of no minutes that was published through a closure stays, until its 
     "update alteration set status = 'published', revision = 1, published_by = 1, published_at = now()",
   ]
 
-  test_db.run(main, database.Migrations.steps, inserts: inserts, () => {
-    railway = Railway {
-      planner: add_account("pat", "planner"),
-      approver: add_account("ann", "approver"),
-    }
-
+  with_saved_rows(inserts, () => {
+    railway = Railway()
     _ = railway.alter(Alteration {
       schedules: [schedule("T1", in_march(1, 31), 0, "A - 13:00, B 13:30 -")],
       closures: [closure("B C", in_march(6, 6), "08:00 12:00")],
@@ -2330,12 +2323,8 @@ test "a leg of no minutes that was published through a closure stays, until its 
 // ## Every route
 
 fn set_up_colleagues(name: Str) -> Customer {
-  railway = Railway {
-    planner: add_account(name, "planner"),
-    approver: add_account(name, "approver"),
-  }
-
-  for code in ["A", "B"] { _ = put_station(railway.approver, code, 5) }
+  railway = Railway(planner: name, approver: name)
+  railway.add_stations(["A", "B"])
   train = name.upper_ascii()
   season = railway.enter(
     adding([train, "{train}-2"].map(code => schedule(code, in_march(1, 31), 0, morning)))
@@ -2423,7 +2412,7 @@ fn with_seeded_server(scene: fn()) {
       """,
   ]
 
-  test_db.run(main, database.Migrations.steps, inserts: inserts, scene)
+  with_saved_rows(inserts, scene)
 }
 
 // Asks about March 6 at each station, of each train, and in each revision.
@@ -2445,10 +2434,7 @@ fn passenger_questions() -> List<Text> {
 test "no reply to a passenger depends on a draft or a discarded alteration" {
   set_time_limit(10m)
   two_worlds.run(with_seeded_server, worlds => {
-    railway = Railway {
-      planner: add_account("pat", "planner"),
-      approver: add_account("ann", "approver"),
-    }
+    railway = Railway()
 
     // Either of these would change the runs, departures, connection and closures on March 6.
     saturday = in_march(6, 6, [:sat])
