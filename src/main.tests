@@ -260,7 +260,10 @@ test "an alteration whose own schedules overlap is refused" {
 // Enters it, and returns its id.
 fn Railway.draft(self, alteration: Alteration) -> Int { @enter(alteration).int_at("id") }
 
-fn Railway.publish(self, id: Int) -> Reply { @approver.post("/alterations/{id}/publish", "") }
+fn Railway.publish(self, id: Int, query: Str = "") -> Reply {
+  path = "/alterations/{id}/publish"
+  @approver.post(if query.is_empty() { path } else { "{path}?{query}" }, "")
+}
 
 // Enters and publishes it, and returns the reply to entering it.
 fn Railway.alter(self, alteration: Alteration) -> Reply {
@@ -908,10 +911,8 @@ test "two harmless drafts may break a connection together, and the approver can 
     earlier = railway.draft(adding([schedule("T2", in_march(6, 6), 1, "B - 08:36, C 09:00 -")]))
     for id in [later, earlier] { expect railway.broken_by(id).int_at("broken.size") == 0 }
 
-    publish = "publish?against_revision=1"
-    expect railway.approver.post("/alterations/{later}/{publish}", "").status() == 200
-    expect railway.approver.post("/alterations/{earlier}/{publish}", "").text_at("code")
-      == "timetable_changed"
+    expect railway.publish(later, "against_revision=1").status() == 200
+    expect railway.publish(earlier, "against_revision=1").text_at("code") == "timetable_changed"
     expect railway.broken_by(earlier).int_at("broken.0.minutes_to_change") == 2
   })
 }
@@ -955,30 +956,34 @@ test "a draft from before promises had versions needs a fresh report, and can th
   // These are the steps up to create_promise.
   with_saved_rows(inserts, after_steps: 16, () => {
     railway = Railway()
-    expect railway.approver.post("/alterations/1/publish?against_revision=0", "").text_at("code")
-      == "promises_changed"
+    expect railway.publish(1, "against_revision=0").text_at("code") == "promises_changed"
     expect railway.publish_as_reviewed(1, railway.broken_by(1)).int_at("revision") == 1
   })
 }
 
-// Publishes with both of the numbers from a report.
-fn Railway.publish_as_reviewed(self, id: Int, report: Reply) -> Reply {
-  (revision, promises) = (report.int_at("against_revision"), report.int_at("against_promises"))
-  @approver.post(
-    "/alterations/{id}/publish?against_revision={revision}&against_promises={promises}",
-    "",
-  )
+// Publishes with a report's three numbers, or with just the first one or two of them.
+fn Railway.publish_as_reviewed(self, id: Int, report: Reply, numbers: Size = 3) -> Reply {
+  names = ["against_revision", "against_promises", "against_alteration"]
+  @publish(id, names[..numbers].map(name => "{name}={report.int_at(name)}").join("&"))
+}
+
+// The draft gets this code, however many of the report's numbers are sent.
+fn Railway.expect_out_of_date(self, id: Int, report: Reply, code: Str) {
+  for numbers in 1..=3 {
+    refused = @publish_as_reviewed(id, report, numbers)
+    expect refused.status() == 409 and refused.text_at("code") == code
+  }
 }
 
 // This leaves six minutes to change from T1 to T2, and two to T3, which has no promise yet.
-fn Railway.draft_of_late_feeder(self) -> Int {
+fn Railway.draft_of_late_feeder(self, is_bus: Bool = false) -> Int {
   @add_connecting_trains()
   _ = @alter(adding([schedule("T3", in_march(1, 31), 0, "B - 08:36, D 09:00 -")]))
-  @draft(adding([schedule("T1", in_march(6, 6), 1, "A - 08:00, B 08:34 -")]))
+  @draft(adding([schedule("T1", in_march(6, 6), 1, "A - 08:00, B 08:34 -", is_bus)]))
 }
 
 test "a report is out of date once the draft would break a new promise or transfer time" {
-  is_promise = each(true, false)
+  (is_promise, numbers) = (each(true, false), each(2, 3))
   with_railway(railway => {
     id = railway.draft_of_late_feeder()
     report = railway.broken_by(id)
@@ -990,35 +995,39 @@ test "a report is out of date once the draft would break a new promise or transf
       expect put_station(railway.approver, "B", 7).status() == 204
     }
 
-    expect railway.publish_as_reviewed(id, report).text_at("code") == "promises_changed"
-    expect railway.approver.post("/alterations/{id}/publish?against_revision=2", "").text_at("code")
-      == "promises_changed"
+    railway.expect_out_of_date(id, report, "promises_changed")
     expect run_on("T1", 6).int_at("revision") == 2
 
     again = railway.broken_by(id)
     expect again.int_at("broken.size") == 1
-    expect railway.publish_as_reviewed(id, again).int_at("revision") == 3
+    expect railway.publish_as_reviewed(id, again, numbers).int_at("revision") == 3
   })
 }
 
-test "a publication waits for a promise or a transfer time that's being saved" {
-  changes: List<Sql> = [
-    "insert into promise values (9, 'B', 'T1', 'T3', '2027-03-01', '2027-03-31', array['sat'], 0, 1, 1)",
-    "update station set transfer_minutes = 7 where code = 'B'",
+test "a publication waits for a promise, a transfer time or a walk that's being saved" {
+  // Each breaks a connection from the late feeder, and the last does so only if that's a bus.
+  changes: List<(Sql, Bool)> = [
+    (
+      "insert into promise values (9, 'B', 'T1', 'T3', '2027-03-01', '2027-03-31', array['sat'], 0, 1, 1)",
+      false,
+    ),
+    ("update station set transfer_minutes = 7 where code = 'B'", false),
+    ("update station set bus_minutes = 6 where code = 'B'", true),
   ]
 
-  at = each(0..changes.size)
+  (change, is_bus) = changes[each(0..changes.size)]
+  numbers = each(2, 3)
   with_railway(railway => {
-    id = railway.draft_of_late_feeder()
+    id = railway.draft_of_late_feeder(is_bus)
     report = railway.broken_by(id)
     outcomes = tasks.map_index(2, task => {
       if task == 1 {
         // Publishing first would be a fair order too, but isn't the one that's tested here.
         while not is_saving_to("promise_version") { wait(1ms) }
-        return railway.publish_as_reviewed(id, report).text_at("code")
+        return railway.publish_as_reviewed(id, report, numbers).text_at("code")
       }
 
-      rule_against([copy changes[at]] + List.filled_by(200, _ => idle_statement)) else "saved"
+      rule_against([copy change] + List.filled_by(200, _ => idle_statement)) else "saved"
     })
 
     expect outcomes == ["saved", "promises_changed"]
@@ -1033,12 +1042,12 @@ test "a transfer time that was lowered only while the report was read doesn't hi
     report = railway.broken_by(id)
     _ = put_station(railway.approver, "B", 5)
     expect report.int_at("broken.size") == 0
-    expect railway.publish_as_reviewed(id, report).text_at("code") == "promises_changed"
+    railway.expect_out_of_date(id, report, "promises_changed")
   })
 }
 
 test "a report stays good through changes that add nothing to it" {
-  sends_both_numbers = each(true, false)
+  numbers = each(1, 2, 3)
   with_railway(railway => {
     railway.add_connecting_trains()
     id = railway.draft(adding([schedule("T1", in_march(6, 6), 1, "")]))
@@ -1048,13 +1057,7 @@ test "a report stays good through changes that add nothing to it" {
     _ = railway.promise(promise_at("B", "T1", "T2", in_march(7, 31)))
     _ = put_station(railway.approver, "C", 30)
     _ = railway.approver.put("/stations/B", `{"name":"Renamed","transfer_minutes":5}`)
-    published = if sends_both_numbers {
-      railway.publish_as_reviewed(id, report)
-    } else {
-      railway.approver.post("/alterations/{id}/publish?against_revision=1", "")
-    }
-
-    expect published.int_at("revision") == 2
+    expect railway.publish_as_reviewed(id, report, numbers).int_at("revision") == 2
   })
 }
 
@@ -1062,8 +1065,7 @@ test "numbers that no report gave are refused" {
   with_railway(railway => {
     id = railway.draft_of_late_feeder()
     for query in ["against_promises=1", "against_revision=2&against_promises=99"] {
-      expect railway.approver.post("/alterations/{id}/publish?{query}", "").text_at("field")
-        == "against_promises"
+      expect railway.publish(id, query).text_at("field") == "against_promises"
     }
   })
 }
@@ -1307,7 +1309,7 @@ test "a report is out of date once the draft would keep a new promise waiting to
     expect report.int_at("broken.size") == 0
 
     _ = railway.promise(promise_at("JCT", "F", "L", in_march(1, 31), longest_wait: 29))
-    expect railway.publish_as_reviewed(id, report).text_at("code") == "promises_changed"
+    railway.expect_out_of_date(id, report, "promises_changed")
     expect railway.publish_as_reviewed(id, railway.broken_by(id)).int_at("revision") == 2
   })
 }
@@ -1356,7 +1358,7 @@ test "a report is out of date once the draft would forget a new promise's feeder
     expect report.int_at("broken.size") == 0
 
     _ = railway.promise(promise_at("JCT", "F", "L", in_april(1, 30)))
-    expect railway.publish_as_reviewed(id, report).text_at("code") == "promises_changed"
+    railway.expect_out_of_date(id, report, "promises_changed")
     expect railway.publish_as_reviewed(id, railway.broken_by(id)).int_at("revision") == 2
   })
 }
@@ -1396,13 +1398,12 @@ test "a report from before long waits and forgotten feeders were listed is out o
     railway = Railway()
 
     // The older release gave each draft an empty report, with these numbers.
-    path = "/alterations/{id}/publish?against_revision=1"
-    published = railway.approver.post("{path}&against_promises=2", "")
+    published = railway.publish(id, "against_revision=1&against_promises=2")
     if is_harmless {
       expect published.int_at("revision") == 2
     } else {
       expect published.status() == 409 and published.text_at("code") == "promises_changed"
-      expect railway.approver.post(path, "").text_at("code") == "promises_changed"
+      expect railway.publish(id, "against_revision=1").text_at("code") == "promises_changed"
       expect railway.publish_as_reviewed(id, railway.broken_by(id)).int_at("revision") == 2
     }
   })
@@ -1594,7 +1595,7 @@ test "the older refusals come before line_closed, and a report is still given" {
     id = railway.draft(adding([extra(6)]))
     stale = railway.broken_by(id)
     _ = railway.alter(closing(in_march(6, 6), "10:30 12:00"))
-    expect railway.publish_as_reviewed(id, stale).text_at("code") == "timetable_changed"
+    railway.expect_out_of_date(id, stale, "timetable_changed")
     expect_line_closed(railway.publish_as_reviewed(id, railway.broken_by(id)), "E", 6)
 
     _ = railway.alter(adding([extra(6, "")]))
@@ -1994,9 +1995,7 @@ test "a report is out of date once the draft would leave no time for a new walk"
     expect report.int_at("broken.size") == 0
 
     _ = railway.set_walk_at_jct(6)
-    expect railway.publish_as_reviewed(id, report).text_at("code") == "promises_changed"
-    expect railway.approver.post("/alterations/{id}/publish?against_revision=1", "").text_at("code")
-      == "promises_changed"
+    railway.expect_out_of_date(id, report, "promises_changed")
 
     // Saving the same minutes again changes nothing.
     again = railway.broken_by(id)
@@ -2011,24 +2010,6 @@ test "a report stays good through a new walk that there's time for" {
     report = railway.broken_by(id)
     _ = railway.set_walk_at_jct(5)
     expect railway.publish_as_reviewed(id, report).int_at("revision") == 2
-  })
-}
-
-test "a publication waits for a walk that's being saved" {
-  longer_walk: List<Sql> = ["update station set bus_minutes = 6 where code = 'JCT'"]
-  with_line(railway => {
-    id = railway.draft(adding([as_bus("D", down)]))
-    report = railway.broken_by(id)
-    outcomes = tasks.map_index(2, task => {
-      if task == 1 {
-        while not is_saving_to("promise_version") { wait(1ms) }
-        return railway.publish_as_reviewed(id, report).text_at("code")
-      }
-
-      rule_against(longer_walk + List.filled_by(200, _ => idle_statement)) else "saved"
-    })
-
-    expect outcomes == ["saved", "promises_changed"]
   })
 }
 
@@ -2050,7 +2031,11 @@ fn on_the_day(train: Str, priority: Int, journey: Str, is_bus: Bool = false) -> 
 fn Railway.expect_refused(self, id: Int, code: Str) {
   report = @broken_by(id)
   expect report.status() == 200
-  for refused in [@publish_as_reviewed(id, report), @publish(id)] {
+  for refused in [
+    @publish_as_reviewed(id, report),
+    @publish_as_reviewed(id, report, numbers: 2),
+    @publish(id),
+  ] {
     expect refused.status() == 409 and refused.text_at("code") == code
   }
 
@@ -2154,7 +2139,7 @@ test "the older refusals come before cuts_out_of_date" {
     id = railway.draft(mornings_work())
     stale = railway.broken_by(id)
     _ = railway.alter(on_the_day("N", 0, "MID - 10:30, JCT 10:39 -"))
-    expect railway.publish_as_reviewed(id, stale).text_at("code") == "timetable_changed"
+    railway.expect_out_of_date(id, stale, "timetable_changed")
     railway.expect_refused(id, "line_closed")
 
     _ = railway.alter(on_the_day("D", 1, down, is_bus: true))
@@ -2214,12 +2199,12 @@ test "one draft's report doesn't let another through" {
       (harmless, "against_revision=1&against_alteration=-2"),
       (harmless, "against_revision=1&against_alteration=3&against_alteration=2"),
     ] {
-      refused = railway.approver.post("/alterations/{id}/publish?{query}", "")
+      refused = railway.publish(id, query)
       expect refused.status() == 400 and refused.text_at("field") == "against_alteration"
       expect railway.approver.get("/alterations/{id}").text_at("status") == "draft"
     }
 
-    expect railway.approver.post("/alterations/{harmless}/publish?{all_three}", "").status() == 200
+    expect railway.publish(harmless, all_three).status() == 200
     expect railway.broken_by(harmless).int_at("against_alteration") == harmless
   })
 }
@@ -2247,12 +2232,12 @@ test "a report's numbers publish the draft that it's about, and no other" {
       numbers = numbers_in(railway.broken_by(read_id))
       for id in [3, 4, 1, 2, 5] {
         if id == read_id { continue }
-        expect railway.approver.post("/alterations/{id}/publish?{numbers}", "").status() == 400
+        expect railway.publish(id, numbers).status() == 400
       }
     }
 
     numbers = numbers_in(railway.broken_by(4))
-    expect railway.approver.post("/alterations/4/publish?{numbers}", "").int_at("revision") == 2
+    expect railway.publish(4, numbers).int_at("revision") == 2
   })
 }
 
@@ -2330,11 +2315,17 @@ fn set_up_colleagues(name: Str) -> Customer {
     adding([train, "{train}-2"].map(code => schedule(code, in_march(1, 31), 0, morning)))
   )
   id = season.int_at("id")
-  _ = railway.publish_as_reviewed(id, railway.broken_by(id))
+
+  // The test tries these requests on other ids, which against_alteration would refuse by itself.
+  _ = railway.publish_as_reviewed(id, railway.broken_by(id), numbers: 2)
   _ = railway.draft(withdrawing([season.int_at("schedule_ids.0"), season.int_at("schedule_ids.1")]))
   night_work = closure("A B", in_march(1, 31), "01:00 02:00")
   closed = railway.enter(Alteration { closures: [night_work, night_work], cut_back: true })
-  _ = railway.publish_as_reviewed(closed.int_at("id"), railway.broken_by(closed.int_at("id")))
+  _ = railway.publish_as_reviewed(
+    closed.int_at("id"),
+    railway.broken_by(closed.int_at("id")),
+    numbers: 2,
+  )
   _ = railway.enter(Alteration { reopens: [0, 1].map(at => closed.int_at("closure_ids.{at}")) })
   _ = railway.draft(adding([as_bus(train, morning)]))
   _ = railway.promise(promise_at("B", train, "T2", in_march(1, 31)))
