@@ -6,7 +6,8 @@ import /src/rail/samples { in_march }
 import /src/main
 import ./support/passengers { board, broken_on, expect_run, run_on }
 import ./support/railways {
-  as_bus, by_road, closing, down, down_8_minutes_late, mornings_work, shuttle, to_port, with_line,
+  as_bus, by_road, closing, down, down_8_minutes_late, mornings_work, on_the_day, shuttle, to_port,
+  with_line,
 }
 import ./support/requests { Alteration, NewSchedule, adding, closure, schedule, withdrawing }
 import ./support/staff { expect_line_closed }
@@ -114,6 +115,20 @@ test "of a closure and the withdrawal of the bus that it relies on, only one get
     replies = tasks.map_index(2, at => railway.publish(drafts[(first + at) % 2]))
     winner = replies.find_where(reply => reply.status() == 200) else panic("one of them is first")
     expect_line_closed(replies[1 - winner], "S", 6)
+  })
+}
+
+test "a bus has to outrank a train's cut, and then runs beside the later piece" {
+  with_line(railway => {
+    _ = railway.alter(mornings_work())
+    tied = railway.enter(on_the_day("D", 1, down, is_bus: true))
+    expect tied.status() == 409 and tied.text_at("code") == "overlap"
+
+    _ = railway.alter(on_the_day("D", 2, down, is_bus: true))
+    expect board("JCT", "2027-03-06") == ["08:21 D to BAY", "08:21 D-2 to BAY", "08:30 P to PORT"]
+    listed = anonymous().get("/stations/JCT/departures/2027-03-06")
+    expect [0, 1, 2].map(at => listed.json_at("departures.{at}.is_bus"))
+      == ["true", "false", "false"]
   })
 }
 

@@ -2,7 +2,7 @@
 import server/scenarios { anonymous }
 import /src/rail/samples { in_march }
 import /src/main
-import ./support/passengers { closures_on, expect_run, run_on }
+import ./support/passengers { board, closures_on, expect_run, run_on }
 import ./support/railways { cutting, down, extra, in_april, mornings_work, six_trains, with_line }
 import ./support/requests {
   Alteration, NewClosure, NewSchedule, adding, closure, schedule, withdrawing,
@@ -139,5 +139,16 @@ test "a cut that needs too long a code or too high a priority is refused" {
     }
 
     expect railway.planner.get("/alterations").int_at("items.size") == 2
+  })
+}
+
+test "a later piece is cut back in its turn, and the first is left alone" {
+  with_line(railway => {
+    _ = railway.alter(mornings_work())
+    closures: List<NewClosure> = [closure("JCT BAY", in_march(6, 6), "08:00 12:00")]
+    expect railway.schedules_of(railway.alter(Alteration { closures, cut_back: true })) == ["D-2 2"]
+    expect run_on("D-2", 6).text_at("status") == "cancelled"
+    expect board("JCT", "2027-03-06") == ["08:30 P to PORT"]
+    expect board("CITY", "2027-03-06") == ["08:00 D to MID"]
   })
 }

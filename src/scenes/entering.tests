@@ -3,7 +3,7 @@ import json
 import server/scenarios { anonymous }
 import /src/rail/samples { in_march }
 import /src/main
-import ./support/railways { morning, with_railway }
+import ./support/railways { morning, on_the_day, shuttle, with_line, with_railway }
 import ./support/requests { Alteration, NewSchedule, adding, schedule }
 
 with main
@@ -69,5 +69,17 @@ test "an alteration whose own schedules overlap is refused" {
     expect refused.status() == 409 and refused.text_at("code") == "overlap"
     expect refused.text_at("error")
       == "train T1 would have two schedules of priority 3 on 2027-03-10"
+  })
+}
+
+test "a title has from 1 to 200 characters" {
+  with_line(railway => {
+    titled = on_the_day("S", 1, shuttle)
+    for size in [0, 201] {
+      refused = railway.enter(Alteration { ..copy titled, title: "é".repeat(size) })
+      expect refused.status() == 400 and refused.text_at("field") == "title"
+    }
+
+    expect railway.enter(Alteration { ..titled, title: "é".repeat(200) }).status() == 201
   })
 }

@@ -4,8 +4,11 @@ import server/scenarios { wait }
 import /src/rail/samples { in_march }
 import /src/main
 import ./support/passengers { run_on }
-import ./support/railways { morning, with_railway }
-import ./support/requests { Alteration, adding, schedule, withdrawing }
+import ./support/railways {
+  by_road, closing, extra, morning, mornings_work, on_the_day, shuttle_2_minutes_late, with_line,
+  with_railway,
+}
+import ./support/requests { Alteration, adding, promise_at, schedule, withdrawing }
 import ./support/staff { Railway, admin }
 
 with main
@@ -151,5 +154,73 @@ test "only a schedule that's in the timetable can be withdrawn, and only once" {
     ids = [railway.draft(withdrawing([1])), railway.draft(withdrawing([1]))]
     expect tasks.map_index(2, at => railway.publish(ids[at]).status()).sorted() == [200, 409]
     expect run_on("T1", 6).text_at("status") == "not_scheduled"
+  })
+}
+
+test "a draft that no longer fits gets no report, and naming one doesn't publish it" {
+  (alteration, code) = each(
+    (on_the_day("S", 1, shuttle_2_minutes_late), "overlap"),
+    (withdrawing([2]), "not_published"),
+  )
+  with_line(railway => {
+    (first, second) = (railway.draft(alteration), railway.draft(alteration))
+    expect railway.publish(first).status() == 200
+    for refused in [railway.broken_by(second), railway.publish(second, "against_revision=2")] {
+      expect refused.status() == 409 and refused.text_at("code") == code
+    }
+  })
+}
+
+test "a draft with several faults is refused for the first of them" {
+  refusals = [
+    ("not_published", "withdraws a schedule"),
+    ("overlap", "train N"),
+    ("promises_changed", "newer promise"),
+    ("not_published", "reopens a closure"),
+    ("line_closed", "train E"),
+    ("cuts_out_of_date", "cutting back"),
+  ]
+
+  // The draft gets this one's fault, and all of those after it.
+  first = each(0..refusals.size)
+  with_line(railway => {
+    _ = railway.alter(closing(in_march(9, 9), "01:00 02:00"))
+    own = schedule("N", in_march(6, 6), 0, "")
+    id = railway.draft(Alteration {
+      ..mornings_work(),
+      schedules: [copy own],
+      withdraws: [3],
+      reopens: [1],
+    })
+
+    if first <= 0 { _ = railway.alter(withdrawing([3])) }
+    if first <= 1 { _ = railway.alter(adding([own])) }
+    if first <= 2 {
+      _ = railway.promise(promise_at("JCT", "D", "P", in_march(6, 6)))
+    }
+
+    if first <= 3 { _ = railway.alter(Alteration { reopens: [1] }) }
+    if first <= 4 { _ = railway.alter(adding([extra(6)])) }
+    _ = railway.alter(on_the_day("D-2", 0, by_road, is_bus: true))
+
+    refused = railway.publish(id, "against_revision={run_on("D", 6).int_at("revision")}")
+    (code, words) = refusals[first]
+    expect refused.text_at("code") == code and refused.text_at("error").contains(words)
+  })
+}
+
+test "a discarded draft is listed, and its report is against the latest revision" {
+  with_line(railway => {
+    id = railway.draft(mornings_work())
+    expect railway.planner.post("/alterations/{id}/discard", "").status() == 204
+    _ = railway.alter(adding([schedule("S", in_march(7, 7), 1, shuttle_2_minutes_late)]))
+
+    listed = railway.planner.get("/alterations?status=discarded")
+    expect listed.int_at("items.size") == 1 and listed.int_at("items.0.id") == 2
+    report = railway.broken_by(id)
+    expect report.int_at("against_revision") == 2 and report.int_at("broken.size") == 1
+    expect ["reason", "calendar.first_day", "calendar.last_day"].map(
+      field => report.text_at("broken.0.{field}")
+    ) == ["feeder_does_not_stop", "2027-03-06", "2027-03-06"]
   })
 }

@@ -5,7 +5,8 @@ import /src/rail/samples { in_march }
 import /src/main
 import ./support/passengers { run_on }
 import ./support/railways {
-  down, down_8_minutes_late, draft_of_late_feeder, with_junction, with_line, with_railway,
+  down, down_8_minutes_late, draft_of_late_feeder, mornings_work, shuttle_2_minutes_late,
+  with_junction, with_line, with_railway,
 }
 import ./support/requests { adding, schedule }
 
@@ -87,7 +88,7 @@ test "however an out-of-date report is named, nothing is published" {
 
 test "one draft's report doesn't let another through" {
   with_line(railway => {
-    harmless = railway.draft(adding([schedule("S", in_march(6, 6), 1, "MID - 10:02, JCT 10:11 -")]))
+    harmless = railway.draft(adding([schedule("S", in_march(6, 6), 1, shuttle_2_minutes_late)]))
     harmful = railway.draft(adding([schedule("D", in_march(6, 6), 1, down_8_minutes_late)]))
     expect railway.broken_by(harmless).body
       == `{"against_revision":1,"against_promises":2,"against_alteration":2,"broken":[]}`
@@ -140,5 +141,20 @@ test "a report's numbers publish the draft that it's about, and no other" {
 
     numbers = numbers_in(railway.broken_by(4))
     expect railway.publish(4, numbers).int_at("revision") == 2
+  })
+}
+
+test "a report's numbers are refused in a fixed order" {
+  with_line(railway => {
+    id = railway.draft(mornings_work())
+    for (published, query, status, member, value) in [
+      (1, "against_promises=2", 409, "code", "not_a_draft"),
+      (1, "against_alteration=1", 400, "field", "against_alteration"),
+      (id, "against_revision=0&against_promises=99", 409, "code", "timetable_changed"),
+      (id, "against_revision=1&against_promises=99", 400, "field", "against_promises"),
+    ] {
+      refused = railway.publish(published, query)
+      expect refused.status() == status and refused.text_at(member) == value
+    }
   })
 }

@@ -7,8 +7,8 @@ import /src/main
 import ./support/direct_sql { idle_statement, is_saving_to, rule_against }
 import ./support/passengers { run_on }
 import ./support/railways {
-  add_connecting_trains, as_bus, down, draft_of_late_feeder, in_april, usual_last_train,
-  with_junction, with_line, with_railway,
+  add_connecting_trains, as_bus, down, down_8_minutes_late, draft_of_late_feeder, in_april,
+  on_the_day, usual_last_train, with_junction, with_line, with_railway,
 }
 import ./support/requests { adding, promise_at, schedule }
 import ./support/staff { put_station }
@@ -114,6 +114,20 @@ test "a report stays good through changes that add nothing to it" {
     _ = put_station(railway.approver, "C", 30)
     _ = railway.approver.put("/stations/B", `{"name":"Renamed","transfer_minutes":5}`)
     expect railway.publish_as_reviewed(id, report, numbers).int_at("revision") == 2
+  })
+}
+
+test "a report stays good once a promise in it has ended" {
+  with_line(railway => {
+    id = railway.draft(on_the_day("D", 1, down_8_minutes_late))
+    report = railway.broken_by(id)
+    expect report.int_at("broken.size") == 1
+      and report.text_at("broken.0.reason") == "too_little_time"
+    expect report.int_at("broken.0.minutes_to_change") == 2
+
+    expect List.filled_by(2, _ => railway.approver.delete("/connections/1").status()) == [204, 404]
+    expect railway.publish_as_reviewed(id, report).int_at("revision") == 2
+    expect railway.broken_by(id).int_at("broken.size") == 0
   })
 }
 

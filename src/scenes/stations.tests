@@ -1,9 +1,10 @@
 // Stations, and requests that name one.
-import server/scenarios { anonymous }
+import json
+import server/scenarios { Reply, anonymous }
 import /src/rail/samples { in_march }
 import /src/main { with_server }
 import ./support/passengers { broken_on }
-import ./support/railways { with_junction }
+import ./support/railways { with_junction, with_line }
 import ./support/requests { adding, promise_at, schedule }
 import ./support/staff { Railway, add_account, admin, put_station }
 
@@ -68,5 +69,30 @@ test "wherever a request names a station, it's accepted only if there is one" {
         expect written.status() == if exists { 201 } else { 400 }
       }
     }
+  })
+}
+
+test "a station that isn't a code at all gets 400" {
+  with_line(_ => {
+    refused = broken_on(6, "?station=jct")
+    expect refused.status() == 400 and refused.text_at("field") == "station"
+  })
+}
+
+fn codes_in(page: Reply) -> List<Text> {
+  json.parse(page.body).at("items").items().map(item => copy item.at("code").text())
+}
+
+test "stations come in pages of 500, in order of code" {
+  with_server(() => {
+    line: List<Text> = ["CITY", "MID", "JCT", "BAY", "PORT"]
+    codes = line + List.filled_by(600, n => "S{n.zero_pad(3)}")
+    approver = add_account("ann", "approver")
+    for code in codes { expect put_station(approver, code, 5).status() == 204 }
+
+    first = anonymous().get("/stations")
+    second = anonymous().get("/stations?after={first.text_at("next").percent_encode()}")
+    expect codes_in(first).size == 500 and codes_in(first) + codes_in(second) == codes.sorted()
+    expect json.parse(second.body).at("next").opt_text() is none
   })
 }

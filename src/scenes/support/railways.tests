@@ -6,7 +6,7 @@ import /src/main { with_server }
 import ./requests { Alteration, NewSchedule, adding, closure, promise_at, schedule }
 import ./staff { Railway }
 
-// ## A railway with no trains
+// ## Stations A to D
 
 // The planner is account 2 and the approver account 3. The stations are A to D, and no train runs.
 pub fn with_railway(scene: fn(Railway)) {
@@ -78,6 +78,8 @@ pub const shuttle: Str = "MID - 10:00, JCT 10:09 -"
 pub const to_port: Str = "JCT - 08:30, PORT 08:50 -"
 
 pub const down_8_minutes_late: Str = "CITY - 08:08, MID 08:18 08:19, JCT 08:28 08:29, BAY 08:38 -"
+
+pub const shuttle_2_minutes_late: Str = "MID - 10:02, JCT 10:11 -"
 
 pub const by_road: Str = "MID - 08:15, JCT 08:35 -"
 
