@@ -8,6 +8,8 @@ import ./rail/codes { Code }
 import ./rail/comparisons
 import ./rail/departures { Departure }
 import ./rail/schedules { Stop, Time }
+import ./rail/scopes { Scope }
+import ./rail/spans { Span }
 import ./refusals
 import ./revisions { AsOf }
 import ./stations
@@ -37,12 +39,13 @@ data Board is Json { revision: Int, departures: List<Listed> }
 fn list_departures(_: Anyone, edit tx: Tx, station: Code, date: Day, as_of: AsOf) -> Board {
   stations.check_exists(edit tx, station)
   revision = as_of.find(edit tx)
-  (eve, day) = (date.number - 1, date.number)
-  calling = stored.trains_calling_at(edit tx, revision, station, eve, day)
+  days = Span.with_day_before(date.number)
+  calling = stored.trains_calling_at(edit tx, revision, station, days)
+  timetable = stored.timetable(edit tx, revision, Scope { trains: calling, days })
 
   var listed = List<Listed>()
-  for code, train in stored.timetable(edit tx, revision, calling, eve, day).trains {
-    for departure in departures.on_date(train, station, day) {
+  for code, train in timetable.trains {
+    for departure in departures.on_date(train, station, date.number) {
       listed.push(Listed {
         time: departure.time.on_the_clock(),
         train: code,
@@ -80,17 +83,18 @@ fn list_changes(_: Anyone, edit tx: Tx, station: Code, date: Day, looked_up: AsO
   }
 
   (from_revision, revision) = (looked_up.find(edit tx), revisions.latest(edit tx))
-  (eve, day) = (date.number - 1, date.number)
-  var calling = Set.of(stored.trains_calling_at(edit tx, from_revision, station, eve, day))
-  calling.extend(stored.trains_calling_at(edit tx, revision, station, eve, day))
-  altered = stored.trains_altered(edit tx, from_revision, revision, eve, day)
-    .filter(code => calling.has(code))
-  before = stored.timetable(edit tx, from_revision, altered, eve, day)
-  after = stored.timetable(edit tx, revision, altered, eve, day)
+  days = Span.with_day_before(date.number)
+  var calling = Set.of(stored.trains_calling_at(edit tx, from_revision, station, days))
+  calling.extend(stored.trains_calling_at(edit tx, revision, station, days))
+  altered =
+    stored.trains_altered(edit tx, from_revision, revision, days).filter(code => calling.has(code))
+  scope = Scope { trains: altered, days }
+  before = stored.timetable(edit tx, from_revision, scope)
+  after = stored.timetable(edit tx, revision, scope)
 
   var changes = List<ListedChange>()
-  for code in altered {
-    for change in comparisons.on_date(before.train(code), after.train(code), station, day) {
+  for code in scope.trains {
+    for change in comparisons.on_date(before.train(code), after.train(code), station, date.number) {
       changes.push(ListedChange {
         change: if change.was is none {
           :added

@@ -11,6 +11,8 @@ import ./access
 import ./rail/calendars { Calendar, Day }
 import ./rail/codes { Code }
 import ./rail/connections { Breach, Connection }
+import ./rail/scopes { Scope }
+import ./rail/spans { Span }
 import ./reviews
 import ./revisions
 import ./stations
@@ -79,12 +81,13 @@ fn list_broken(_: Anyone, edit tx: Tx, operating_day: Day, filter: Filter) -> Br
     rows = rows.where("station = {station}")
   }
 
-  promised = stored.connections(edit tx, rows, day, day)
+  promised = stored.connections(edit tx, rows, Span.of_day(day))
     .filter(connection => connection.promise.calendar.covers(day))
 
   // The onward train may set out a day before the feeder, or a day after.
+  scope = Scope { trains: connections.trains_in(promised), days: Span.of_day(day).widened(1) }
   revision = revisions.latest(edit tx)
-  timetable = stored.timetable(edit tx, revision, connections.trains_in(promised), day - 1, day + 1)
+  timetable = stored.timetable(edit tx, revision, scope)
 
   broken = promised.filter_map(connection => {
     feeder = timetable.train(connection.promise.feeder)

@@ -5,6 +5,7 @@ import server/http { Anyone }
 import server/verbs { Verbs }
 import ./rail/calendars { Day }
 import ./rail/closures { Closure }
+import ./rail/spans { Span }
 import ./revisions { AsOf }
 import ./stored
 
@@ -16,6 +17,6 @@ data InForce is Json { revision: Int, closures: List<Closure> }
 
 fn list_closures(_: Anyone, edit tx: Tx, date: Day, as_of: AsOf) -> InForce {
   revision = as_of.find(edit tx)
-  nearby = stored.published_closures(edit tx, revision, date.number - 1, date.number)
+  nearby = stored.published_closures(edit tx, revision, Span.with_day_before(date.number))
   InForce { revision, closures: nearby.filter(closure => closure.is_in_force_on(date.number)) }
 }

@@ -6,6 +6,8 @@ import server/verbs { Verbs }
 import ./rail/calendars { Day }
 import ./rail/codes { Code }
 import ./rail/schedules { Stop }
+import ./rail/scopes { Scope }
+import ./rail/spans { Span }
 import ./revisions { AsOf }
 import ./stored
 
@@ -26,7 +28,8 @@ data Run is Json {
 fn show_run(_: Anyone, edit tx: Tx, train: Code, operating_day: Day, as_of: AsOf) -> Run {
   revision = as_of.find(edit tx)
   day = operating_day.number
-  timetable = stored.timetable(edit tx, revision, [copy train], day, day)
+  timetable =
+    stored.timetable(edit tx, revision, Scope { trains: [copy train], days: Span.of_day(day) })
   schedule = timetable.train(train).schedule_on(day)
     else return Run { revision, status: :not_scheduled }
   status: Status = if schedule.is_cancellation() { :cancelled } else { :runs }

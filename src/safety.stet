@@ -26,9 +26,9 @@ data Risk { worksites: Worksites, scope: Scope }
 
 // Returns none if no closure is near, so that no schedule has to be loaded.
 fn risk_of(edit tx: Tx, proposal: Proposal, revision: Int) -> Risk? {
-  (first_day, last_day) = try proposal.days_at_risk()
-  nearby = stored.published_closures(edit tx, revision, first_day - 1, last_day + 1)
-  worksites = Worksites(proposal.closures_left(nearby), first_day, last_day)
+  days = try proposal.days_at_risk()
+  nearby = stored.published_closures(edit tx, revision, days.widened(1))
+  worksites = Worksites(proposal.closures_left(nearby), days)
   if worksites.days.is_empty() { return none }
 
   // A transaction can't give up its core as it computes. If one account could hold them all, nobody
@@ -37,11 +37,8 @@ fn risk_of(edit tx: Tx, proposal: Proposal, revision: Int) -> Risk? {
   database.allow_long_computing(edit tx)
 
   stations = Set.of(proposal.closures.flat_map(closure => closure.stations.keys())).keys()
-  passing = stored.trains_between(edit tx, revision, stations, first_day, last_day)
-  Risk {
-    worksites,
-    scope: Scope { trains: proposal.reach().trains + passing, first_day, last_day },
-  }
+  passing = stored.trains_between(edit tx, revision, stations, days)
+  Risk { worksites, scope: Scope { trains: proposal.reach().trains + passing, days } }
 }
 
 fn timetable_left(edit tx: Tx, proposal: Proposal, revision: Int, scope: Scope) -> Timetable {

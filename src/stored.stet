@@ -8,7 +8,18 @@ import ./rail/codes { Code }
 import ./rail/connections { Connection }
 import ./rail/schedules { Priority, Schedule, Stop, Time, is_journey }
 import ./rail/scopes { Scope }
+import ./rail/spans { Span }
 import ./rail/timetables { Timetable }
+
+// Leaves out the schedules, closures or promises whose dates are wholly outside these days. The
+// proofs trust this to do as `Span.meets` says.
+fn meeting<T: sql.Named>(rows: sql.Rows<T>, days: Span) -> sql.Rows<T> {
+  rows.where(
+    "first_day <= date 'epoch' + {days.last}::int and last_day >= date 'epoch' + {days.first}::int"
+  )
+}
+
+// ## Schedules
 
 data ScheduleRow is Row {
   id: Int,
@@ -66,44 +77,27 @@ pub fn published_without_stops(edit tx: Tx, revision: Int, scope: Scope) -> List
 }
 
 fn published_in(revision: Int, scope: Scope) -> sql.Rows<Schedules> {
-  published_between(revision, scope.first_day, scope.last_day).where("train = any({scope.trains})")
+  published_during(revision, scope.days).where("train = any({scope.trains})")
 }
 
-// Returns a revision's timetable, which is right only for these trains on the days `first` to
-// `last`.
-pub fn timetable(edit tx: Tx, revision: Int, codes: [Text], first: Int, last: Int) -> Timetable {
-  Timetable.of_revision(published(edit tx, revision, Scope {
-    trains: codes,
-    first_day: first,
-    last_day: last,
-  }))
+// Returns a revision's timetable, which is right only within the scope.
+pub fn timetable(edit tx: Tx, revision: Int, scope: Scope) -> Timetable {
+  Timetable.of_revision(published(edit tx, revision, scope))
 }
 
 // Returns the trains that may call at a station on those operating days. Whether one does depends
 // on all of its schedules, since one that doesn't call there may win.
-pub fn trains_calling_at(
-  edit tx: Tx,
-  revision: Int,
-  station: Code,
-  first: Int,
-  last: Int,
-) -> List<Text> {
+pub fn trains_calling_at(edit tx: Tx, revision: Int, station: Code, days: Span) -> List<Text> {
   tx.all<Text>("""
-    select distinct train from {published_between(revision, first, last)}
+    select distinct train from {published_during(revision, days)}
     where id in (select stop.schedule_id from {access.stops()} where stop.station = {station})
     """)
 }
 
 // Returns the trains that may run from one of these stations to another on those operating days.
-pub fn trains_between(
-  edit tx: Tx,
-  revision: Int,
-  stations: [Text],
-  first: Int,
-  last: Int,
-) -> List<Text> {
+pub fn trains_between(edit tx: Tx, revision: Int, stations: [Text], days: Span) -> List<Text> {
   tx.all<Text>("""
-    select distinct train from {published_between(revision, first, last)}
+    select distinct train from {published_during(revision, days)}
     where id in (
       select stop.schedule_id from {access.stops()} where stop.station = any({stations})
       group by stop.schedule_id having count(*) > 1)
@@ -113,48 +107,24 @@ pub fn trains_between(
 // Returns the trains, within the scope's days, that are named like later pieces of its trains.
 pub fn trains_numbered_after(edit tx: Tx, revision: Int, scope: Scope) -> List<Text> {
   tx.all<Text>("""
-    select distinct train from {published_between(revision, scope.first_day, scope.last_day)}
+    select distinct train from {published_during(revision, scope.days)}
     where substring(train from '^(.+)-[0-9]+$') = any({scope.trains})
     """)
 }
 
 // Returns the trains whose schedules around those days aren't the same in the two revisions.
-pub fn trains_altered(edit tx: Tx, from: Int, to: Int, first: Int, last: Int) -> List<Text> {
+pub fn trains_altered(edit tx: Tx, from: Int, to: Int, days: Span) -> List<Text> {
   tx.all<Text>("""
     select distinct train from (
-      select id, train from {published_between(from, first, last)}
-      union all select id, train from {published_between(to, first, last)}
+      select id, train from {published_during(from, days)}
+      union all select id, train from {published_during(to, days)}
     ) both_revisions
     group by id, train having count(*) = 1
     """)
 }
 
-fn published_between(revision: Int, first: Int, last: Int) -> sql.Rows<Schedules> {
-  access.published_schedules(revision)
-    .where("first_day <= date 'epoch' + {last}::int and last_day >= date 'epoch' + {first}::int")
-}
-
-// Returns these promises, apart from those whose dates are wholly outside the days `first` to
-// `last`.
-pub fn connections(
-  edit tx: Tx,
-  rows: sql.Rows<Promises>,
-  first: Int,
-  last: Int,
-) -> List<Connection> {
-  tx.all<Connection>("""
-    select promise.*, station.transfer_minutes, station.bus_minutes
-    from {rows} join {access.stations()} on station.code = promise.station
-    where first_day <= date 'epoch' + {last}::int and last_day >= date 'epoch' + {first}::int
-    order by promise.id
-    """)
-}
-
-// Returns those of these promises that name one of the scope's trains, as `connections` does for
-// its days.
-pub fn connections_in(edit tx: Tx, rows: sql.Rows<Promises>, scope: Scope) -> List<Connection> {
-  of_trains = rows.where("feeder = any({scope.trains}) or onward = any({scope.trains})")
-  connections(edit tx, of_trains, scope.first_day, scope.last_day)
+fn published_during(revision: Int, days: Span) -> sql.Rows<Schedules> {
+  meeting(access.published_schedules(revision), days)
 }
 
 // Returns ids for `count` new schedules, in rising order.
@@ -193,6 +163,8 @@ pub fn add_withdrawals(edit tx: Tx, planner: Planner, alteration_id: Int, withdr
   _ = tx.insert_all(access.withdrawals_for_planner(planner), rows)
 }
 
+// ## Closures
+
 data ClosureRow is Row {
   id: Int,
   stations: List<Text>,
@@ -212,12 +184,9 @@ pub fn closures(edit tx: Tx, rows: sql.Rows<Closures>) -> List<Closure> {
   })
 }
 
-// Returns a revision's closures, apart from those whose dates are wholly outside the days `first`
-// to `last`.
-pub fn published_closures(edit tx: Tx, revision: Int, first: Int, last: Int) -> List<Closure> {
-  rows = access.published_closures(revision)
-    .where("first_day <= date 'epoch' + {last}::int and last_day >= date 'epoch' + {first}::int")
-  closures(edit tx, rows)
+// Returns a revision's closures, apart from those whose dates are wholly outside these days.
+pub fn published_closures(edit tx: Tx, revision: Int, days: Span) -> List<Closure> {
+  closures(edit tx, meeting(access.published_closures(revision), days))
 }
 
 // Returns ids for `count` new closures, in rising order.
@@ -247,4 +216,22 @@ data ReopeningRow is Row { alteration_id: Int, closure_id: Int }
 pub fn add_reopenings(edit tx: Tx, planner: Planner, alteration_id: Int, reopened: [Closure]) {
   rows = reopened.map(closure => ReopeningRow { alteration_id, closure_id: closure.id })
   _ = tx.insert_all(access.reopenings_for_planner(planner), rows)
+}
+
+// ## Promises
+
+// Returns these promises, apart from those whose dates are wholly outside these days.
+pub fn connections(edit tx: Tx, rows: sql.Rows<Promises>, days: Span) -> List<Connection> {
+  tx.all<Connection>("""
+    select promise.*, station.transfer_minutes, station.bus_minutes
+    from {meeting(rows, days)} join {access.stations()} on station.code = promise.station
+    order by promise.id
+    """)
+}
+
+// Returns those of these promises that name one of the scope's trains, as `connections` does for
+// its days.
+pub fn connections_in(edit tx: Tx, rows: sql.Rows<Promises>, scope: Scope) -> List<Connection> {
+  of_trains = rows.where("feeder = any({scope.trains}) or onward = any({scope.trains})")
+  connections(edit tx, of_trains, scope.days)
 }

@@ -37,10 +37,10 @@ pub proof fn stays_clear(
   day: Int,
 ) {
   // The scope has the alteration's days and trains, and the trains that pass its closures.
-  require proposal.days_at_risk() == some((scope.first_day, scope.last_day))
-  require proposal.is_within(scope.trains, scope.first_day, scope.last_day)
+  require proposal.days_at_risk() == some(scope.days)
+  require proposal.is_within(scope, margin: 0)
   require every one in all_schedules {
-    if scope.meets(one.calendar) and any new in proposal.closures { passes(one.stops, new) } {
+    if scope.days.meets(one.calendar) and any new in proposal.closures { passes(one.stops, new) } {
       scope.trains.has(one.train)
     }
   }
@@ -49,8 +49,8 @@ pub proof fn stays_clear(
   require every one: Closure {
     not all_closures.has(one)
       or nearby.has(one)
-      or one.calendar.first_day.number > scope.last_day + 1
-      or one.calendar.last_day.number < scope.first_day - 1
+      or one.calendar.first_day.number > scope.days.last + 1
+      or one.calendar.last_day.number < scope.days.first - 1
   }
 
   require every one: Schedule {
@@ -66,7 +66,7 @@ pub proof fn stays_clear(
       and proposal.applied_to(published) returns loaded
       and proposal.closures_left(all_closures) returns all_left
       and proposal.closures_left(nearby) returns left
-      and Worksites(left, scope.first_day, scope.last_day) returns worksites
+      and Worksites(left, scope.days) returns worksites
       and not is_obstructed(all_closures, before.train(code), day)
       and worksites.obstruction_in(loaded) returns found
       and found is none {
@@ -77,11 +77,11 @@ pub proof fn stays_clear(
         and proposal.applied_to(published) returns loaded
         and proposal.closures_left(all_closures) returns all_left
         and proposal.closures_left(nearby) returns left
-        and Worksites(left, scope.first_day, scope.last_day) returns worksites
+        and Worksites(left, scope.days) returns worksites
         and worksites.obstruction_in(loaded) returns found
         and found is none
         and after.train(code).schedule_on(day) is some(schedule) {
-      if scope.trains.has(code) and scope.first_day <= day <= scope.last_day {
+      if scope.trains.has(code) and scope.days.first <= day <= scope.days.last {
         // This run was checked, against every closure that could meet it.
         same_choice(loaded.train(code), after.train(code), day)
 

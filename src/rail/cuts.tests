@@ -1,11 +1,16 @@
 import ./closures { Closure }
 import ./samples { closure, in_march, march, schedule, stops }
+import ./spans { Span }
 
 const stopping: Str =
   "A - 08:00, B 08:10 08:11, C 08:20 08:21, D 08:30 08:31, E 08:40 08:41, F 08:50 -"
 
 fn cuts_in_march(published: [Schedule], closures: [Closure], room: Size = 100) -> List<Cut> {
-  clearing(Worksites(copy closures, march(1), march(31)), Timetable.of(published), room)
+  clearing(
+    Worksites(copy closures, Span { first: march(1), last: march(31) }),
+    Timetable.of(published),
+    room,
+  )
 }
 
 fn cut(train: Code, calendar: Calendar, journey: Str) -> Cut {

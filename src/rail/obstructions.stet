@@ -3,6 +3,7 @@
 import ./calendars { Day, DayNumber }
 import ./closures { Closure }
 import ./schedules { Schedule, Stop, minutes_per_day }
+import ./spans { Span }
 import ./timetables { Timetable }
 import ./trains { Train }
 
@@ -183,15 +184,15 @@ spec fn has_days_around(days: Set<Int>, day: Int) -> Bool {
   days.has(day - 1) and days.has(day) and days.has(day + 1)
 }
 
-// A schedule may last for thousands of years, so this keeps only those of the days `first` to
-// `last` on which a train could meet a closure.
-pub fn Worksites.new(take closures: List<Closure>, first: Int, last: Int) -> Worksites {
+// A schedule may last for thousands of years, so this keeps only those of the span's days on
+// which a train could meet a closure.
+pub fn Worksites.new(take closures: List<Closure>, span: Span) -> Worksites {
   claim identical(result.closures, old closures)
-  claim every day in result.days { first <= day <= last }
+  claim every day in result.days { span.first <= day <= span.last }
 
   // No train has a closed leg on a day that's left out.
   claim every schedule: Schedule, day: Int {
-    if first <= day <= last and has_closed_leg(result.closures, schedule, day) {
+    if span.first <= day <= span.last and has_closed_leg(result.closures, schedule, day) {
       result.days.has(day)
     }
   }
@@ -215,7 +216,7 @@ pub fn Worksites.new(take closures: List<Closure>, first: Int, last: Int) -> Wor
     }
   }
 
-  Worksites { closures, days: days.keys().filter(day => first <= day <= last).sorted() }
+  Worksites { closures, days: days.keys().filter(day => span.first <= day <= span.last).sorted() }
 }
 
 // `closed` says which of the schedule's legs are closed on that operating day.

@@ -2,7 +2,7 @@ import ./samples { closure, in_march, march, schedule, train }
 
 // Returns the days in March on which the first schedule runs a closed leg, each with those legs.
 fn closed_in_march(layers: [Schedule], closures: [Closure]) -> List<(Int, List<Bool>)> {
-  worksites = Worksites(copy closures, march(1), march(31))
+  worksites = Worksites(copy closures, Span { first: march(1), last: march(31) })
   worksites.closed_runs(train(layers), layers[0]).map(run => (run.day - march(0), run.closed))
 }
 

@@ -2,6 +2,7 @@
 import ./closures { Closure }
 import ./schedules { Schedule }
 import ./scopes { Scope }
+import ./spans { Span }
 import ./timetables { Timetable, has_tie }
 import ./trains { tie_on }
 
@@ -15,18 +16,17 @@ pub data Proposal {
 // It withdraws a schedule that isn't in the timetable.
 pub data NotPublished {}
 
-// Every schedule that it adds or withdraws is for one of these trains, and within these days.
-pub spec fn Proposal.is_within(self, trains: [Text], first_day: Int, last_day: Int) -> Bool {
+// Every schedule that it adds or withdraws is in the scope, with `margin` days to spare at each
+// end.
+pub spec fn Proposal.is_within(self, scope: Scope, margin: Int) -> Bool {
   every schedule in @added + @withdrawn {
-    trains.has(schedule.train)
-      and first_day <= schedule.calendar.first_day.number
-      and schedule.calendar.last_day.number <= last_day
+    scope.trains.has(schedule.train) and scope.days.contains(schedule.calendar, margin)
   }
 }
 
 // An alteration changes no schedule outside these trains and these days.
 pub fn Proposal.reach(self) -> Scope {
-  claim @is_within(result.trains, result.first_day, result.last_day)
+  claim @is_within(result, margin: 0)
 
   // So it takes in any schedule that could tie with a new one.
   claim every new in @added {
@@ -35,16 +35,16 @@ pub fn Proposal.reach(self) -> Scope {
     }
   }
 
-  var trains = Set<Text>(), first_day = Int.max_value(), last_day = Int.min_value()
+  var trains = Set<Text>(), first = Int.max_value(), last = Int.min_value()
   for schedule in @added + @withdrawn {
     trains.add(schedule.train)
-    first_day = min(first_day, schedule.calendar.first_day.number)
-    last_day = max(last_day, schedule.calendar.last_day.number)
+    first = min(first, schedule.calendar.first_day.number)
+    last = max(last, schedule.calendar.last_day.number)
   }
 
   // With no trains, any day will do.
-  if trains.is_empty() { return Scope { trains: [], first_day: 0, last_day: 0 } }
-  Scope { trains: trains.keys(), first_day, last_day }
+  if trains.is_empty() { return Scope { trains: [], days: Span.of_day(0) } }
+  Scope { trains: trains.keys(), days: Span { first, last } }
 }
 
 pub spec fn Proposal.withdraws(self, schedule: Schedule) -> Bool {
@@ -86,22 +86,18 @@ pub fn Proposal.closures_left(self, published: [Closure]) -> List<Closure> {
   published.filter(closure => not reopened.has(closure.id)) + @closures
 }
 
-// Returns the first and the last operating day on which it could put a train on a closed leg, or
+// Returns the operating days on which it could put a train on a closed leg, or
 // none if it only reopens. A closure can meet the trains of the day before and the day after.
-pub fn Proposal.days_at_risk(self) -> (Int, Int)? {
+pub fn Proposal.days_at_risk(self) -> Span? {
   claim (result is none) == (@added.is_empty() and @withdrawn.is_empty() and @closures.is_empty())
-  claim if result is some((first, last)) {
-    (every schedule in @added + @withdrawn {
-      first <= schedule.calendar.first_day.number and schedule.calendar.last_day.number <= last
-    })
-      and every closure in @closures {
-        first < closure.calendar.first_day.number and closure.calendar.last_day.number < last
-      }
+  claim if result is some(days) {
+    (every schedule in @added + @withdrawn { days.contains(schedule.calendar, margin: 0) })
+      and every closure in @closures { days.contains(closure.calendar, margin: 1) }
   }
 
   calendars = (@added + @withdrawn).map(schedule => schedule.calendar)
     + @closures.map(closure => closure.calendar)
   first = try calendars.map(calendar => calendar.first_day.number).min()
   last = try calendars.map(calendar => calendar.last_day.number).max()
-  (first - 1, last + 1)
+  Span { first, last }.widened(1)
 }

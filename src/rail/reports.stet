@@ -15,32 +15,27 @@ import ./trains { same_choice }
 // promises at risk reach one day further than the alteration, and their schedules two.
 
 pub spec fn has_promises_at_risk(scope: Scope, proposal: Proposal) -> Bool {
-  proposal.is_within(scope.trains, scope.first_day + 1, scope.last_day - 1)
+  proposal.is_within(scope, margin: 1)
 }
 
 pub fn promises_at_risk(proposal: Proposal) -> Scope {
   claim has_promises_at_risk(result, proposal)
 
-  Scope { trains, first_day, last_day } = proposal.reach()
-  Scope { trains, first_day: first_day - 1, last_day: last_day + 1 }
+  Scope { trains, days } = proposal.reach()
+  Scope { trains, days: days.widened(1) }
 }
 
 pub spec fn has_schedules_needed(scope: Scope, proposal: Proposal, promised: [Connection]) -> Bool {
-  proposal.is_within(scope.trains, scope.first_day + 2, scope.last_day - 2)
-    and every connection in promised {
-      scope.trains.has(connection.promise.feeder) and scope.trains.has(connection.promise.onward)
-    }
+  proposal.is_within(scope, margin: 2) and every connection in promised {
+    scope.trains.has(connection.promise.feeder) and scope.trains.has(connection.promise.onward)
+  }
 }
 
 pub fn schedules_needed(proposal: Proposal, promised: [Connection]) -> Scope {
   claim has_schedules_needed(result, proposal, promised)
 
-  Scope { trains, first_day, last_day } = proposal.reach()
-  Scope {
-    trains: trains + connections.trains_in(promised),
-    first_day: first_day - 2,
-    last_day: last_day + 2,
-  }
+  Scope { trains, days } = proposal.reach()
+  Scope { trains: trains + connections.trains_in(promised), days: days.widened(2) }
 }
 
 // ## The report

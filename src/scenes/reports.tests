@@ -5,6 +5,7 @@ import server/test_db
 import /src/access
 import /src/rail/samples { in_march, march }
 import /src/rail/scopes { Scope }
+import /src/rail/spans { Span }
 import /src/stored
 import /src/main
 import ./support/passengers { broken_on }
@@ -92,7 +93,7 @@ test "a scope loads its trains' schedules and promises, if their dates touch its
     _ = railway.promise(promise_at("B", "T2", "T1", in_march(1, 31)))
     _ = railway.promise(promise_at("B", "T2", "T3", in_march(1, 31)))
 
-    scope = Scope { trains: ["T1"], first_day: march(10), last_day: march(12) }
+    scope = Scope { trains: ["T1"], days: Span { first: march(10), last: march(12) } }
     with db.Pool = db.new_pool(), Db = test_db.of_scene() {
       published = db.snapshot(tx => stored.published(edit tx, 7, scope))
       expect published.map(found => found.id) == [2, 3, 4, 5]
