@@ -3,8 +3,12 @@ import json { Json }
 import sql { Row }
 import time { Date }
 
-// A count of days since 1970-01-01, for the years 1 to 9999. Postgres has no year 0.
-pub type DayNumber = Int where -719_162 <= it <= 2_932_896
+// These are 0001-01-01 and 9999-12-31. Postgres has no year 0.
+pub const first_date = -719_162
+pub const last_date = 2_932_896
+
+// A count of days since 1970-01-01.
+pub type DayNumber = Int where first_date <= it <= last_date
 
 // A date, which is written as 2027-03-01. The rules do their arithmetic on its number.
 pub data Day { number: DayNumber }

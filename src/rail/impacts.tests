@@ -7,7 +7,11 @@ const outbound: Str = "B - 08:35, C 09:00 -"
 
 // Returns what adding these to the feeder does to a promise that has no end.
 fn impacts_of(usual: [Schedule], added: [Schedule]) -> List<Impact> {
-  forever = Calendar { first_day: Day { number: march(1) }, last_day: Day { number: 2_932_896 } }
+  forever = Calendar {
+    first_day: Day { number: march(1) },
+    last_day: Day { number: calendars.last_date },
+  }
+
   (connection, onward) = (connection_at_b(forever, 0), train([schedule(forever, 0, outbound)]))
   (old_feeder, new_feeder) = (train(usual), train(usual + added))
   impacts_between(connection, (old_feeder, onward), (new_feeder, onward))

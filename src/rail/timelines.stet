@@ -1,11 +1,12 @@
 // A train's days, cut into stretches in which none of its schedules begins or ends. A report asks
 // about each day for each of a train's promises, so the schedule that wins is found beforehand.
+import ./calendars { first_date, last_date }
 import ./schedules { Schedule }
 import ./trains { Train }
 
 // These are a day beyond the first and the last date, since an onward train's day may be.
-const earliest = -719_163
-const latest = 2_932_897
+const earliest = first_date - 1
+const latest = last_date + 1
 pub type NearDay = Int where earliest <= it <= latest
 
 // None of the train's schedules begins or ends between these days.
@@ -16,9 +17,9 @@ pub spec fn is_steady(train: Train, first: Int, last: Int) -> Bool {
   }
 }
 
-pub proof fn schedules_repeat(train: Train, first: Int, last: Int, a: Int, b: Int) {
+// While a train is steady, every week is like the first.
+pub proof fn schedules_repeat(train: Train, first: NearDay, last: NearDay, a: Int, b: Int) {
   require is_steady(train, first, last), first <= a <= last, first <= b <= last, (a - b) % 7 == 0
-  require -1_000_000 <= first, last <= 3_000_000
   claim train.schedule_on(a) == train.schedule_on(b)
 
   // The same schedules cover both days, so the same one wins.
