@@ -12,6 +12,7 @@ import ./rail/cuts { CannotCut, Cut }
 import ./rail/obstructions { Obstruction, Worksites }
 import ./rail/proposals { Proposal }
 import ./rail/scopes { Scope }
+import ./rail/stale_cuts
 import ./rail/timetables { Timetable }
 import ./refusals
 import ./stored
@@ -71,12 +72,12 @@ pub fn cut_back(edit tx: Tx, proposal: Proposal, revision: Int, room: Size) -> L
 // give. However many schedules that would take, only their runs count.
 pub fn check_cuts(edit tx: Tx, take proposal: Proposal, revision: Int, cut_count: Size) {
   var uncut = proposal
-  saved = uncut.added.split_off(uncut.added.size - cut_count).map(cuts.of)
+  saved = uncut.added.split_off(uncut.added.size - cut_count).map(stale_cuts.saved_as)
   needed = cuts_needed(edit tx, uncut, revision, Size.largest()) catch CannotCut(_) {
     fail cuts_out_of_date()
   }
 
-  if not cuts.are_alike(saved, needed) { fail cuts_out_of_date() }
+  if not stale_cuts.are_alike(saved, needed) { fail cuts_out_of_date() }
 }
 
 fn cuts_needed(edit tx: Tx, proposal: Proposal, revision: Int, room: Size) -> List<Cut> {

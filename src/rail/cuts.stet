@@ -1,4 +1,11 @@
-// The schedules that take every train out of the work.
+// Makes the schedules that take every train out of the work. stale_cuts.stet judges whether saved
+// ones are still right.
+//
+// A run, which is one train on one day, gets to them in three steps:
+// - It loses its closed legs, and each unbroken stretch that's left is a `Piece`.
+// - Each piece is given the code that it's to run under, which makes it a `Part`.
+// - The days on which a schedule has the same part are gathered into calendars, and a part with one
+//   of those calendars, its stops and a priority is a `Cut`.
 import ./calendars { Calendar, DayNumber }
 import ./closures { Closure }
 import ./codes { Code }
@@ -8,13 +15,8 @@ import ./schedules { Priority, Schedule, Stop }
 import ./timetables { Timetable }
 import ./trains { Train }
 
-// A schedule that has no id yet.
+// A schedule that has no id yet. With no stops, it cancels the train.
 pub data Cut { train: Code, calendar: Calendar, priority: Priority, stops: List<Stop> }
-
-pub fn of(schedule: Schedule) -> Cut {
-  Schedule { train, calendar, priority, stops, .. } = schedule
-  Cut { train, calendar, priority, stops }
-}
 
 // The first two name the train that can't be cut back.
 pub type CannotCut = code_too_long(Code) | priority_too_high(Code) | too_many_schedules
@@ -23,7 +25,7 @@ pub type CannotCut = code_too_long(Code) | priority_too_high(Code) | too_many_sc
 
 // On that day the cut is just above the schedule, under its code or one that's unused. Each of its
 // legs is an open leg of the schedule.
-spec fn stands_in(
+pub spec fn stands_in(
   cut: Cut,
   schedule: Schedule,
   day: Int,
@@ -279,93 +281,4 @@ pub fn clearing(worksites: Worksites, timetable: Timetable, room: Size) -> List<
   }
 
   cuts
-}
-
-// Passengers lose no bus to a closure: no cut has the code of one on a day when it runs.
-pub proof fn spares_buses(
-  worksites: Worksites,
-  published: [Schedule],
-  room: Size,
-  cut: Cut,
-  day: DayNumber,
-) {
-  claim if Timetable.of(published) returns timetable
-      and clearing(worksites, timetable, room) returns cuts
-      and cuts.has(cut)
-      and cut.calendar.covers(day)
-      and timetable.train(cut.train).schedule_on(day) is some(outranked) {
-    not outranked.is_bus
-  }
-}
-
-// ## Cuts that have waited
-
-// All of a cut but its days.
-data Working { train: Code, priority: Priority, stops: List<Stop> }
-
-spec fn has_working(cuts: [Cut], working: Working, day: Int) -> Bool {
-  any cut in cuts {
-    Working { train: cut.train, priority: cut.priority, stops: cut.stops } == working
-      and cut.calendar.covers(day)
-  }
-}
-
-fn calendars_by_working(cuts: [Cut]) -> Map<Working, List<Calendar>> {
-  claim every working: Working, day: DayNumber {
-    has_working(cuts, working, day)
-      == (result.get(working) is some(listed) and calendars.has_day(listed, day))
-  }
-
-  var grouped = Map<Working, List<Calendar>>()
-  for cut in cuts {
-    Cut { train, calendar, priority, stops } = cut
-    grouped.get_or_insert(Working { train, priority, stops }, []).push(calendar)
-  }
-
-  grouped
-}
-
-// Returns whether they have the same codes, priorities and stops on every day. Their calendars may
-// differ, as they do once a train's schedule has been split in two.
-pub fn are_alike(these: [Cut], those: [Cut]) -> Bool {
-  claim result == every working: Working, day: DayNumber {
-    has_working(these, working, day) == has_working(those, working, day)
-  }
-
-  (ours, theirs) = (calendars_by_working(these), calendars_by_working(those))
-  ours.all((working, listed) => calendars.have_same_days(listed, theirs.get(working) else []))
-    and theirs.all((working, listed) => ours.has(working) or calendars.have_same_days(listed, []))
-}
-
-// Cuts that are alike to those needed now touch only runs that have a closed leg now, and keep
-// those runs' times. So they replace no bus.
-pub proof fn still_right(
-  worksites: Worksites,
-  published: [Schedule],
-  room: Size,
-  saved: [Cut],
-  cut: Cut,
-  day: DayNumber,
-) {
-  claim if Timetable.of(published) returns timetable
-      and clearing(worksites, timetable, room) returns needed
-      and are_alike(saved, needed)
-      and saved.has(cut)
-      and cut.calendar.covers(day) {
-    (any _, train in timetable.trains {
-      train.schedule_on(day) is some(schedule)
-        and has_closed_leg(worksites.closures, schedule, day)
-        and stands_in(cut, schedule, day, worksites.closures, timetable)
-    }) and not (timetable.train(cut.train).schedule_on(day) is some(outranked) and outranked.is_bus)
-  } by {
-    if Timetable.of(published) returns timetable
-        and clearing(worksites, timetable, room) returns needed
-        and are_alike(saved, needed)
-        and saved.has(cut)
-        and cut.calendar.covers(day) {
-      working = Working { train: cut.train, priority: cut.priority, stops: cut.stops }
-      prove has_working(saved, working, day)
-      prove has_working(needed, working, day)
-    }
-  }
 }

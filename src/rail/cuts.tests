@@ -13,7 +13,7 @@ fn cuts_in_march(published: [Schedule], closures: [Closure], room: Size = 100) -
   )
 }
 
-fn cut(train: Code, calendar: Calendar, journey: Str) -> Cut {
+pub fn cut(train: Code, calendar: Calendar, journey: Str) -> Cut {
   Cut { train, calendar, priority: 1, stops: stops(journey) }
 }
 
@@ -37,24 +37,4 @@ test "weekends that are closed one at a time share their schedules, if there's r
   expect cuts_in_march(season, closures, room: 2).map(found => found.calendar)
     == List.filled(2, in_march(6, 21, [:sat, :sun]))
   expect cuts_in_march(season, closures, room: 1) fails :too_many_schedules
-}
-
-test "cuts are alike if they have the same runs, however their days are grouped" {
-  piece: Text = "A - 08:00, B 08:10 -"
-  saturdays = cut("T1", in_march(6, 20, [:sat]), piece)
-  split = [cut("T1", in_march(13, 26, [:sat]), piece), cut("T1", in_march(6, 6), piece)]
-  expect are_alike([saturdays], split) and are_alike(split, [saturdays])
-
-  others: List<List<Cut>> = [
-    [],
-    copy split[..1],
-    [saturdays, cut("T1", in_march(27, 27), piece)],
-    [saturdays, cut("T2", in_march(6, 6), "")],
-    [Cut { ..copy saturdays, train: "T1-2" }],
-    [Cut { ..copy saturdays, priority: 2 }],
-    [Cut { ..copy saturdays, stops: stops("A - 08:00, B 08:11 -") }],
-  ]
-  for other in others {
-    expect not are_alike([saturdays], other) and not are_alike(other, [saturdays])
-  }
 }
