@@ -14,7 +14,7 @@ import ./access { Planner }
 import ./rail/calendars { Calendar }
 import ./rail/closures { Closure }
 import ./rail/codes { Code }
-import ./rail/cuts { Cut }
+import ./rail/cuts { CannotCut, Cut }
 import ./rail/proposals { Proposal }
 import ./rail/schedules { Priority, Schedule, Stop, Time, is_journey }
 import ./refusals
@@ -97,7 +97,13 @@ fn enter(planner: Planner, edit tx: Tx, new: NewAlteration) -> Created<Entered> 
   var proposal = Proposal { added, withdrawn, closures, reopened }, cut_count: Int? = none
   reviews.check_against(edit tx, proposal, latest)
   if new.cut_back {
-    needed = safety.cut_back(edit tx, proposal, latest, room: max_schedules - new.schedules.size)
+    room = max_schedules - new.schedules.size
+    needed = safety.cuts_needed(edit tx, proposal, latest, room) catch CannotCut(reason) {
+      fail refusals.invalid("cut_back", explain(reason))
+    }
+
+    // Nothing marks a schedule as a cut. `safety.check_cuts` takes the last `cut_count` of them, in
+    // order of id, so the cuts have to get their ids after the planner's own schedules.
     proposal.added.append(cut_schedules(edit tx, needed))
     cut_count = needed.size
   } else {
@@ -119,6 +125,17 @@ fn enter(planner: Planner, edit tx: Tx, new: NewAlteration) -> Created<Entered> 
     schedule_ids: proposal.added.map(schedule => schedule.id),
     closure_ids: proposal.closures.map(closure => closure.id),
   })
+}
+
+fn explain(reason: CannotCut) -> error.Sentence {
+  match reason {
+    :code_too_long(train) =>
+      error.any_text("would give a piece of train {train} a code that's too long")
+    :priority_too_high(train) =>
+      error.any_text("would give train {train} a priority that's too high")
+    :too_many_schedules =>
+      error.any_text("would give the draft more than {max_schedules.with_commas()} schedules")
+  }
 }
 
 // Checks each entry, and gives it an id.

@@ -14,7 +14,6 @@ import ./rail/proposals { Proposal }
 import ./rail/scopes { Scope }
 import ./rail/stale_cuts
 import ./rail/timetables { Timetable }
-import ./refusals
 import ./stored
 
 // For a route that calls these functions. They load as much as a report does, and then try each
@@ -60,16 +59,18 @@ pub fn check_against(edit tx: Tx, proposal: Proposal, revision: Int) {
   )
 }
 
-// Returns the schedules that it needs in order to pass that check. Fails with 400 if they can't be
-// made, or if there would be more than `room`.
-pub fn cut_back(edit tx: Tx, proposal: Proposal, revision: Int, room: Size) -> List<Cut> {
-  cuts_needed(edit tx, proposal, revision, room) catch CannotCut(reason) {
-    fail refusals.invalid("cut_back", explain(reason))
-  }
+// Returns the schedules that it needs in order to pass that check. Fails with a CannotCut if they
+// can't be made, or if there would be more than `room`.
+pub fn cuts_needed(edit tx: Tx, proposal: Proposal, revision: Int, room: Size) -> List<Cut> {
+  Risk { worksites, scope } = risk_of(edit tx, proposal, revision) else return []
+  trains = scope.trains + stored.trains_numbered_after(edit tx, revision, scope)
+  timetable = timetable_left(edit tx, proposal, revision, Scope { ..scope, trains })
+  cuts.clearing(worksites, timetable, room)
 }
 
 // Fails with 409 unless its last `cut_count` schedules are what cutting back the rest would now
-// give. However many schedules that would take, only their runs count.
+// give. `alterations.enter` saves them last. However many schedules the fresh cuts would take, only
+// their runs count.
 pub fn check_cuts(edit tx: Tx, take proposal: Proposal, revision: Int, cut_count: Size) {
   var uncut = proposal
   saved = uncut.added.split_off(uncut.added.size - cut_count).map(stale_cuts.saved_as)
@@ -80,26 +81,9 @@ pub fn check_cuts(edit tx: Tx, take proposal: Proposal, revision: Int, cut_count
   if not stale_cuts.are_alike(saved, needed) { fail cuts_out_of_date() }
 }
 
-fn cuts_needed(edit tx: Tx, proposal: Proposal, revision: Int, room: Size) -> List<Cut> {
-  Risk { worksites, scope } = risk_of(edit tx, proposal, revision) else return []
-  trains = scope.trains + stored.trains_numbered_after(edit tx, revision, scope)
-  timetable = timetable_left(edit tx, proposal, revision, Scope { ..scope, trains })
-  cuts.clearing(worksites, timetable, room)
-}
-
 fn cuts_out_of_date() -> error.Error {
   error.conflict(
     "cutting back would now give other schedules, so discard it and enter it again",
     code: "cuts_out_of_date",
   )
-}
-
-fn explain(reason: CannotCut) -> error.Sentence {
-  match reason {
-    :code_too_long(train) =>
-      error.any_text("would give a piece of train {train} a code that's too long")
-    :priority_too_high(train) =>
-      error.any_text("would give train {train} a priority that's too high")
-    :too_many_schedules => "would give the draft more than 10,000 schedules"
-  }
 }
