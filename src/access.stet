@@ -207,17 +207,11 @@ PromiseVersion is tables.Shared { name = "promise_version" }
 
 pub fn promise_version() -> sql.Rows<PromiseVersion> { PromiseVersion.rows().read_only() }
 
+// ## Taking turns
+
 // Until this transaction ends, no other on any copy of the server can publish or discard a draft.
 // Nor can one add a promise or change a station's minutes, since those update the row that this
 // locks.
 pub fn wait_for_turn(edit tx: Tx) {
   _ = row.required(tx.one<Int>("select latest from {PromiseVersion.rows()} for update"))
-}
-
-// Until this transaction ends, any other of the same account's that calls this has to wait.
-pub fn wait_for_own_turn(edit tx: Tx) {
-  account = tx.actor().id
-  _ = tx.execute_and_count(
-    "select pg_advisory_xact_lock(hashtext(current_schema()), hashtext({account}))"
-  )
 }

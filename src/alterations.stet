@@ -22,16 +22,17 @@ import ./reviews
 import ./revisions
 import ./safety
 import ./stored
+import ./workload
 
 pub fn add_routes(edit router: http.Router<Text>) {
   router.read("GET /alterations", list_alterations)
 
   // A season's timetable is one alteration.
-  router.with(http.Options { ..safety.limits, max_body: 8 << 20 }, large => {
+  router.with(http.Options { ..workload.saving_limits, max_body: 8 << 20 }, large => {
     large.change("POST /alterations", enter)
   })
 
-  router.with(reviews.report_limits, large => {
+  router.with(workload.reading_limits, large => {
     large.query("GET /alterations/:id", show_alteration)
   })
 }

@@ -17,13 +17,14 @@ import ./reviews
 import ./revisions
 import ./stations
 import ./stored
+import ./workload
 
 pub fn add_routes(edit router: http.Router<Text>) {
   router.with(http.Options { cpu: 2s }, busy => {
     busy.query("GET /broken-connections/:operating_day", list_broken)
   })
 
-  router.with(reviews.report_limits, large => {
+  router.with(workload.reading_limits, large => {
     large.query("GET /alterations/:id/broken-connections", list_broken_by)
   })
 }

@@ -1,13 +1,7 @@
 // The tables, and the rules that the database itself keeps.
-import server/db { Tx }
+import server/db
 import server/db_rules
 import server/idempotency_sql
-
-// The database ends a transaction that goes 3 s without a statement. This raises that to the most
-// CPU time that any route has, until the transaction ends.
-pub fn allow_long_computing(edit tx: Tx) {
-  _ = tx.one<Text>("select set_config('idle_in_transaction_session_timeout', '20s', true)")
-}
 
 pub type Migrations {}
 

@@ -12,10 +12,13 @@ import ./refusals
 import ./reviews
 import ./revisions
 import ./safety
+import ./workload
 
 pub fn add_routes(edit router: http.Router<Text>) {
   router.change("POST /alterations/:id/discard", discard)
-  router.with(safety.limits, large => { large.change("POST /alterations/:id/publish", publish) })
+  router.with(workload.saving_limits, large => {
+    large.change("POST /alterations/:id/publish", publish)
+  })
 }
 
 // Fails unless it's a draft. If it is, it stays one until the commit, and the timetable stays as it

@@ -4,7 +4,6 @@ import sql
 import server/db { Tx }
 import server/http { SignedIn }
 import ./access { Promises }
-import ./database
 import ./rail/closures { Closure }
 import ./rail/connections { Connection }
 import ./rail/impacts { Impact }
@@ -13,9 +12,7 @@ import ./rail/reports
 import ./rail/schedules { Schedule }
 import ./rail/trains { Overlap }
 import ./stored
-
-// For a route that calls `load`. A season's report loads all of the track work within its dates.
-pub const report_limits = http.Options { cpu: 20s, memory: 1 << 30 }
+import ./workload
 
 pub fn read(edit tx: Tx, caller: SignedIn<Text>, alteration_id: Int) -> Proposal {
   Proposal {
@@ -45,7 +42,8 @@ pub fn check_against(edit tx: Tx, proposal: Proposal, revision: Int) {
 // An alteration, with the part of the railway that its report depends on.
 pub type Review { proposal: read Proposal, promised: List<Connection>, published: List<Schedule> }
 
-// Loads what it takes to judge these promises, if it's published on top of that revision.
+// Loads what it takes to judge these promises, if it's published on top of that revision. Judging
+// them may take seconds, so this also lets the transaction go that long without a statement.
 pub fn load(
   edit tx: Tx,
   proposal: Proposal,
@@ -64,7 +62,7 @@ pub fn load(
     }
   }
 
-  database.allow_long_computing(edit tx)
+  workload.allow_long_computing(edit tx)
   promised = stored.connections_in(edit tx, promises, reports.promises_at_risk(proposal))
   published = stored.published(edit tx, revision, reports.schedules_needed(proposal, promised))
   Review { proposal, promised, published }

@@ -5,9 +5,6 @@
 // An alteration that's given to these functions has to have passed `reviews.check_against`.
 import error
 import server/db { Tx }
-import server/http
-import ./access
-import ./database
 import ./rail/cuts { CannotCut, Cut }
 import ./rail/obstructions { Obstruction, Worksites }
 import ./rail/proposals { Proposal }
@@ -15,11 +12,7 @@ import ./rail/scopes { Scope }
 import ./rail/stale_cuts
 import ./rail/timetables { Timetable }
 import ./stored
-
-// For a route that calls these functions. They load as much as a report does, and then try each
-// train on each closed day. Cuts may have two million stops, which take over a minute to save, and
-// are worked out again when they're published.
-pub const limits = http.Options { cpu: 20s, memory: 1 << 30, time_limit: 3m }
+import ./workload
 
 // The closures that an alteration would leave, and the trains that it could put on them.
 data Risk { worksites: Worksites, scope: Scope }
@@ -31,10 +24,8 @@ fn risk_of(edit tx: Tx, proposal: Proposal, revision: Int) -> Risk? {
   worksites = Worksites(proposal.closures_left(nearby), days)
   if worksites.days.is_empty() { return none }
 
-  // A transaction can't give up its core as it computes. If one account could hold them all, nobody
-  // could replace its token.
-  access.wait_for_own_turn(edit tx)
-  database.allow_long_computing(edit tx)
+  workload.wait_for_own_turn(edit tx)
+  workload.allow_long_computing(edit tx)
 
   stations = Set.of(proposal.closures.flat_map(closure => closure.stations.keys())).keys()
   passing = stored.trains_between(edit tx, revision, stations, days)
