@@ -96,7 +96,7 @@ fn enter(planner: Planner, edit tx: Tx, new: NewAlteration) -> Created<Entered> 
 
   // Publishing checks these again, since other drafts may be published first.
   var proposal = Proposal { added, withdrawn, closures, reopened }, cut_count: Int? = none
-  reviews.check_against(edit tx, proposal, latest)
+  reviews.check_fits(edit tx, proposal, latest)
   if new.cut_back {
     room = max_schedules - new.schedules.size
     needed = safety.cuts_needed(edit tx, proposal, latest, room) catch CannotCut(reason) {
@@ -108,7 +108,7 @@ fn enter(planner: Planner, edit tx: Tx, new: NewAlteration) -> Created<Entered> 
     proposal.added.append(cut_schedules(edit tx, needed))
     cut_count = needed.size
   } else {
-    safety.check_against(edit tx, proposal, latest)
+    safety.check_no_closed_leg(edit tx, proposal, latest)
   }
 
   promise_version = revisions.promise_version(edit tx)

@@ -120,7 +120,7 @@ fn publish(
   claim if succeeds {
     any revisions.latest(_) returned latest {
       any reviews.read(_, _, read_id) returned proposal {
-        read_id == id and any safety.check_against(_, checked, revision) returned _ {
+        read_id == id and any safety.check_no_closed_leg(_, checked, revision) returned _ {
           identical(checked, proposal) and revision == latest
         }
       }
@@ -169,12 +169,12 @@ fn publish(
   } else if condition.against_promises is not none {
     fail refusals.invalid("against_promises", "needs against_revision too")
   } else {
-    reviews.check_against(edit tx, proposal, latest)
+    reviews.check_fits(edit tx, proposal, latest)
   }
 
   // Another alteration may have reopened them since this one was entered.
   _ = reviews.closures_to_reopen(edit tx, proposal.reopened.map(closure => closure.id), latest)
-  safety.check_against(edit tx, proposal, latest)
+  safety.check_no_closed_leg(edit tx, proposal, latest)
   if count_of_cuts(edit tx, approver.caller, id) is some(count) {
     safety.check_cuts(edit tx, proposal, latest, count)
   }

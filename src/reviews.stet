@@ -33,8 +33,9 @@ pub fn closures_to_reopen(edit tx: Tx, ids: [Int], revision: Int) -> List<Closur
   found
 }
 
-// Fails with 409 unless it could be published on top of that revision.
-pub fn check_against(edit tx: Tx, proposal: Proposal, revision: Int) {
+// Fails with 409 if it withdraws a schedule that isn't in that revision, or adds one that would
+// tie. Closures and cuts are for safety.stet to check.
+pub fn check_fits(edit tx: Tx, proposal: Proposal, revision: Int) {
   published = stored.published_without_stops(edit tx, revision, proposal.reach())
   _ = or_conflict(() => proposal.applied_to(published))
 }
@@ -68,7 +69,7 @@ pub fn load(
   Review { proposal, promised, published }
 }
 
-// Returns which of those promises it breaks, and when. Fails as `check_against` does.
+// Returns which of those promises it breaks, and when. Fails as `check_fits` does.
 pub fn Review.impacts(self) -> List<(Connection, Impact)> {
   claim if succeeds { result == reports.of(@proposal, @promised, @published) }
 
