@@ -10,6 +10,7 @@ import ./rail/impacts { Impact }
 import ./rail/proposals { NotPublished, Proposal }
 import ./rail/reports
 import ./rail/schedules { Schedule }
+import ./rail/slots
 import ./rail/trains { Overlap }
 import ./stored
 import ./workload
@@ -36,8 +37,8 @@ pub fn closures_to_reopen(edit tx: Tx, ids: [Int], revision: Int) -> List<Closur
 // Fails with 409 if it withdraws a schedule that isn't in that revision, or adds one that would
 // tie. Closures and cuts are for safety.stet to check.
 pub fn check_fits(edit tx: Tx, proposal: Proposal, revision: Int) {
-  published = stored.published_without_stops(edit tx, revision, proposal.reach())
-  _ = or_conflict(() => proposal.applied_to(published))
+  published = stored.published_slots(edit tx, revision, proposal.reach())
+  or_conflict(() => slots.check_fits(proposal, published))
 }
 
 // An alteration, with the part of the railway that its report depends on.

@@ -8,6 +8,7 @@ import ./rail/codes { Code }
 import ./rail/connections { Connection }
 import ./rail/schedules { Priority, Schedule, Stop, Time, is_journey }
 import ./rail/scopes { Scope }
+import ./rail/slots { Slot }
 import ./rail/spans { Span }
 import ./rail/timetables { Timetable }
 
@@ -71,9 +72,14 @@ pub fn published(edit tx: Tx, revision: Int, scope: Scope) -> List<Schedule> {
   schedules(edit tx, published_in(revision, scope))
 }
 
-// Returns the same schedules as if each were a cancellation, which is enough to find a tie.
-pub fn published_without_stops(edit tx: Tx, revision: Int, scope: Scope) -> List<Schedule> {
-  schedule_rows(edit tx, published_in(revision, scope)).map(schedule => schedule.with_stops([]))
+// Returns the slots of the same schedules, without loading their stops.
+pub fn published_slots(edit tx: Tx, revision: Int, scope: Scope) -> List<Slot> {
+  schedule_rows(edit tx, published_in(revision, scope)).map(found => Slot {
+    id: found.id,
+    train: found.train,
+    calendar: found.calendar,
+    priority: found.priority,
+  })
 }
 
 fn published_in(revision: Int, scope: Scope) -> sql.Rows<Schedules> {
