@@ -121,6 +121,7 @@ fn list_broken_by(caller: SignedIn<Text>, edit tx: Tx, id: Int) -> BrokenByAlter
 
   against_promises = revisions.promise_version(edit tx)
   proposal = reviews.read(edit tx, caller, id)
+  workload.allow_long_computing(edit tx)
   review = reviews.load(edit tx, proposal, against_revision, access.promises())
 
   // This may take seconds, and one account mustn't hold every core by asking for many at once.

@@ -2,14 +2,14 @@
 import error
 import json { Json }
 import sql { Row }
-import url
 import server/db { Tx }
 import server/http { SignedIn }
 import server/row
 import server/verbs { Verbs }
 import ./access { Approver }
-import ./refusals
-import ./reviews
+import ./rail/proposals { Proposal }
+import ./report_numbers { ReportNumbers }
+import ./reviews { Review }
 import ./revisions
 import ./safety
 import ./workload
@@ -21,100 +21,42 @@ pub fn add_routes(edit router: http.Router<Text>) {
   })
 }
 
+// `cut_count` is none unless it was entered with cut_back.
+data Held is Row { is_draft: Bool, promise_version_at_entry: Int, cut_count: Size? }
+
 // Fails unless it's a draft. If it is, it stays one until the commit, and the timetable stays as it
 // is.
-fn hold_draft(edit tx: Tx, caller: SignedIn<Text>, id: Int) {
+fn hold_draft(edit tx: Tx, caller: SignedIn<Text>, id: Int) -> Held {
   access.wait_for_turn(edit tx)
-  is_draft =
-    tx.one<Bool>("select status = 'draft' from {access.alterations(caller)} where id = {id}")
-  if not error.found(is_draft) {
+  held = error.found(tx.one<Held>("""
+    select status = 'draft' as is_draft, promise_version_at_entry, cut_count
+    from {access.alterations(caller)} where id = {id}
+    """))
+  if not held.is_draft {
     fail error.conflict("it has been published or discarded", code: "not_a_draft")
   }
+
+  held
 }
 
 fn discard(caller: SignedIn<Text>, edit tx: Tx, id: Int) {
-  hold_draft(edit tx, caller, id)
+  _ = hold_draft(edit tx, caller, id)
   tx.must_change(
     "update {access.drafts_to_discard(caller)} set status = 'discarded' where id = {id}"
   )
 }
 
-// An approver who has read an alteration's broken connections passes the revision and the version
-// of the promises that they were judged against, since with later ones it might break others.
-// They pass the id that the report gave too, in case they mistype the one in the path.
-data Condition {
-  against_revision: Size? = none,
-  against_promises: Size? = none,
-  against_alteration: Size? = none,
-}
-
-Condition is http.Query { null_is_none = false }
-
-data EmptyObject is Json {}
-
-// A draft may be published with no condition, so one that's misspelled or sent in the body has to
-// be refused. The library would ignore it.
-fn refuse_other_inputs(request: http.Request, body: http.Body) {
-  (_, query) = request.target().cut('?')
-  for param in url.parse_query(query else "") {
-    if param.name is not "against_revision" | "against_promises" | "against_alteration" {
-      fail refusals.invalid(
-        param.name,
-        "isn't against_revision, against_promises or against_alteration",
-      )
-    }
-  }
-
-  if body.bytes.is_empty() { return }
-  _ = json.decode_strict<EmptyObject>(body.bytes) catch _ {
-    fail error.bad_request(
-      "the body must be empty, so name the report in the query",
-      code: "invalid",
-    )
-  }
-}
-
-fn Condition.check_is_about(self, id: Int) {
-  reviewed = @against_alteration else return
-  if reviewed != id {
-    fail refusals.invalid("against_alteration", "isn't the alteration that's being published")
-  }
-
-  if @against_revision is none {
-    fail refusals.invalid("against_alteration", "needs against_revision too")
-  }
-}
-
-// Returns the version of the promises that the approver is known to have seen. If they don't say,
-// their report may be as old as the draft.
-fn Condition.promises_seen(self, edit tx: Tx, caller: SignedIn<Text>, id: Int) -> Int {
-  seen = @against_promises else return row.required(
-    tx.one<Int>("select promise_version_at_entry from {access.alterations(caller)} where id = {id}")
-  )
-  if seen > revisions.promise_version(edit tx) {
-    fail refusals.invalid("against_promises", "isn't from a report")
-  }
-
-  seen
-}
-
-// Returns none unless it was entered with cut_back.
-fn count_of_cuts(edit tx: Tx, caller: SignedIn<Text>, id: Int) -> Size? {
-  tx.one<Size>(
-    "select cut_count from {access.alterations(caller)} where id = {id} and cut_count is not null"
-  )
-}
-
 data Published is Json, Row { revision: Int, published_at: Moment }
 
-// Of two publications at once, one waits for the other, and is then checked against it.
+// Of two publications at once, one waits for the other, and is then checked against it. A draft
+// with several faults is refused for the first, so the order of the checks is part of the API.
 fn publish(
   approver: Approver,
   edit tx: Tx,
   id: Int,
   request: http.Request,
   body: http.Body,
-  query: http.Later<Condition>,
+  query: http.Later<ReportNumbers>,
 ) -> Published {
   // However the report is named, the draft is checked against the revision that it follows.
   claim if succeeds {
@@ -129,12 +71,12 @@ fn publish(
 
   // And so are its cuts, if it was entered with cut_back.
   claim if succeeds {
-    any count_of_cuts(_, _, counted_id) returned counted {
-      counted_id == id
-        and (counted is none or any revisions.latest(_) returned latest {
+    any hold_draft(_, _, held_id) returned held {
+      held_id == id
+        and (held.cut_count is none or any revisions.latest(_) returned latest {
           any reviews.read(_, _, _) returned proposal {
             any safety.check_cuts(_, checked, revision, count) returned _ {
-              identical(checked, proposal) and revision == latest and counted == some(count)
+              identical(checked, proposal) and revision == latest and held.cut_count == some(count)
             }
           }
         })
@@ -143,42 +85,55 @@ fn publish(
 
   // Another alteration's report publishes nothing.
   claim if succeeds {
-    any http.Later<Condition>.read(_) returned condition {
-      condition.against_alteration is none or condition.against_alteration == some(id)
+    any http.Later<ReportNumbers>.read(_) returned numbers {
+      numbers.against_alteration is none or numbers.against_alteration == some(id)
     }
   }
 
-  refuse_other_inputs(request, body)
-  condition = query.read()
-  condition.check_is_about(id)
-  hold_draft(edit tx, approver.caller, id)
+  // Whether or not a report is named, it's known to fit before safety.stet is given it.
+  claim before safety.check_no_closed_leg(_, checked, revision) {
+    any reviews.check_fits(_, fitted, fitted_to, _) returned _ {
+      identical(fitted, checked) and fitted_to == revision
+    }
+  }
+
+  // These refuse a bad request with 400, and then give 404 or not_a_draft.
+  numbers = report_numbers.read(request, body, query, id)
+  draft = hold_draft(edit tx, approver.caller, id)
+
+  // This gives timetable_changed, or 400 for against_promises.
   latest = revisions.latest(edit tx)
+  seen = numbers.promises_seen(edit tx, latest, draft.promise_version_at_entry)
+
+  // These give not_published for a schedule, overlap, and then promises_changed.
   proposal = reviews.read(edit tx, approver.caller, id)
-  if condition.against_revision is some(reviewed) {
-    if reviewed != latest {
-      fail error.conflict("the timetable is at revision {latest}", code: "timetable_changed")
-    }
+  workload.allow_long_computing(edit tx)
+  unseen = review_of_newer_promises(edit tx, proposal, latest, seen)
+  reviews.check_fits(edit tx, proposal, latest, loaded: unseen)
+  if unseen is some(review) and not review.impacts().is_empty() { fail promises_changed() }
 
-    unseen = access.promises_newer_than(condition.promises_seen(edit tx, approver.caller, id))
-    if not reviews.load(edit tx, proposal, latest, unseen).impacts().is_empty() {
-      fail error.conflict(
-        "it breaks a newer promise or transfer time, so read its report and pass against_promises",
-        code: "promises_changed",
-      )
-    }
-  } else if condition.against_promises is not none {
-    fail refusals.invalid("against_promises", "needs against_revision too")
-  } else {
-    reviews.check_fits(edit tx, proposal, latest)
-  }
-
-  // Another alteration may have reopened them since this one was entered.
+  // These give not_published for a closure, line_closed, and then cuts_out_of_date.
   _ = reviews.closures_to_reopen(edit tx, proposal.reopened.map(closure => closure.id), latest)
   safety.check_no_closed_leg(edit tx, proposal, latest)
-  if count_of_cuts(edit tx, approver.caller, id) is some(count) {
-    safety.check_cuts(edit tx, proposal, latest, count)
-  }
+  if draft.cut_count is some(count) { safety.check_cuts(edit tx, proposal, latest, count) }
 
+  save_as_next_revision(edit tx, approver, id, latest)
+}
+
+// Returns none if the approver named no report, or it could break no promise that they haven't
+// seen.
+fn review_of_newer_promises(edit tx: Tx, proposal: Proposal, latest: Int, seen: Int?) -> Review? {
+  reviews.load_if_at_risk(edit tx, proposal, latest, access.promises_newer_than(try seen))
+}
+
+fn promises_changed() -> error.Error {
+  error.conflict(
+    "it breaks a newer promise or transfer time, so read its report and pass against_promises",
+    code: "promises_changed",
+  )
+}
+
+fn save_as_next_revision(edit tx: Tx, approver: Approver, id: Int, latest: Int) -> Published {
   // A later revision never has an earlier time, even if the clock is put back.
   previous =
     tx.one<Moment>("select published_at from {access.publications()} where revision = {latest}")

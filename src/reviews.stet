@@ -10,10 +10,9 @@ import ./rail/impacts { Impact }
 import ./rail/proposals { NotPublished, Proposal }
 import ./rail/reports
 import ./rail/schedules { Schedule }
-import ./rail/slots
+import ./rail/slots { Slot }
 import ./rail/trains { Overlap }
 import ./stored
-import ./workload
 
 pub fn read(edit tx: Tx, caller: SignedIn<Text>, alteration_id: Int) -> Proposal {
   Proposal {
@@ -35,37 +34,75 @@ pub fn closures_to_reopen(edit tx: Tx, ids: [Int], revision: Int) -> List<Closur
 }
 
 // Fails with 409 if it withdraws a schedule that isn't in that revision, or adds one that would
-// tie. Closures and cuts are for safety.stet to check.
-pub fn check_fits(edit tx: Tx, proposal: Proposal, revision: Int) {
-  published = stored.published_slots(edit tx, revision, proposal.reach())
+// tie. Closures and cuts are for safety.stet to check. If a review of it has been `loaded` from
+// that revision, the schedules needn't be read again.
+pub fn check_fits(edit tx: Tx, proposal: Proposal, revision: Int, loaded: Review? = none) {
+  published = if loaded is some(review) {
+    review.published.map(Slot.of)
+  } else {
+    stored.published_slots(edit tx, revision, proposal.reach())
+  }
+
   or_conflict(() => slots.check_fits(proposal, published))
 }
 
 // An alteration, with the part of the railway that its report depends on.
 pub type Review { proposal: read Proposal, promised: List<Connection>, published: List<Schedule> }
 
-// Loads what it takes to judge these promises, if it's published on top of that revision. Judging
-// them may take seconds, so this also lets the transaction go that long without a statement.
+// That's all that `reports.misses_nothing` needs.
+spec fn was_loaded(review: Review, proposal: Proposal, revision: Int) -> Bool {
+  any stored.connections_in(_, _, at_risk) returned promised {
+    any stored.published(_, loaded_revision, needed) returned published {
+      loaded_revision == revision
+        and reports.has_promises_at_risk(at_risk, proposal)
+        and reports.has_schedules_needed(needed, proposal, promised)
+        and identical(review, Review { proposal, promised, published })
+    }
+  }
+}
+
+// Loads what it takes to judge these promises, if it's published on top of that revision.
 pub fn load(
   edit tx: Tx,
   proposal: Proposal,
   revision: Int,
   promises: sql.Rows<Promises>,
 ) -> Review {
-  // That's all that `reports.misses_nothing` needs.
+  claim if succeeds { was_loaded(result, proposal, revision) }
+
+  promised = stored.connections_in(edit tx, promises, reports.promises_at_risk(proposal))
+  with_schedules(edit tx, proposal, revision, promised)
+}
+
+// Does the same, but returns none and loads no schedule if it could break none of them.
+pub fn load_if_at_risk(
+  edit tx: Tx,
+  proposal: Proposal,
+  revision: Int,
+  promises: sql.Rows<Promises>,
+) -> Review? {
+  from proposal
+
   claim if succeeds {
-    any stored.connections_in(_, _, at_risk) returned promised {
-      any stored.published(_, loaded_revision, needed) returned published {
-        loaded_revision == revision
-          and reports.has_promises_at_risk(at_risk, proposal)
-          and reports.has_schedules_needed(needed, proposal, promised)
-          and identical(result, Review { proposal, promised, published })
+    if result is some(review) {
+      was_loaded(review, proposal, revision)
+    } else {
+      any stored.connections_in(_, _, at_risk) returned promised {
+        reports.has_promises_at_risk(at_risk, proposal) and promised.is_empty()
       }
     }
   }
 
-  workload.allow_long_computing(edit tx)
   promised = stored.connections_in(edit tx, promises, reports.promises_at_risk(proposal))
+  if promised.is_empty() { none } else { with_schedules(edit tx, proposal, revision, promised) }
+}
+
+fn with_schedules(
+  edit tx: Tx,
+  proposal: Proposal,
+  revision: Int,
+  take promised: List<Connection>,
+) -> Review {
   published = stored.published(edit tx, revision, reports.schedules_needed(proposal, promised))
   Review { proposal, promised, published }
 }

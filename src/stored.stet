@@ -45,7 +45,9 @@ pub fn schedules(edit tx: Tx, rows: sql.Rows<Schedules>) -> List<Schedule> {
 
     var stops = Map.of(ids, id => (id, List<Stop>()))
     for each_row in take stop_rows { stops[each_row.schedule_id].push(each_row.stop) }
-    for schedule in batch { loaded.push(schedule.with_stops(stops[schedule.id])) }
+    for schedule in batch {
+      loaded.push(schedule.with_stops(replace(edit stops[schedule.id], [])))
+    }
   }
 
   loaded
@@ -55,13 +57,13 @@ fn schedule_rows(edit tx: Tx, rows: sql.Rows<Schedules>) -> List<ScheduleRow> {
   tx.all<ScheduleRow>("select * from {rows} order by id")
 }
 
-fn ScheduleRow.with_stops(self, stops: [Stop]) -> Schedule {
+fn ScheduleRow.with_stops(self, take stops: List<Stop>) -> Schedule {
   Schedule {
     id: @id,
     train: @train,
     calendar: @calendar,
     priority: @priority,
-    stops: copy stops,
+    stops,
     is_bus: @is_bus,
   }
 }

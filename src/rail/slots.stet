@@ -63,15 +63,16 @@ fn check_no_new_tie(slots: [Slot], first_new: Size) {
 
 // Fails as `Proposal.applied_to` would. Published schedules never tie with each other, so only the
 // new ones are tried.
-pub fn check_fits(proposal: Proposal, published: [Slot]) {
-  spec left = published.filter(slot => not proposal.withdrawn.any(gone => gone.id == slot.id))
+pub fn check_fits(proposal: Proposal, take published: List<Slot>) {
+  spec left = (old published).filter(slot => not proposal.withdrawn.any(gone => gone.id == slot.id))
   claim fails
-    == ((any gone in proposal.withdrawn { not published.any(slot => slot.id == gone.id) })
+    == ((any gone in proposal.withdrawn { not (old published).any(slot => slot.id == gone.id) })
       or has_new_tie(left + proposal.added.map(Slot.of), left.size))
 
   withdrawn = Set.of(proposal.withdrawn.map(schedule => schedule.id))
   if not Set.of(published.map(slot => slot.id)).has_all(withdrawn) { fail NotPublished {} }
-  kept = published.filter(slot => not withdrawn.has(slot.id))
+  var kept = published
+  kept.retain(slot => not withdrawn.has(slot.id))
   first_new = kept.size
   check_no_new_tie(kept + proposal.added.map(Slot.of), first_new)
 }

@@ -10,7 +10,7 @@ fn replacing(withdrawn: [Schedule]) -> Proposal {
 test "the first new schedule that ties is named, unless its rival is withdrawn" {
   season = schedule(in_march(1, 31), 0, "A - 08:00, B 08:30 -")
   works = schedule(in_march(6, 14, [:sat]), 1, "")
-  published = [Slot.of(season), Slot.of(works)]
+  published: List<Slot> = [Slot.of(season), Slot.of(works)]
   expect check_fits(replacing([]), published) fails Overlap {
     train: "T1",
     priority: 1,
