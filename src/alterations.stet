@@ -134,10 +134,15 @@ fn explain(reason: CannotCut) -> error.Sentence {
       error.any_text("would give a piece of train {train} a code that's too long")
     :priority_too_high(train) =>
       error.any_text("would give train {train} a priority that's too high")
-    :too_many_schedules =>
-      error.any_text("would give the draft more than {max_schedules.with_commas()} schedules")
+    :too_many_schedules => {
+      // A text that has a comma in it would be put in quotes.
+      (thousands, rest) = (max_schedules / 1000, (max_schedules % 1000).zero_pad(3))
+      error.any_text("would give the draft more than {thousands},{rest} schedules")
+    }
   }
 }
+
+expect "{explain(:too_many_schedules)}" == "would give the draft more than 10,000 schedules"
 
 // Checks each entry, and gives it an id.
 fn new_schedules(edit tx: Tx, entries: [NewSchedule], stations: Set<Text>) -> List<Schedule> {
