@@ -5,6 +5,7 @@ import threading
 from concurrent.futures import ThreadPoolExecutor
 
 from server import running, stops
+from staff import Staff
 
 TRAINS, STOPS = 5000, 25
 YEAR = {"first_day": "2027-01-01", "last_day": "2027-12-31"}
@@ -15,29 +16,23 @@ def schedule(train, stop_count):
 
 
 with running() as server:
-    planner, approver = server.add_account("planner"), server.add_account("approver")
-    for n in range(STOPS):
-        server.ok("PUT", f"/stations/S{n}", {"name": "Station", "transfer_minutes": 5}, approver)
+    staff = Staff(server, [f"S{n}" for n in range(STOPS)])
     numbers = itertools.count()
 
-    def enter(schedules, withdraws=()):
-        return server.ok("POST", "/alterations", {"title": "Any", "schedules": schedules, "withdraws": withdraws}, planner)
-
-    def small_draft():
-        return f"/alterations/{enter([schedule(f'EXTRA-{next(numbers)}', 2)])['id']}"
+    def extra_train():
+        return [schedule(f"EXTRA-{next(numbers)}", 2)]
 
     def publish_one():
-        server.ok("POST", f"{small_draft()}/publish", token=approver)
+        staff.alter(schedules=extra_train())
 
     def discard_one():
-        server.ok("POST", f"{small_draft()}/discard", token=planner)
+        server.ok("POST", f"/alterations/{staff.enter(schedules=extra_train())['id']}/discard", token=staff.planner)
 
     def change_promises():
-        promise = {"station": "S1", "feeder": "T0", "onward": "T1", "calendar": YEAR, "onward_day_offset": 0}
-        server.ok("DELETE", f"/connections/{server.ok('POST', '/connections', promise, approver)['id']}", token=approver)
+        server.ok("DELETE", f"/connections/{staff.promise('S1', 'T0', 'T1', YEAR)}", token=staff.approver)
 
     def change_station():
-        server.ok("PUT", "/stations/S1", {"name": "Station", "transfer_minutes": next(numbers) % 60}, approver)
+        server.ok("PUT", "/stations/S1", {"name": "Station", "transfer_minutes": next(numbers) % 60}, staff.approver)
 
     def beside(chores, job):
         """Does the job while each chore is repeated. All of them have to succeed."""
@@ -58,12 +53,7 @@ with running() as server:
     season = [schedule(f"T{train}", STOPS) for train in range(TRAINS)]
 
     def publish_and_replace_season():
-        withdraws = []
-        for _ in range(2):
-            entered = enter(season, withdraws)
-            server.ok("POST", f"/alterations/{entered['id']}/publish", token=approver)
-            withdraws = entered["schedule_ids"]
-        return withdraws
+        return staff.alter(schedules=season, withdraws=staff.alter(schedules=season))
 
     in_force = beside([publish_one, discard_one, change_promises, change_station], publish_and_replace_season)
     assert server.ok("GET", "/trains/T0/runs/2027-03-01")["schedule_id"] == in_force[0]

@@ -33,6 +33,13 @@ class Server:
         assert status < 300, (method, path, status, reply)
         return reply
 
+    def timed(self, method, path, body=None, token=None):
+        """Does as `ok` does, and prints how long it took."""
+        began = time.monotonic()
+        reply = self.ok(method, path, body, token)
+        print(f"{time.monotonic() - began:6.2f}s {method} {path}", flush=True)
+        return reply
+
     def add_account(self, role):
         """Returns the new account's token."""
         account = self.ok("POST", "/accounts", {"name": role, "role": role}, ADMIN_TOKEN)

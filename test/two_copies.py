@@ -4,6 +4,7 @@ passengers read the departure list. Then promises race with the reading of a rep
 from concurrent.futures import ThreadPoolExecutor
 
 from server import running, stops
+from staff import numbers_in
 
 PAIRS, RIVALS, PROMISES = 6, 4, 60
 MARCH = {"first_day": "2027-03-01", "last_day": "2027-03-31"}
@@ -49,8 +50,8 @@ with running() as first, running(port_offset=1) as second:
     trains = [daily("IN", [("A", 0, 0), ("B", 10, 10)]), daily("OUT", [("B", 20, 20), ("A", 30, 30)])]
     season = first.ok("POST", "/alterations", {"title": "Season", "schedules": trains}, planner)
     assert publish(season["id"])[0] == 200
-    closure = first.ok("POST", "/alterations", {"title": "Closure", "withdraws": season["schedule_ids"]}, planner)
-    path = f"/alterations/{closure['id']}"
+    withdrawal = first.ok("POST", "/alterations", {"title": "Withdrawal", "withdraws": season["schedule_ids"]}, planner)
+    path = f"/alterations/{withdrawal['id']}"
 
     def promise_and_read(turn):
         promise = {"station": "B", "feeder": "IN", "onward": "OUT", "calendar": MARCH, "onward_day_offset": 0}
@@ -58,8 +59,7 @@ with running() as first, running(port_offset=1) as second:
         return copies[turn % 2].ok("GET", f"{path}/broken-connections", token=approver)
 
     def publish_as_reviewed(report):
-        query = f"against_revision={report['against_revision']}&against_promises={report['against_promises']}"
-        return second.call("POST", f"{path}/publish?{query}", token=approver)
+        return second.call("POST", f"{path}/publish?{numbers_in(report)}", token=approver)
 
     with ThreadPoolExecutor(12) as approvers:
         reports = list(approvers.map(promise_and_read, range(PROMISES)))
