@@ -11,8 +11,14 @@ ADMIN_TOKEN = "the-admin-token-for-scripts"
 
 
 class Server:
-    def __init__(self, port):
+    def __init__(self, port, process):
         self.url = f"http://127.0.0.1:{port}"
+        self.process = process
+
+    def peak_mib(self):
+        """Returns the most memory that it has held since it started. Only Linux tells."""
+        with open(f"/proc/{self.process.pid}/status") as status:
+            return next(int(line.split()[1]) for line in status if line.startswith("VmHWM:")) / 1024
 
     def call(self, method, path, body=None, token=None):
         """Returns the reply's status and its JSON."""
@@ -52,7 +58,7 @@ def running(port_offset=0):
     environment = dict(os.environ, PORT=str(port), ADMIN_TOKEN=ADMIN_TOKEN)
     process = subprocess.Popen([os.environ["PROGRAM"]], env=environment)
     try:
-        server = Server(port)
+        server = Server(port, process)
         deadline = time.monotonic() + 60
         while True:
             try:
