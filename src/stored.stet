@@ -58,6 +58,9 @@ fn schedule_rows(edit tx: Tx, rows: sql.Rows<Schedules>) -> List<ScheduleRow> {
 }
 
 fn ScheduleRow.with_stops(self, take stops: List<Stop>) -> Schedule {
+  // Up to half of a list that was built by pushing is spare room, and a request may hold millions
+  // of stops.
+  stops.shrink_to_fit()
   Schedule {
     id: @id,
     train: @train,
