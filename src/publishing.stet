@@ -92,9 +92,9 @@ fn publish(
 
   // Whether or not a report is named, it's known to fit before safety.stet is given it.
   claim before safety.check_no_closed_leg(_, checked, revision) {
-    any reviews.check_fits(_, fitted, fitted_to, _) returned _ {
+    (any reviews.check_fits(_, fitted, fitted_to) returned _ {
       identical(fitted, checked) and fitted_to == revision
-    }
+    }) or any Review.impacts(review) returned _ { reviews.was_loaded(review, checked, revision) }
   }
 
   // These refuse a bad request with 400, and then give 404 or not_a_draft.
@@ -108,9 +108,7 @@ fn publish(
   // These give not_published for a schedule, overlap, and then promises_changed.
   proposal = reviews.read(edit tx, approver.caller, id)
   workload.allow_long_computing(edit tx)
-  unseen = review_of_newer_promises(edit tx, proposal, latest, seen)
-  reviews.check_fits(edit tx, proposal, latest, loaded: unseen)
-  if unseen is some(review) and not review.impacts().is_empty() { fail promises_changed() }
+  check_fits_and_keeps_newer_promises(edit tx, proposal, latest, seen)
 
   // These give not_published for a closure, line_closed, and then cuts_out_of_date.
   _ = reviews.closures_to_reopen(edit tx, proposal.reopened.map(closure => closure.id), latest)
@@ -118,6 +116,14 @@ fn publish(
   if draft.cut_count is some(count) { safety.check_cuts(edit tx, proposal, latest, count) }
 
   save_as_next_revision(edit tx, approver, id, latest)
+}
+
+// A review checks the fit as it finds the impacts, so ties are looked for only once. It holds the
+// trains' whole history, and has to be dropped before safety.stet loads that again.
+fn check_fits_and_keeps_newer_promises(edit tx: Tx, proposal: Proposal, latest: Int, seen: Int?) {
+  review = review_of_newer_promises(edit tx, proposal, latest, seen)
+    else return reviews.check_fits(edit tx, proposal, latest)
+  if not review.impacts().is_empty() { fail promises_changed() }
 }
 
 // Returns none if the approver named no report, or it could break no promise that they haven't

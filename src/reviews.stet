@@ -10,7 +10,7 @@ import ./rail/impacts { Impact }
 import ./rail/proposals { NotPublished, Proposal }
 import ./rail/reports
 import ./rail/schedules { Schedule }
-import ./rail/slots { Slot }
+import ./rail/slots
 import ./rail/trains { Overlap }
 import ./stored
 
@@ -34,15 +34,9 @@ pub fn closures_to_reopen(edit tx: Tx, ids: [Int], revision: Int) -> List<Closur
 }
 
 // Fails with 409 if it withdraws a schedule that isn't in that revision, or adds one that would
-// tie. Closures and cuts are for safety.stet to check. If a review of it has been `loaded` from
-// that revision, the schedules needn't be read again.
-pub fn check_fits(edit tx: Tx, proposal: Proposal, revision: Int, loaded: Review? = none) {
-  published = if loaded is some(review) {
-    review.published.map(Slot.of)
-  } else {
-    stored.published_slots(edit tx, revision, proposal.reach())
-  }
-
+// tie. Closures and cuts are for safety.stet to check.
+pub fn check_fits(edit tx: Tx, proposal: Proposal, revision: Int) {
+  published = stored.published_slots(edit tx, revision, proposal.reach())
   or_conflict(() => slots.check_fits(proposal, published))
 }
 
@@ -50,7 +44,7 @@ pub fn check_fits(edit tx: Tx, proposal: Proposal, revision: Int, loaded: Review
 pub type Review { proposal: read Proposal, promised: List<Connection>, published: List<Schedule> }
 
 // That's all that `reports.misses_nothing` needs.
-spec fn was_loaded(review: Review, proposal: Proposal, revision: Int) -> Bool {
+pub spec fn was_loaded(review: Review, proposal: Proposal, revision: Int) -> Bool {
   any stored.connections_in(_, _, at_risk) returned promised {
     any stored.published(_, loaded_revision, needed) returned published {
       loaded_revision == revision
@@ -110,6 +104,9 @@ fn with_schedules(
 // Returns which of those promises it breaks, and when. Fails as `check_fits` does.
 pub fn Review.impacts(self) -> List<(Connection, Impact)> {
   claim if succeeds { result == reports.of(@proposal, @promised, @published) }
+
+  // So publishing needn't call `check_fits` too.
+  claim if succeeds { @proposal.applied_to(@published) succeeds }
 
   or_conflict(() => reports.of(@proposal, @promised, @published))
 }

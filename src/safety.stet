@@ -2,7 +2,8 @@
 // an alteration's own trains and its own closures can bring one about, as rail/clearance.stet
 // proves. NOTES.md has the one exception, which an earlier release may have published.
 //
-// An alteration that's given to these functions has to have passed `reviews.check_fits`.
+// An alteration that's given to these functions has to fit, as `reviews.check_fits` and
+// `Review.impacts` both check.
 import error
 import server/db { Tx }
 import ./rail/cuts { CannotCut, Cut }
@@ -41,7 +42,7 @@ fn scope_at_risk(edit tx: Tx, proposal: Proposal, revision: Int, days: Span) -> 
 
 fn timetable_left(edit tx: Tx, proposal: Proposal, revision: Int, scope: Scope) -> Timetable {
   published = stored.published(edit tx, revision, scope)
-  proposal.applied_to(published) catch _ { panic("it has passed reviews.check_fits") }
+  proposal.applied_to(published) catch _ { panic("it is known to fit") }
 }
 
 // Fails with 409 if publishing it on top of that revision would leave a train on a closed leg.
