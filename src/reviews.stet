@@ -36,8 +36,10 @@ pub fn closures_to_reopen(edit tx: Tx, ids: [Int], revision: Int) -> List<Closur
 // Fails with 409 if it withdraws a schedule that isn't in that revision, or adds one that would
 // tie. Closures and cuts are for safety.stet to check.
 pub fn check_fits(edit tx: Tx, proposal: Proposal, revision: Int) {
-  published = stored.published_slots(edit tx, revision, proposal.reach())
-  or_conflict(() => slots.check_fits(proposal, published))
+  var published = stored.published_slots(edit tx, revision, proposal.reach())
+
+  // The closure doesn't own the list, so without `take` it would copy every slot.
+  or_conflict(() => slots.check_fits(proposal, published.take()))
 }
 
 // An alteration, with the part of the railway that its report depends on.
