@@ -11,6 +11,7 @@
 8. No published timetable has a train running a closed leg, in whatever order drafts are published. A bus has no closed legs. The one exception is a leg of no minutes that an earlier release published at a closure's `from`. It isn't let off for good, and counts as closed when its train is next checked around those days.
 9. Cutting back loses no open leg, changes no time, and touches no run that has no closed leg. That's so when the draft is published, and not just when it's entered, so its cuts never replace a bus.
 10. Nothing that an account does can keep its token from being replaced.
+11. Entering, reporting and publishing need no more memory than they did at commit 269cfc6, give or take 2%, however many stops the trains have. slow/memory.py has those peaks. A request that fitted in its 1 GiB then still fits.
 
 ## Other rules
 ### Schedules

@@ -134,7 +134,7 @@ A refusal explains itself in `error`. Most 400s also name a `field`, and a 409 h
 - A code has up to 16 capital letters, digits and hyphens, and a title up to 200 characters. The latest time is `47:59`.
 - An alteration has up to 8 MiB, 100 closures and 10,000 schedules, including its cuts. A schedule has up to 200 stops. A closure has 2 to 200 stations, and spans at most 366 days.
 - A page has up to 500 stations or promises, or 100 alterations.
-- A report, entering and publishing each get 20 s of CPU time and 1 GiB of memory, and the last two get 3 minutes in all. They've been run on 110,000 schedules of 25 stops, and will fail at some larger size.
+- A report, entering and publishing each get 20 s of CPU time and 1 GiB of memory, and the last two get 3 minutes in all. A new season loads all of its trains' schedules within its dates. All three fit with 110,000 schedules of 33 stops, and entering and the report with 176,000 of 17. With 130,000 of 33 it can still be entered, but its report gets 507.
 - A report on 14,000 promises for a year over 52,500 schedules takes about 3 s. Its work grows with its promises times their trains' schedules, and with the square of one train's schedules, of which 10,000 have been tried.
 - Cutting back 5,000 trains for a year takes about 4 s, and saving the largest cuts takes up to a minute and a half. Cuts share a schedule only while they repeat weekly, so a season over a different closure each weekend may have to be entered in parts.
 - Publishing can be slow on a long history, and has taken up to 35 s in slow/report_shapes.py. Other publications, discards and new promises wait for it.
@@ -171,5 +171,6 @@ No proof sees what a SQL statement does, how an answer becomes a reply, or wheth
 - Writes that are sent at once take turns, and a busy account's token can still be replaced.
 - Each piece of a train gets the right code, no two cuts tie or repeat a leg, and cutting back is refused only when it has to be.
 - Dates, times, closures and stations in a request are read and checked correctly. Replies have the right order, destinations, kinds of change and reasons, and list nothing twice.
+- Entering, reporting and publishing keep to their budgets of memory, which slow/memory.py measures.
 
 `stet prove` checks the proofs, and `stet test --scripts` runs the tests. The scripts in test/ compare the service with two plain models, race two copies of it and try the largest requests. Those in slow/ take minutes, so run each by hand, with `PROGRAM`, a free `PORT` and the `DATABASE_URL` of an empty database.
